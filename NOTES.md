@@ -1,0 +1,15 @@
+# Notes
+
+## Open questions about the spec
+- **Does a rejected sighting stop the run, or is it left out?** It stops the run. Leaving it out would break the rule that totals match the input, and the mistake may well be in the working days.
+- **Are two rows for the same animal, camera and day one sighting or two?** Two, so that totals match the input. A burst of photos has to be entered as one row, or the interval will be too narrow.
+- **Do two cameras at the very same position count as "two different cameras"?** No. Such a pair says nothing about how far an animal ranges, so the command still declines.
+
+## Rules that must always hold
+1. Every sighting that I supply is counted once, for its own animal and its own camera.
+2. A sighting on a day when its camera was off is never used, and I'm told which one it is.
+3. If no animal was seen at two different cameras, I get no density.
+4. The fast likelihoods are those of the plain formula, within tolerance.
+5. The density comes from the detection rate and range that fit best, and its 95% interval holds the truth about 95 times in 100.
+6. I'm never told that there are fewer animals than I have seen.
+7. The map adds up to the estimate, and puts no home outside the habitat.
