@@ -1,0 +1,134 @@
+// The habitat grid, which says where an animal's home can be. Its file is an Esri ASCII raster.
+import ./input { Mistake, Point, max_meters }
+
+pub data Habitat {
+  columns: Size,
+  rows: Size,
+  southwest: Point,
+  cell_size: F64,     // in meters
+  shares: List<F64>,  // how much of each cell is habitat, from 0 to 1, row by row from the north
+}
+
+pub fn Habitat.share(self, column: Int, row: Int) -> F64 { @shares[row * @columns + column] }
+
+pub fn Habitat.center(self, column: Int, row: Int) -> Point {
+  Point {
+    x: @southwest.x + (F64(column) + 0.5) * @cell_size,
+    y: @southwest.y + (F64(@rows - row) - 0.5) * @cell_size,
+  }
+}
+
+pub fn Habitat.width(self) -> F64 { F64(@columns) * @cell_size }
+
+pub fn Habitat.height(self) -> F64 { F64(@rows) * @cell_size }
+
+// Whether the point is on the grid or its edge, whether or not there's habitat there.
+pub fn Habitat.covers(self, point: Point) -> Bool {
+  0.0 <= point.x - @southwest.x <= @width() and 0.0 <= point.y - @southwest.y <= @height()
+}
+
+pub fn Habitat.cell_km2(self) -> F64 { @cell_size * @cell_size / 1e6 }
+
+pub fn Habitat.area_km2(self) -> F64 { @shares.sum() * @cell_km2() }
+
+type Key = ncols | nrows | xllcorner | yllcorner | xllcenter | yllcenter | cellsize | nodata_value
+
+data Entry { line: Int, value: Text }
+
+type Header { entries: Map<Key, Entry>, line_count: Size }
+
+// The header ends at the first line that isn't blank and doesn't start with one of its keys.
+fn read_header(lines: [Str]) -> Header {
+  var entries = Map<Key, Entry>()
+  for index, text in lines {
+    line = index + 1
+    words = text.words().list()
+    first = words.first() else continue
+    key = Key.from_name(first.lower_ascii()) else return Header { entries, line_count: index }
+    [_, value] = words else fail Mistake { line, message: "expected one value after {key.name}" }
+    if entries.has(key) { fail Mistake { line, message: "{key.name} is given twice" } }
+    entries[key] = Entry { line, value }
+  }
+
+  Header { entries, line_count: lines.size }
+}
+
+fn Header.entry(self, key: Key) -> Entry {
+  @entries.get(key) else fail Mistake { line: none, message: "the header has no {key.name}" }
+}
+
+fn Header.count(self, key: Key) -> Size {
+  entry = @entry(key)
+  if entry.value.to_int() is some(number) and number > 0 and Size.of(number) is some(count) {
+    return count
+  }
+
+  fail Mistake { line: entry.line, message: "{key.name} has to be a whole number above 0" }
+}
+
+fn Header.meters(self, key: Key, least: F64) -> F64 {
+  entry = @entry(key)
+  if entry.value.to_float() is some(meters) and least <= meters <= max_meters { return meters }
+  fail Mistake {
+    line: entry.line,
+    message: "{key.name} has to be in meters (not degrees), from {least} to {max_meters}",
+  }
+}
+
+// The format places the grid by either the corner or the center of its southwest cell.
+fn Header.edge(self, corner: Key, center: Key, cell_size: F64) -> F64 {
+  entry = @entries.get(center) else return @meters(corner, -max_meters)
+  if @entries.has(corner) {
+    fail Mistake { line: entry.line, message: "give {corner.name} or {center.name}, but not both" }
+  }
+
+  @meters(center, -max_meters) - cell_size / 2.0
+}
+
+fn read_shares(lines: [Str], header: Header) -> List<F64> {
+  no_data = header.entries.get(:nodata_value)?.value else "-9999"
+  no_data_number = no_data.to_float()
+  var shares = List<F64>()
+  for index in header.line_count..lines.size {
+    for word in lines[index].words() {
+      number = word.to_float()
+
+      // Comparing the text too allows for nan, which some GIS programs write.
+      if word == no_data or (number is not none and number == no_data_number) {
+        shares.push(0.0)
+      } else if number is some(share) and 0.0 <= share <= 1.0 {
+        shares.push(share)
+      } else {
+        fail Mistake { line: index + 1, message: "expected a share from 0 to 1, but found {word}" }
+      }
+    }
+  }
+
+  shares
+}
+
+pub fn parse(text: Str) -> Habitat {
+  lines = text.trim_prefix("\u{feff}").lines()
+  header = read_header(lines)
+  shares = read_shares(lines, header)
+  columns = header.count(:ncols)
+  rows = header.count(:nrows)
+  cell_size = header.meters(:cellsize, 1.0)
+  southwest = Point {
+    x: header.edge(:xllcorner, :xllcenter, cell_size),
+    y: header.edge(:yllcorner, :yllcenter, cell_size),
+  }
+
+  if columns.checked_mul(rows) != shares.size {
+    fail Mistake {
+      line: none,
+      message: "expected {rows} rows of {columns} cells, but found {shares.size} cells",
+    }
+  }
+
+  if not shares.any(share => share > 0.0) {
+    fail Mistake { line: none, message: "no cell has any habitat" }
+  }
+
+  Habitat { columns, rows, southwest, cell_size, shares }
+}
