@@ -1,0 +1,101 @@
+// The sightings, checked against the cameras' working days and counted.
+import csv
+import time { Date }
+import ./cameras { Cameras }
+import ./input { Mistake, Name }
+
+pub data Sighting { line: Int, animal: Text, camera: Text, date: Date }
+
+data SightingRow { animal: Name, camera: Name, date: Date }
+SightingRow is csv.Csv
+
+pub fn parse_sightings(text: Str) -> List<Sighting> {
+  var sightings = List<Sighting>()
+  input.each_row<SightingRow>(text, (line, row) => {
+    sightings.push(Sighting { line, animal: row.animal, camera: row.camera, date: row.date })
+  })
+
+  sightings
+}
+
+// How often one animal was seen, by camera.
+pub type History = Map<Text, Int>
+
+pub type Survey { pub readonly cameras: Cameras, pub readonly animals: Map<Text, History> }
+
+// It has a mistake for every sighting that was rejected, so that they can all be mended at once.
+pub data Rejected { mistakes: List<Mistake> }
+
+spec fn is_possible(sighting: Sighting, cameras: Cameras) -> Bool {
+  cameras.get(sighting.camera) is some(camera)
+    and any period in camera.periods { period.first <= sighting.date <= period.last }
+}
+
+fn objection(sighting: Sighting, cameras: Cameras) -> Mistake? {
+  claim (result is none) == is_possible(sighting, cameras)
+  claim if result is some(mistake) { mistake.line == sighting.line }
+
+  line = sighting.line
+  camera = cameras.get(sighting.camera)
+    else return Mistake { line, message: "there's no camera {sighting.camera}" }
+  if camera.was_working(sighting.date) { return none }
+  Mistake {
+    line,
+    message: "{sighting.animal} was sighted on {sighting.date}, when camera {sighting.camera} was off",
+  }
+}
+
+spec fn times_seen(animals: Map<Text, History>, animal: Text, camera: Text) -> Int {
+  history = animals.get(animal) else return 0
+  history.get(camera) else 0
+}
+
+fn tally(sightings: [Sighting]) -> Map<Text, History> {
+  claim every animal: Text {
+    every camera: Text {
+      times_seen(result, animal, camera)
+        == sightings.count(each => each.animal == animal and each.camera == camera)
+    }
+  }
+
+  var animals = Map<Text, History>()
+  for sighting in sightings {
+    edit history = animals.get_or_insert(sighting.animal, History())
+    history.get_or_insert(sighting.camera, 0) += 1
+  }
+
+  animals
+}
+
+pub fn Survey.of(take cameras: Cameras, sightings: [Sighting]) -> Survey {
+  // The survey is accepted exactly when each sighting's camera was working that day.
+  claim succeeds == every sighting in sightings { is_possible(sighting, old cameras) }
+
+  // Each sighting is counted once, for its own animal and camera.
+  claim if succeeds {
+    every animal: Text {
+      every camera: Text {
+        times_seen(result.animals, animal, camera)
+          == sightings.count(each => each.animal == animal and each.camera == camera)
+      }
+    }
+  }
+
+  mistakes = sightings.filter_map(sighting => objection(sighting, cameras))
+  if not mistakes.is_empty() { fail Rejected { mistakes } }
+  Survey { cameras, animals: tally(sightings) }
+}
+
+pub fn Survey.sighting_count(self) -> Int {
+  var total = 0
+  for _, history in @animals { total += history.values().sum() }
+  total
+}
+
+// Whether the animal was seen at two cameras that stood in different places.
+pub fn Survey.has_moved(self, history: History) -> Bool {
+  places = history.map((camera, _) => @cameras[camera].position)
+  places.any(place => place != places[0])
+}
+
+pub fn Survey.moved_count(self) -> Size { @animals.count((_, history) => @has_moved(history)) }

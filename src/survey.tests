@@ -1,0 +1,73 @@
+import ./cameras { Camera, Period }
+import ./input { Point }
+
+fn january(day: Int) -> Date { Date.of(2026, 1, day) else panic("January has that day") }
+
+fn camera_at(x: F64, runs: [(Int, Int)]) -> Camera {
+  Camera {
+    position: Point { x, y: 0.0 },
+    periods: runs.map(((first, last)) => Period { first: january(first), last: january(last) }),
+  }
+}
+
+// The ridge's twin stands on the same spot, and the spare was never switched on.
+fn some_cameras() -> Cameras {
+  Map.of_pairs([
+    ("ridge", camera_at(0.0, [(20, 25), (5, 10)])),
+    ("twin", camera_at(0.0, [(1, 31)])),
+    ("pass", camera_at(900.0, [(1, 31)])),
+    ("spare", camera_at(500.0, [])),
+  ])
+}
+
+fn survey_of(rows: Str) -> Survey {
+  Survey.of(some_cameras(), parse_sightings("animal,camera,date\n{rows}"))
+}
+
+test "a sighting is accepted on a working day, and on no other" {
+  day = each(1..32)
+  rows = "Tashi,ridge,{january(day)}"
+  if day is 5..=10 | 20..=25 {
+    expect survey_of(rows).sighting_count() == 1
+  } else {
+    expect survey_of(rows) fails Rejected { .. }
+  }
+}
+
+test "every rejected sighting is named" {
+  rows =
+    "Tashi,ridge,2026-01-11\nTashi,pass,2026-01-11\nDawa,cave,2026-01-05\nDawa,spare,2026-01-05"
+  _ = survey_of(rows) catch Rejected(rejected) {
+    expect rejected.mistakes == [
+      Mistake { line: 2, message: "Tashi was sighted on 2026-01-11, when camera ridge was off" },
+      Mistake { line: 4, message: "there's no camera cave" },
+      Mistake { line: 5, message: "Dawa was sighted on 2026-01-05, when camera spare was off" },
+    ]
+    return
+  }
+
+  panic("the sightings were accepted")
+}
+
+test "a sighting with no animal is a mistake, and isn't dropped" {
+  expect survey_of(",pass,2026-01-11") fails Mistake { line: 2, .. }
+}
+
+type Cat = tashi | dawa | nima
+type Site = ridge | twin | pass
+
+test "the totals are those of the rows, even if rows repeat" (seen: List<(Cat, Site)>) {
+  survey = survey_of(seen.map(((cat, site)) => "{cat.name},{site.name},2026-01-07\n").join(""))
+  expect survey.sighting_count() == seen.size
+  expect survey.animals.size == Cat.all.count(cat => seen.any(row => row.0 == cat))
+  for cat in Cat.all {
+    for site in Site.all {
+      counted = survey.animals.get(cat.name)?.get(site.name) else 0
+      expect counted == seen.count(row => row == (cat, site))
+    }
+  }
+
+  expect survey.moved_count() == Cat.all.count(cat => {
+    seen.has((cat, :pass)) and (seen.has((cat, :ridge)) or seen.has((cat, :twin)))
+  })
+}
