@@ -1,0 +1,63 @@
+import random
+import ./plain
+import ./samples
+
+test "the tiles hold each cell of habitat once" (seed: u32) {
+  var rng = random.new(seed)
+  habitat = samples.patchy_country(edit rng)
+  var shares = List.filled(habitat.shares.size, 0.0)
+  for tile in tiles.cut(habitat) {
+    for row in 0..side {
+      for k in 0..side {
+        if tile.shares[row][k] == 0.0 { continue }
+        index = (tile.first_row + row) * habitat.columns + tile.first_column + k
+        shares[index] += tile.shares[row][k]
+      }
+    }
+  }
+
+  expect shares == habitat.shares
+}
+
+test "each cell's exposure is the plain sum over cameras, to 11 digits" (seed: u32) {
+  var rng = random.new(seed)
+  habitat = samples.patchy_country(edit rng)
+  cameras = samples.scattered_cameras(edit rng, habitat)
+  detection = Detection {
+    rate: samples.between(edit rng, 1e-5, 10.0),
+    range: samples.between(edit rng, 200.0, 50_000.0),
+  }
+
+  traps = cameras.values().filter(camera => camera.working_days() > 0).map(camera => {
+    Trap { position: camera.position, log_days: F64(camera.working_days()).ln() }
+  })
+
+  for tile in tiles.cut(habitat) {
+    exposure = expose(tile, traps, detection)
+    for row in 0..side {
+      for k in 0..side {
+        home = plain.home_at(habitat, tile.first_column + k, tile.first_row + row)
+        expected = plain.expected_sightings(cameras, home, detection)
+        expect exposure.expected[row][k].is_near(expected, 1e-11 * expected + 1e-200)
+      }
+    }
+  }
+}
+
+test "the slope and the bend are the exposure's derivatives" {
+  habitat = samples.open_country(side, side)
+  tile = tiles.cut(habitat)[0]
+  traps = [3, 9].map(k => Trap { position: habitat.center(k, 2 * k), log_days: F64(k) / 2.0 })
+  step = 1e-5
+  [less, here, more] = [-step, 0.0, step].map(change => {
+    expose(tile, traps, Detection { rate: 0.02, range: 3000.0 * change.exp() })
+  }) else panic("there are three")
+
+  for row in 0..side {
+    for k in 0..side {
+      slope = (more.expected[row][k] - less.expected[row][k]) / (2.0 * step)
+      bend = (more.slope[row][k] - less.slope[row][k]) / (2.0 * step)
+      expect here.slope[row][k].is_near(slope, 1e-8) and here.bend[row][k].is_near(bend, 1e-8)
+    }
+  }
+}

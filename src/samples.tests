@@ -1,0 +1,59 @@
+// Made-up landscapes and surveys for the tests.
+import random { Rng }
+import time { Date }
+import ./cameras { Camera, Cameras, Period }
+import ./habitat { Habitat }
+import ./input { Point }
+
+pub const first_day = Date { year: 2026, month: 1, day: 1 }
+
+// A grid of 1 km cells that's all habitat, at coordinates as large as real ones.
+pub fn open_country(columns: Size, rows: Size) -> Habitat {
+  Habitat {
+    columns,
+    rows,
+    southwest: Point { x: 612_000.0, y: 4_731_000.0 },
+    cell_size: 1000.0,
+    shares: List.filled(columns * rows, 1.0),
+  }
+}
+
+// A grid of up to three tiles each way, with gaps, partial cells and sometimes an empty west.
+pub fn patchy_country(edit rng: Rng) -> Habitat {
+  var habitat = open_country(rng.between(1, 36), rng.between(1, 36))
+  empty_columns = if rng.chance(0.3) { rng.below(habitat.columns) } else { 0 }
+  for index in 0..habitat.shares.size - 1 {
+    if index % habitat.columns < empty_columns or rng.chance(0.2) {
+      habitat.shares[index] = 0.0
+    } else if rng.chance(0.3) {
+      habitat.shares[index] = rng.float()
+    }
+  }
+
+  habitat
+}
+
+pub fn camera_at(position: Point, days: Int) -> Camera {
+  if days == 0 { return Camera { position } }
+  last = Date.from_day_number(first_day.day_number() + days - 1)
+  Camera { position, periods: [Period { first: first_day, last }] }
+}
+
+// Up to eight cameras anywhere on the grid. Some never worked, but the first did.
+pub fn scattered_cameras(edit rng: Rng, habitat: Habitat) -> Cameras {
+  var cameras = Cameras()
+  for index in 0..rng.between(1, 8) {
+    position = Point {
+      x: habitat.southwest.x + rng.float() * habitat.width(),
+      y: habitat.southwest.y + rng.float() * habitat.height(),
+    }
+
+    days = if index > 0 and rng.chance(0.2) { 0 } else { rng.between(1, 200) }
+    cameras["camera {index}"] = camera_at(position, days)
+  }
+
+  cameras
+}
+
+// A number whose log is uniform.
+pub fn between(edit rng: Rng, low: F64, high: F64) -> F64 { low * (high / low).pow(rng.float()) }
