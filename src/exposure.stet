@@ -4,6 +4,7 @@
 // is a factor for the cell's column times a factor for its row. So a tile's sum over cameras is a
 // matrix product, (rows x cameras) by (cameras x columns), and takes 32 exponentials for each
 // camera in place of 256.
+import ./cameras { Cameras }
 import ./input { Point }
 import ./tiles { Block, Row, Tile, side }
 
@@ -14,6 +15,13 @@ pub data Detection {
 
 // A camera that worked for at least a day.
 pub data Trap { position: Point, log_days: F64 }
+
+pub fn traps_of(cameras: Cameras) -> List<Trap> {
+  cameras.filter_map((_, camera) => {
+    days = camera.working_days()
+    if days == 0 { none } else { Trap { position: camera.position, log_days: F64(days).ln() } }
+  })
+}
 
 pub data Exposure {
   expected: Block,  // the expected number of sightings

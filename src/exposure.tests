@@ -23,15 +23,8 @@ test "each cell's exposure is the plain sum over cameras, to 11 digits" (seed: u
   var rng = random.new(seed)
   habitat = samples.patchy_country(edit rng)
   cameras = samples.scattered_cameras(edit rng, habitat)
-  detection = Detection {
-    rate: samples.between(edit rng, 1e-5, 10.0),
-    range: samples.between(edit rng, 200.0, 50_000.0),
-  }
-
-  traps = cameras.values().filter(camera => camera.working_days() > 0).map(camera => {
-    Trap { position: camera.position, log_days: F64(camera.working_days()).ln() }
-  })
-
+  detection = samples.any_detection(edit rng)
+  traps = traps_of(cameras)
   for tile in tiles.cut(habitat) {
     exposure = expose(tile, traps, detection)
     for row in 0..side {

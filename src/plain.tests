@@ -4,6 +4,7 @@ import ./cameras { Camera, Cameras }
 import ./exposure { Detection }
 import ./habitat { Habitat }
 import ./input { Point }
+import ./survey { History }
 
 pub fn home_at(habitat: Habitat, column: Int, row: Int) -> Point {
   top = habitat.southwest.y + F64(habitat.rows) * habitat.cell_size
@@ -23,4 +24,40 @@ pub fn expected_sightings(cameras: Cameras, home: Point, detection: Detection) -
   var total = 0.0
   for _, camera in cameras { total += log_expected(camera, home, detection).exp() }
   total
+}
+
+// The log of the chance of exactly these Poisson counts, for an animal with this home.
+pub fn log_chance(history: History, cameras: Cameras, home: Point, detection: Detection) -> F64 {
+  var total = 0.0
+  for name, camera in cameras {
+    log_mean = log_expected(camera, home, detection)
+    total -= log_mean.exp()
+    for nth in 1..=(history.get(name) else 0) { total += log_mean - F64(nth).ln() }
+  }
+
+  total
+}
+
+pub fn for_each_home(habitat: Habitat, visit: fn(Point, F64)) {
+  for index, share in habitat.shares {
+    if share > 0.0 {
+      visit(home_at(habitat, index % habitat.columns, index / habitat.columns), share)
+    }
+  }
+}
+
+// The log of that chance, added up over all homes by their shares of habitat.
+pub fn log_likelihood(
+  history: History,
+  cameras: Cameras,
+  habitat: Habitat,
+  detection: Detection,
+) -> F64 {
+  var logs = List<F64>()
+  for_each_home(habitat, (home, share) => {
+    logs.push(share.ln() + log_chance(history, cameras, home, detection))
+  })
+
+  most = logs.max() else panic("a grid has some habitat")
+  most + logs.sum(log => (log - most).exp()).ln()
 }

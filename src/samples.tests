@@ -2,8 +2,10 @@
 import random { Rng }
 import time { Date }
 import ./cameras { Camera, Cameras, Period }
+import ./exposure { Detection }
 import ./habitat { Habitat }
 import ./input { Point }
+import ./survey { History }
 
 pub const first_day = Date { year: 2026, month: 1, day: 1 }
 
@@ -56,4 +58,21 @@ pub fn scattered_cameras(edit rng: Rng, habitat: Habitat) -> Cameras {
 }
 
 // A number whose log is uniform.
-pub fn between(edit rng: Rng, low: F64, high: F64) -> F64 { low * (high / low).pow(rng.float()) }
+fn between(edit rng: Rng, low: F64, high: F64) -> F64 { low * (high / low).pow(rng.float()) }
+
+// These go well beyond what's likely for a cat, since the search for the best fit may too.
+pub fn any_detection(edit rng: Rng) -> Detection {
+  Detection { rate: between(edit rng, 1e-5, 10.0), range: between(edit rng, 200.0, 50_000.0) }
+}
+
+// Counts at some of the cameras that worked, with no regard for how far apart they are.
+pub fn any_history(edit rng: Rng, cameras: Cameras) -> History {
+  var history = History()
+  for name, camera in cameras {
+    if camera.working_days() > 0 and (history.is_empty() or rng.chance(0.3)) {
+      history[name] = rng.between(1, 4)
+    }
+  }
+
+  history
+}
