@@ -43,3 +43,9 @@ pub fn Curve.ln(self) -> Curve {
     by_range_twice: @by_range_twice / @value - by_range * by_range,
   }
 }
+
+pub fn sum(curves: [Curve]) -> Curve {
+  var total = Curve { value: 0.0 }
+  for curve in curves { total = total.plus(curve) }
+  total
+}

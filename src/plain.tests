@@ -4,7 +4,7 @@ import ./cameras { Camera, Cameras }
 import ./exposure { Detection }
 import ./habitat { Habitat }
 import ./input { Point }
-import ./survey { History }
+import ./survey { History, Survey }
 
 pub fn home_at(habitat: Habitat, column: Int, row: Int) -> Point {
   top = habitat.southwest.y + F64(habitat.rows) * habitat.cell_size
@@ -60,4 +60,23 @@ pub fn log_likelihood(
 
   most = logs.max() else panic("a grid has some habitat")
   most + logs.sum(log => (log - most).exp()).ln()
+}
+
+pub fn effective_cells(cameras: Cameras, habitat: Habitat, detection: Detection) -> F64 {
+  var total = 0.0
+  for_each_home(habitat, (home, share) => {
+    total -= share * (-expected_sightings(cameras, home, detection)).expm1()
+  })
+
+  total
+}
+
+pub fn survey_log_likelihood(survey: Survey, habitat: Habitat, detection: Detection) -> F64 {
+  log_seen = effective_cells(survey.cameras, habitat, detection).ln()
+  var total = 0.0
+  for _, history in survey.animals {
+    total += log_likelihood(history, survey.cameras, habitat, detection) - log_seen
+  }
+
+  total
 }

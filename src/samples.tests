@@ -5,7 +5,7 @@ import ./cameras { Camera, Cameras, Period }
 import ./exposure { Detection }
 import ./habitat { Habitat }
 import ./input { Point }
-import ./survey { History }
+import ./survey { History, Sighting, Survey }
 
 pub const first_day = Date { year: 2026, month: 1, day: 1 }
 
@@ -75,4 +75,22 @@ pub fn any_history(edit rng: Rng, cameras: Cameras) -> History {
   }
 
   history
+}
+
+pub fn survey_of(cameras: Cameras, histories: [History]) -> Survey {
+  var sightings = List<Sighting>()
+  for index, history in histories {
+    for camera, count in history {
+      for _ in 0..count {
+        sightings.push(Sighting { line: 0, animal: "cat {index}", camera, date: first_day })
+      }
+    }
+  }
+
+  Survey.of(cameras, sightings)
+}
+
+// The same detection, with each of its logs moved by a step.
+pub fn nudged(detection: Detection, by_rate: F64, by_range: F64) -> Detection {
+  Detection { rate: detection.rate * by_rate.exp(), range: detection.range * by_range.exp() }
 }

@@ -1,0 +1,64 @@
+import random
+import ./plain
+import ./samples { nudged }
+
+data Case { survey: Survey, habitat: Habitat, detection: Detection }
+
+fn any_case(seed: u32) -> Case {
+  var rng = random.new(seed)
+  habitat = samples.patchy_country(edit rng)
+  cameras = samples.scattered_cameras(edit rng, habitat)
+  histories = List.filled_by(rng.between(1, 3), _ => samples.any_history(edit rng, cameras))
+  Case {
+    survey: samples.survey_of(cameras, histories),
+    habitat,
+    detection: samples.any_detection(edit rng),
+  }
+}
+
+test "the survey's likelihood and effective area are the plain ones" (seed: u32) {
+  Case { survey, habitat, detection } = any_case(seed)
+  evaluation = Model.of(survey, habitat).evaluate(detection)
+  cells = plain.effective_cells(survey.cameras, habitat, detection)
+  expect (evaluation is none) == (cells < 1e-150)
+  fast = evaluation else return
+  log = plain.survey_log_likelihood(survey, habitat, detection)
+  expect fast.effective_cells.value.is_near(cells, 1e-11 * cells)
+  expect fast.log_likelihood.value.is_near(log, 1e-9 + 1e-13 * log.abs())
+}
+
+test "habitat that's out of every camera's reach has no likelihood, and not an infinite one" {
+  var habitat = samples.open_country(40, 1)
+  habitat.shares[..39].fill(0.0)
+  survey = samples.survey_of(
+    Map.of_pairs([("west", samples.camera_at(habitat.center(0, 0), 100))]),
+    [Map.of_pairs([("west", 2)])],
+  )
+
+  expect Model.of(survey, habitat).evaluate(Detection { rate: 0.1, range: 500.0 }) is none
+  expect Model.of(survey, habitat).evaluate(Detection { rate: 0.1, range: 5000.0 }) is not none
+}
+
+// The likelihood's change for each unit of a very small step in this direction.
+fn difference(model: Model, detection: Detection, by_rate: F64, by_range: F64) -> Curve {
+  step = 1e-6
+  more = model.evaluate(nudged(detection, step * by_rate, step * by_range))
+    else panic("it's still within reach")
+  less = model.evaluate(nudged(detection, -step * by_rate, -step * by_range))
+    else panic("it's still within reach")
+  more.log_likelihood.plus(less.log_likelihood.times(-1.0)).times(0.5 / step)
+}
+
+test "the derivatives match the differences between nearby values" (seed: u32) {
+  Case { survey, habitat, detection } = any_case(seed)
+  model = Model.of(survey, habitat)
+  here = model.evaluate(detection)?.log_likelihood else return
+  along_rate = difference(model, detection, 1.0, 0.0)
+  along_range = difference(model, detection, 0.0, 1.0)
+  tolerance = 1e-6 * (1.0 + here.value.abs())
+  expect here.by_rate.is_near(along_rate.value, tolerance)
+  expect here.by_range.is_near(along_range.value, tolerance)
+  expect here.by_rate_twice.is_near(along_rate.by_rate, tolerance)
+  expect here.by_both.is_near(along_rate.by_range, tolerance)
+  expect here.by_range_twice.is_near(along_range.by_range, tolerance)
+}
