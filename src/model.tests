@@ -39,14 +39,16 @@ test "habitat that's out of every camera's reach has no likelihood, and not an i
   expect Model.of(survey, habitat).evaluate(Detection { rate: 0.1, range: 5000.0 }) is not none
 }
 
-// The likelihood's change for each unit of a very small step in this direction.
+// The likelihood's change for each unit of a very small step in this direction. It takes four
+// points, since two aren't exact enough where an animal's best home jumps from one place to
+// another.
 fn difference(model: Model, detection: Detection, by_rate: F64, by_range: F64) -> Curve {
   step = 1e-6
-  more = model.evaluate(nudged(detection, step * by_rate, step * by_range))
-    else panic("it's still within reach")
-  less = model.evaluate(nudged(detection, -step * by_rate, -step * by_range))
-    else panic("it's still within reach")
-  more.log_likelihood.plus(less.log_likelihood.times(-1.0)).times(0.5 / step)
+  curve.sum([(-2.0, 1.0), (-1.0, -8.0), (1.0, 8.0), (2.0, -1.0)].map(((steps, weight)) => {
+    there = model.evaluate(nudged(detection, steps * step * by_rate, steps * step * by_range))
+      else panic("it's still within reach")
+    there.log_likelihood.times(weight / (12.0 * step))
+  }))
 }
 
 test "the derivatives match the differences between nearby values" (seed: u32) {
