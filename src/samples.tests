@@ -41,15 +41,18 @@ pub fn camera_at(position: Point, days: Int) -> Camera {
   Camera { position, periods: [Period { first: first_day, last }] }
 }
 
+fn any_point(edit rng: Rng, habitat: Habitat) -> Point {
+  Point {
+    x: habitat.southwest.x + rng.float() * habitat.width(),
+    y: habitat.southwest.y + rng.float() * habitat.height(),
+  }
+}
+
 // Up to eight cameras anywhere on the grid. Some never worked, but the first did.
 pub fn scattered_cameras(edit rng: Rng, habitat: Habitat) -> Cameras {
   var cameras = Cameras()
   for index in 0..rng.between(1, 8) {
-    position = Point {
-      x: habitat.southwest.x + rng.float() * habitat.width(),
-      y: habitat.southwest.y + rng.float() * habitat.height(),
-    }
-
+    position = any_point(edit rng, habitat)
     days = if index > 0 and rng.chance(0.2) { 0 } else { rng.between(1, 200) }
     cameras["camera {index}"] = camera_at(position, days)
   }
@@ -93,4 +96,55 @@ pub fn survey_of(cameras: Cameras, histories: [History]) -> Survey {
 // The same detection, with each of its logs moved by a step.
 pub fn nudged(detection: Detection, by_rate: F64, by_range: F64) -> Detection {
   Detection { rate: detection.rate * by_rate.exp(), range: detection.range * by_range.exp() }
+}
+
+// A square of cameras, 3 km apart and centered on the grid, that each worked for 90 days.
+pub fn camera_square(habitat: Habitat, per_side: Size) -> Cameras {
+  var cameras = Cameras()
+  for column in 0..per_side {
+    for row in 0..per_side {
+      position = Point {
+        x: habitat.southwest.x + habitat.width() / 2.0 + F64(2 * column + 1 - per_side) * 1500.0,
+        y: habitat.southwest.y + habitat.height() / 2.0 + F64(2 * row + 1 - per_side) * 1500.0,
+      }
+
+      cameras["{column}/{row}"] = camera_at(position, 90)
+    }
+  }
+
+  cameras
+}
+
+fn poisson(edit rng: Rng, mean: F64) -> Int {
+  var count = 0, time = -(1.0 - rng.float()).ln()
+  while time < mean {
+    count += 1
+    time -= (1.0 - rng.float()).ln()
+  }
+
+  count
+}
+
+// Scatters homes anywhere on a grid that's all habitat, and draws their animals' sightings.
+pub fn simulated_survey(
+  edit rng: Rng,
+  habitat: Habitat,
+  cameras: Cameras,
+  animals: Size,
+  truth: Detection,
+) -> Survey {
+  var histories = List<History>()
+  for _ in 0..animals {
+    home = any_point(edit rng, habitat)
+    var history = History()
+    for name, camera in cameras {
+      falloff = (-0.5 * (home.distance(camera.position) / truth.range).powi(2)).exp()
+      count = poisson(edit rng, F64(camera.working_days()) * truth.rate * falloff)
+      if count > 0 { history[name] = count }
+    }
+
+    histories.push(history)
+  }
+
+  survey_of(cameras, histories)
 }
