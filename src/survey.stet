@@ -22,6 +22,9 @@ pub fn parse_sightings(text: Str) -> List<Sighting> {
 pub type History = Map<Text, Int>
 
 pub type Survey { pub readonly cameras: Cameras, pub readonly animals: Map<Text, History> }
+  claim every _, history in @animals {
+    every camera, count in history { count > 0 and @cameras.has(camera) }
+  }
 
 // It has a mistake for every sighting that was rejected, so that they can all be mended at once.
 pub data Rejected { mistakes: List<Mistake> }
@@ -55,6 +58,12 @@ fn tally(sightings: [Sighting]) -> Map<Text, History> {
     every camera: Text {
       times_seen(result, animal, camera)
         == sightings.count(each => each.animal == animal and each.camera == camera)
+    }
+  }
+
+  claim every _, history in result {
+    every camera, count in history {
+      count > 0 and any each in sightings { each.camera == camera }
     }
   }
 
@@ -92,10 +101,33 @@ pub fn Survey.sighting_count(self) -> Int {
   total
 }
 
-// Whether the animal was seen at two cameras that stood in different places.
-pub fn Survey.has_moved(self, history: History) -> Bool {
-  places = history.map((camera, _) => @cameras[camera].position)
-  places.any(place => place != places[0])
+pub spec fn seen_in_two_places(history: History, cameras: Cameras) -> Bool {
+  any first, first_count in history {
+    any second, second_count in history {
+      first != second
+        and first_count > 0
+        and second_count > 0
+        and cameras.get(first) is some(one)
+        and cameras.get(second) is some(other)
+        and one.position != other.position
+    }
+  }
 }
 
-pub fn Survey.moved_count(self) -> Size { @animals.count((_, history) => @has_moved(history)) }
+// Whether the animal was seen at two cameras that stood in different places.
+fn has_moved(history: History, cameras: Cameras) -> Bool {
+  proved require every camera, count in history { count > 0 and cameras.has(camera) }
+  claim result == seen_in_two_places(history, cameras)
+
+  history.any((first, _) => {
+    history.any(
+      (second, _) => first != second and cameras[first].position != cameras[second].position
+    )
+  })
+}
+
+pub fn Survey.moved_count(self) -> Size {
+  claim (result > 0) == any _, history in @animals { seen_in_two_places(history, @cameras) }
+
+  @animals.count((_, history) => has_moved(history, @cameras))
+}

@@ -1,0 +1,70 @@
+import random
+import ./plain
+import ./samples
+import ./survey { History }
+
+fn estimate_of(histories: [History]) -> Estimate {
+  habitat = samples.open_country(20, 20)
+  var cameras = samples.camera_square(habitat, 3)
+  cameras["twin of 0/0"] = cameras["0/0"]
+  Estimate.of(samples.survey_of(cameras, histories), habitat)
+}
+
+test "there's no estimate until an animal is seen in two places" {
+  stays: History = Map.of_pairs([("0/0", 9)])
+  neighbor: History = Map.of_pairs([("0/1", 3)])
+  twins: History = Map.of_pairs([("0/0", 2), ("twin of 0/0", 2)])
+  moves: History = Map.of_pairs([("1/1", 2), ("1/2", 1)])
+  expect estimate_of([]) fails :no_movement
+  expect estimate_of([stays, neighbor]) fails :no_movement
+  expect estimate_of([stays, twins]) fails :no_movement
+  expect estimate_of([stays, neighbor, moves]) succeeds
+}
+
+test "there's no estimate if every camera sees the animals alike" {
+  names = samples.camera_square(samples.open_country(20, 20), 3).keys() + ["twin of 0/0"]
+  expect estimate_of([Map.of(names, name => (name, 2))]) fails :no_peak
+}
+
+test "the density is the animals seen over the plain effective area" {
+  var rng = random.new(7)
+  habitat = Habitat { ..samples.open_country(40, 40), cell_size: 500.0 }
+  cameras = samples.camera_square(habitat, 3)
+  survey = samples.simulated_survey(edit rng, habitat, cameras, 40, Detection {
+    rate: 0.03,
+    range: 2000.0,
+  })
+
+  estimate = Estimate.of(survey, habitat)
+  km2 = plain.effective_cells(cameras, habitat, estimate.detection()) / 4.0
+  expect estimate.effective_km2.is_near(km2, 1e-9)
+  expect estimate.density.best.is_near(100.0 * F64(survey.animals.size) / km2, 1e-9)
+  expect estimate.animals.best.is_near(4.0 * estimate.density.best, 1e-9)
+  expect estimate.density.low < 10.0 < estimate.density.high
+  expect estimate.animals.low < 40.0 < estimate.animals.high
+}
+
+test "the interval for the unseen animals is log-normal" {
+  // 10 of 20 were seen, so the variance is 20 + 400 / 100, and the log's is ln(1.24).
+  animals = population(10.0, 0.5, 0.01)
+  expect animals.low.is_near(14.0291, 1e-4) and animals.high.is_near(34.8192, 1e-4)
+}
+
+test "if every home is watched, the animals seen are all there are" {
+  expect population(7.0, each(1.0, 1.0 + 1e-15), 0.0) == Interval { low: 7.0, best: 7.0, high: 7.0 }
+}
+
+test "any survey is declined, or has ordered intervals and no fewer animals than were seen" (
+  seed: u32,
+) {
+  var rng = random.new(seed)
+  habitat = samples.patchy_country(edit rng)
+  cameras = samples.scattered_cameras(edit rng, habitat)
+  histories = List.filled_by(rng.between(1, 4), _ => samples.any_history(edit rng, cameras))
+  survey = samples.survey_of(cameras, histories)
+  estimate = Estimate.of(survey, habitat) catch _ { return }
+  expect estimate.animals.low >= F64(histories.size)
+  for interval in [estimate.density, estimate.animals, estimate.rate, estimate.range] {
+    expect 0.0 <= interval.low <= interval.best <= interval.high < F64.infinity()
+  }
+}
