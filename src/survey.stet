@@ -67,6 +67,8 @@ fn tally(sightings: [Sighting]) -> Map<Text, History> {
     }
   }
 
+  claim result.values().sum(history => history.values().sum()) == sightings.size
+
   var animals = Map<Text, History>()
   for sighting in sightings {
     edit history = animals.get_or_insert(sighting.animal, History())
@@ -90,15 +92,15 @@ pub fn Survey.of(take cameras: Cameras, sightings: [Sighting]) -> Survey {
     }
   }
 
+  claim if succeeds { result.sighting_count() == sightings.size }
+
   mistakes = sightings.filter_map(sighting => objection(sighting, cameras))
   if not mistakes.is_empty() { fail Rejected { mistakes } }
   Survey { cameras, animals: tally(sightings) }
 }
 
 pub fn Survey.sighting_count(self) -> Int {
-  var total = 0
-  for _, history in @animals { total += history.values().sum() }
-  total
+  @animals.values().sum(history => history.values().sum())
 }
 
 pub spec fn seen_in_two_places(history: History, cameras: Cameras) -> Bool {

@@ -1,0 +1,54 @@
+// The words and numbers that the command prints.
+import unicode
+import ./estimate { Estimate, Interval }
+import ./habitat { Habitat }
+import ./survey { Survey }
+
+// Three significant digits, or all of those before the point.
+pub fn rounded(number: F64) -> Text {
+  if number == 0.0 { return "0" }
+  number.to_fixed((2.0 - number.log10().floor()).to_int_clamped(0, 100))
+}
+
+pub fn totals(survey: Survey, habitat: Habitat) -> Text {
+  var animals: List<List<Text>> = [["Animal", "Sightings", "Cameras"]]
+  for name in survey.animals.keys().sorted() {
+    history = survey.animals[name]
+    animals.push([name, "{history.values().sum()}", "{history.size}"])
+  }
+
+  days = survey.cameras.values().sum(camera => camera.working_days())
+  summary: List<List<Text>> = [
+    ["Sightings", "{survey.sighting_count()}"],
+    ["Animals seen", "{survey.animals.size}"],
+    ["Seen in two places or more", "{survey.moved_count()}"],
+    ["Cameras", "{survey.cameras.size}"],
+    ["Working camera-days", "{days}"],
+    ["Habitat, km²", rounded(habitat.area_km2())],
+  ]
+
+  unicode.format_table(animals, [:left, :right, :right])
+    + "\n"
+    + unicode.format_table(summary, [:left, :right])
+}
+
+fn interval_row(label: Str, interval: Interval, unit: F64 = 1.0) -> List<Text> {
+  [
+    label,
+    rounded(interval.best / unit),
+    "{rounded(interval.low / unit)} to {rounded(interval.high / unit)}",
+  ]
+}
+
+pub fn results(estimate: Estimate) -> Text {
+  rows: List<List<Text>> = [
+    ["", "Estimate", "95% interval"],
+    interval_row("Density, per 100 km²", estimate.density),
+    interval_row("Animals in the habitat", estimate.animals),
+    interval_row("Detection rate, per day", estimate.rate),
+    interval_row("Detection range, km", estimate.range, unit: 1000.0),
+    ["Effective area, km²", rounded(estimate.effective_km2)],
+  ]
+
+  unicode.format_table(rows, [:left, :right, :left])
+}
