@@ -158,3 +158,20 @@ pub fn Animal.log_likelihood(
 
   total.ln().plus(Curve { value: peak + @log_scale(detection) })
 }
+
+// Adds the chance that the animal's home is in each of the tile's cells.
+pub simd fn Animal.add_home(
+  self,
+  tile: Tile,
+  exposure: Exposure,
+  detection: Detection,
+  log_likelihood: F64,
+  edit homes: Block,
+) {
+  log_total = log_likelihood - @log_scale(detection)
+  if @ceiling(tile, detection) < log_total - negligible { return }
+  logs = log_weights(@distances(tile, detection), tile, exposure)
+  for row in 0..side {
+    for k in 0..side { homes[row][k] += (logs[row][k] - log_total).exp() }
+  }
+}

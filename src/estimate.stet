@@ -23,6 +23,7 @@ pub data Estimate {
   rate: Interval,
   range: Interval,
   effective_km2: F64,
+  homes: List<F64>,  // the expected number in each cell of the habitat grid
 }
 
 pub table Declined | reason: Str {
@@ -68,6 +69,7 @@ pub fn Estimate.of(survey: Survey, habitat: Habitat) -> Estimate fails Declined 
       by_range: 1.0,
     })),
     effective_km2,
+    homes: model.homes(habitat, best.detection, seen / effective_cells.value),
   }
 
   // A peak can be so flat that an interval has no end.

@@ -54,9 +54,32 @@ test "if every home is watched, the animals seen are all there are" {
   expect population(7.0, each(1.0, 1.0 + 1e-15), 0.0) == Interval { low: 7.0, best: 7.0, high: 7.0 }
 }
 
-test "any survey is declined, or has ordered intervals and no fewer animals than were seen" (
-  seed: u32,
-) {
+test "the map is the plain one" {
+  var rng = random.new(3)
+  habitat = samples.open_country(35, 19)
+  cameras = samples.camera_square(habitat, 3)
+  survey = samples.simulated_survey(edit rng, habitat, cameras, 30, Detection {
+    rate: 0.03,
+    range: 2000.0,
+  })
+
+  estimate = Estimate.of(survey, habitat)
+  detection = estimate.detection()
+  histories = survey.animals.values()
+  logs = histories.map(history => plain.log_likelihood(history, cameras, habitat, detection))
+  for index, homes in estimate.homes {
+    home = plain.home_at(habitat, index % 35, index / 35)
+    var expected =
+      estimate.density.best / 100.0 * (-plain.expected_sightings(cameras, home, detection)).exp()
+    for at, history in histories {
+      expected += (plain.log_chance(history, cameras, home, detection) - logs[at]).exp()
+    }
+
+    expect homes.is_near(expected, 1e-10)
+  }
+}
+
+test "any estimate has room for the animals seen, and a map that adds up to it" (seed: u32) {
   var rng = random.new(seed)
   habitat = samples.patchy_country(edit rng)
   cameras = samples.scattered_cameras(edit rng, habitat)
@@ -66,5 +89,10 @@ test "any survey is declined, or has ordered intervals and no fewer animals than
   expect estimate.animals.low >= F64(histories.size)
   for interval in [estimate.density, estimate.animals, estimate.rate, estimate.range] {
     expect 0.0 <= interval.low <= interval.best <= interval.high < F64.infinity()
+  }
+
+  expect estimate.homes.sum().is_near(estimate.animals.best, 1e-9 * estimate.animals.best)
+  for index, homes in estimate.homes {
+    expect homes >= 0.0 and (homes == 0.0 or habitat.shares[index] > 0.0)
   }
 }

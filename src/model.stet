@@ -74,3 +74,28 @@ pub fn Model.evaluate(self, detection: Detection) -> Evaluation? {
     effective_cells,
   }
 }
+
+// The expected number of homes in each cell, laid out like the habitat's shares. That's the chance
+// that each animal seen lives there, plus those that could live there and have been missed.
+pub fn Model.homes(self, habitat: Habitat, detection: Detection, homes_per_cell: F64) -> List<F64> {
+  exposures = @exposures(detection)
+  logs = parallel.map(@animals, each => each.log_likelihood(@grid, exposures, detection).value)
+  blocks = parallel.filled_by(@grid.size, index => {
+    tile = @grid[index]
+    exposed = exposures[index]
+    var block = tile.shares
+    for row in 0..side {
+      for k in 0..side {
+        block[row][k] *= homes_per_cell * (-exposed.expected[row][k]).exp()
+      }
+    }
+
+    for at, each in @animals {
+      each.add_home(tile, exposed, detection, logs[at], edit block)
+    }
+
+    block
+  })
+
+  tiles.join(@grid, blocks, habitat)
+}

@@ -47,6 +47,22 @@ pub fn cut(habitat: Habitat) -> List<Tile> {
   tiles
 }
 
+// Lays a block for each tile back out like the habitat's shares, with 0 where there's no tile.
+pub fn join(grid: [Tile], blocks: [Block], habitat: Habitat) -> List<F64> {
+  require blocks.size == grid.size
+
+  var cells = List.filled(habitat.shares.size, 0.0)
+  for index, tile in grid {
+    width = min(side, habitat.columns - tile.first_column)
+    for row in 0..min(side, habitat.rows - tile.first_row) {
+      start = (tile.first_row + row) * habitat.columns + tile.first_column
+      cells[start..start + width].copy_from(blocks[index][row][..width])
+    }
+  }
+
+  cells
+}
+
 // No cell's squared distance from the point is less than this.
 pub fn Tile.least_square(self, point: Point) -> F64 {
   east = max(max(@xs[0] - point.x, point.x - @xs[side - 1]), 0.0)
