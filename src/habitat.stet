@@ -27,6 +27,15 @@ pub fn Habitat.covers(self, point: Point) -> Bool {
   0.0 <= point.x - @southwest.x <= @width() and 0.0 <= point.y - @southwest.y <= @height()
 }
 
+// The column and row of the point's cell. The grid's east and north edges belong to its last cells.
+pub fn Habitat.cell_at(self, point: Point) -> (Int, Int) {
+  require @covers(point)
+
+  column = ((point.x - @southwest.x) / @cell_size).floor().to_int_clamped(0, @columns - 1)
+  from_south = ((point.y - @southwest.y) / @cell_size).floor().to_int_clamped(0, @rows - 1)
+  (column, @rows - 1 - from_south)
+}
+
 pub fn Habitat.cell_km2(self) -> F64 { @cell_size * @cell_size / 1e6 }
 
 pub fn Habitat.area_km2(self) -> F64 { @shares.sum() * @cell_km2() }

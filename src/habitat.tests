@@ -40,6 +40,9 @@ test "a grid covers its edges, and nothing beyond them" {
   habitat = parse(small)
   expect habitat.covers(Point { x: 1000.0, y: 5000.0 })
   expect habitat.covers(Point { x: 2500.0, y: 6000.0 })
+  expect habitat.cell_at(Point { x: 1000.0, y: 5000.0 }) == (0, 1)
+  expect habitat.cell_at(Point { x: 1999.0, y: 5499.0 }) == (1, 1)
+  expect habitat.cell_at(Point { x: 2500.0, y: 6000.0 }) == (2, 0)
   for (x, y) in [(999.0, 5500.0), (2501.0, 5500.0), (2000.0, 4999.0), (2000.0, 6001.0)] {
     expect not habitat.covers(Point { x, y })
   }

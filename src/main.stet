@@ -6,6 +6,7 @@ import ./cameras
 import ./estimate { Declined, Estimate }
 import ./habitat { Habitat }
 import ./input { Mistake }
+import ./map
 import ./report
 import ./survey { Survey }
 
@@ -56,6 +57,7 @@ fn run(options: Options) {
   print(report.totals(checked, landscape))
   estimated = Estimate.of(checked, landscape) catch why { fail Failure.declined(why) }
   print("\n{report.results(estimated)}")
+  print("\n{map.draw(landscape, estimated.homes, checked.cameras)}")
 }
 
 // Prints the message on standard error, with any control characters escaped, and returns the code.

@@ -68,9 +68,35 @@ const expected_report = """
   Detection range, km          1.62  0.670 to 3.89
   Effective area, km²          69.9
 
+  Expected homes per 100 km² of habitat
+  ┌────────────────────────────────────────┐
+  │░░░░░░░░░░░░░░░░░░░░░░░░░░░░░░░░░░░░░░░░│
+  │░░░░░░░░░░░░░░░░░░░░░░░░░░░░░░░░░░░░░░░░│
+  │░░░░░░░░░░░░░░░░░░░░░░░░░░░░░░░░░░░░░░░░│
+  │░░░░░░░░░░░░░░░░░░░░░░░░░░░░░░░░░░░░░░░░│
+  │░░░░░░░░░░░░░░░░░░░░░░░░░░░░░░░░░░░░░░░░│
+  │░░░░░░░░░░░░░░░░░░░░░░░░░░░░░░░░░░░░░░░░│
+  │░░░░░░░░░░░░▒▒▒▒▒▒▒▒▒▒░░░░░░░░░░░░░░░░░░│
+  │░░░░░░░░░░▒▒░░░░▒▒▓▓▓▓▒▒░░░░░░░░░░░░░░░░│
+  │░░░░░░░░░░▒▒░░░░░+▒▒▒▒░+░░··░░░░░░░░░░░░│
+  │░░░░░░░░░░░░░░··░░░░░░░░····░░░░░░░░░░░░│
+  │░░░░░░░░░░░░░░··░░░░········░░░░░░░░░░░░│
+  │░░░░░░░░░░░░░░░░▒+░░···+····░░░░░░░░░░░░│
+  │░░░░░░░░░░░░░░▒▒▓▓▒▒········░░░░░░░░░░░░│
+  │░░░░░░░░░░░░░░▒▒▓▓▒▒······░░░░░░░░░░░░░░│
+  │░░░░░░░░░░░░░░░░░░░░····░░░░░░░░░░░░░░░░│
+  │░░░░░░░░░░░░░░░░░░░░░░░░░░░░░░░░░░░░░░░░│
+  │░░░░░░░░░░░░░░░░░░░░░░░░░░░░░░░░░░░░░░░░│
+  │░░░░░░░░░░░░░░░░░░░░░░░░░░░░░░░░░░░░░░░░│
+  │░░░░░░░░░░░░░░░░░░░░░░░░░░░░░░░░░░░░░░░░│
+  │░░░░░░░░░░░░░░░░░░░░░░░░░░░░░░░░░░░░░░░░│
+  └────────────────────────────────────────┘
+  · under 2.15   ░ under 6.44   ▒ under 12.9   ▓ under 25.7   █ more
+  + is a camera, and blank isn't habitat. North is up. Two characters are 1.00 km.
+
   """
 
-test "the report has the totals and the estimate" with scenarios {
+test "the report has the totals, the estimate and the map" with scenarios {
   with_survey(() => {
     expect run_command(command) == CommandResult { stdout: expected_report }
   })
