@@ -1,4 +1,4 @@
-// The command: it reads the four input files, and prints the report.
+// The command: it reads the four input files, prints the report and saves the map.
 import cli
 import io
 import system
@@ -16,6 +16,7 @@ data Options {
   days: cli.File,       // CSV with camera, first and last, for each run of working days
   habitat: cli.File,    // Esri ASCII grid of each cell's share of habitat, from 0 to 1
   sightings: cli.File,  // CSV with animal, camera and date, for each sighting
+  map: cli.File?,       // also save each cell's expected homes, as an Esri ASCII grid
 }
 
 Options is cli.Cli {
@@ -27,12 +28,12 @@ Options is cli.Cli {
 
 type Failure =
   | invalid(file: Text, mistakes: List<Mistake>)
-  | unreadable(Text)
+  | unusable(Text)
   | unwritable(Text)
   | declined(Declined)
 
 fn load<T: Owned>(file: cli.File, parse: fn(Str) -> T fails Mistake) -> T {
-  text = io.read_text(file.path()) catch e { fail Failure.unreadable(e.unquoted()) }
+  text = io.read_text(file.path()) catch e { fail Failure.unusable(e.unquoted()) }
   parse(text) catch mistake { fail Failure.invalid(file.text(), [mistake]) }
 }
 
@@ -51,13 +52,33 @@ fn print(text: Str) {
   }
 }
 
+fn protect_inputs(options: Options, output: cli.File) {
+  for source in [options.cameras, options.days, options.habitat, options.sightings] {
+    is_input = io.is_same_file(source.path(), output.path()) catch e {
+      fail Failure.unusable(e.unquoted())
+    }
+
+    if is_input {
+      fail Failure.unusable("--map would overwrite the input {source.text()}")
+    }
+  }
+}
+
+fn save_map(output: cli.File, raster: Str) {
+  io.save_or_print(output.path(), add => add(raster)) catch e {
+    fail Failure.unwritable("the map wasn't saved: {e.unquoted()}")
+  }
+}
+
 fn run(options: Options) {
+  if options.map is some(output) { protect_inputs(options, output) }
   landscape = load(options.habitat, habitat.parse)
   checked = load_survey(options, landscape)
   print(report.totals(checked, landscape))
   estimated = Estimate.of(checked, landscape) catch why { fail Failure.declined(why) }
   print("\n{report.results(estimated)}")
   print("\n{map.draw(landscape, estimated.homes, checked.cameras)}")
+  if options.map is some(output) { save_map(output, map.raster(landscape, estimated.homes)) }
 }
 
 // Prints the message on standard error, with any control characters escaped, and returns the code.
@@ -75,7 +96,7 @@ fn explain(failure: Failure) -> u8 {
 
       1
     }
-    :unreadable(message) => complain(2, message)
+    :unusable(message) => complain(2, message)
     :unwritable(message) => complain(3, message)
     :declined(why) => complain(4, "no estimate of density: {why.reason}")
   }

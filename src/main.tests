@@ -1,5 +1,5 @@
 // These tests run the real main on a simulated machine.
-import server/scenarios { CommandResult, run_command, write_file }
+import server/scenarios { CommandResult, read_file, run_command, write_file }
 
 const command = "--cameras cameras.csv --days days.csv --habitat habitat.asc --sightings seen.csv"
 
@@ -155,5 +155,42 @@ test "a name can't send escape codes to the terminal" with scenarios {
     result = run_command(command)
     expect (result.stdout + result.stderr).contains("[2J")
     expect not (result.stdout + result.stderr).contains("\u{1b}")
+  })
+}
+
+test "the saved map adds up to the animals in the report" with scenarios {
+  with_survey(() => {
+    expect run_command("{command} --map homes.asc") == CommandResult { stdout: expected_report }
+    saved = read_file("homes.asc") else panic("the map was saved")
+    cells = saved.lines()[6..].flat_map(line => line.words().filter_map(word => word.to_float()))
+    expect cells.size == 400 and cells.sum().is_near(17.1664, 1e-4)
+  })
+}
+
+test "no map is saved without an estimate" with scenarios {
+  with_survey(() => {
+    write_file("seen.csv", stayers)
+    expect run_command("{command} --map homes.asc").exit_code == 4
+    expect read_file("homes.asc") is none
+  })
+}
+
+test "the map never replaces an input" with scenarios {
+  with_survey(() => {
+    file = each("cameras.csv", "days.csv", "habitat.asc", "seen.csv")
+    before = read_file(file)
+    expect run_command("{command} --map ./{file}") == CommandResult {
+      exit_code: 2,
+      stderr: "leopards: --map would overwrite the input {file}\n",
+    }
+
+    expect read_file(file) == before
+  })
+}
+
+test "a map that can't be saved exits with 3" with scenarios {
+  with_survey(() => {
+    result = run_command("{command} --map gone/homes.asc")
+    expect result.exit_code == 3 and result.stderr.starts_with("leopards: the map wasn't saved")
   })
 }

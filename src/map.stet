@@ -1,4 +1,4 @@
-// Shows the expected homes as a map for the terminal.
+// Shows the expected homes as a map for the terminal, and as a raster for a GIS.
 import ./cameras { Cameras }
 import ./habitat { Habitat }
 import ./report { rounded }
@@ -75,5 +75,27 @@ pub fn draw(habitat: Habitat, homes: [F64], cameras: Cameras) -> Text {
   km = rounded(F64(scale) * habitat.cell_size / 1000.0)
   text.add("└{edge}┘\n{legend(100.0 * homes_per_cell / habitat.cell_km2())}\n")
   text.add("+ is a camera, and blank isn't habitat. North is up. Two characters are {km} km.\n")
+  text
+}
+
+// An Esri ASCII raster on the habitat's own grid, so that the cells of any zone add up to its
+// animals.
+pub fn raster(habitat: Habitat, homes: [F64]) -> Text {
+  require homes.size == habitat.shares.size
+
+  var text = """
+    ncols {habitat.columns}
+    nrows {habitat.rows}
+    xllcorner {habitat.southwest.x}
+    yllcorner {habitat.southwest.y}
+    cellsize {habitat.cell_size}
+    NODATA_value -9999
+
+    """
+  for index, share in habitat.shares {
+    if share == 0.0 { text.add("-9999") } else { text.add("{homes[index]}") }
+    text.push(if (index + 1) % habitat.columns == 0 { '\n' } else { ' ' })
+  }
+
   text
 }

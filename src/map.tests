@@ -32,3 +32,18 @@ test "a large grid is shrunk to fit 80 columns, and loses no homes" {
   squares = squares_of(habitat, homes, Cameras(), 3)
   expect squares.sum(row => row.sum(square => square.homes)) == F64(homes.size)
 }
+
+test "the raster lies on the habitat's grid, with no data where there's no habitat" {
+  habitat = Habitat { ..samples.open_country(3, 2), shares: [1.0, 0.0, 0.5, 1.0, 1.0, 0.0] }
+  expect raster(habitat, [0.25, 0.0, 1.5, 0.0, 1e-30, 0.0]) == """
+    ncols 3
+    nrows 2
+    xllcorner 612000
+    yllcorner 4731000
+    cellsize 1000
+    NODATA_value -9999
+    0.25 -9999 1.5
+    0 1e-30 -9999
+
+    """
+}
