@@ -18,6 +18,8 @@ pub fn Camera.was_working(self, date: Date) -> Bool {
   @periods.any(period => period.first <= date <= period.last)
 }
 
+pub fn Camera.ever_worked(self) -> Bool { not @periods.is_empty() }
+
 // A day that's in several periods counts once.
 pub fn Camera.working_days(self) -> Int {
   var days = 0, counted_through = Int.min_value()

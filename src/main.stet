@@ -3,6 +3,7 @@ import cli
 import io
 import system
 import ./cameras
+import ./cautions
 import ./estimate { Declined, Estimate }
 import ./habitat { Habitat }
 import ./input { Mistake }
@@ -78,6 +79,10 @@ fn run(options: Options) {
   estimated = Estimate.of(checked, landscape) catch why { fail Failure.declined(why) }
   print("\n{report.results(estimated)}")
   print("\n{map.draw(landscape, estimated.homes, checked.cameras)}")
+  for caution in cautions.about(landscape, checked.cameras, estimated.range.best) {
+    print("\nCaution: {caution}.\n")
+  }
+
   if options.map is some(output) { save_map(output, map.raster(landscape, estimated.homes)) }
 }
 

@@ -194,3 +194,11 @@ test "a map that can't be saved exits with 3" with scenarios {
     expect result.exit_code == 3 and result.stderr.starts_with("leopards: the map wasn't saved")
   })
 }
+
+test "a caution ends the report" with scenarios {
+  with_survey(() => {
+    write_file("habitat.asc", grid(12))
+    result = run_command(command)
+    expect result.exit_code == 0 and result.stdout.ends_with("the density is too high.\n")
+  })
+}

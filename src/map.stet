@@ -33,7 +33,7 @@ fn squares_of(habitat: Habitat, homes: [F64], cameras: Cameras, scale: Int) -> L
   }
 
   for _, camera in cameras {
-    if camera.periods.is_empty() { continue }
+    if not camera.ever_worked() { continue }
     (column, row) = habitat.cell_at(camera.position)
     squares[row / scale][column / scale].has_camera = true
   }

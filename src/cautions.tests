@@ -1,0 +1,34 @@
+import ./samples
+
+fn cautions_for(habitat: Habitat, column: Int, row: Int, range: F64, days: Int = 30) -> List<Text> {
+  about(
+    habitat,
+    Map.of_pairs([("ridge", samples.camera_at(habitat.center(column, row), days))]),
+    range,
+  )
+}
+
+test "a range below one cell gets a caution" {
+  habitat = samples.open_country(21, 21)
+  expect cautions_for(habitat, 10, 10, 1000.0).is_empty()
+  expect cautions_for(habitat, 10, 10, 999.0) is [caution] and caution.contains("finer grid")
+}
+
+test "habitat on any edge within three ranges of a working camera gets a caution" {
+  habitat = samples.open_country(21, 21)
+  (column, row) = each((5, 10), (15, 10), (10, 5), (10, 15))
+  expect cautions_for(habitat, column, row, 1650.0).is_empty()
+  expect cautions_for(habitat, column, row, 1700.0) == [
+    "the grid ends within 5.10 km of a camera, so if the habitat goes on, the density is too high",
+  ]
+  expect cautions_for(habitat, column, row, 1700.0, days: 0).is_empty()
+}
+
+test "habitat that ends before the grid does gets none" {
+  island = Habitat {
+    ..samples.open_country(3, 3),
+    shares: List.filled_by(9, index => F64(Int(index == 4))),
+  }
+
+  expect cautions_for(island, 1, 1, 5000.0).is_empty()
+}
