@@ -29,6 +29,7 @@ pub data Estimate {
 pub table Declined | reason: Str {
   no_movement      | "no animal was seen at two cameras in different places"
   no_peak          | "the sightings don't settle how detection fades with distance"
+  too_coarse       | "the detection range is under half a cell, which this grid can't resolve"
 }
 
 // The animals that were seen are certain, so only the number of the others is in doubt.
@@ -50,7 +51,13 @@ pub fn Estimate.of(survey: Survey, habitat: Habitat) -> Estimate fails Declined 
 
   if survey.moved_count() == 0 { fail :no_movement }
   model = Model.of(survey, habitat)
+
+  // allow(slow-guard): it looks at each animal once, and this runs once.
   best = fit.best(model, habitat.cell_size) else fail :no_peak
+
+  // Such a peak comes from where the cells' centers happen to fall, and can be many times too
+  // dense. It's what happens if animals only "moved" between the two cameras of one station.
+  if best.detection.range < habitat.cell_size / 2.0 { fail :too_coarse }
 
   seen = F64(survey.animals.size)
   effective_cells = best.evaluation.effective_cells

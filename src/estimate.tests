@@ -26,6 +26,21 @@ test "there's no estimate if every camera sees the animals alike" {
   expect estimate_of([Map.of(names, name => (name, 2))]) fails :no_peak
 }
 
+test "there's no estimate from moves of a few meters on a 1 km grid" {
+  habitat = samples.open_country(20, 20)
+  var cameras = samples.camera_square(habitat, 3)
+  var facing = cameras["1/1"]
+  facing.position.x += 5.0
+  cameras["facing 1/1"] = facing
+  histories: List<History> = [
+    Map.of_pairs([("1/1", 2), ("facing 1/1", 1)]),
+    Map.of_pairs([("0/0", 1)]),
+    Map.of_pairs([("2/1", 1)]),
+  ]
+
+  expect Estimate.of(samples.survey_of(cameras, histories), habitat) fails :too_coarse
+}
+
 test "the density is the animals seen over the plain effective area" {
   var rng = random.new(7)
   habitat = Habitat { ..samples.open_country(40, 40), cell_size: 500.0 }
