@@ -2,6 +2,9 @@
 # Tests the output and exit codes of the built program, $PROGRAM. It runs in an empty folder.
 set -eu
 
+cp "$(dirname "$0")"/../example/* .
+inputs="--cameras cameras.csv --days days.csv --habitat habitat.asc --sightings sightings.csv"
+
 # Runs a command, saves what it prints in the files out and err, and checks its exit code.
 expect_exit() {
   expected_code=$1
@@ -17,6 +20,22 @@ expect_exit() {
 expect_text() {
   grep -qF -- "$2" "$1" || { echo "expected '$2' in $1, but got: $(cat "$1")"; exit 1; }
 }
+
+# The example was made up with 40 animals, at 1.2 per 100 km², a rate of 0.025 and a range of 4.5 km.
+expect_exit 0 "$PROGRAM" $inputs --map homes.asc
+expect_text out 'Sightings                    211'
+expect_text out 'Density, per 100 km²         1.17  0.806 to 1.69'
+expect_text out 'Animals in the habitat       37.7  32.8 to 47.7'
+expect_text homes.asc 'ncols 78'
+
+if [ -e /dev/full ]; then
+  expect_exit 3 sh -c '"$0" "$@" > /dev/full' "$PROGRAM" $inputs
+  expect_text err 'the report is incomplete'
+fi
+
+echo 'SL01,C3,2026-02-20' >> sightings.csv
+expect_exit 1 "$PROGRAM" $inputs
+expect_text err 'sightings.csv:213: SL01 was sighted on 2026-02-20, when camera C3 was off'
 
 expect_exit 2 "$PROGRAM" --cameras c --days d --habitat missing --sightings s
 expect_text err 'missing: no such file or folder'
