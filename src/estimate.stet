@@ -34,6 +34,9 @@ pub table Declined | reason: Str {
 
 // The animals that were seen are certain, so only the number of the others is in doubt.
 fn population(seen: F64, seen_share: F64, share_log_variance: F64) -> Interval {
+  // It never says that there are fewer animals than were seen.
+  tested claim not (result.low < seen or result.best < seen or result.high < seen)
+
   total = seen / seen_share
   unseen = total - seen
   if not unseen > 0.0 { return Interval { low: seen, best: seen, high: seen } }

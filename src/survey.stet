@@ -93,6 +93,7 @@ pub fn Survey.of(take cameras: Cameras, sightings: [Sighting]) -> Survey {
   }
 
   claim if succeeds { result.sighting_count() == sightings.size }
+  claim if succeeds { identical(result.cameras, old cameras) }
 
   mistakes = sightings.filter_map(sighting => objection(sighting, cameras))
   if not mistakes.is_empty() { fail Rejected { mistakes } }
