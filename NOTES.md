@@ -13,3 +13,13 @@
 5. The density comes from the detection rate and range that fit best, and its 95% interval holds the truth about 95 times in 100.
 6. I'm never told that there are fewer animals than I have seen.
 7. The map adds up to the estimate, and puts no home outside the habitat.
+
+## Other rules
+- It also declines if the likelihood has no peak that gives finite intervals, or if the fitted range is under half a cell.
+- When it declines, it still prints the totals. It saves no map, and leaves an older one as it was.
+- Every rejected sighting is listed. Any other mistake stops the run at the first one.
+- A camera has to stand within the grid's rectangle, though not on habitat. Cells have to be at least 1 m, which catches a grid in degrees.
+- A camera with no working days adds nothing, and isn't drawn. One that was moved needs a new name.
+- CSV columns can be in any order and any case, and others are ignored. Cells are trimmed, and then names have to match exactly, so `tashi` and `Tashi` are two animals.
+- A cell with no data has no habitat. Homes are taken to be at the centers of cells.
+- `--map` refuses to overwrite one of the inputs.
