@@ -1,9 +1,11 @@
+import ./shares { Shares }
+
 const grid = Habitat {
   columns: 1,
   rows: 1,
   southwest: Point { x: 0.0, y: 0.0 },
   cell_size: 1000.0,
-  shares: [1.0],
+  shares: Shares.of([1.0]),
 }
 
 const positions = "camera,x,y\nridge,10,20.5\npass,30,40\n"

@@ -8,7 +8,8 @@ const reach_in_ranges = 3.0
 
 // Whether habitat touches the grid's edge within reach of a camera, and so may go on beyond it.
 fn is_cut_off(habitat: Habitat, cameras: Cameras, reach: F64) -> Bool {
-  for index, share in habitat.shares {
+  for index in 0..habitat.shares.count() {
+    share = habitat.shares.at(index)
     (column, row) = (index % habitat.columns, index / habitat.columns)
     is_inside = 0 < column < habitat.columns - 1 and 0 < row < habitat.rows - 1
     if is_inside or share == 0.0 { continue }

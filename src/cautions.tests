@@ -25,10 +25,6 @@ test "habitat on any edge within three ranges of a working camera gets a caution
 }
 
 test "habitat that ends before the grid does gets none" {
-  island = Habitat {
-    ..samples.open_country(3, 3),
-    shares: List.filled_by(9, index => F64(Int(index == 4))),
-  }
-
+  island = samples.country(3, List.filled_by(9, index => F64(Int(index == 4))))
   expect cautions_for(island, 1, 1, 5000.0).is_empty()
 }

@@ -108,6 +108,6 @@ test "any estimate has room for the animals seen, and a map that adds up to it" 
 
   expect estimate.homes.sum().is_near(estimate.animals.best, 1e-9 * estimate.animals.best)
   for index, homes in estimate.homes {
-    expect homes >= 0.0 and (homes == 0.0 or habitat.shares[index] > 0.0)
+    expect homes >= 0.0 and (homes == 0.0 or habitat.shares.at(index) > 0.0)
   }
 }

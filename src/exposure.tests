@@ -5,7 +5,7 @@ import ./samples
 test "the tiles hold each cell of habitat once" (seed: u32) {
   var rng = random.new(seed)
   habitat = samples.patchy_country(edit rng)
-  var shares = List.filled(habitat.shares.size, 0.0)
+  var shares = List.filled(habitat.shares.count(), 0.0)
   for tile in tiles.cut(habitat) {
     for row in 0..side {
       for k in 0..side {
@@ -16,7 +16,7 @@ test "the tiles hold each cell of habitat once" (seed: u32) {
     }
   }
 
-  expect shares == habitat.shares
+  expect shares == habitat.shares.list()
 }
 
 test "each cell's exposure is the plain sum over cameras, to 11 digits" (seed: u32) {

@@ -1,15 +1,16 @@
 // The habitat grid, which says where an animal's home can be. Its file is an Esri ASCII raster.
 import ./input { Mistake, Point, max_meters }
+import ./shares { Shares }
 
 pub data Habitat {
   columns: Size,
   rows: Size,
   southwest: Point,
-  cell_size: F64,     // in meters
-  shares: List<F64>,  // how much of each cell is habitat, from 0 to 1, row by row from the north
+  cell_size: F64,  // in meters
+  shares: Shares,  // how much of each cell is habitat, from 0 to 1, row by row from the north
 }
 
-pub fn Habitat.share(self, column: Int, row: Int) -> F64 { @shares[row * @columns + column] }
+pub fn Habitat.share(self, column: Int, row: Int) -> F64 { @shares.at(row * @columns + column) }
 
 pub fn Habitat.center(self, column: Int, row: Int) -> Point {
   Point {
@@ -94,10 +95,10 @@ fn Header.edge(self, corner: Key, center: Key, cell_size: F64) -> F64 {
   @meters(center, -max_meters) - cell_size / 2.0
 }
 
-fn read_shares(lines: [Str], header: Header) -> List<F64> {
+fn read_shares(lines: [Str], header: Header) -> Shares {
   no_data = header.entries.get(:nodata_value)?.value else "-9999"
   no_data_number = no_data.to_float()
-  var shares = List<F64>()
+  var shares = Shares()
   for index in header.line_count..lines.size {
     for word in lines[index].words() {
       number = word.to_float()
@@ -128,14 +129,14 @@ pub fn parse(text: Str) -> Habitat {
     y: header.edge(:yllcorner, :yllcenter, cell_size),
   }
 
-  if columns.checked_mul(rows) != shares.size {
+  if columns.checked_mul(rows) != shares.count() {
     fail Mistake {
       line: none,
-      message: "expected {rows} rows of {columns} cells, but found {shares.size} cells",
+      message: "expected {rows} rows of {columns} cells, but found {shares.count()} cells",
     }
   }
 
-  if not shares.any(share => share > 0.0) {
+  if not shares.has_habitat() {
     fail Mistake { line: none, message: "no cell has any habitat" }
   }
 

@@ -16,7 +16,7 @@ fn mistake_in(text: Str) -> Text {
 
 test "a grid is read from the north, and cells with no data have no habitat" {
   habitat = parse(small)
-  expect habitat.shares == [1.0, 0.5, 0.0, 0.0, 1.0, 1.0]
+  expect habitat.shares.list() == [1.0, 0.5, 0.0, 0.0, 1.0, 1.0]
   expect habitat.share(1, 0) == 0.5
   expect habitat.center(0, 0) == Point { x: 1250.0, y: 5750.0 }
   expect habitat.center(2, 1) == Point { x: 2250.0, y: 5250.0 }
@@ -72,6 +72,6 @@ test "a damaged grid is refused, or is still a whole grid" (position: u8, byte: 
   var bytes = copy small.bytes
   bytes[Int(position) % small.size] = byte
   habitat = parse(bytes.utf8_lossy()) catch _ { return }
-  expect habitat.shares.size == habitat.columns * habitat.rows
-  expect habitat.shares.all(share => 0.0 <= share <= 1.0)
+  expect habitat.shares.count() == habitat.columns * habitat.rows
+  expect habitat.shares.list().all(share => 0.0 <= share <= 1.0)
 }

@@ -26,7 +26,8 @@ data Square { homes: F64 = 0.0, shares: F64 = 0.0, has_camera: Bool = false }
 fn squares_of(habitat: Habitat, homes: [F64], cameras: Cameras, scale: Int) -> List<List<Square>> {
   blank_row = List.filled(habitat.columns.ceil_div(scale), Square {})
   var squares = List.filled(habitat.rows.ceil_div(scale), blank_row)
-  for index, share in habitat.shares {
+  for index in 0..habitat.shares.count() {
+    share = habitat.shares.at(index)
     edit square = squares[index / habitat.columns / scale][index % habitat.columns / scale]
     square.homes += homes[index]
     square.shares += share
@@ -51,7 +52,7 @@ fn legend(density: F64) -> Text {
 }
 
 pub fn draw(habitat: Habitat, homes: [F64], cameras: Cameras) -> Text {
-  require homes.size == habitat.shares.size
+  require homes.size == habitat.shares.count()
 
   scale = max(habitat.columns, habitat.rows).ceil_div(max_squares)
   homes_per_cell = homes.sum() / habitat.shares.sum()
@@ -81,7 +82,7 @@ pub fn draw(habitat: Habitat, homes: [F64], cameras: Cameras) -> Text {
 // An Esri ASCII raster on the habitat's own grid, so that the cells of any zone add up to its
 // animals.
 pub fn raster(habitat: Habitat, homes: [F64]) -> Text {
-  require homes.size == habitat.shares.size
+  require homes.size == habitat.shares.count()
 
   var text = """
     ncols {habitat.columns}
@@ -92,7 +93,8 @@ pub fn raster(habitat: Habitat, homes: [F64]) -> Text {
     NODATA_value -9999
 
     """
-  for index, share in habitat.shares {
+  for index in 0..habitat.shares.count() {
+    share = habitat.shares.at(index)
     if share == 0.0 { text.add("-9999") } else { text.add("{homes[index]}") }
     text.push(if (index + 1) % habitat.columns == 0 { '\n' } else { ' ' })
   }

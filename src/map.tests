@@ -1,11 +1,7 @@
 import ./samples
 
 test "the map has north up, a shade for each density, and the cameras that worked" {
-  habitat = Habitat {
-    ..samples.open_country(4, 2),
-    shares: [1.0, 1.0, 1.0, 0.0, 0.2, 0.1, 0.05, 0.65],
-  }
-
+  habitat = samples.country(4, [1.0, 1.0, 1.0, 0.0, 0.2, 0.1, 0.05, 0.65])
   homes = [0.0, 0.1, 0.0, 0.0, 0.04, 0.04, 0.2, 0.02]
   cameras: Cameras = Map.of_pairs([
     ("ridge", samples.camera_at(habitat.center(1, 0), 30)),
@@ -26,7 +22,7 @@ test "the map has north up, a shade for each density, and the cameras that worke
 
 test "a large grid is shrunk to fit 80 columns, and loses no homes" {
   habitat = samples.open_country(each(1, 39, 40, 200), each(1, 79))
-  homes = habitat.shares
+  homes = habitat.shares.list()
   lines = draw(habitat, homes, Cameras()).lines().map(line => line.char_count())
   expect lines.all(width => width <= 80) and lines.size <= max_squares + 5
   squares = squares_of(habitat, homes, Cameras(), 3)
@@ -34,7 +30,7 @@ test "a large grid is shrunk to fit 80 columns, and loses no homes" {
 }
 
 test "the raster lies on the habitat's grid, with no data where there's no habitat" {
-  habitat = Habitat { ..samples.open_country(3, 2), shares: [1.0, 0.0, 0.5, 1.0, 1.0, 0.0] }
+  habitat = samples.country(3, [1.0, 0.0, 0.5, 1.0, 1.0, 0.0])
   expect raster(habitat, [0.25, 0.0, 1.5, 0.0, 1e-30, 0.0]) == """
     ncols 3
     nrows 2

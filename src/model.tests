@@ -28,8 +28,7 @@ test "the survey's likelihood and effective area are the plain ones" (seed: u32)
 }
 
 test "habitat that's out of every camera's reach has no likelihood, and not an infinite one" {
-  var habitat = samples.open_country(40, 1)
-  habitat.shares[..39].fill(0.0)
+  habitat = samples.country(40, List.filled(39, 0.0) + [1.0])
   survey = samples.survey_of(
     Map.of_pairs([("west", samples.camera_at(habitat.center(0, 0), 100))]),
     [Map.of_pairs([("west", 2)])],

@@ -39,7 +39,7 @@ pub fn log_chance(history: History, cameras: Cameras, home: Point, detection: De
 }
 
 pub fn for_each_home(habitat: Habitat, visit: fn(Point, F64)) {
-  for index, share in habitat.shares {
+  for index, share in habitat.shares.list() {
     if share > 0.0 {
       visit(home_at(habitat, index % habitat.columns, index / habitat.columns), share)
     }

@@ -5,6 +5,7 @@ import ./cameras { Camera, Cameras, Period }
 import ./exposure { Detection }
 import ./habitat { Habitat }
 import ./input { Point }
+import ./shares { Shares }
 import ./survey { History, Sighting, Survey }
 
 pub const first_day = Date { year: 2026, month: 1, day: 1 }
@@ -16,23 +17,30 @@ pub fn open_country(columns: Size, rows: Size) -> Habitat {
     rows,
     southwest: Point { x: 612_000.0, y: 4_731_000.0 },
     cell_size: 1000.0,
-    shares: List.filled(columns * rows, 1.0),
+    shares: Shares.of_hundredths(List.filled(columns * rows, u8(100))),
   }
 }
 
-// A grid of up to three tiles each way, with gaps, partial cells and sometimes an empty west.
+pub fn country(columns: Size, shares: [F64]) -> Habitat {
+  Habitat { ..open_country(columns, shares.size / columns), shares: Shares.of(shares) }
+}
+
+// A grid of up to three tiles each way, with gaps, partial cells and sometimes an empty west. Some
+// have only whole hundredths, which are kept in bytes.
 pub fn patchy_country(edit rng: Rng) -> Habitat {
-  var habitat = open_country(rng.between(1, 36), rng.between(1, 36))
-  empty_columns = if rng.chance(0.3) { rng.below(habitat.columns) } else { 0 }
-  for index in 0..habitat.shares.size - 1 {
-    if index % habitat.columns < empty_columns or rng.chance(0.2) {
-      habitat.shares[index] = 0.0
+  (columns, rows) = (rng.between(1, 36), rng.between(1, 36))
+  empty_columns = if rng.chance(0.3) { rng.below(columns) } else { 0 }
+  is_rounded = rng.chance(0.3)
+  var shares = List.filled(columns * rows, 1.0)
+  for index in 0..shares.size - 1 {
+    if index % columns < empty_columns or rng.chance(0.2) {
+      shares[index] = 0.0
     } else if rng.chance(0.3) {
-      habitat.shares[index] = rng.float()
+      shares[index] = if is_rounded { F64(rng.below(101)) / 100.0 } else { rng.float() }
     }
   }
 
-  habitat
+  country(columns, shares)
 }
 
 pub fn camera_at(position: Point, days: Int) -> Camera {

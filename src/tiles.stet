@@ -51,7 +51,7 @@ pub fn cut(habitat: Habitat) -> List<Tile> {
 pub fn join(grid: [Tile], blocks: [Block], habitat: Habitat) -> List<F64> {
   require blocks.size == grid.size
 
-  var cells = List.filled(habitat.shares.size, 0.0)
+  var cells = List.filled(habitat.shares.count(), 0.0)
   for index, tile in grid {
     width = min(side, habitat.columns - tile.first_column)
     for row in 0..min(side, habitat.rows - tile.first_row) {

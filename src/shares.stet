@@ -1,0 +1,99 @@
+// How much of each cell is habitat. Most grids have at most two decimals, and take a byte a cell.
+
+type Values = hundredths(List<u8>) | fractions(List<F64>)
+
+pub type Shares { values: Values = :hundredths([]) }
+
+// This is exactly `F64(hundredths) / 100.0`, without the division. The second term is what rounding
+// took from 0.01.
+inline fn fraction_of(hundredths: u8) -> F64 {
+  F64(hundredths).mul_add(0.01, F64(hundredths) * -2.081_668_171_172_168_4e-19)
+}
+
+// Returns none unless the share is exactly a whole number of hundredths.
+pub fn hundredths_of(share: F64) -> u8? {
+  hundredths = u8(try (share * 100.0).round().to_int(0, 100))
+  if F64(hundredths) / 100.0 == share { hundredths } else { none }
+}
+
+pub fn Shares.new() -> Shares { Shares {} }
+
+pub fn Shares.of_hundredths(take hundredths: List<u8>) -> Shares {
+  Shares { values: :hundredths(hundredths) }
+}
+
+pub fn Shares.of(fractions: [F64]) -> Shares {
+  var shares = Shares()
+  for fraction in fractions { shares.push(fraction) }
+  shares
+}
+
+pub fn Shares.count(self) -> Size {
+  match @values {
+    :hundredths(hundredths) => hundredths.size
+    :fractions(fractions) => fractions.size
+  }
+}
+
+pub inline fn Shares.at(self, index: Int) -> F64 {
+  match @values {
+    :hundredths(hundredths) => fraction_of(hundredths[index])
+    :fractions(fractions) => fractions[index]
+  }
+}
+
+// Fills `into` with the shares from `start` on.
+pub inline fn Shares.copy_to(self, start: Int, edit into: [F64]) {
+  match @values {
+    :hundredths(hundredths) => {
+      for k, each in hundredths[start..start + into.size] { into[k] = fraction_of(each) }
+    }
+    :fractions(fractions) => into.copy_from(fractions[start..start + into.size])
+  }
+}
+
+pub simd fn Shares.list(self) -> List<F64> {
+  var fractions = List.filled(@count(), 0.0)
+  @copy_to(0, edit fractions)
+  fractions
+}
+
+pub fn Shares.has_habitat(self) -> Bool {
+  match @values {
+    :hundredths(hundredths) => hundredths.any(each => each > 0)
+    :fractions(fractions) => fractions.any(each => each > 0.0)
+  }
+}
+
+pub simd fn Shares.sum(self) -> F64 {
+  match @values {
+    :hundredths(hundredths) => hundredths.sum(each => fraction_of(each))
+    :fractions(fractions) => fractions.sum()
+  }
+}
+
+pub fn Shares.push(edit self, share: F64) {
+  if edit @values is :hundredths(hundredths) and hundredths_of(share) is some(next) {
+    hundredths.push(next)
+  } else {
+    @add_fractions([share])
+  }
+}
+
+pub fn Shares.append(edit self, more: Shares) {
+  match more.values {
+    :hundredths(next) => {
+      if edit @values is :hundredths(hundredths) {
+        hundredths.extend(next)
+      } else {
+        @add_fractions(more.list())
+      }
+    }
+    :fractions(next) => @add_fractions(next)
+  }
+}
+
+fn Shares.add_fractions(edit self, more: [F64]) {
+  if @values is :hundredths(_) { @values = :fractions(@list()) }
+  if edit @values is :fractions(fractions) { fractions.extend(more) }
+}
