@@ -1,5 +1,6 @@
 // The habitat grid, which says where an animal's home can be. Its file is an Esri ASCII raster.
 import ./input { Mistake, Point, max_meters }
+import ./share_words { NoData }
 import ./shares { Shares }
 
 pub data Habitat {
@@ -41,26 +42,34 @@ pub fn Habitat.cell_km2(self) -> F64 { @cell_size * @cell_size / 1e6 }
 
 pub fn Habitat.area_km2(self) -> F64 { @shares.sum() * @cell_km2() }
 
+const byte_order_mark = "\u{feff}"
+
 type Key = ncols | nrows | xllcorner | yllcorner | xllcenter | yllcenter | cellsize | nodata_value
 
 data Entry { line: Int, value: Text }
 
-type Header { entries: Map<Key, Entry>, line_count: Size }
+// Its size is in bytes, and includes any blank lines and byte-order marks.
+pub type Header { entries: Map<Key, Entry>, pub readonly size: Int }
 
 // The header ends at the first line that isn't blank and doesn't start with one of its keys.
-fn read_header(lines: [Str]) -> Header {
-  var entries = Map<Key, Entry>()
-  for index, text in lines {
-    line = index + 1
-    words = text.words().list()
-    first = words.first() else continue
-    key = Key.from_name(first.lower_ascii()) else return Header { entries, line_count: index }
-    [_, value] = words else fail Mistake { line, message: "expected one value after {key.name}" }
-    if entries.has(key) { fail Mistake { line, message: "{key.name} is given twice" } }
-    entries[key] = Entry { line, value }
+pub fn Header.read(text: Str) -> Header {
+  var entries = Map<Key, Entry>(), line = 0
+  var rest = text.trim_prefix(byte_order_mark).trim_prefix(byte_order_mark)
+  while not rest.is_empty() {
+    line += 1
+    (this_line, after) = rest.cut('\n')
+    if this_line.words().first() is some(first) {
+      key = Key.from_name(first.lower_ascii()) else break
+      [_, value] = this_line.words().list()
+        else fail Mistake { line, message: "expected one value after {key.name}" }
+      if entries.has(key) { fail Mistake { line, message: "{key.name} is given twice" } }
+      entries[key] = Entry { line, value }
+    }
+
+    rest = after else ""
   }
 
-  Header { entries, line_count: lines.size }
+  Header { entries, size: text.size - rest.size }
 }
 
 fn Header.entry(self, key: Key) -> Entry {
@@ -95,38 +104,18 @@ fn Header.edge(self, corner: Key, center: Key, cell_size: F64) -> F64 {
   @meters(center, -max_meters) - cell_size / 2.0
 }
 
-fn read_shares(lines: [Str], header: Header) -> Shares {
-  no_data = header.entries.get(:nodata_value)?.value else "-9999"
-  no_data_number = no_data.to_float()
-  var shares = Shares()
-  for index in header.line_count..lines.size {
-    for word in lines[index].words() {
-      number = word.to_float()
+pub fn Header.no_data(self) -> NoData { NoData(@entries.get(:nodata_value)?.value else "-9999") }
 
-      // Comparing the text too allows for nan, which some GIS programs write.
-      if word == no_data or (number is not none and number == no_data_number) {
-        shares.push(0.0)
-      } else if number is some(share) and 0.0 <= share <= 1.0 {
-        shares.push(share)
-      } else {
-        fail Mistake { line: index + 1, message: "expected a share from 0 to 1, but found {word}" }
-      }
-    }
-  }
+// How many cells the header promises, which the file may not have.
+pub fn Header.cell_count(self) -> Int { @count(:ncols).saturating_mul(@count(:nrows)) }
 
-  shares
-}
-
-pub fn parse(text: Str) -> Habitat {
-  lines = text.trim_prefix("\u{feff}").lines()
-  header = read_header(lines)
-  shares = read_shares(lines, header)
-  columns = header.count(:ncols)
-  rows = header.count(:nrows)
-  cell_size = header.meters(:cellsize, 1.0)
+pub fn Header.habitat(self, take shares: Shares) -> Habitat {
+  columns = @count(:ncols)
+  rows = @count(:nrows)
+  cell_size = @meters(:cellsize, 1.0)
   southwest = Point {
-    x: header.edge(:xllcorner, :xllcenter, cell_size),
-    y: header.edge(:yllcorner, :yllcenter, cell_size),
+    x: @edge(:xllcorner, :xllcenter, cell_size),
+    y: @edge(:yllcorner, :yllcenter, cell_size),
   }
 
   if columns.checked_mul(rows) != shares.count() {
@@ -141,4 +130,17 @@ pub fn parse(text: Str) -> Habitat {
   }
 
   Habitat { columns, rows, southwest, cell_size, shares }
+}
+
+pub fn parse(text: Str) -> Habitat {
+  header = Header.read(text)
+  body = text[header.size..]
+  shares = share_words.parse(body, header.no_data()) catch bad {
+    fail Mistake {
+      line: 1 + text[..header.size + bad.start].count("\n"),
+      message: "expected a share from 0 to 1, but found {body[bad.start..bad.end]}",
+    }
+  }
+
+  header.habitat(shares)
 }

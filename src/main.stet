@@ -6,6 +6,7 @@ import ./cameras
 import ./cautions
 import ./estimate { Declined, Estimate }
 import ./habitat { Habitat }
+import ./habitat_file
 import ./input { Mistake }
 import ./map
 import ./report
@@ -73,7 +74,8 @@ fn save_map(output: cli.File, raster: Str) {
 
 fn run(options: Options) {
   if options.map is some(output) { protect_inputs(options, output) }
-  landscape = load(options.habitat, habitat.parse)
+  landscape =
+    habitat_file.read_large(options.habitat.path()) else load(options.habitat, habitat.parse)
   checked = load_survey(options, landscape)
   print(report.totals(checked, landscape))
   estimated = Estimate.of(checked, landscape) catch why { fail Failure.declined(why) }

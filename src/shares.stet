@@ -18,6 +18,12 @@ pub fn hundredths_of(share: F64) -> u8? {
 
 pub fn Shares.new() -> Shares { Shares {} }
 
+pub fn Shares.with_room(count: Int) -> Shares {
+  var hundredths = List<u8>()
+  hundredths.reserve(count)
+  Shares.of_hundredths(hundredths)
+}
+
 pub fn Shares.of_hundredths(take hundredths: List<u8>) -> Shares {
   Shares { values: :hundredths(hundredths) }
 }
