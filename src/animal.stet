@@ -5,24 +5,27 @@
 //
 //     -(sum over cameras of count * (distance / range)²) / 2 - expected sightings
 //
-// That sum is one row of the matrix product (animals x cameras) by (cameras x cells). Most counts
-// are 0, so only the others are stored.
-import math
+// That sum is the same in every cell but for a bell around the mean position of its sightings. So a
+// cell's *weight* for the animal is that bell times the cell's share of habitat times the chance of
+// never being seen from there.
+import ./bell { Bell, Factors }
 import ./cameras { Cameras }
 import ./curve { Curve }
-import ./exposure { Detection, Exposure, negligible }
+import ./exponential { Power, exp }
+import ./exposure { Detection, Exposure }
+import ./habitat { Habitat }
 import ./input { Point }
 import ./survey { History }
-import ./tiles { Block, Row, Tile, side }
+import ./tiles { Block, Row, Tile, side, zeros }
 
 data Visits { position: Point, count: F64 }
 
 pub type Animal {
-  visits: List<Visits>,
   pub readonly sightings: F64,
-  center: Point,              // the mean position of its sightings
-  pub readonly scatter: F64,  // the sum of their squared distances from it
-  log_constant: F64,          // the Poisson terms that depend on neither home nor detection
+  pub readonly center: Point,  // the mean position of its sightings
+  pub readonly scatter: F64,   // the sum of their squared distances from it
+  log_constant: F64,           // the Poisson terms that depend on neither home nor detection
+  offset: Point,               // what rounding took from the center
 }
 
 pub fn Animal.of(history: History, cameras: Cameras) -> Animal {
@@ -34,144 +37,190 @@ pub fn Animal.of(history: History, cameras: Cameras) -> Animal {
     y: visits.sum(visit => visit.count * visit.position.y) / sightings,
   }
 
+  offset = Point {
+    x: visits.sum(visit => visit.count * (visit.position.x - center.x)) / sightings,
+    y: visits.sum(visit => visit.count * (visit.position.y - center.y)) / sightings,
+  }
+
   scatter = visits.sum(visit => visit.count * visit.position.distance(center).powi(2))
   var log_constant = 0.0
   for name, count in history {
     log_constant += F64(count) * F64(cameras[name].working_days()).ln() - F64(count + 1).ln_gamma()
   }
 
-  Animal { visits, sightings, center, scatter, log_constant }
+  Animal { sightings, center, scatter, log_constant, offset }
 }
 
-// The sum over cameras of count * (distance / range)² is `across[column] + down[row]`.
-data Distances { across: Row, down: Row }
-
-// The matrix product over cameras, for one tile.
-inline fn Animal.distances(self, tile: Tile, detection: Detection) -> Distances {
-  per_square = 1.0 / (detection.range * detection.range)
-  var across = [0.0; side], down = [0.0; side]
-  for visit in @visits {
-    weight = visit.count * per_square
-    for k in 0..side {
-      (east, north) = (tile.xs[k] - visit.position.x, tile.ys[k] - visit.position.y)
-      across[k] = weight.mul_add(east * east, across[k])
-      down[k] = weight.mul_add(north * north, down[k])
-    }
+pub fn Animal.bell(self, habitat: Habitat, detection: Detection) -> Bell {
+  var center = habitat.spot_of(@center)
+  center.column += @offset.x / habitat.cell_size
+  center.row -= @offset.y / habitat.cell_size
+  Bell {
+    center,
+    fade: @sightings * detection.fade(habitat),
+    log_height: 0.0,
+    log_cutoff: -F64.infinity(),
   }
-
-  Distances { across, down }
 }
 
-// A cell's weight is its share of habitat times the animal's likelihood there, over its scale.
-inline fn log_weights(distances: Distances, tile: Tile, exposure: Exposure) -> Block {
-  var logs = tile.log_shares
+// The log of the factor that's left out of the weights, since it's the same in each cell.
+pub fn Animal.log_scale(self, detection: Detection) -> Curve {
+  scatter = @scatter / (detection.range * detection.range)
+  Curve {
+    value: @log_constant + @sightings * detection.rate.ln() - 0.5 * scatter,
+    by_rate: @sightings,
+    by_range: scatter,
+    by_range_twice: -2.0 * scatter,
+  }
+}
+
+// An animal is faint if weights below this log matter to it. They're worked out from their logs,
+// since their factors could be too small for floats.
+pub const faint_log = -300.0
+
+pub fn is_faint(animal: Bell) -> Bool { animal.log_cutoff < faint_log }
+
+// The log of each cell's weight. A share that's below 0 counts by its size.
+pub simd fn log_weights(animal: Bell, tile: Tile, shares: Block, expected: Block) -> Block {
+  (across, down) = (animal.logs_across(tile), animal.logs_down(tile))
+  var logs = zeros
   for row in 0..side {
     for k in 0..side {
-      logs[row][k] -= exposure.expected[row][k] + 0.5 * (distances.across[k] + distances.down[row])
+      logs[row][k] = shares[row][k].abs().ln() - expected[row][k] + (across[k] + down[row])
     }
   }
 
   logs
 }
 
-// The log of the factor that's left out of the weights, since it's the same in each cell.
-fn Animal.log_scale(self, detection: Detection) -> F64 {
-  @log_constant + @sightings * detection.rate.ln()
+// A Curve for each column of a tile.
+pub data Curves {
+  value: Row = zeros[0],
+  by_rate: Row = zeros[0],
+  by_range: Row = zeros[0],
+  by_rate_twice: Row = zeros[0],
+  by_both: Row = zeros[0],
+  by_range_twice: Row = zeros[0],
 }
 
-// No log weight in the tile is above this, since shares and exposure only lower a weight.
-fn Animal.ceiling(self, tile: Tile, detection: Detection) -> F64 {
-  squares = @scatter + @sightings * tile.least_square(@center)
-  -0.5 * squares / (detection.range * detection.range)
-}
-
-simd fn Animal.peak_in(self, tile: Tile, exposure: Exposure, detection: Detection) -> F64 {
-  tiles.largest(log_weights(@distances(tile, detection), tile, exposure))
-}
-
-// The sum of the tile's weights, each divided by exp(peak) so that it can't underflow.
-simd fn Animal.weigh(
-  self,
-  tile: Tile,
-  exposure: Exposure,
-  detection: Detection,
-  peak: F64,
-) -> Curve {
-  distances = @distances(tile, detection)
-  logs = log_weights(distances, tile, exposure)
-  var sums = [[0.0; side]; 6]
-  for row in 0..side {
-    for k in 0..side {
-      weight = (logs[row][k] - peak).exp()
-      (expected, slope) = (exposure.expected[row][k], exposure.slope[row][k])
-      distance = distances.across[k] + distances.down[row]
-
-      // These are the derivatives of the log of the weight.
-      by_rate = @sightings - expected
-      by_range = distance - slope
-      by_range_twice = -2.0 * distance - exposure.bend[row][k]
-
-      sums[0][k] += weight
-      sums[1][k] += weight * by_rate
-      sums[2][k] += weight * by_range
-      sums[3][k] += weight * (by_rate * by_rate - expected)
-      sums[4][k] += weight * (by_rate * by_range - slope)
-      sums[5][k] += weight * (by_range * by_range + by_range_twice)
-    }
-  }
-
+pub simd fn Curves.total(self) -> Curve {
   Curve {
-    value: math.sum(sums[0]),
-    by_rate: math.sum(sums[1]),
-    by_range: math.sum(sums[2]),
-    by_rate_twice: math.sum(sums[3]),
-    by_both: math.sum(sums[4]),
-    by_range_twice: math.sum(sums[5]),
+    value: tiles.total(@value),
+    by_rate: tiles.total(@by_rate),
+    by_range: tiles.total(@by_range),
+    by_rate_twice: tiles.total(@by_rate_twice),
+    by_both: tiles.total(@by_both),
+    by_range_twice: tiles.total(@by_range_twice),
   }
 }
 
-// The log of the sum, over all cells, of the cell's share times the animal's likelihood there.
-pub fn Animal.log_likelihood(
-  self,
-  grid: [Tile],
-  exposures: [Exposure],
-  detection: Detection,
-) -> Curve {
-  require exposures.size == grid.size
+// For each cell of a tile, its share times the chance of never being seen from there.
+pub type Missed = [Curves; side]
 
-  // Starting with the most promising tile lets the search for the peak skip most of the others.
-  ceilings = grid.map(tile => @ceiling(tile, detection))
-  first = ceilings.find_max_by(ceiling => ceiling) else panic("a grid has some habitat")
-  var peak = @peak_in(grid[first], exposures[first], detection)
-  for index, ceiling in ceilings {
-    if index != first and ceiling > peak {
-      peak = max(peak, @peak_in(grid[index], exposures[index], detection))
-    }
+pub fn blank_missed() -> Missed { [Curves {}; side] }
+
+// Sets a row to these values, which are some multiples of exp(-exposure), and their derivatives.
+inline fn Curves.set_missed(edit self, values: Row, exposure: Exposure, row: Int) {
+  for k in 0..side {
+    (expected, slope) = (exposure.expected[row][k], exposure.slope[row][k])
+    (by_rate, by_range) = (-expected * values[k], -slope * values[k])
+    @value[k] = values[k]
+    @by_rate[k] = by_rate
+    @by_range[k] = by_range
+    @by_rate_twice[k] = by_rate.mul_add(-expected, by_rate)
+    @by_both[k] = by_range.mul_add(-expected, by_range)
+    @by_range_twice[k] = by_range.mul_add(-slope, -exposure.bend[row][k] * values[k])
   }
-
-  var total = Curve { value: 0.0 }
-  for index, ceiling in ceilings {
-    if ceiling > peak - negligible {
-      total = total.plus(@weigh(grid[index], exposures[index], detection, peak))
-    }
-  }
-
-  total.ln().plus(Curve { value: peak + @log_scale(detection) })
 }
 
-// Adds the chance that the animal's home is in each of the tile's cells.
-pub simd fn Animal.add_home(
-  self,
-  tile: Tile,
+// Fills in `missed`, and adds the rest of each cell's share, which is the effective area, to
+// `seen`.
+pub simd fn divide_shares(
+  shares: Block,
   exposure: Exposure,
-  detection: Detection,
-  log_likelihood: F64,
-  edit homes: Block,
+  edit missed: Missed,
+  edit seen: Curves,
 ) {
-  log_total = log_likelihood - @log_scale(detection)
-  if @ceiling(tile, detection) < log_total - negligible { return }
-  logs = log_weights(@distances(tile, detection), tile, exposure)
+  var sums = seen
   for row in 0..side {
-    for k in 0..side { homes[row][k] += (logs[row][k] - log_total).exp() }
+    var values = [0.0; side]
+    for k in 0..side {
+      chance = Power.of(-exposure.expected[row][k])
+      values[k] = shares[row][k] * chance.value()
+      sums.value[k] = shares[row][k].mul_add(chance.complement(), sums.value[k])
+    }
+
+    missed[row].set_missed(values, exposure, row)
+    for k in 0..side {
+      sums.by_rate[k] -= missed[row].by_rate[k]
+      sums.by_range[k] -= missed[row].by_range[k]
+      sums.by_rate_twice[k] -= missed[row].by_rate_twice[k]
+      sums.by_both[k] -= missed[row].by_both[k]
+      sums.by_range_twice[k] -= missed[row].by_range_twice[k]
+    }
   }
+
+  seen = sums
+}
+
+// Adds a product to column k, by the product rule. The factor doesn't depend on the rate.
+inline fn Curves.add_product(edit self, k: Int, curves: Curves, factors: Factors, at: Int) {
+  (value, slope, half_bend) = (factors.value[at], factors.slope[at], factors.half_bend[at])
+  @value[k] = curves.value[k].mul_add(value, @value[k])
+  @by_rate[k] = curves.by_rate[k].mul_add(value, @by_rate[k])
+  @by_range[k] = curves.by_range[k].mul_add(value, curves.value[k].mul_add(slope, @by_range[k]))
+  @by_rate_twice[k] = curves.by_rate_twice[k].mul_add(value, @by_rate_twice[k])
+  @by_both[k] = curves.by_both[k].mul_add(value, curves.by_rate[k].mul_add(slope, @by_both[k]))
+  @by_range_twice[k] = curves.by_range_twice[k].mul_add(value, @by_range_twice[k])
+  @by_range_twice[k] = curves.by_range[k].mul_add(2.0 * slope, @by_range_twice[k])
+  @by_range_twice[k] = curves.value[k].mul_add(2.0 * half_bend, @by_range_twice[k])
+}
+
+// Adds the tile's weights, column by column.
+pub inline fn Curves.add_weights(edit self, missed: Missed, across: Factors, down: Factors) {
+  var columns = Curves {}
+  for row in 0..side {
+    for k in 0..side { columns.add_product(k, missed[row], down, row) }
+  }
+
+  for k in 0..side { @add_product(k, columns, across, k) }
+}
+
+// A sum of weights, which is `sum * exp(log_unit)` so that it can't underflow.
+pub data Weight { log_unit: F64 = -F64.infinity(), sum: Curve = Curve { value: 0.0 } }
+
+pub fn Weight.plus(self, other: Weight) -> Weight {
+  if @log_unit == other.log_unit {
+    return Weight { log_unit: @log_unit, sum: @sum.plus(other.sum) }
+  }
+
+  (large, small) = if @log_unit > other.log_unit { (self, other) } else { (other, self) }
+  Weight { ..large, sum: large.sum.plus(small.sum.times((small.log_unit - large.log_unit).exp())) }
+}
+
+pub fn Weight.ln(self) -> Curve { @sum.ln().plus(Curve { value: @log_unit }) }
+
+// The tile's weight for a faint animal. Its bell goes into the exponent, beside the exposure.
+pub simd fn weigh_faint(animal: Bell, tile: Tile, shares: Block, exposure: Exposure) -> Weight {
+  logs = log_weights(animal, tile, shares, exposure.expected)
+  log_unit = tiles.largest(logs)
+  var missed = blank_missed()
+  for row in 0..side {
+    var values = [0.0; side]
+    for k in 0..side {
+      values[k] = exp(logs[row][k] - log_unit).copysign(shares[row][k])
+    }
+
+    missed[row].set_missed(values, exposure, row)
+  }
+
+  var sums = Curves {}
+  ones = [1.0; side]
+  sums.add_weights(
+    missed,
+    Factors.of(ones, animal.logs_across(tile)),
+    Factors.of(ones, animal.logs_down(tile)),
+  )
+
+  Weight { log_unit, sum: sums.total() }
 }

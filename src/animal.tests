@@ -1,5 +1,5 @@
 import random
-import ./habitat { Habitat }
+import ./model { Model }
 import ./plain
 import ./samples
 
@@ -13,9 +13,9 @@ fn fast_log_likelihood(
   habitat: Habitat,
   detection: Detection,
 ) -> Curve {
-  grid = tiles.cut(habitat)
-  exposures = grid.map(tile => exposure.expose(tile, exposure.traps_of(cameras), detection))
-  Animal.of(history, cameras).log_likelihood(grid, exposures, detection)
+  whole = Model.of(samples.survey_of(cameras, [history]), habitat)
+  evaluation = whole.evaluate_down_to(detection, -model.negligible)
+  evaluation.log_weights[0].plus(whole.animals[0].log_scale(detection))
 }
 
 test "two sightings at home have the Poisson chance of 2" {
@@ -33,24 +33,33 @@ test "the likelihood at every cell is the plain one" (seed: u32) {
   history = samples.any_history(edit rng, cameras)
   detection = samples.any_detection(edit rng)
   animal = Animal.of(history, cameras)
-  for tile in tiles.cut(habitat) {
-    exposed = exposure.expose(tile, exposure.traps_of(cameras), detection)
-    logs = log_weights(animal.distances(tile, detection), tile, exposed)
+  its_bell = animal.bell(habitat, detection)
+  log_scale = animal.log_scale(detection).value
+  traps = exposure.traps_of(cameras)
+  samples.for_each_tile(habitat, traps, detection, -model.negligible, (tile, shares, exposed) => {
+    logs = log_weights(its_bell, tile, shares, exposed.expected)
+    var missed = blank_missed(), seen = Curves {}
+    divide_shares(shares, exposed, edit missed, edit seen)
+    (across, down) = (its_bell.across(tile), its_bell.down(tile))
     for row in 0..side {
       for k in 0..side {
-        share = tile.shares[row][k]
+        weight = missed[row].value[k] * across.value[k] * down.value[row]
+        share = shares[row][k]
         if share == 0.0 {
-          expect logs[row][k] == -F64.infinity()
+          expect logs[row][k] == -F64.infinity() and weight == 0.0
           continue
         }
 
         home = plain.home_at(habitat, tile.first_column + k, tile.first_row + row)
         log = share.ln() + plain.log_chance(history, cameras, home, detection)
-        expect (logs[row][k] + animal.log_scale(detection)).is_near(log, tolerance(log))
-        expect logs[row][k] <= animal.ceiling(tile, detection) + tolerance(log)
+        expect (logs[row][k] + log_scale).is_near(log, tolerance(log))
+        expect logs[row][k] <= its_bell.log_at(habitat.spot_of(home)) + tolerance(log)
+        if logs[row][k] > faint_log {
+          expect (weight.ln() + log_scale).is_near(log, tolerance(log))
+        }
       }
     }
-  }
+  })
 }
 
 test "the sum over all cells is the plain one, though tiles are skipped" (seed: u32) {

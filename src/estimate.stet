@@ -3,6 +3,7 @@ import ./curve { Curve }
 import ./exposure { Detection }
 import ./fit
 import ./habitat { Habitat }
+import ./homes { Homes }
 import ./model { Model }
 import ./survey { Survey, seen_in_two_places }
 
@@ -79,7 +80,7 @@ pub fn Estimate.of(survey: Survey, habitat: Habitat) -> Estimate fails Declined 
       by_range: 1.0,
     })),
     effective_km2,
-    homes: model.homes(habitat, best.detection, seen / effective_cells.value),
+    homes: Homes.of(model, best.detection, best.evaluation).list(habitat),
   }
 
   // A peak can be so flat that an interval has no end.

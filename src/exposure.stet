@@ -1,104 +1,121 @@
 // How exposed a home is to the cameras: how often its animal should be seen in the whole survey.
 //
-// A camera at distance d sees the animal rate * exp(-d² / (2 range²)) times a day on average. That
-// is a factor for the cell's column times a factor for its row. So a tile's sum over cameras is a
-// matrix product, (rows x cameras) by (cameras x columns), and takes 32 exponentials for each
-// camera in place of 256.
+// A camera at distance d sees the animal rate * exp(-d² / (2 range²)) times a day on average.
+import ./bell { Bell, Factors, Sweep }
 import ./cameras { Cameras }
+import ./habitat { Habitat, Spot }
 import ./input { Point }
-import ./tiles { Block, Row, Tile, side }
+import ./tiles { Block, Tile, side, zeros }
 
 pub data Detection {
   rate: F64,   // sightings a day by a camera that stands at the animal's home
   range: F64,  // in meters: the standard deviation of the bell curve by which that fades
 }
 
+// The fade of a camera's bell on this grid.
+pub fn Detection.fade(self, habitat: Habitat) -> F64 { 0.5 * (habitat.cell_size / @range).powi(2) }
+
 // A camera that worked for at least a day.
 pub data Trap { position: Point, log_days: F64 }
 
+// They're in order from the north.
 pub fn traps_of(cameras: Cameras) -> List<Trap> {
-  cameras.filter_map((_, camera) => {
+  var traps = cameras.filter_map((_, camera) => {
     days = camera.working_days()
     if days == 0 { none } else { Trap { position: camera.position, log_days: F64(days).ln() } }
   })
+
+  traps.sort_by(trap => -trap.position.y)
+  traps
+}
+
+// Each trap's expected sightings.
+pub fn bells_of(
+  traps: [Trap],
+  habitat: Habitat,
+  detection: Detection,
+  log_cutoff: F64,
+) -> List<Bell> {
+  (fade, log_rate) = (detection.fade(habitat), detection.rate.ln())
+  traps.map(trap => Bell {
+    center: habitat.spot_of(trap.position),
+    fade,
+    log_height: log_rate + trap.log_days,
+    log_cutoff,
+  })
+}
+
+// A rough exposure leaves out each trap whose log is below this.
+const rough_cutoff = -8.0
+
+// Beyond this many cells, every trap is left out of a rough exposure.
+pub fn rough_reach(traps: [Bell]) -> F64 {
+  highest = traps.max_by(trap => trap.log_height) else return 0.0
+  max((highest.log_height - rough_cutoff) / highest.fade, 0.0).sqrt()
+}
+
+// The traps have to be in order from the north.
+pub fn roughly_at(spot: Spot, traps: [Bell], reach: F64) -> F64 {
+  var expected = 0.0
+  for trap in traps[traps.partition_point(trap => trap.center.row < spot.row - reach)..] {
+    if trap.center.row > spot.row + reach { break }
+    log = trap.log_at(spot)
+    if log > rough_cutoff { expected += log.exp() }
+  }
+
+  expected
 }
 
 pub data Exposure {
-  expected: Block,  // the expected number of sightings
-  slope: Block,     // its first derivative by ln(range)
-  bend: Block,      // its second derivative by ln(range)
+  expected: Block = zeros,  // the expected number of sightings
+  slope: Block = zeros,     // its first derivative by ln(range)
+  bend: Block = zeros,      // its second derivative by ln(range)
 }
 
-// A term whose log is this far below another's is lost in rounding when the two are added.
-pub const negligible = 40.0
+// Works out the exposure of a band's tiles, from west to east.
+pub type Exposer { traps: [Bell], downs: Sweep<Factors>, acrosses: List<Factors> = [] }
 
-// Below this log, an expected count is taken as 0, which keeps slow subnormal floats out.
-const log_vanishing = -500.0
-
-// One camera's factors along one side of a tile. With v = (offset / range)², they're the falloff
-// exp(-v / 2) and its first two derivatives by ln(range).
-data Factors { value: Row, slope: Row, bend: Row }
-
-inline fn factors(centers: Row, camera: F64, range: F64, log_scale: F64) -> Factors {
-  per_meter = 1.0 / range
-  var value = [0.0; side], slope = [0.0; side], bend = [0.0; side]
-  for k in 0..side {
-    offset = (centers[k] - camera) * per_meter
-    v = offset * offset
-    value[k] = (log_scale - 0.5 * v).exp()
-    slope[k] = value[k] * v
-    bend[k] = slope[k] * (v - 2.0)
-  }
-
-  Factors { value, slope, bend }
+pub fn Exposer.new(traps: [Bell], first_row: Int, columns: Int) -> Exposer {
+  Exposer { traps, downs: Sweep.new(traps, Tile { first_column: 0, first_row }, columns) }
 }
 
-// Leaves out each trap that adds a negligible part, beside another trap's, to every cell.
-fn traps_that_matter(tile: Tile, traps: [Trap], detection: Detection) -> List<Trap> {
-  fade = 0.5 / (detection.range * detection.range)
-  log_rate = detection.rate.ln()
-  var cutoff = log_vanishing - log_rate
-  for trap in traps {
-    least = trap.log_days - fade * tile.greatest_square(trap.position)
+pub fn Exposer.may_reach(self, tile: Tile) -> Bool { @downs.may_reach(tile) }
 
-    // The exposure ends up in an exponent, so its error has to be negligible beside 1 too.
-    cutoff = max(cutoff, min(least, -log_rate) - negligible)
-  }
-
-  traps.filter(trap => trap.log_days - fade * tile.least_square(trap.position) > cutoff)
+pub simd fn Exposer.expose(edit self, tile: Tile, edit exposure: Exposure) {
+  traps = @traps
+  @downs.move_to(tile, index => traps[index].down(tile), (_, _) => {})
+  @acrosses.clear()
+  for span in @downs.spans { @acrosses.push(traps[span.bell].across(tile)) }
+  multiply(@downs.states, @acrosses, edit exposure)
 }
 
-pub simd fn expose(tile: Tile, traps: [Trap], detection: Detection) -> Exposure {
-  log_rate = detection.rate.ln()
-  var sides = List<(Factors, Factors)>()
-  for trap in traps_that_matter(tile, traps, detection) {
-    sides.push(
-      (
-        factors(tile.xs, trap.position.x, detection.range, 0.0),
-        factors(tile.ys, trap.position.y, detection.range, log_rate + trap.log_days),
-      )
-    )
-  }
+// The matrix product over cameras. Two rows at a time fill the processor's registers.
+simd fn multiply(downs: [Factors], acrosses: [Factors], edit exposure: Exposure) {
+  require downs.size == acrosses.size
 
-  zero = [[0.0; side]; side]
-  var exposure = Exposure { expected: zero, slope: zero, bend: zero }
-  for row in 0..side {
-    var expected = [0.0; side], slope = [0.0; side], bend = [0.0; side]
-    for (across, down) in sides {
-      (y_value, y_slope, y_bend) = (down.value[row], down.slope[row], down.bend[row])
-      for k in 0..side {
-        // The derivatives follow the product rule.
-        expected[k] = across.value[k].mul_add(y_value, expected[k])
-        slope[k] = across.value[k].mul_add(y_slope, across.slope[k].mul_add(y_value, slope[k]))
-        bend[k] = across.value[k].mul_add(y_bend, across.bend[k].mul_add(y_value, bend[k]))
-        bend[k] = across.slope[k].mul_add(2.0 * y_slope, bend[k])
+  for first_row in 0..side by 2 {
+    var expected = [[0.0; side]; 2], slope = [[0.0; side]; 2], half_bend = [[0.0; side]; 2]
+    for index, across in acrosses {
+      down = downs[index]
+      for r in 0..2 {
+        row = first_row + r
+        (y_value, y_slope, y_half_bend) = (down.value[row], down.slope[row], down.half_bend[row])
+        for k in 0..side {
+          // The derivatives follow the product rule.
+          expected[r][k] = across.value[k].mul_add(y_value, expected[r][k])
+          slope[r][k] =
+            across.value[k].mul_add(y_slope, across.slope[k].mul_add(y_value, slope[r][k]))
+          half_bend[r][k] = across.half_bend[k].mul_add(y_value, half_bend[r][k])
+          half_bend[r][k] = across.slope[k].mul_add(y_slope, half_bend[r][k])
+          half_bend[r][k] = across.value[k].mul_add(y_half_bend, half_bend[r][k])
+        }
       }
     }
 
-    exposure.expected[row] = expected
-    exposure.slope[row] = slope
-    exposure.bend[row] = bend
+    for r in 0..2 {
+      exposure.expected[first_row + r] = expected[r]
+      exposure.slope[first_row + r] = slope[r]
+      for k in 0..side { exposure.bend[first_row + r][k] = 2.0 * half_bend[r][k] }
+    }
   }
-
-  exposure
 }

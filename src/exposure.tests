@@ -6,15 +6,15 @@ test "the tiles hold each cell of habitat once" (seed: u32) {
   var rng = random.new(seed)
   habitat = samples.patchy_country(edit rng)
   var shares = List.filled(habitat.shares.count(), 0.0)
-  for tile in tiles.cut(habitat) {
+  samples.for_each_tile(habitat, [], samples.any_detection(edit rng), 0.0, (tile, loaded, _) => {
     for row in 0..side {
       for k in 0..side {
-        if tile.shares[row][k] == 0.0 { continue }
+        if loaded[row][k] == 0.0 { continue }
         index = (tile.first_row + row) * habitat.columns + tile.first_column + k
-        shares[index] += tile.shares[row][k]
+        shares[index] += loaded[row][k]
       }
     }
-  }
+  })
 
   expect shares == habitat.shares.list()
 }
@@ -25,8 +25,7 @@ test "each cell's exposure is the plain sum over cameras, to 11 digits" (seed: u
   cameras = samples.scattered_cameras(edit rng, habitat)
   detection = samples.any_detection(edit rng)
   traps = traps_of(cameras)
-  for tile in tiles.cut(habitat) {
-    exposure = expose(tile, traps, detection)
+  samples.for_each_tile(habitat, traps, detection, -500.0, (tile, _, exposure) => {
     for row in 0..side {
       for k in 0..side {
         home = plain.home_at(habitat, tile.first_column + k, tile.first_row + row)
@@ -34,16 +33,34 @@ test "each cell's exposure is the plain sum over cameras, to 11 digits" (seed: u
         expect exposure.expected[row][k].is_near(expected, 1e-11 * expected + 1e-200)
       }
     }
-  }
+  })
+}
+
+test "a rough exposure lacks only what's below its cutoff" (seed: u32) {
+  var rng = random.new(seed)
+  habitat = samples.patchy_country(edit rng)
+  cameras = samples.scattered_cameras(edit rng, habitat)
+  detection = samples.any_detection(edit rng)
+  traps = bells_of(traps_of(cameras), habitat, detection, 0.0)
+  home = plain.home_at(habitat, rng.below(habitat.columns), rng.below(habitat.rows))
+  expect roughly_at(habitat.spot_of(home), traps, rough_reach(traps)).is_near(
+    plain.expected_sightings(cameras, home, detection),
+    F64(traps.size) * rough_cutoff.exp(),
+  )
 }
 
 test "the slope and the bend are the exposure's derivatives" {
   habitat = samples.open_country(side, side)
-  tile = tiles.cut(habitat)[0]
   traps = [3, 9].map(k => Trap { position: habitat.center(k, 2 * k), log_days: F64(k) / 2.0 })
   step = 1e-5
   [less, here, more] = [-step, 0.0, step].map(change => {
-    expose(tile, traps, Detection { rate: 0.02, range: 3000.0 * change.exp() })
+    var only = Exposure {}
+    detection = Detection { rate: 0.02, range: 3000.0 * change.exp() }
+    samples.for_each_tile(habitat, traps, detection, -500.0, (_, _, exposure) => {
+      only = exposure
+    })
+
+    only
   }) else panic("there are three")
 
   for row in 0..side {

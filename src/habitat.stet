@@ -38,6 +38,50 @@ pub fn Habitat.cell_at(self, point: Point) -> (Int, Int) {
   (column, @rows - 1 - from_south)
 }
 
+// A position in cells, east and south from the center of the northwest one.
+pub data Spot { column: F64, row: F64 }
+
+pub fn Spot.square_to(self, other: Spot) -> F64 {
+  (east, south) = (other.column - @column, other.row - @row)
+  east * east + south * south
+}
+
+pub fn Habitat.spot_of(self, point: Point) -> Spot {
+  Spot {
+    column: (point.x - @southwest.x) / @cell_size - 0.5,
+    row: F64(@rows) - 0.5 - (point.y - @southwest.y) / @cell_size,
+  }
+}
+
+// A cell that has some habitat.
+pub data Home { spot: Spot, share: F64 }
+
+pub fn Habitat.home_nearest(self, point: Point) -> Home {
+  spot = @spot_of(point)
+  column = spot.column.round().to_int_clamped(0, @columns - 1)
+  middle_row = spot.row.round().to_int_clamped(0, @rows - 1)
+  var nearest: Home? = none, least_square = F64.infinity()
+  for gap in 0..@rows {
+    if gap > 0 and (F64(gap) - 0.5).powi(2) >= least_square { break }
+    for row in [middle_row - gap, middle_row + gap] {
+      if not 0 <= row < @rows { continue }
+      first = row * @columns
+      west = @shares.last_habitat(first, first + column)
+      east = @shares.first_habitat(first + column, first + @columns)
+      for found in [west, east] {
+        index = found else continue
+        center = Spot { column: F64(index - first), row: F64(row) }
+        if center.square_to(spot) < least_square {
+          nearest = Home { spot: center, share: @shares.at(index) }
+          least_square = center.square_to(spot)
+        }
+      }
+    }
+  }
+
+  nearest else panic("a grid has some habitat")
+}
+
 pub fn Habitat.cell_km2(self) -> F64 { @cell_size * @cell_size / 1e6 }
 
 pub fn Habitat.area_km2(self) -> F64 { @shares.sum() * @cell_km2() }

@@ -1,3 +1,7 @@
+import random
+import ./plain
+import ./samples
+
 const small = """
   ncols 3
   nrows 2
@@ -74,4 +78,15 @@ test "a damaged grid is refused, or is still a whole grid" (position: u8, byte: 
   habitat = parse(bytes.utf8_lossy()) catch _ { return }
   expect habitat.shares.count() == habitat.columns * habitat.rows
   expect habitat.shares.list().all(share => 0.0 <= share <= 1.0)
+}
+
+test "no home is nearer than the nearest" (seed: u32) {
+  var rng = random.new(seed)
+  habitat = samples.patchy_country(edit rng)
+  point = samples.any_point(edit rng, habitat)
+  var least = F64.infinity()
+  plain.for_each_home(habitat, (home, _) => { least = min(least, home.distance(point)) })
+  nearest = habitat.home_nearest(point)
+  expect nearest.share > 0.0
+  expect (1000.0 * nearest.spot.square_to(habitat.spot_of(point)).sqrt()).is_near(least, 1e-6)
 }

@@ -3,21 +3,33 @@
 // Homes are scattered at random over the habitat. For any detection, the best density is the number
 // of animals seen over the effective area, so the likelihood here is that of the sightings given
 // that each of those animals was seen at all.
+import math { pi }
 import parallel
-import ./animal { Animal }
+import ./animal { Animal, Curves, Weight }
+import ./bell { Bell, Factors, Sweep }
 import ./curve { Curve }
-import ./exposure { Detection, Exposure, Trap }
-import ./habitat { Habitat }
+import ./exposure { Detection, Exposer, Exposure, Trap }
+import ./habitat { Habitat, Home }
 import ./survey { Survey }
 import ./tiles { Tile, side }
 
-pub data Model { grid: List<Tile>, traps: List<Trap>, animals: List<Animal> }
+// A term whose log is this far below a sum's changes only its last digit or two, and is left out.
+pub const negligible = 32.0
+
+pub data Model {
+  habitat: read Habitat,
+  traps: List<Trap>,
+  animals: List<Animal>,
+  nearest_homes: List<Home>,  // to each animal's center
+}
 
 pub fn Model.of(survey: Survey, habitat: Habitat) -> Model {
+  animals = survey.animals.map((_, history) => Animal.of(history, survey.cameras))
   Model {
-    grid: tiles.cut(habitat),
+    habitat,
     traps: exposure.traps_of(survey.cameras),
-    animals: survey.animals.map((_, history) => Animal.of(history, survey.cameras)),
+    nearest_homes: parallel.map(animals, each => habitat.home_nearest(each.center)),
+    animals,
   }
 }
 
@@ -26,76 +38,113 @@ pub data Evaluation {
 
   // The effective area in cells: each cell's share times the chance that its animal is ever seen.
   effective_cells: Curve,
+
+  // For each animal, the log of the sum of its weights.
+  log_weights: List<Curve> = [],
 }
 
-fn effective_cells_in(tile: Tile, exposed: Exposure) -> Curve {
-  var total = Curve { value: 0.0 }
-  for row in 0..side {
-    for k in 0..side {
-      (expected, slope) = (exposed.expected[row][k], exposed.slope[row][k])
-      seen = -(-expected).expm1()
-      missed = 1.0 - seen
-      chance = Curve {
-        value: seen,
-        by_rate: missed * expected,
-        by_range: missed * slope,
-        by_rate_twice: missed * expected * (1.0 - expected),
-        by_both: missed * slope * (1.0 - expected),
-        by_range_twice: missed * (exposed.bend[row][k] - slope * slope),
-      }
+// Each animal's bell. No weight is above the bell, and their sum is at least the weight of the
+// nearest home, so the bell is cut off where it's negligible beside that.
+fn Model.animal_bells(self, detection: Detection) -> List<Bell> {
+  traps = exposure.bells_of(@traps, @habitat, detection, 0.0)
+  reach = exposure.rough_reach(traps)
+  parallel.filled_by(@animals.size, index => {
+    (whole, home) = (@animals[index].bell(@habitat, detection), @nearest_homes[index])
+    least = whole.log_at(home.spot) + home.share.ln() - exposure.roughly_at(home.spot, traps, reach)
+    Bell { ..whole, log_cutoff: least - negligible }
+  })
+}
 
-      total = total.plus(chance.times(tile.shares[row][k]))
+// What some cells add to the effective area, and to the weights of the animals with these indexes.
+data Sums { effective_cells: Curve, weights: List<(Int, Weight)> }
+
+// An animal that's being weighed along a band.
+data Weighing { down: Factors, sums: Curves = Curves {}, faint: Weight = Weight {} }
+
+simd fn Weighing.total(self, bell: Bell) -> Weight {
+  if animal.is_faint(bell) { @faint } else { Weight { log_unit: 0.0, sum: @sums.total() } }
+}
+
+simd fn sum_band(habitat: Habitat, first_row: Int, traps: [Bell], animals: [Bell]) -> Sums {
+  var exposer = Exposer(traps, first_row, habitat.columns)
+  var sweep = Sweep<Weighing>.new(animals, Tile { first_column: 0, first_row }, habitat.columns)
+  var shares = tiles.zeros, exposed = Exposure {}, missed = animal.blank_missed()
+  var seen = Curves {}, weights = List<(Int, Weight)>()
+  for first_column in 0..habitat.columns by side {
+    tile = Tile { first_column, first_row }
+    if not exposer.may_reach(tile) and not sweep.may_reach(tile) { continue }
+    if not tile.load(habitat, edit shares) { continue }
+    exposer.expose(tile, edit exposed)
+    animal.divide_shares(shares, exposed, edit missed, edit seen)
+    sweep.move_to(
+      tile,
+      index => Weighing { down: animals[index].down(tile) },
+      (index, done) => weights.push((index, done.total(animals[index]))),
+    )
+
+    for at in 0..sweep.spans.size {
+      each = animals[sweep.spans[at].bell]
+      edit weighing = sweep.states[at]
+      if animal.is_faint(each) {
+        weighing.faint = weighing.faint.plus(animal.weigh_faint(each, tile, shares, exposed))
+      } else {
+        weighing.sums.add_weights(missed, each.across(tile), weighing.down)
+      }
     }
   }
 
-  total
+  for at, span in sweep.spans {
+    weights.push((span.bell, sweep.states[at].total(animals[span.bell])))
+  }
+
+  Sums { effective_cells: seen.total(), weights }
 }
 
-fn Model.exposures(self, detection: Detection) -> List<Exposure> {
-  parallel.map(@grid, tile => exposure.expose(tile, @traps, detection))
+// The sums are taken in order, so the result is the same on any number of cores.
+pub fn Model.evaluate_down_to(self, detection: Detection, log_cutoff: F64) -> Evaluation {
+  traps = exposure.bells_of(@traps, @habitat, detection, log_cutoff)
+  animals = @animal_bells(detection)
+  bands = parallel.filled_by(
+    @habitat.rows.ceil_div(side),
+    band => sum_band(@habitat, band * side, traps, animals),
+  )
+
+  var effective_cells = Curve { value: 0.0 }, weights = List.filled(animals.size, Weight {})
+  for band in bands {
+    effective_cells = effective_cells.plus(band.effective_cells)
+    for (index, weight) in band.weights { weights[index] = weights[index].plus(weight) }
+  }
+
+  log_weights = weights.map(weight => weight.ln())
+  var log_likelihood = effective_cells.ln().times(-F64(@animals.size))
+  for index, each in @animals {
+    log_likelihood = log_likelihood.plus(log_weights[index].plus(each.log_scale(detection)))
+  }
+
+  Evaluation { log_likelihood, effective_cells, log_weights }
 }
+
+// Below this log, an expected count is always taken as 0, which keeps slow subnormal floats out.
+const log_vanishing = -500.0
 
 // Much below this, the exposures that were taken as 0 would matter, and the likelihood is 0 over 0.
 const least_effective_cells = 1e-150
 
+// The effective area may lose this part of itself to the traps' cutoff.
+const area_precision = 2e-12
+
 // Returns none if, with this detection, no camera could see an animal from anywhere in the habitat.
-// The sums are taken in order, so the result is the same on any number of cores.
 pub fn Model.evaluate(self, detection: Detection) -> Evaluation? {
-  exposures = @exposures(detection)
-  effective_cells = curve.sum(
-    parallel.filled_by(@grid.size, index => effective_cells_in(@grid[index], exposures[index]))
-  )
+  var evaluation = @evaluate_down_to(detection, -negligible)
 
-  if effective_cells.value < least_effective_cells { return none }
-  sighted =
-    curve.sum(parallel.map(@animals, each => each.log_likelihood(@grid, exposures, detection)))
-  Evaluation {
-    log_likelihood: sighted.plus(effective_cells.ln().times(-F64(@animals.size))),
-    effective_cells,
+  // What lies beyond a bell's cutoff adds up to about that cutoff in this many cells. It only
+  // matters if the cameras see very little of the habitat.
+  tail_cells = min(pi / detection.fade(@habitat) + 8.0, F64(@habitat.shares.count()))
+  enough =
+    area_precision * max(evaluation.effective_cells.value, 0.0) / (tail_cells * F64(@traps.size))
+  if enough.ln() < -negligible {
+    evaluation = @evaluate_down_to(detection, max(enough.ln(), log_vanishing))
   }
-}
 
-// The expected number of homes in each cell, laid out like the habitat's shares. That's the chance
-// that each animal seen lives there, plus those that could live there and have been missed.
-pub fn Model.homes(self, habitat: Habitat, detection: Detection, homes_per_cell: F64) -> List<F64> {
-  exposures = @exposures(detection)
-  logs = parallel.map(@animals, each => each.log_likelihood(@grid, exposures, detection).value)
-  blocks = parallel.filled_by(@grid.size, index => {
-    tile = @grid[index]
-    exposed = exposures[index]
-    var block = tile.shares
-    for row in 0..side {
-      for k in 0..side {
-        block[row][k] *= homes_per_cell * (-exposed.expected[row][k]).exp()
-      }
-    }
-
-    for at, each in @animals {
-      each.add_home(tile, exposed, detection, logs[at], edit block)
-    }
-
-    block
-  })
-
-  tiles.join(@grid, blocks, habitat)
+  if evaluation.effective_cells.value < least_effective_cells { none } else { evaluation }
 }

@@ -2,11 +2,12 @@
 import random { Rng }
 import time { Date }
 import ./cameras { Camera, Cameras, Period }
-import ./exposure { Detection }
+import ./exposure { Detection, Exposer, Exposure, Trap }
 import ./habitat { Habitat }
 import ./input { Point }
 import ./shares { Shares }
 import ./survey { History, Sighting, Survey }
+import ./tiles { Block, Tile, side }
 
 pub const first_day = Date { year: 2026, month: 1, day: 1 }
 
@@ -49,7 +50,7 @@ pub fn camera_at(position: Point, days: Int) -> Camera {
   Camera { position, periods: [Period { first: first_day, last }] }
 }
 
-fn any_point(edit rng: Rng, habitat: Habitat) -> Point {
+pub fn any_point(edit rng: Rng, habitat: Habitat) -> Point {
   Point {
     x: habitat.southwest.x + rng.float() * habitat.width(),
     y: habitat.southwest.y + rng.float() * habitat.height(),
@@ -155,4 +156,25 @@ pub fn simulated_survey(
   }
 
   survey_of(cameras, histories)
+}
+
+// Visits each tile that has habitat, with its shares and its exposure.
+pub fn for_each_tile(
+  habitat: Habitat,
+  traps: [Trap],
+  detection: Detection,
+  log_cutoff: F64,
+  visit: fn(Tile, Block, Exposure),
+) {
+  bells = exposure.bells_of(traps, habitat, detection, log_cutoff)
+  var shares = tiles.zeros, exposed = Exposure {}
+  for first_row in 0..habitat.rows by side {
+    var exposer = Exposer(bells, first_row, habitat.columns)
+    for first_column in 0..habitat.columns by side {
+      tile = Tile { first_column, first_row }
+      if not tile.load(habitat, edit shares) { continue }
+      exposer.expose(tile, edit exposed)
+      visit(tile, shares, exposed)
+    }
+  }
 }

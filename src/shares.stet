@@ -58,18 +58,44 @@ pub inline fn Shares.copy_to(self, start: Int, edit into: [F64]) {
   }
 }
 
+pub inline fn Shares.sixteen_from(self, start: Int) -> [F64; 16] {
+  var row = [0.0; 16]
+  match @values {
+    :hundredths(hundredths) => {
+      sixteen = hundredths[start..start + 16]
+      for k in 0..16 { row[k] = fraction_of(sixteen[k]) }
+    }
+    :fractions(fractions) => {
+      sixteen = fractions[start..start + 16]
+      for k in 0..16 { row[k] = sixteen[k] }
+    }
+  }
+
+  row
+}
+
 pub simd fn Shares.list(self) -> List<F64> {
   var fractions = List.filled(@count(), 0.0)
   @copy_to(0, edit fractions)
   fractions
 }
 
-pub fn Shares.has_habitat(self) -> Bool {
-  match @values {
-    :hundredths(hundredths) => hundredths.any(each => each > 0)
-    :fractions(fractions) => fractions.any(each => each > 0.0)
+// The first index from `start` up to `end` that has any habitat.
+pub fn Shares.first_habitat(self, start: Int, end: Int) -> Int? {
+  start + try match @values {
+    :hundredths(hundredths) => hundredths[start..end].find_where(each => each > 0)
+    :fractions(fractions) => fractions[start..end].find_where(each => each > 0.0)
   }
 }
+
+pub fn Shares.last_habitat(self, start: Int, end: Int) -> Int? {
+  start + try match @values {
+    :hundredths(hundredths) => hundredths[start..end].find_last_where(each => each > 0)
+    :fractions(fractions) => fractions[start..end].find_last_where(each => each > 0.0)
+  }
+}
+
+pub fn Shares.has_habitat(self) -> Bool { @first_habitat(0, @count()) is not none }
 
 pub simd fn Shares.sum(self) -> F64 {
   match @values {
