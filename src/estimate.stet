@@ -24,7 +24,7 @@ pub data Estimate {
   rate: Interval,
   range: Interval,
   effective_km2: F64,
-  homes: List<F64>,  // the expected number in each cell of the habitat grid
+  homes: Homes,  // the expected number in each cell of the habitat grid
 }
 
 pub table Declined | reason: Str {
@@ -80,7 +80,7 @@ pub fn Estimate.of(survey: Survey, habitat: Habitat) -> Estimate fails Declined 
       by_range: 1.0,
     })),
     effective_km2,
-    homes: Homes.of(model, best.detection, best.evaluation).list(habitat),
+    homes: Homes.of(model, best.detection, best.evaluation),
   }
 
   // A peak can be so flat that an interval has no end.

@@ -82,7 +82,7 @@ test "the map is the plain one" {
   detection = estimate.detection()
   histories = survey.animals.values()
   logs = histories.map(history => plain.log_likelihood(history, cameras, habitat, detection))
-  for index, homes in estimate.homes {
+  for index, homes in samples.cells_of(estimate.homes, habitat) {
     home = plain.home_at(habitat, index % 35, index / 35)
     var expected =
       estimate.density.best / 100.0 * (-plain.expected_sightings(cameras, home, detection)).exp()
@@ -106,8 +106,9 @@ test "any estimate has room for the animals seen, and a map that adds up to it" 
     expect 0.0 <= interval.low <= interval.best <= interval.high < F64.infinity()
   }
 
-  expect estimate.homes.sum().is_near(estimate.animals.best, 1e-9 * estimate.animals.best)
-  for index, homes in estimate.homes {
+  cells = samples.cells_of(estimate.homes, habitat)
+  expect cells.sum().is_near(estimate.animals.best, 1e-9 * estimate.animals.best)
+  for index, homes in cells {
     expect homes >= 0.0 and (homes == 0.0 or habitat.shares.at(index) > 0.0)
   }
 }

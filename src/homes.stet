@@ -78,46 +78,42 @@ simd fn multiply(downs: [Row], acrosses: [Row], edit sums: Block) {
   }
 }
 
-// Fills in a block for each tile from `start` eastward, with 0 where there's no habitat.
-pub simd fn Homes.fill(self, habitat: Habitat, start: Tile, edit blocks: [Block]) {
-  end = start.first_column + blocks.size * side
+// Passes `visit` each tile that has habitat from `start` up to the column `end`, with its shares
+// and its homes.
+pub inline fn Homes.each_tile(
+  self,
+  habitat: Habitat,
+  start: Tile,
+  end: Int,
+  visit: fn(Tile, Block, Block),
+) {
   var traps = Adder(@traps, start, end), animals = Adder(@animals, start, end)
   var faint = Sweep<Bell>.new(@faint_animals, start, end)
-  var shares = tiles.zeros, expected = tiles.zeros, seen = tiles.zeros
-  for index, edit block in blocks {
-    tile = Tile { ..start, first_column: start.first_column + index * side }
-    if not tile.load(habitat, edit shares) {
-      block = tiles.zeros
-      continue
-    }
-
+  var shares = tiles.zeros, expected = tiles.zeros, homes = tiles.zeros
+  for first_column in start.first_column..end by side {
+    tile = Tile { ..start, first_column }
+    if not tile.load(habitat, edit shares) { continue }
     traps.sum(tile, edit expected)
-    animals.sum(tile, edit seen)
-    for row in 0..side {
-      for k in 0..side {
-        block[row][k] = shares[row][k] * (@per_cell + seen[row][k]) * exp(-expected[row][k])
-      }
-    }
-
+    animals.sum(tile, edit homes)
+    weigh(@per_cell, shares, expected, edit homes)
     faint.move_to(tile, at => @faint_animals[at], (_, _) => {})
-    for each in faint.states {
-      logs = animal.log_weights(each, tile, shares, expected)
-      for row in 0..side {
-        for k in 0..side { block[row][k] += exp(logs[row][k] + each.log_height) }
-      }
+    for each in faint.states { add_faint(each, tile, shares, expected, edit homes) }
+    visit(tile, shares, homes)
+  }
+}
+
+// Turns the sum of the animals' bells into homes.
+simd fn weigh(per_cell: F64, shares: Block, expected: Block, edit homes: Block) {
+  for row in 0..side {
+    for k in 0..side {
+      homes[row][k] = shares[row][k] * (per_cell + homes[row][k]) * exp(-expected[row][k])
     }
   }
 }
 
-// All of the cells, laid out like the habitat's shares.
-pub fn Homes.list(self, habitat: Habitat) -> List<F64> {
-  var cells = List<F64>(), blocks = List.filled(habitat.columns.ceil_div(side), tiles.zeros)
-  for first_row in 0..habitat.rows by side {
-    @fill(habitat, Tile { first_column: 0, first_row }, edit blocks)
-    for row in 0..min(side, habitat.rows - first_row) {
-      for column in 0..habitat.columns { cells.push(blocks[column / side][row][column % side]) }
-    }
+simd fn add_faint(faint: Bell, tile: Tile, shares: Block, expected: Block, edit homes: Block) {
+  logs = animal.log_weights(faint, tile, shares, expected)
+  for row in 0..side {
+    for k in 0..side { homes[row][k] += exp(logs[row][k] + faint.log_height) }
   }
-
-  cells
 }

@@ -13,7 +13,7 @@ test "at any detection, each cell's homes are the plain ones" (seed: u32) {
   per_cell = F64(histories.size) / plain.effective_cells(cameras, habitat, detection)
   logs = histories.map(history => plain.log_likelihood(history, cameras, habitat, detection))
   tolerance = 1e-9 + 1e-13 * logs.sum(log => log.abs())
-  for index, homes in Homes.of(whole, detection, evaluation).list(habitat) {
+  for index, homes in samples.cells_of(Homes.of(whole, detection, evaluation), habitat) {
     share = habitat.shares.at(index)
     if share == 0.0 {
       expect homes == 0.0

@@ -1,5 +1,6 @@
 // The command: it reads the four input files, prints the report and saves the map.
 import cli
+import file_changes
 import io
 import system
 import ./cameras
@@ -8,7 +9,9 @@ import ./estimate { Declined, Estimate }
 import ./habitat { Habitat }
 import ./habitat_file
 import ./input { Mistake }
-import ./map
+import ./homes { Homes }
+import ./map { Squares }
+import ./raster
 import ./report
 import ./survey { Survey }
 
@@ -66,9 +69,52 @@ fn protect_inputs(options: Options, output: cli.File) {
   }
 }
 
-fn save_map(output: cli.File, raster: Str) {
-  io.save_or_print(output.path(), add => add(raster)) catch e {
-    fail Failure.unwritable("the map wasn't saved: {e.unquoted()}")
+// Whether saving to the path puts a new file in its place, as opposed to writing to a pipe, a
+// device or whatever a link leads to.
+fn is_replaced(path: Path) -> Bool {
+  stat = (io.stat_no_follow(path) catch _ { return false }) else return true
+  stat.kind == :file
+}
+
+// The report has to end before the map is saved. The same pass over the cells can serve both where
+// the raster goes to a new file, since that only gets its name afterward.
+fn save_map(
+  output: cli.File,
+  landscape: Habitat,
+  homes: Homes,
+  end_report: fn(Squares) fails Failure,
+) {
+  var has_ended = false
+  if is_replaced(output.path()) {
+    {
+      file_changes.save_by_writer(output.path(), (edit file) => {
+        squares = raster.save(landscape, homes, edit file)
+        has_ended = true
+        end_report(squares)
+      })
+
+      return
+    } catch io.Error(e) {
+      if not has_ended { end_report(Squares.of(landscape, homes)) }
+      has_ended = true
+      if e.reason != :invalid { fail map_not_saved(e) }
+    }
+  }
+
+  if not has_ended { end_report(Squares.of(landscape, homes)) }
+  io.save_or_print(output.path(), add => raster.write(landscape, homes, add)) catch e {
+    fail map_not_saved(e)
+  }
+}
+
+fn map_not_saved(error: io.Error) -> Failure {
+  :unwritable("the map wasn't saved: {error.unquoted()}")
+}
+
+fn print_map(landscape: Habitat, squares: Squares, checked: Survey, estimated: Estimate) {
+  print("\n{map.draw(landscape, squares, checked.cameras)}")
+  for caution in cautions.about(landscape, checked.cameras, estimated.range.best) {
+    print("\nCaution: {caution}.\n")
   }
 }
 
@@ -80,12 +126,16 @@ fn run(options: Options) {
   print(report.totals(checked, landscape))
   estimated = Estimate.of(checked, landscape) catch why { fail Failure.declined(why) }
   print("\n{report.results(estimated)}")
-  print("\n{map.draw(landscape, estimated.homes, checked.cameras)}")
-  for caution in cautions.about(landscape, checked.cameras, estimated.range.best) {
-    print("\nCaution: {caution}.\n")
+  if options.map is some(output) {
+    save_map(
+      output,
+      landscape,
+      estimated.homes,
+      squares => print_map(landscape, squares, checked, estimated),
+    )
+  } else {
+    print_map(landscape, Squares.of(landscape, estimated.homes), checked, estimated)
   }
-
-  if options.map is some(output) { save_map(output, map.raster(landscape, estimated.homes)) }
 }
 
 // Prints the message on standard error, with any control characters escaped, and returns the code.

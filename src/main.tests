@@ -192,6 +192,7 @@ test "a map that can't be saved exits with 3" with scenarios {
   with_survey(() => {
     result = run_command("{command} --map gone/homes.asc")
     expect result.exit_code == 3 and result.stderr.starts_with("leopards: the map wasn't saved")
+    expect result.stdout == expected_report
   })
 }
 

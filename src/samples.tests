@@ -4,7 +4,9 @@ import time { Date }
 import ./cameras { Camera, Cameras, Period }
 import ./exposure { Detection, Exposer, Exposure, Trap }
 import ./habitat { Habitat }
+import ./homes { Homes }
 import ./input { Point }
+import ./model { Model }
 import ./shares { Shares }
 import ./survey { History, Sighting, Survey }
 import ./tiles { Block, Tile, side }
@@ -177,4 +179,46 @@ pub fn for_each_tile(
       visit(tile, shares, exposed)
     }
   }
+}
+
+// The homes in all of the cells, laid out like the habitat's shares.
+pub fn cells_of(homes: Homes, habitat: Habitat) -> List<F64> {
+  var cells = List.filled(habitat.shares.count(), 0.0)
+  for first_row in 0..habitat.rows by side {
+    homes.each_tile(
+      habitat,
+      Tile { first_column: 0, first_row },
+      habitat.columns,
+      (tile, _, block) => {
+        for row in 0..min(side, habitat.rows - first_row) {
+          for k in 0..min(side, habitat.columns - tile.first_column) {
+            cells[(first_row + row) * habitat.columns + tile.first_column + k] = block[row][k]
+          }
+        }
+      },
+    )
+  }
+
+  cells
+}
+
+// The tile's part of a list that's laid out like the habitat's shares.
+pub fn block_of(cells: [F64], habitat: Habitat, tile: Tile) -> Block {
+  var block = tiles.zeros
+  for row in 0..min(side, habitat.rows - tile.first_row) {
+    for k in 0..min(side, habitat.columns - tile.first_column) {
+      block[row][k] = cells[(tile.first_row + row) * habitat.columns + tile.first_column + k]
+    }
+  }
+
+  block
+}
+
+// The homes of one animal that was seen twice, at a camera in the middle of the grid.
+pub fn lone_homes(habitat: Habitat) -> Homes {
+  camera = camera_at(habitat.center(habitat.columns / 2, habitat.rows / 2), 30)
+  survey = survey_of(Map.of_pairs([("ridge", camera)]), [Map.of_pairs([("ridge", 2)])])
+  detection = Detection { rate: 0.1, range: 5000.0 }
+  whole = Model.of(survey, habitat)
+  Homes.of(whole, detection, whole.evaluate(detection) else panic("there's habitat near it"))
 }
