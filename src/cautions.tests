@@ -1,3 +1,4 @@
+import random
 import ./samples
 
 fn cautions_for(habitat: Habitat, column: Int, row: Int, range: F64, days: Int = 30) -> List<Text> {
@@ -27,4 +28,21 @@ test "habitat on any edge within three ranges of a working camera gets a caution
 test "habitat that ends before the grid does gets none" {
   island = samples.country(3, List.filled_by(9, index => F64(Int(index == 4))))
   expect cautions_for(island, 1, 1, 5000.0).is_empty()
+}
+
+test "the edge cells near a camera give the answer that all of them would" (seed: u32) {
+  var rng = random.new(seed)
+  habitat = samples.patchy_country(edit rng)
+  camera = samples.any_point(edit rng, habitat)
+  var least = F64.infinity()
+  for index, share in habitat.shares.list() {
+    (column, row) = (index % habitat.columns, index / habitat.columns)
+    is_inside = 0 < column < habitat.columns - 1 and 0 < row < habitat.rows - 1
+    if not is_inside and share > 0.0 {
+      least = min(least, camera.distance(habitat.center(column, row)))
+    }
+  }
+
+  expect not is_cut_off(habitat, camera, least)
+  expect is_cut_off(habitat, camera, least + each(1e-6, 1e4, 1e300))
 }
