@@ -3,10 +3,12 @@
 import file_changes { Writer }
 import io
 import parallel
+import ./digits { Digits }
 import ./habitat { Habitat }
 import ./homes { Homes }
+import ./line { Line }
 import ./map { Squares }
-import ./tiles { Block, Row, Tile, side }
+import ./tiles { Tile, side }
 
 fn header(habitat: Habitat) -> Text {
   """
@@ -24,37 +26,21 @@ fn header(habitat: Habitat) -> Text {
 const strip_width = 16 * side
 const batch_strips = 12
 
-// Part of a line of the raster. Each cell has a space after it.
-type Line { text: Text = "" }
-
-fn Line.add_cells(edit self, shares: Row, homes: Row, count: Int) {
-  for k in 0..count {
-    if shares[k] == 0.0 { @text.add("-9999 ") } else { @text.add("{homes[k]} ") }
-  }
-}
-
-fn Line.add_no_data(edit self, count: Int) {
-  for _ in 0..count { @text.add("-9999 ") }
-}
-
-fn Line.end(edit self) {
-  _ = @text.pop()
-  @text.push('\n')
-}
-
-type Strip { lines: List<Line> = List.filled(side, Line {}), squares: Squares? = none }
+type Strip { lines: List<Line>, squares: Squares? = none }
 
 fn Strip.render(edit self, habitat: Habitat, homes: Homes, start: Tile) {
   end = min(start.first_column + strip_width, habitat.columns)
   edit lines = @lines
-  for edit line in lines { line.text.clear() }
+  for edit line in lines { line.clear() }
   var squares = Squares.for_band(habitat, start.first_row), column = start.first_column
+  var text = Digits {}
   homes.each_tile(habitat, start, end, (tile, shares, block) => {
     squares.add_tile(tile, shares, block)
+    text.set(shares, block)
     width = min(side, end - tile.first_column)
     for row, edit line in lines {
       line.add_no_data(tile.first_column - column)
-      line.add_cells(shares[row], block[row], width)
+      line.add_cells(text, row, block[row], width)
     }
 
     column = tile.first_column + width
@@ -74,7 +60,12 @@ type Batch { strips_per_band: Int, strips: List<Strip>, row_count: Int = 0 }
 fn Batch.new(habitat: Habitat) -> Batch {
   strips_per_band = habitat.columns.ceil_div(strip_width)
   bands = min(max(batch_strips / strips_per_band, 1), habitat.rows.ceil_div(side))
-  Batch { strips_per_band, strips: List.filled(bands * strips_per_band, Strip {}) }
+  Batch {
+    strips_per_band,
+    strips: List.filled_by(bands * strips_per_band, _ => Strip {
+      lines: List.filled_by(side, _ => Line(min(strip_width, habitat.columns))),
+    }),
+  }
 }
 
 fn Batch.height(self) -> Int { @strips.size / @strips_per_band * side }
@@ -94,7 +85,9 @@ fn Batch.render(edit self, habitat: Habitat, homes: Homes, first_row: Int) {
 
 inline fn Batch.write(self, add: fn([u8]) fails io.Error) {
   for row in 0..@row_count {
-    for strip in @strips.chunk(row / side, @strips_per_band) { add(strip.lines[row % side].text) }
+    for strip in @strips.chunk(row / side, @strips_per_band) {
+      add(strip.lines[row % side].bytes())
+    }
   }
 }
 

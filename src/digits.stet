@@ -1,0 +1,125 @@
+// Works out the text of a tile's numbers with vectors. It's exactly what "{number}" gives, which is
+// the fewest digits that read back as the number. It covers nearly all from 1e-15 up to 1.
+import cpu/simd512
+import ./tiles { Block, side }
+
+const cell_count = side * side
+
+// A number with from 16 to 31 decimal places, of which the last 16 are `middle` and `low`.
+data Decimal {
+  extra_places: F64,  // those beyond 16
+  high: F64,          // the one digit before the middle
+  middle: F64,
+  low: F64,
+  is_sure: Bool,  // if not, the rest means nothing
+}
+
+// A step in the search for the first power of ten that takes `gap` to 1e-16 or more.
+inline fn raised(gap: F64, power: (F64, F64), factor: F64, zeros: F64) -> (F64, F64) {
+  (scale, places) = power
+  if gap * scale < 1e-15 / factor { (scale * factor, places + zeros) } else { power }
+}
+
+// This follows Giulietti's Schubfach. With enough places that floats are from 1 to 10 units apart,
+// the number's rounding interval has at most one multiple of 10. That's the shortest if it's there,
+// and otherwise the nearest whole number is.
+inline fn Decimal.of(number: F64) -> Decimal {
+  power_of_two = F64.from_bits(number.bits() & 0x7ff0_0000_0000_0000)
+  gap = power_of_two * F64.epsilon()
+  coarse = raised(gap, raised(gap, (1.0, 0.0), 1e8, 8.0), 1e4, 4.0)
+  (scale, extra_places) = raised(gap, raised(gap, coarse, 100.0, 2.0), 10.0, 1.0)
+
+  // The scales are exact, and `lost` is what rounding took from the two products.
+  partly = number * scale
+  scaled = partly * 1e16
+  lost = number.mul_add(scale, -partly).mul_add(1e16, partly.mul_add(1e16, -scaled))
+  upper = (scaled * 1e-8).floor()
+  lower = upper.mul_add(-1e8, scaled) + lost
+  (whole, tens) = (lower.round_half_even(), (lower * 0.1).round_half_even() * 10.0)
+  margin = (lower - tens).abs() - 0.5e16 * gap * scale
+  low = if margin < 0.0 { tens } else { whole }
+  high = ((upper + 0.5) * 1e-8).floor()
+
+  // `lower` can be off by 1e-8, so a near tie is unsure. A power of two's interval is lopsided.
+  is_covered = (number >= 1e-15) & (number < 1.0) & (number != power_of_two)
+  is_clear = (margin.abs() > 1e-6) & ((lower - whole).abs() < 0.499_999)
+  is_sure = is_covered & is_clear & (low > 0.0) & (low < 1e8)
+  Decimal { extra_places, high, middle: high.mul_add(-1e8, upper), low, is_sure }
+}
+
+// The low 32 bits of a whole number that isn't negative. Adding 2^52 leaves it in a float's low
+// bits.
+inline fn bits_of(whole: F64) -> u64 { (whole + 4_503_599_627_370_496.0).bits() & 0xffff_ffff }
+
+// A number under 10^8 as a digit in each byte, with the first in the low bits. Each step divides
+// all of the parts at once, by multiplying.
+inline fn eight_digits(number: u64) -> u64 {
+  part = number & 0xffff_ffff
+  high = (part * 109_951_163) >> 40
+  fours = high | ((part -% high * 10_000) <<% 32)
+  hundreds = ((fours *% 10_486) >> 20) & 0x0000_007f_0000_007f
+  pairs = hundreds | ((fours -% hundreds *% 100) <<% 16)
+  tens = ((pairs *% 103) >> 10) & 0x000f_000f_000f_000f
+  tens | ((pairs -% tens *% 10) <<% 8)
+}
+
+// These are bytes of text, with the first in the low bits.
+const zero_point_text: u64 = "0.000000".bytes.load_le64(0)
+const zeros_text: u64 = "00000000".bytes.load_le64(0)
+pub const no_data_text: u64 = "-9999   ".bytes.load_le64(0)
+pub const no_data_size = 5
+
+// A cell's text is its head, overwritten from its offset by its middle and low digits, and cut to
+// its size. If it has an exponent, its first digit is in the second byte, where the point belongs.
+pub data Digits {
+  heads: [u64; cell_count] = [0; cell_count],
+  middles: [u64; cell_count] = [0; cell_count],
+  lows: [u64; cell_count] = [0; cell_count],
+  offsets: [u8; cell_count] = [0; cell_count],
+  sizes: [u8; cell_count] = [0; cell_count],
+  exponents: [u8; cell_count] = [0; cell_count],  // 7 for e-7, 0 for none, or `unsure`
+}
+
+// Marks a cell whose text wasn't worked out.
+pub const unsure: u8 = 255
+
+// The loops are short so that the processor can overlap their passes.
+pub simd fn Digits.set(edit self, shares: Block, homes: Block) {
+  simd512.enable()
+  for row in 0..side {
+    for k in 0..side {
+      decimal = Decimal.of(homes[row][k])
+      @heads[row * side + k] = bits_of(16.0 * decimal.extra_places + decimal.high)
+      @middles[row * side + k] = bits_of(decimal.middle)
+      @lows[row * side + k] = if decimal.is_sure { bits_of(decimal.low) } else { 0 }
+    }
+  }
+
+  for edit middle in @middles { middle = eight_digits(middle) | zeros_text }
+  for edit low in @lows { low = eight_digits(low) }
+  for row in 0..side {
+    for k in 0..side {
+      at = row * side + k
+      (extra, high, low) = ((@heads[at] >> 4) & 15, @heads[at] & 15, @lows[at])
+      (has_exponent, is_blank) = (homes[row][k] < 1e-6, shares[row][k] == 0.0)
+      has_high = u64(high != 0)
+      offset = if has_exponent { 1 + has_high } else { 2 + extra }
+      head = (if has_exponent { zeros_text } else { zero_point_text })
+        | (high <<% Int(8 * ((offset - 1) & 7)))
+      exponent = if low == 0 {
+        u64(unsure)
+      } else if has_exponent {
+        extra + 1 - has_high
+      } else {
+        0
+      }
+
+      size = offset + 16 - u64(low.leading_zeros() >> 3)
+      @heads[at] = if is_blank { no_data_text } else { head }
+      @lows[at] = low | zeros_text
+      @offsets[at] = u8(if is_blank { 8 } else { offset })
+      @sizes[at] = u8(if is_blank { no_data_size } else { size })
+      @exponents[at] = u8(if is_blank { 0 } else { exponent })
+    }
+  }
+}

@@ -1,0 +1,73 @@
+// Part of a line of the raster.
+import hint
+import ./digits { Digits, no_data_size, no_data_text }
+import ./tiles { Row, side }
+
+// No number takes more than this with its sign and its space.
+const max_cell_bytes = 26
+
+// Each cell has a space after it.
+pub type Line { buffer: List<u8>, size: Size = 0 }
+
+pub fn Line.new(max_cells: Int) -> Line {
+  Line { buffer: List.filled(max_cells * max_cell_bytes, 0) }
+}
+
+pub fn Line.bytes(self) -> [u8] { @buffer[..@size] }
+
+pub fn Line.clear(edit self) { @size = 0 }
+
+// Turns the last cell's space into a line feed.
+pub fn Line.end(edit self) { @buffer[@size - 1] = '\n' }
+
+pub fn Line.add_no_data(edit self, count: Int) {
+  for cell in 0..count {
+    @buffer.store_le64(@size + cell * (no_data_size + 1), no_data_text)
+  }
+
+  @size += count * (no_data_size + 1)
+}
+
+// Adds the first `count` cells of a tile's row.
+pub fn Line.add_cells(edit self, text: Digits, row: Int, homes: Row, count: Int) {
+  require 0 <= row < side, 0 <= count <= side
+
+  edit buffer = @buffer[..]
+  var at = @size
+  for k in 0..count {
+    edit cell = buffer[at..at + max_cell_bytes]
+    index = row * side + k
+    (offset, exponent) = (Int(text.offsets[index]), text.exponents[index])
+    if exponent == digits.unsure {
+      at += write_slowly(homes[k], edit cell)
+      continue
+    }
+
+    cell.store_le64(0, text.heads[index])
+    cell.store_le64(offset, text.middles[index])
+    cell.store_le64(offset + 8, text.lows[index])
+    var size = Int(text.sizes[index])
+    if exponent != 0 { size = add_exponent(exponent, size, edit cell) }
+    cell[size] = ' '
+    at += size + 1
+  }
+
+  @size = at
+}
+
+// Returns the cell's new size.
+fn add_exponent(exponent: u8, size: Int, edit cell: [u8]) -> Int {
+  (cell[0], cell[1]) = (cell[1], '.')
+  (cell[size], cell[size + 1], cell[size + 2]) = ('e', '-', '1')
+  last = size + 2 + Int(exponent >= 10)
+  cell[last] = '0' + exponent % 10
+  last + 1
+}
+
+// Returns the size of the number with its space.
+fn write_slowly(number: F64, edit cell: [u8]) -> Int {
+  hint.no_inline()
+  text = "{number} "
+  cell[..text.size].copy_from(text)
+  text.size
+}
