@@ -44,6 +44,45 @@ pub fn Curve.ln(self) -> Curve {
   }
 }
 
+pub fn Curve.minus(self, other: Curve) -> Curve { @plus(other.times(-1.0)) }
+
+// A change in ln(rate) and ln(range).
+pub data Step { rate: F64, range: F64 }
+
+pub fn Step.length(self) -> F64 { @rate.hypot(@range) }
+
+pub fn Step.times(self, factor: F64) -> Step {
+  Step { rate: @rate * factor, range: @range * factor }
+}
+
+pub fn Step.minus(self, other: Step) -> Step {
+  Step { rate: @rate - other.rate, range: @range - other.range }
+}
+
+// How much the second derivatives change the first ones over the step.
+fn Curve.turn_over(self, step: Step) -> Step {
+  Step {
+    rate: @by_rate_twice * step.rate + @by_both * step.range,
+    range: @by_both * step.rate + @by_range_twice * step.range,
+  }
+}
+
+// The curve a small step away, by Taylor's series to the third order. Only the second derivatives
+// of `change` are used, which say how much this curve's change over the step.
+pub fn Curve.moved(self, step: Step, change: Curve) -> Curve {
+  (turn, more) = (@turn_over(step), change.turn_over(step))
+  Curve {
+    value: @value
+      + (@by_rate + turn.rate / 2.0 + more.rate / 6.0) * step.rate
+      + (@by_range + turn.range / 2.0 + more.range / 6.0) * step.range,
+    by_rate: @by_rate + turn.rate + more.rate / 2.0,
+    by_range: @by_range + turn.range + more.range / 2.0,
+    by_rate_twice: @by_rate_twice + change.by_rate_twice,
+    by_both: @by_both + change.by_both,
+    by_range_twice: @by_range_twice + change.by_range_twice,
+  }
+}
+
 pub fn sum(curves: [Curve]) -> Curve {
   var total = Curve { value: 0.0 }
   for curve in curves { total = total.plus(curve) }

@@ -3,6 +3,7 @@
 // A camera at distance d sees the animal rate * exp(-d² / (2 range²)) times a day on average.
 import ./bell { Bell, Factors, Sweep }
 import ./cameras { Cameras }
+import ./curve { Step }
 import ./habitat { Habitat, Spot }
 import ./input { Point }
 import ./tiles { Block, Tile, side, zeros }
@@ -10,6 +11,10 @@ import ./tiles { Block, Tile, side, zeros }
 pub data Detection {
   rate: F64,   // sightings a day by a camera that stands at the animal's home
   range: F64,  // in meters: the standard deviation of the bell curve by which that fades
+}
+
+pub fn Detection.moved(self, step: Step) -> Detection {
+  Detection { rate: @rate * step.rate.exp(), range: @range * step.range.exp() }
 }
 
 // The fade of a camera's bell on this grid.

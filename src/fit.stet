@@ -1,6 +1,7 @@
 // Finds the detection rate and range that make the sightings most likely, by Newton's method on
 // their logs.
-import ./curve { Curve }
+import ./coarse
+import ./curve { Curve, Step }
 import ./exposure { Detection }
 import ./model { Evaluation, Model }
 
@@ -12,13 +13,6 @@ const max_halvings = 30
 const precision = 1e-6
 
 pub data Fit { detection: Detection, evaluation: Evaluation }
-
-// A change in ln(rate) and ln(range).
-data Step { rate: F64, range: F64 }
-
-fn Step.length(self) -> F64 { @rate.hypot(@range) }
-
-fn Step.times(self, factor: F64) -> Step { Step { rate: @rate * factor, range: @range * factor } }
 
 // Minus the second derivatives of the log-likelihood. Its inverse is the fit's covariance.
 data Information { rate: F64, both: F64, range: F64 }
@@ -77,11 +71,7 @@ fn climb(model: Model, from: Fit) -> Fit? {
   lowest = here.value - 1e-12 * (1.0 + here.value.abs())
   var step = uphill(here)
   for _ in 0..max_halvings {
-    detection = Detection {
-      rate: from.detection.rate * step.rate.exp(),
-      range: from.detection.range * step.range.exp(),
-    }
-
+    detection = from.detection.moved(step)
     if model.evaluate(detection) is some(evaluation) and evaluation.log_likelihood.value >= lowest {
       return Fit { detection, evaluation }
     }
@@ -102,16 +92,78 @@ fn first_guess(model: Model, cell_size: F64) -> Detection {
   Detection { rate: sightings / animals / mean_days, range: max(spread, cell_size) }
 }
 
-// Returns none if the likelihood has no peak, as when sightings don't fade with distance.
-pub fn best(model: Model, cell_size: F64) -> Fit? {
-  require model.animals.any(animal => animal.sightings > 1.0)
+// Where the range is too short for its grid, or off a plain hill, the errors of a rough model can
+// lead the steps to another peak.
+fn may_mislead(rough: Model, fit: Fit) -> Bool {
+  fit.detection.range < 2.0 * rough.habitat.cell_size
+    or not Information.of(fit.evaluation.log_likelihood).least_eigenvalue() > 0.0
+}
 
-  detection = first_guess(model, cell_size)
-  var fit = Fit { detection, evaluation: try model.evaluate(detection) }
+fn search(model: Model, start: Detection) -> Fit? {
+  var fit = Fit { detection: start, evaluation: try model.evaluate(start) }
   for _ in 0..max_steps {
+    if model.is_rough and may_mislead(model, fit) { return none }
     if is_peak(fit.evaluation.log_likelihood) { return fit }
     fit = try climb(model, fit)
   }
 
   none
+}
+
+// Whether the coarse grid can be trusted over the step from its peak to the real one. The step has
+// to be small, and smaller still the more that the two likelihoods differ in how they bend.
+fn is_trusted(rough: Curve, real: Curve, step: Step) -> Bool {
+  gap = Information.of(real.minus(rough))
+  mismatch =
+    (gap.rate.abs() + gap.both.abs() + gap.range.abs()) / Information.of(rough).least_eigenvalue()
+  step.length() < 3e-4 and mismatch < 0.05 and step.length() * mismatch < 1e-6
+}
+
+// Searches on a grid that's `scale` times coarser, and corrects the result on the real one. That
+// takes one real evaluation in place of five or more. Returns none if the grids disagree.
+fn search_coarsely(model: Model, start: Detection, scale: Int) -> Fit? {
+  grid = try coarse.grid(model.habitat, scale)
+  rough_model = model.roughly_on(grid)
+  rough = try search(rough_model, start)
+  real = try model.evaluate(rough.detection)
+
+  // A search stops a little short of its peak. Stopping as far short of the real one gives very
+  // nearly the answer of a search on the real grid.
+  shortfall = uphill(rough.evaluation.log_likelihood)
+  step = uphill(real.log_likelihood).minus(shortfall)
+  if not is_trusted(rough.evaluation.log_likelihood, real.log_likelihood, step) { return none }
+  detection = rough.detection.moved(step)
+  rough_there = try rough_model.evaluate(detection)
+  near = real.moved(step, rough.evaluation, rough_there)
+
+  // The step was off by about its square, and one more makes up for that.
+  rest = uphill(near.log_likelihood).minus(shortfall)
+  evaluation = near.moved(rest, rough_there, rough_there)
+  if not rest.length() < precision or not is_peak(evaluation.log_likelihood) { return none }
+  Fit { detection: detection.moved(rest), evaluation }
+}
+
+// The scale of a coarse grid that can still follow the animals' bells, or none if it would save
+// little. An animal's bell is narrower the more often it was seen.
+fn coarse_scale(model: Model, range: F64) -> Int? {
+  sightings = model.animals.sum(animal => animal.sightings)
+  usual_count = model.animals.sum(animal => animal.sightings * animal.sightings) / sightings
+  cells = range / model.habitat.cell_size / max(usual_count, 12.0).sqrt()
+  scale = (1.2 * cells).to_int_clamped(1, max(model.habitat.columns, model.habitat.rows))
+  coarse_cells =
+    coarse.cells_along(model.habitat.columns, scale) * coarse.cells_along(model.habitat.rows, scale)
+  if 3 * coarse_cells < model.habitat.shares.count() { scale } else { none }
+}
+
+// Returns none if the likelihood has no peak, as when sightings don't fade with distance.
+pub fn best(model: Model, cell_size: F64) -> Fit? {
+  require model.animals.any(animal => animal.sightings > 1.0)
+
+  start = first_guess(model, cell_size)
+  if coarse_scale(model, start.range) is some(scale)
+      and search_coarsely(model, start, scale) is some(fit) {
+    return fit
+  }
+
+  search(model, start)
 }

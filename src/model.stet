@@ -7,7 +7,7 @@ import math { pi }
 import parallel
 import ./animal { Animal, Curves, Weight }
 import ./bell { Bell, Factors, Sweep }
-import ./curve { Curve }
+import ./curve { Curve, Step }
 import ./exposure { Detection, Exposer, Exposure, Trap }
 import ./habitat { Habitat, Home }
 import ./survey { Survey }
@@ -15,12 +15,14 @@ import ./tiles { Tile, side }
 
 // A term whose log is this far below a sum's changes only its last digit or two, and is left out.
 pub const negligible = 32.0
+const roughly_negligible = 16.0
 
 pub data Model {
   habitat: read Habitat,
   traps: List<Trap>,
   animals: List<Animal>,
   nearest_homes: List<Home>,  // to each animal's center
+  is_rough: Bool = false,     // whether it may leave out terms that only change the seventh digit
 }
 
 pub fn Model.of(survey: Survey, habitat: Habitat) -> Model {
@@ -30,6 +32,17 @@ pub fn Model.of(survey: Survey, habitat: Habitat) -> Model {
     traps: exposure.traps_of(survey.cameras),
     nearest_homes: parallel.map(animals, each => habitat.home_nearest(each.center)),
     animals,
+  }
+}
+
+// The same survey on a coarse grid, with less care.
+pub fn Model.roughly_on(self, coarse: Habitat) -> Model {
+  Model {
+    habitat: coarse,
+    traps: @traps,
+    animals: @animals,
+    nearest_homes: parallel.map(@animals, each => coarse.home_nearest(each.center)),
+    is_rough: true,
   }
 }
 
@@ -43,6 +56,17 @@ pub data Evaluation {
   log_weights: List<Curve> = [],
 }
 
+// The evaluation a small step away. `start` and `end` are rough ones at the step's two ends.
+pub fn Evaluation.moved(self, step: Step, start: Evaluation, end: Evaluation) -> Evaluation {
+  Evaluation {
+    log_likelihood: @log_likelihood.moved(step, end.log_likelihood.minus(start.log_likelihood)),
+    effective_cells: @effective_cells.moved(step, end.effective_cells.minus(start.effective_cells)),
+    log_weights: List.filled_by(@log_weights.size, index => {
+      @log_weights[index].moved(step, end.log_weights[index].minus(start.log_weights[index]))
+    }),
+  }
+}
+
 // Each animal's bell. No weight is above the bell, and their sum is at least the weight of the
 // nearest home, so the bell is cut off where it's negligible beside that.
 fn Model.animal_bells(self, detection: Detection) -> List<Bell> {
@@ -51,7 +75,7 @@ fn Model.animal_bells(self, detection: Detection) -> List<Bell> {
   parallel.filled_by(@animals.size, index => {
     (whole, home) = (@animals[index].bell(@habitat, detection), @nearest_homes[index])
     least = whole.log_at(home.spot) + home.share.ln() - exposure.roughly_at(home.spot, traps, reach)
-    Bell { ..whole, log_cutoff: least - negligible }
+    Bell { ..whole, log_cutoff: least - if @is_rough { roughly_negligible } else { negligible } }
   })
 }
 
@@ -135,6 +159,11 @@ const area_precision = 2e-12
 
 // Returns none if, with this detection, no camera could see an animal from anywhere in the habitat.
 pub fn Model.evaluate(self, detection: Detection) -> Evaluation? {
+  if @is_rough {
+    rough = @evaluate_down_to(detection, -roughly_negligible)
+    return if rough.log_likelihood.value.is_finite() { rough } else { none }
+  }
+
   var evaluation = @evaluate_down_to(detection, -negligible)
 
   // What lies beyond a bell's cutoff adds up to about that cutoff in this many cells. It only

@@ -1,4 +1,5 @@
 // How much of each cell is habitat. Most grids have at most two decimals, and take a byte a cell.
+import cpu/simd512
 
 type Values = hundredths(List<u8>) | fractions(List<F64>)
 
@@ -26,6 +27,10 @@ pub fn Shares.with_room(count: Int) -> Shares {
 
 pub fn Shares.of_hundredths(take hundredths: List<u8>) -> Shares {
   Shares { values: :hundredths(hundredths) }
+}
+
+pub fn Shares.of_fractions(take fractions: List<F64>) -> Shares {
+  Shares { values: :fractions(fractions) }
 }
 
 pub fn Shares.of(fractions: [F64]) -> Shares {
@@ -72,6 +77,24 @@ pub inline fn Shares.sixteen_from(self, start: Int) -> [F64; 16] {
   }
 
   row
+}
+
+// Adds a multiple of each share from `start` on to one of the sums.
+pub simd fn Shares.add_scaled(self, start: Int, factor: F32, edit sums: [F32]) {
+  simd512.enable()
+  match @values {
+    :hundredths(hundredths) => {
+      each_factor = factor / 100.0
+      for k, each in hundredths[start..start + sums.size] {
+        sums[k] = F32(each).mul_add(each_factor, sums[k])
+      }
+    }
+    :fractions(fractions) => {
+      for k, each in fractions[start..start + sums.size] {
+        sums[k] = F32(each).mul_add(factor, sums[k])
+      }
+    }
+  }
 }
 
 pub simd fn Shares.list(self) -> List<F64> {
