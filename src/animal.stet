@@ -8,6 +8,7 @@
 // That sum is the same in every cell but for a bell around the mean position of its sightings. So a
 // cell's *weight* for the animal is that bell times the cell's share of habitat times the chance of
 // never being seen from there.
+import hint
 import ./bell { Bell, Factors }
 import ./cameras { Cameras }
 import ./curve { Curve }
@@ -141,6 +142,7 @@ pub simd fn divide_shares(
   edit missed: Missed,
   edit seen: Curves,
 ) {
+  hint.no_inline()
   var sums = seen
   for row in 0..side {
     var values = [0.0; side]
@@ -202,6 +204,7 @@ pub fn Weight.ln(self) -> Curve { @sum.ln().plus(Curve { value: @log_unit }) }
 
 // The tile's weight for a faint animal. Its bell goes into the exponent, beside the exposure.
 pub simd fn weigh_faint(animal: Bell, tile: Tile, shares: Block, exposure: Exposure) -> Weight {
+  hint.no_inline()
   logs = log_weights(animal, tile, shares, exposure.expected)
   log_unit = tiles.largest(logs)
   var missed = blank_missed()

@@ -18,6 +18,18 @@ pub data Bell {
 
 pub fn Bell.log_at(self, spot: Spot) -> F64 { @log_height - @fade * @center.square_to(spot) }
 
+// How far the log is above the cutoff, at its highest between two rows.
+pub fn Bell.room_in_rows(self, top: F64, bottom: F64) -> F64 {
+  gap = gap_between(@center.row, top, bottom)
+  @log_height - @log_cutoff - @fade * gap * gap
+}
+
+// How far a position is outside a stretch. It has no branch, which would be hard to predict.
+fn gap_between(position: F64, low: F64, high: F64) -> F64 {
+  (below, above) = (low - position, position - high)
+  0.5 * ((below + below.abs()) + (above + above.abs()))
+}
+
 // The logs of a bell's factors along one side of a tile, for a height of 1.
 pub inline fn log_factors(first: Int, center: F64, fade: F64) -> Row {
   start = F64(first) - center
@@ -79,12 +91,11 @@ pub fn Sweep.new<T>(bells: [Bell], start: Tile, end: Int) -> Sweep<T> {
   (top, west, east) = (F64(start.first_row), F64(start.first_column), F64(end - 1))
   var waiting = List<Span>()
   for index, bell in bells {
-    gap = max(max(top - bell.center.row, bell.center.row - top - F64(side - 1)), 0.0)
-    room = bell.log_height - bell.log_cutoff - bell.fade * gap * gap
-    if not room >= 0.0 { continue }
+    room = bell.room_in_rows(top, top + F64(side - 1))
+    gap = gap_between(bell.center.column, west, east)
+    if not bell.fade * gap * gap <= room { continue }
     reach = (room / bell.fade).sqrt()
     (first, last) = (bell.center.column - reach, bell.center.column + reach)
-    if last < west or first > east { continue }
     waiting.push(Span {
       bell: index,
       first: first.to_int_clamped(start.first_column, end),

@@ -1,6 +1,7 @@
 // How exposed a home is to the cameras: how often its animal should be seen in the whole survey.
 //
 // A camera at distance d sees the animal rate * exp(-d² / (2 range²)) times a day on average.
+import hint
 import ./bell { Bell, Factors, Sweep }
 import ./cameras { Cameras }
 import ./curve { Step }
@@ -51,7 +52,7 @@ pub fn bells_of(
 }
 
 // A rough exposure leaves out each trap whose log is below this.
-const rough_cutoff = -8.0
+const rough_cutoff = -4.0
 
 // Beyond this many cells, every trap is left out of a rough exposure.
 pub fn rough_reach(traps: [Bell]) -> F64 {
@@ -77,27 +78,39 @@ pub data Exposure {
   bend: Block = zeros,      // its second derivative by ln(range)
 }
 
+// The cameras are multiplied this many at a time, so that their factors stay in the fastest cache.
+const group_size = 24
+
 // Works out the exposure of a band's tiles, from west to east.
-pub type Exposer { traps: [Bell], downs: Sweep<Factors>, acrosses: List<Factors> = [] }
+pub type Exposer { traps: [Bell], downs: Sweep<Factors>, acrosses: [Factors; group_size] }
 
 pub fn Exposer.new(traps: [Bell], first_row: Int, columns: Int) -> Exposer {
-  Exposer { traps, downs: Sweep.new(traps, Tile { first_column: 0, first_row }, columns) }
+  Exposer {
+    traps,
+    downs: Sweep.new(traps, Tile { first_column: 0, first_row }, columns),
+    acrosses: [Factors { value: zeros[0], slope: zeros[0], half_bend: zeros[0] }; group_size],
+  }
 }
 
 pub fn Exposer.may_reach(self, tile: Tile) -> Bool { @downs.may_reach(tile) }
 
 pub simd fn Exposer.expose(edit self, tile: Tile, edit exposure: Exposure) {
+  hint.no_inline()
   traps = @traps
   @downs.move_to(tile, index => traps[index].down(tile), (_, _) => {})
-  @acrosses.clear()
-  for span in @downs.spans { @acrosses.push(traps[span.bell].across(tile)) }
-  multiply(@downs.states, @acrosses, edit exposure)
+  exposure = Exposure {}
+  for first in 0..@downs.spans.size by group_size {
+    end = min(first + group_size, @downs.spans.size)
+    for at, span in @downs.spans[first..end] { @acrosses[at] = traps[span.bell].across(tile) }
+    add_product(@downs.states[first..end], @acrosses[..end - first], edit exposure)
+  }
 }
 
 // The matrix product over cameras. Two rows at a time fill the processor's registers.
-simd fn multiply(downs: [Factors], acrosses: [Factors], edit exposure: Exposure) {
+simd fn add_product(downs: [Factors], acrosses: [Factors], edit exposure: Exposure) {
   require downs.size == acrosses.size
 
+  hint.no_inline()
   for first_row in 0..side by 2 {
     var expected = [[0.0; side]; 2], slope = [[0.0; side]; 2], half_bend = [[0.0; side]; 2]
     for index, across in acrosses {
@@ -108,8 +121,8 @@ simd fn multiply(downs: [Factors], acrosses: [Factors], edit exposure: Exposure)
         for k in 0..side {
           // The derivatives follow the product rule.
           expected[r][k] = across.value[k].mul_add(y_value, expected[r][k])
-          slope[r][k] =
-            across.value[k].mul_add(y_slope, across.slope[k].mul_add(y_value, slope[r][k]))
+          slope[r][k] = across.slope[k].mul_add(y_value, slope[r][k])
+          slope[r][k] = across.value[k].mul_add(y_slope, slope[r][k])
           half_bend[r][k] = across.half_bend[k].mul_add(y_value, half_bend[r][k])
           half_bend[r][k] = across.slope[k].mul_add(y_slope, half_bend[r][k])
           half_bend[r][k] = across.value[k].mul_add(y_half_bend, half_bend[r][k])
@@ -118,9 +131,12 @@ simd fn multiply(downs: [Factors], acrosses: [Factors], edit exposure: Exposure)
     }
 
     for r in 0..2 {
-      exposure.expected[first_row + r] = expected[r]
-      exposure.slope[first_row + r] = slope[r]
-      for k in 0..side { exposure.bend[first_row + r][k] = 2.0 * half_bend[r][k] }
+      row = first_row + r
+      for k in 0..side {
+        exposure.expected[row][k] += expected[r][k]
+        exposure.slope[row][k] += slope[r][k]
+        exposure.bend[row][k] += 2.0 * half_bend[r][k]
+      }
     }
   }
 }

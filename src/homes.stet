@@ -1,5 +1,6 @@
 // The expected number of homes in each cell. That's the chance that each animal seen lives there,
 // plus those that could live there and have been missed.
+import hint
 import ./bell { Bell, Sweep }
 import ./exponential { exp }
 import ./exposure { Detection }
@@ -39,6 +40,17 @@ pub fn Homes.of(model: Model, detection: Detection, evaluation: Evaluation) -> H
   Homes { per_cell, traps, animals, faint_animals }
 }
 
+// The same homes for these rows only, which makes a sweep of a few tiles quicker to start.
+pub fn Homes.for_rows(self, first_row: Int, end_row: Int) -> Homes {
+  (top, bottom) = (F64(first_row), F64(end_row - 1))
+  Homes {
+    per_cell: @per_cell,
+    traps: @traps.filter(each => each.room_in_rows(top, bottom) >= 0.0),
+    animals: @animals.filter(each => each.room_in_rows(top, bottom) >= 0.0),
+    faint_animals: @faint_animals,
+  }
+}
+
 // Adds up bells over a band's tiles, from west to east.
 type Adder { bells: [Bell], downs: Sweep<Row>, acrosses: List<Row> = [] }
 
@@ -54,17 +66,19 @@ simd fn Adder.sum(edit self, tile: Tile, edit sums: Block) {
     (_, _) => {},
   )
 
-  @acrosses.clear()
-  for span in @downs.spans {
-    @acrosses.push(bell.factors(bells[span.bell].logs_across(tile), 0.0))
+  count = @downs.spans.size
+  @acrosses.grow_to(count, tiles.zeros[0])
+  for at, edit across in @acrosses[..count] {
+    across = bell.factors(bells[@downs.spans[at].bell].logs_across(tile), 0.0)
   }
 
-  multiply(@downs.states, @acrosses, edit sums)
+  multiply(@downs.states, @acrosses[..count], edit sums)
 }
 
 simd fn multiply(downs: [Row], acrosses: [Row], edit sums: Block) {
   require downs.size == acrosses.size
 
+  hint.no_inline()
   for first_row in 0..side by 4 {
     var rows = [[0.0; side]; 4]
     for index, across in acrosses {
@@ -74,7 +88,9 @@ simd fn multiply(downs: [Row], acrosses: [Row], edit sums: Block) {
       }
     }
 
-    for r in 0..4 { sums[first_row + r] = rows[r] }
+    for r in 0..4 {
+      for k in 0..side { sums[first_row + r][k] = rows[r][k] }
+    }
   }
 }
 

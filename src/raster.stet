@@ -75,8 +75,9 @@ fn Batch.strip_count(self) -> Int { @row_count.ceil_div(side) * @strips_per_band
 fn Batch.render(edit self, habitat: Habitat, homes: Homes, first_row: Int) {
   @row_count = min(@height(), habitat.rows - first_row)
   (per_band, count) = (@strips_per_band, @strip_count())
+  near = homes.for_rows(first_row, first_row + @row_count.round_up(side))
   @strips[..count].parallel_each((index, edit strip) => {
-    strip.render(habitat, homes, Tile {
+    strip.render(habitat, near, Tile {
       first_column: index % per_band * strip_width,
       first_row: first_row + index / per_band * side,
     })

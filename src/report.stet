@@ -10,6 +10,14 @@ pub fn rounded(number: F64) -> Text {
   number.to_fixed((2.0 - number.log10().floor()).to_int_clamped(0, 100))
 }
 
+// Shares with two decimals can add up to a tie, such as 1234.5, which a sum's last bit decides.
+// That goes by the sum in the file's order, so that it doesn't depend on how the shares are kept.
+fn area_text(habitat: Habitat) -> Text {
+  km2 = habitat.area_km2()
+  if rounded(km2 * (1.0 - 1e-8)) == rounded(km2 * (1.0 + 1e-8)) { return rounded(km2) }
+  rounded(habitat.shares.sum_in_order() * habitat.cell_km2())
+}
+
 pub fn totals(survey: Survey, habitat: Habitat) -> Text {
   var animals: List<List<Text>> = [["Animal", "Sightings", "Cameras"]]
   for name in survey.animals.keys().sorted() {
@@ -24,7 +32,7 @@ pub fn totals(survey: Survey, habitat: Habitat) -> Text {
     ["Seen in two places or more", "{survey.moved_count()}"],
     ["Cameras", "{survey.cameras.size}"],
     ["Working camera-days", "{days}"],
-    ["Habitat, km²", rounded(habitat.area_km2())],
+    ["Habitat, km²", area_text(habitat)],
   ]
 
   unicode.format_table(animals, [:left, :right, :right])

@@ -1,4 +1,6 @@
 // How much of each cell is habitat. Most grids have at most two decimals, and take a byte a cell.
+import hint
+import math
 import cpu/simd512
 
 type Values = hundredths(List<u8>) | fractions(List<F64>)
@@ -63,20 +65,29 @@ pub inline fn Shares.copy_to(self, start: Int, edit into: [F64]) {
   }
 }
 
-pub inline fn Shares.sixteen_from(self, start: Int) -> [F64; 16] {
-  var row = [0.0; 16]
+// Fills in rows of 16 shares, which start `stride` apart.
+pub simd fn Shares.copy_rows(self, start: Int, stride: Int, edit rows: [[F64; 16]]) {
+  hint.no_inline()
   match @values {
     :hundredths(hundredths) => {
-      sixteen = hundredths[start..start + 16]
-      for k in 0..16 { row[k] = fraction_of(sixteen[k]) }
+      for index, edit row in rows {
+        at = start + index * stride
+        sixteen = hundredths[at..at + 16]
+        var bytes = [u8(0); 16]
+        for k in 0..16 { bytes[k] = sixteen[k] }
+        for k in 0..16 { row[k] = fraction_of(bytes[k]) }
+
+        // The processor doesn't look ahead in this many rows by itself.
+        hundredths.prefetch(at + 96)
+      }
     }
     :fractions(fractions) => {
-      sixteen = fractions[start..start + 16]
-      for k in 0..16 { row[k] = sixteen[k] }
+      for index, edit row in rows {
+        at = start + index * stride
+        row[..].copy_from(fractions[at..at + 16])
+      }
     }
   }
-
-  row
 }
 
 // Adds a multiple of each share from `start` on to one of the sums.
@@ -122,9 +133,25 @@ pub fn Shares.has_habitat(self) -> Bool { @first_habitat(0, @count()) is not non
 
 pub simd fn Shares.sum(self) -> F64 {
   match @values {
-    :hundredths(hundredths) => hundredths.sum(each => fraction_of(each))
-    :fractions(fractions) => fractions.sum()
+    :hundredths(hundredths) => {
+      var total = 0
+      for part in hundredths.chunks(1 << 16) {
+        var subtotal: u32 = 0
+        for each in part { subtotal +%= u32(each) }  // A part is too short for this to wrap.
+        total += subtotal
+      }
+
+      F64(total) / 100.0
+    }
+    :fractions(fractions) => math.sum(fractions)
   }
+}
+
+// This is many times slower, and rounds a little differently.
+pub fn Shares.sum_in_order(self) -> F64 {
+  var total = 0.0
+  for index in 0..@count() { total += @at(index) }
+  total
 }
 
 pub fn Shares.push(edit self, share: F64) {

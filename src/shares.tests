@@ -19,7 +19,9 @@ test "joined shares are the two lists, whichever way each is kept" (
   var shares = Shares.of(one)
   shares.append(Shares.of(other))
   both = one + other
-  expect shares.list() == both and shares.count() == both.size and shares.sum() == both.sum()
+  expect shares.list() == both and shares.count() == both.size
+  expect shares.sum_in_order() == both.sum()
+    and shares.sum().is_near(both.sum(), 1e-12 * both.sum())
   expect shares.has_habitat() == both.any(share => share > 0.0)
   for index, share in both { expect shares.at(index) == share }
 }

@@ -21,9 +21,7 @@ pub simd fn Tile.load(self, habitat: Habitat, edit shares: Block) -> Bool {
   height = min(side, habitat.rows - @first_row)
   first = @first_row * habitat.columns + @first_column
   if width == side and height == side {
-    for row in 0..side {
-      shares[row] = habitat.shares.sixteen_from(first + row * habitat.columns)
-    }
+    habitat.shares.copy_rows(first, habitat.columns, edit shares[..])
   } else {
     shares = zeros
     for row in 0..height {
