@@ -104,7 +104,7 @@ pub data Curves {
   by_range_twice: Row = zeros[0],
 }
 
-pub simd fn Curves.total(self) -> Curve {
+pub inline fn Curves.total(self) -> Curve {
   Curve {
     value: tiles.total(@value),
     by_rate: tiles.total(@by_rate),
@@ -178,14 +178,16 @@ inline fn Curves.add_product(edit self, k: Int, curves: Curves, factors: Factors
   @by_range_twice[k] = curves.value[k].mul_add(2.0 * half_bend, @by_range_twice[k])
 }
 
-// Adds the tile's weights, column by column.
-pub inline fn Curves.add_weights(edit self, missed: Missed, across: Factors, down: Factors) {
-  var columns = Curves {}
+// The sum of a tile's weights, for the bell that has these factors.
+pub simd fn weigh(missed: Missed, across: Factors, down: Factors) -> Curve {
+  hint.no_inline()
+  var columns = Curves {}, sums = Curves {}
   for row in 0..side {
     for k in 0..side { columns.add_product(k, missed[row], down, row) }
   }
 
-  for k in 0..side { @add_product(k, columns, across, k) }
+  for k in 0..side { sums.add_product(k, columns, across, k) }
+  sums.total()
 }
 
 // A sum of weights, which is `sum * exp(log_unit)` so that it can't underflow.
@@ -217,13 +219,7 @@ pub simd fn weigh_faint(animal: Bell, tile: Tile, shares: Block, exposure: Expos
     missed[row].set_missed(values, exposure, row)
   }
 
-  var sums = Curves {}
   ones = [1.0; side]
-  sums.add_weights(
-    missed,
-    Factors.of(ones, animal.logs_across(tile)),
-    Factors.of(ones, animal.logs_down(tile)),
-  )
-
-  Weight { log_unit, sum: sums.total() }
+  across = Factors.of(ones, animal.logs_across(tile))
+  Weight { log_unit, sum: weigh(missed, across, Factors.of(ones, animal.logs_down(tile))) }
 }

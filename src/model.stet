@@ -83,11 +83,7 @@ fn Model.animal_bells(self, detection: Detection) -> List<Bell> {
 data Sums { effective_cells: Curve, weights: List<(Int, Weight)> }
 
 // An animal that's being weighed along a band.
-data Weighing { down: Factors, sums: Curves = Curves {}, faint: Weight = Weight {} }
-
-simd fn Weighing.total(self, bell: Bell) -> Weight {
-  if animal.is_faint(bell) { @faint } else { Weight { log_unit: 0.0, sum: @sums.total() } }
-}
+data Weighing { down: Factors, weight: Weight }
 
 simd fn sum_band(habitat: Habitat, first_row: Int, traps: [Bell], animals: [Bell]) -> Sums {
   var exposer = Exposer(traps, first_row, habitat.columns)
@@ -102,25 +98,24 @@ simd fn sum_band(habitat: Habitat, first_row: Int, traps: [Bell], animals: [Bell
     animal.divide_shares(shares, exposed, edit missed, edit seen)
     sweep.move_to(
       tile,
-      index => Weighing { down: animals[index].down(tile) },
-      (index, done) => weights.push((index, done.total(animals[index]))),
+      index => Weighing { down: animals[index].down(tile), weight: Weight {} },
+      (index, done) => weights.push((index, done.weight)),
     )
 
     for at in 0..sweep.spans.size {
       each = animals[sweep.spans[at].bell]
       edit weighing = sweep.states[at]
-      if animal.is_faint(each) {
-        weighing.faint = weighing.faint.plus(animal.weigh_faint(each, tile, shares, exposed))
-      } else {
-        weighing.sums.add_weights(missed, each.across(tile), weighing.down)
-      }
+      weighing.weight = weighing.weight.plus(
+        if animal.is_faint(each) {
+          animal.weigh_faint(each, tile, shares, exposed)
+        } else {
+          Weight { log_unit: 0.0, sum: animal.weigh(missed, each.across(tile), weighing.down) }
+        }
+      )
     }
   }
 
-  for at, span in sweep.spans {
-    weights.push((span.bell, sweep.states[at].total(animals[span.bell])))
-  }
-
+  for at, span in sweep.spans { weights.push((span.bell, sweep.states[at].weight)) }
   Sums { effective_cells: seen.total(), weights }
 }
 
