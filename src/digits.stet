@@ -51,16 +51,25 @@ inline fn Decimal.of(number: F64) -> Decimal {
 // bits.
 inline fn bits_of(whole: F64) -> u64 { (whole + 4_503_599_627_370_496.0).bits() & 0xffff_ffff }
 
-// A number under 10^8 as a digit in each byte, with the first in the low bits. Each step divides
-// all of the parts at once, by multiplying.
-inline fn eight_digits(number: u64) -> u64 {
-  part = number & 0xffff_ffff
-  high = (part * 109_951_163) >> 40
-  fours = high | ((part -% high * 10_000) <<% 32)
-  hundreds = ((fours *% 10_486) >> 20) & 0x0000_007f_0000_007f
-  pairs = hundreds | ((fours -% hundreds *% 100) <<% 16)
-  tens = ((pairs *% 103) >> 10) & 0x000f_000f_000f_000f
-  tens | ((pairs -% tens *% 10) <<% 8)
+// A whole number under 10^8 as its first and last four digits, in the low and high halves.
+inline fn halves_of(whole: F64) -> u64 {
+  first = ((whole + 0.5) * 1e-4).floor()
+  bits_of(first) | (bits_of(first.mul_add(-1e4, whole)) <<% 32)
+}
+
+// Turns each 32-bit number under 10^4 into its four digits. It divides by multiplying.
+inline fn spell_out(edit bytes: [u8; 16 * cell_count]) {
+  for at in 0..4 * cell_count {
+    number = bytes.load_le32(4 * at) & 0x3fff
+    hundreds = (number * 5243) >> 19
+    bytes.store_le32(4 * at, hundreds | ((number -% hundreds * 100) <<% 16))
+  }
+
+  for at in 0..8 * cell_count {
+    pair = bytes.load_le16(2 * at) & 0x7f
+    tens = (pair * 103) >> 10
+    bytes.store_le16(2 * at, tens | ((pair -% tens * 10) <<% 8) | 0x3030)
+  }
 }
 
 // These are bytes of text, with the first in the low bits.
@@ -73,12 +82,15 @@ pub const no_data_size = 5
 // its size. If it has an exponent, its first digit is in the second byte, where the point belongs.
 pub data Digits {
   heads: [u64; cell_count] = [0; cell_count],
-  middles: [u64; cell_count] = [0; cell_count],
-  lows: [u64; cell_count] = [0; cell_count],
+  tails: [u8; 16 * cell_count] = [0; 16 * cell_count],  // all the middles, and then the lows
   offsets: [u8; cell_count] = [0; cell_count],
   sizes: [u8; cell_count] = [0; cell_count],
   exponents: [u8; cell_count] = [0; cell_count],  // 7 for e-7, 0 for none, or `unsure`
 }
+
+pub inline fn middle_at(cell: Int) -> Int { 8 * cell }
+
+pub inline fn low_at(cell: Int) -> Int { 8 * (cell_count + cell) }
 
 // Marks a cell whose text wasn't worked out.
 pub const unsure: u8 = 255
@@ -90,17 +102,20 @@ pub simd fn Digits.set(edit self, shares: Block, homes: Block) {
     for k in 0..side {
       decimal = Decimal.of(homes[row][k])
       @heads[row * side + k] = bits_of(16.0 * decimal.extra_places + decimal.high)
-      @middles[row * side + k] = bits_of(decimal.middle)
-      @lows[row * side + k] = if decimal.is_sure { bits_of(decimal.low) } else { 0 }
+      @tails.store_le64(middle_at(row * side + k), halves_of(decimal.middle))
+      @tails.store_le64(
+        low_at(row * side + k),
+        if decimal.is_sure { halves_of(decimal.low) } else { 0 },
+      )
     }
   }
 
-  for edit middle in @middles { middle = eight_digits(middle) | zeros_text }
-  for edit low in @lows { low = eight_digits(low) }
+  spell_out(edit @tails)
   for row in 0..side {
     for k in 0..side {
       at = row * side + k
-      (extra, high, low) = ((@heads[at] >> 4) & 15, @heads[at] & 15, @lows[at])
+      (extra, high) = ((@heads[at] >> 4) & 15, @heads[at] & 15)
+      low = @tails.load_le64(low_at(at)) ^ zeros_text
       (has_exponent, is_blank) = (homes[row][k] < 1e-6, shares[row][k] == 0.0)
       has_high = u64(high != 0)
       offset = if has_exponent { 1 + has_high } else { 2 + extra }
@@ -116,7 +131,6 @@ pub simd fn Digits.set(edit self, shares: Block, homes: Block) {
 
       size = offset + 16 - u64(low.leading_zeros() >> 3)
       @heads[at] = if is_blank { no_data_text } else { head }
-      @lows[at] = low | zeros_text
       @offsets[at] = u8(if is_blank { 8 } else { offset })
       @sizes[at] = u8(if is_blank { no_data_size } else { size })
       @exponents[at] = u8(if is_blank { 0 } else { exponent })

@@ -44,8 +44,8 @@ pub fn Line.add_cells(edit self, text: Digits, row: Int, homes: Row, count: Int)
     }
 
     cell.store_le64(0, text.heads[index])
-    cell.store_le64(offset, text.middles[index])
-    cell.store_le64(offset + 8, text.lows[index])
+    cell.store_le64(offset, text.tails.load_le64(digits.middle_at(index)))
+    cell.store_le64(offset + 8, text.tails.load_le64(digits.low_at(index)))
     var size = Int(text.sizes[index])
     if exponent != 0 { size = add_exponent(exponent, size, edit cell) }
     cell[size] = ' '
