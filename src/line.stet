@@ -4,36 +4,38 @@ import ./digits { Digits, no_data_size, no_data_text }
 import ./tiles { Row, side }
 
 // No number takes more than this with its sign and its space.
-const max_cell_bytes = 26
+pub const max_cell_bytes = 26
 
-// Each cell has a space after it.
-pub type Line { buffer: List<u8>, size: Size = 0 }
+// Where the line is in a buffer that it shares with others. Each cell has a space after it.
+pub type Line { start: Size, end: Size }
 
-pub fn Line.new(max_cells: Int) -> Line {
-  Line { buffer: List.filled(max_cells * max_cell_bytes, 0) }
-}
+pub fn Line.new(start: Size) -> Line { Line { start, end: start } }
 
-pub fn Line.bytes(self) -> [u8] { @buffer[..@size] }
-
-pub fn Line.clear(edit self) { @size = 0 }
+pub fn Line.bytes(self, buffer: [u8]) -> [u8] { buffer[@start..@end] }
 
 // Turns the last cell's space into a line feed.
-pub fn Line.end(edit self) { @buffer[@size - 1] = '\n' }
+pub fn Line.finish(self, edit buffer: [u8]) { buffer[@end - 1] = '\n' }
 
-pub fn Line.add_no_data(edit self, count: Int) {
+pub fn Line.add_no_data(edit self, count: Int, edit buffer: [u8]) {
   for cell in 0..count {
-    @buffer.store_le64(@size + cell * (no_data_size + 1), no_data_text)
+    buffer.store_le64(@end + cell * (no_data_size + 1), no_data_text)
   }
 
-  @size += count * (no_data_size + 1)
+  @end += count * (no_data_size + 1)
 }
 
 // Adds the first `count` cells of a tile's row.
-pub fn Line.add_cells(edit self, text: Digits, row: Int, homes: Row, count: Int) {
+pub fn Line.add_cells(
+  edit self,
+  text: Digits,
+  row: Int,
+  homes: Row,
+  count: Int,
+  edit buffer: [u8],
+) {
   require 0 <= row < side, 0 <= count <= side
 
-  edit buffer = @buffer[..]
-  var at = @size
+  var at = @end
   for k in 0..count {
     edit cell = buffer[at..at + max_cell_bytes]
     index = row * side + k
@@ -52,7 +54,7 @@ pub fn Line.add_cells(edit self, text: Digits, row: Int, homes: Row, count: Int)
     at += size + 1
   }
 
-  @size = at
+  @end = at
 }
 
 // Returns the cell's new size.

@@ -1,25 +1,26 @@
 import random
 
-fn Line.add_numbers(edit self, shares: Row, homes: Row, count: Int) {
+fn Line.add_numbers(edit self, shares: Row, homes: Row, count: Int, edit buffer: [u8]) {
   var text = Digits {}
   text.set([shares; side], [homes; side])
-  @add_cells(text, 3, homes, count)
+  @add_cells(text, 3, homes, count, edit buffer)
 }
 
 fn expect_plain_text(numbers: Row) {
-  var line = Line(side)
-  line.add_numbers([1.0; side], numbers, side)
-  expect line.bytes().utf8() == numbers.map(number => "{number} ").join("")
+  var line = Line(0), buffer = [u8(0); side * max_cell_bytes]
+  line.add_numbers([1.0; side], numbers, side, edit buffer)
+  expect line.bytes(buffer).utf8() == numbers.map(number => "{number} ").join("")
 }
 
 test "a line has numbers, and no data where there's no habitat" {
-  var shares = [0.5; side], homes = [0.0; side], line = Line(8)
+  var shares = [0.5; side], homes = [0.0; side]
+  var line = Line(5), buffer = [u8(0); 5 + 8 * max_cell_bytes]
   homes[..6].copy_from([0.25, 0.7, 1.5, 0.0, 1e-30, 0.000_375_678_326_786_418_7])
   shares[1] = 0.0
-  line.add_numbers(shares, homes, 6)
-  line.add_no_data(2)
-  line.end()
-  expect line.bytes().utf8() == "0.25 -9999 1.5 0 1e-30 0.0003756783267864187 -9999 -9999\n"
+  line.add_numbers(shares, homes, 6, edit buffer)
+  line.add_no_data(2, edit buffer)
+  line.finish(edit buffer)
+  expect line.bytes(buffer).utf8() == "0.25 -9999 1.5 0 1e-30 0.0003756783267864187 -9999 -9999\n"
 }
 
 test "a number of any size is written as the library writes it" (seed: u32) {

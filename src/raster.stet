@@ -6,7 +6,7 @@ import parallel
 import ./digits { Digits }
 import ./habitat { Habitat }
 import ./homes { Homes }
-import ./line { Line }
+import ./line { Line, max_cell_bytes }
 import ./map { Squares }
 import ./tiles { Tile, side }
 
@@ -26,68 +26,77 @@ fn header(habitat: Habitat) -> Text {
 const strip_width = 16 * side
 const batch_strips = 12
 
-type Strip { lines: List<Line>, squares: Squares? = none }
+type Strip { lines: [Line; side], squares: Squares }
 
-fn Strip.render(edit self, habitat: Habitat, homes: Homes, start: Tile) {
+fn Strip.render(habitat: Habitat, homes: Homes, start: Tile, edit buffer: [u8]) -> Strip {
   end = min(start.first_column + strip_width, habitat.columns)
-  edit lines = @lines
-  for edit line in lines { line.clear() }
+  var lines = [Line(0); side]
+  for row in 0..side { lines[row] = Line(row * (buffer.size / side)) }
   var squares = Squares.for_band(habitat, start.first_row), column = start.first_column
   var text = Digits {}
   homes.each_tile(habitat, start, end, (tile, shares, block) => {
     squares.add_tile(tile, shares, block)
     text.set(shares, block)
     width = min(side, end - tile.first_column)
-    for row, edit line in lines {
-      line.add_no_data(tile.first_column - column)
-      line.add_cells(text, row, block[row], width)
+    for row, edit line in lines[..] {
+      line.add_no_data(tile.first_column - column, edit buffer)
+      line.add_cells(text, row, block[row], width, edit buffer)
     }
 
     column = tile.first_column + width
   })
 
-  for edit line in lines {
-    line.add_no_data(end - column)
-    if end == habitat.columns { line.end() }
+  for edit line in lines[..] {
+    line.add_no_data(end - column, edit buffer)
+    if end == habitat.columns { line.finish(edit buffer) }
   }
 
-  @squares = squares
+  Strip { lines, squares }
 }
 
-// The text of a few whole bands. Its buffers are used again for later ones.
-type Batch { strips_per_band: Int, strips: List<Strip>, row_count: Int = 0 }
+// The text of a few whole bands. Its buffer is used again for later ones. It's one large list so
+// that it can take the memory that the fit's coarse grid has freed.
+type Batch {
+  strips_per_band: Int,
+  strip_bytes: Int,
+  buffer: List<u8>,
+  strips: List<Strip> = [],
+  row_count: Int = 0,
+}
 
 fn Batch.new(habitat: Habitat) -> Batch {
   strips_per_band = habitat.columns.ceil_div(strip_width)
   bands = min(max(batch_strips / strips_per_band, 1), habitat.rows.ceil_div(side))
+  strip_bytes = side * min(strip_width, habitat.columns) * max_cell_bytes
   Batch {
     strips_per_band,
-    strips: List.filled_by(bands * strips_per_band, _ => Strip {
-      lines: List.filled_by(side, _ => Line(min(strip_width, habitat.columns))),
-    }),
+    strip_bytes,
+    buffer: List.filled(bands * strips_per_band * strip_bytes, 0),
   }
 }
 
-fn Batch.height(self) -> Int { @strips.size / @strips_per_band * side }
-
-fn Batch.strip_count(self) -> Int { @row_count.ceil_div(side) * @strips_per_band }
+fn Batch.height(self) -> Int { @buffer.size / @strip_bytes / @strips_per_band * side }
 
 fn Batch.render(edit self, habitat: Habitat, homes: Homes, first_row: Int) {
   @row_count = min(@height(), habitat.rows - first_row)
-  (per_band, count) = (@strips_per_band, @strip_count())
-  near = homes.for_rows(first_row, first_row + @row_count.round_up(side))
-  @strips[..count].parallel_each((index, edit strip) => {
-    strip.render(habitat, near, Tile {
+  (per_band, bands, strip_bytes) = (@strips_per_band, @row_count.ceil_div(side), @strip_bytes)
+  near = homes.for_rows(first_row, first_row + bands * side)
+  bounds = List.filled_by(bands * per_band + 1, index => index * strip_bytes)
+  @strips = parallel.map_parts(edit @buffer, bounds, (index, edit part) => {
+    start = Tile {
       first_column: index % per_band * strip_width,
       first_row: first_row + index / per_band * side,
-    })
+    }
+
+    Strip.render(habitat, near, start, edit part)
   })
 }
 
 inline fn Batch.write(self, add: fn([u8]) fails io.Error) {
   for row in 0..@row_count {
-    for strip in @strips.chunk(row / side, @strips_per_band) {
-      add(strip.lines[row % side].bytes())
+    first = row / side * @strips_per_band
+    for index in first..first + @strips_per_band {
+      add(@strips[index].lines[row % side].bytes(@buffer.chunk(index, @strip_bytes)))
     }
   }
 }
@@ -113,9 +122,7 @@ pub fn save(habitat: Habitat, homes: Homes, edit file: Writer) -> Squares {
     )
 
     swap(edit ready, edit next)
-    for strip in ready.strips[..ready.strip_count()] {
-      if strip.squares is some(more) { squares.add(more) }
-    }
+    for strip in ready.strips { squares.add(strip.squares) }
   }
 
   ready.write(bytes => file.add(bytes))
