@@ -143,9 +143,13 @@ fn search_coarsely(model: Model, start: Detection, scale: Int) -> Fit? {
   Fit { detection: detection.moved(rest), evaluation }
 }
 
+// With fewer cells than this, a whole search takes only a few milliseconds.
+const least_cells_to_coarsen = 250_000
+
 // The scale of a coarse grid that can still follow the animals' bells, or none if it would save
 // little. An animal's bell is narrower the more often it was seen.
 fn coarse_scale(model: Model, range: F64) -> Int? {
+  if model.habitat.shares.count() < least_cells_to_coarsen { return none }
   sightings = model.animals.sum(animal => animal.sightings)
   usual_count = model.animals.sum(animal => animal.sightings * animal.sightings) / sightings
   cells = range / model.habitat.cell_size / max(usual_count, 12.0).sqrt()

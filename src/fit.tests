@@ -137,15 +137,16 @@ test "it isn't misled by a second peak, or by peaks that only meet by chance" {
   expect_real_fit_or_none(each(234_727_668, 3_517_483_675, 4_036_346_719))
 }
 
-test "a coarse grid is only used if the bells are wide and it's much smaller" {
-  (side, count, range, scale) = each(
-    (200, 2, 15_000.0, some(5)),
-    (200, 100, 15_000.0, none),
-    (200, 2, 4000.0, none),
-    (10, 2, 15_000.0, none),
+test "a coarse grid is only used if the bells are wide and it saves many cells" {
+  (columns, rows, count, range, scale) = each(
+    (500, 500, 2, 15_000.0, some(5)),
+    (500, 500, 100, 15_000.0, none),
+    (500, 500, 2, 4000.0, none),
+    (500, 499, 2, 15_000.0, none),
+    (2, 125_000, 2, 15_000.0, none),
   )
 
-  habitat = samples.open_country(side, side)
+  habitat = samples.open_country(columns, rows)
   survey = samples.survey_of(samples.camera_square(habitat, 1), [Map.of_pairs([("0/0", count)])])
   expect coarse_scale(Model.of(survey, habitat), range) == scale
 }

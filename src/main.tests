@@ -203,3 +203,12 @@ test "a caution ends the report" with scenarios {
     expect result.exit_code == 0 and result.stdout.ends_with("the density is too high.\n")
   })
 }
+
+test "a map that goes to standard output comes after the whole report" with scenarios {
+  with_survey(() => {
+    expect run_command("{command} --map homes.asc").exit_code == 0
+    saved = read_file("homes.asc") else panic("the map was saved")
+    expect run_command("{command} --map /dev/stdout")
+      == CommandResult { stdout: expected_report + saved }
+  })
+}

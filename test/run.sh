@@ -33,6 +33,13 @@ if [ -e /dev/full ]; then
   expect_text err 'the report is incomplete'
 fi
 
+# A grid can come from a pipe, and a map can go through a link.
+ln -s linked.asc link.asc
+cat habitat.asc | "$PROGRAM" --cameras cameras.csv --days days.csv --habitat /dev/stdin \
+  --sightings sightings.csv --map link.asc > piped
+"$PROGRAM" $inputs | cmp - piped
+cmp linked.asc homes.asc
+
 echo 'SL01,C3,2026-02-20' >> sightings.csv
 expect_exit 1 "$PROGRAM" $inputs
 expect_text err 'sightings.csv:213: SL01 was sighted on 2026-02-20, when camera C3 was off'
