@@ -50,7 +50,7 @@ fn population(seen: F64, seen_share: F64, share_log_variance: F64) -> Interval {
 
 pub fn Estimate.of(survey: Survey, habitat: Habitat) -> Estimate fails Declined {
   // It declines for this reason exactly when no animal was seen in two places.
-  tested claim (fails :no_movement)
+  claim (fails :no_movement)
     == not any _, history in survey.animals { seen_in_two_places(history, survey.cameras) }
 
   if survey.moved_count() == 0 { fail :no_movement }
