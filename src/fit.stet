@@ -68,9 +68,12 @@ fn uphill(log_likelihood: Curve) -> Step {
 // Halves the step until it's no worse than staying, apart from rounding.
 fn climb(model: Model, from: Fit) -> Fit? {
   here = from.evaluation.log_likelihood
-  lowest = here.value - 1e-12 * (1.0 + here.value.abs())
+
+  // A rough likelihood has tiny jumps where a bell is cut off, and isn't worth a long struggle.
+  (rounding, halvings) = if model.is_rough { (1e-8, 3) } else { (1e-12, max_halvings) }
+  lowest = here.value - rounding * (1.0 + here.value.abs())
   var step = uphill(here)
-  for _ in 0..max_halvings {
+  for _ in 0..halvings {
     detection = from.detection.moved(step)
     if model.evaluate(detection) is some(evaluation) and evaluation.log_likelihood.value >= lowest {
       return Fit { detection, evaluation }
