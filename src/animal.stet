@@ -8,7 +8,6 @@
 // That sum is the same in every cell but for a bell around the mean position of its sightings. So a
 // cell's *weight* for the animal is that bell times the cell's share of habitat times the chance of
 // never being seen from there.
-import hint
 import ./bell { Bell, Factors }
 import ./cameras { Cameras }
 import ./curve { Curve }
@@ -142,7 +141,6 @@ pub simd fn divide_shares(
   edit missed: Missed,
   edit seen: Curves,
 ) {
-  hint.no_inline()
   var sums = seen
   for row in 0..side {
     var values = [0.0; side]
@@ -180,7 +178,6 @@ inline fn Curves.add_product(edit self, k: Int, curves: Curves, factors: Factors
 
 // The sum of a tile's weights, for the bell that has these factors.
 pub simd fn weigh(missed: Missed, across: Factors, down: Factors) -> Curve {
-  hint.no_inline()
   var columns = Curves {}, sums = Curves {}
   for row in 0..side {
     for k in 0..side { columns.add_product(k, missed[row], down, row) }
@@ -206,7 +203,6 @@ pub fn Weight.ln(self) -> Curve { @sum.ln().plus(Curve { value: @log_unit }) }
 
 // The tile's weight for a faint animal. Its bell goes into the exponent, beside the exposure.
 pub simd fn weigh_faint(animal: Bell, tile: Tile, shares: Block, exposure: Exposure) -> Weight {
-  hint.no_inline()
   logs = log_weights(animal, tile, shares, exposure.expected)
   log_unit = tiles.largest(logs)
   var missed = blank_missed()

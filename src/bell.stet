@@ -66,12 +66,12 @@ pub inline fn Factors.of(value: Row, logs: Row) -> Factors {
   Factors { value, slope, half_bend }
 }
 
-pub inline fn Bell.across(self, tile: Tile) -> Factors {
+pub simd fn Bell.across(self, tile: Tile) -> Factors {
   logs = @logs_across(tile)
   Factors.of(factors(logs, 0.0), logs)
 }
 
-pub inline fn Bell.down(self, tile: Tile) -> Factors {
+pub simd fn Bell.down(self, tile: Tile) -> Factors {
   logs = @logs_down(tile)
   Factors.of(factors(logs, @log_height), logs)
 }

@@ -1,6 +1,5 @@
 // Works out the text of a tile's numbers with vectors. It's exactly what "{number}" gives, which is
 // the fewest digits that read back as the number. It covers nearly all from 1e-15 up to 1.
-import cpu/simd512
 import ./tiles { Block, side }
 
 const cell_count = side * side
@@ -57,7 +56,8 @@ inline fn halves_of(whole: F64) -> u64 {
   bits_of(first) | (bits_of(first.mul_add(-1e4, whole)) <<% 32)
 }
 
-// Turns each 32-bit number under 10^4 into its four digits. It divides by multiplying.
+// Turns each 32-bit number under 10^4 into its four digits. It divides by multiplying. The masks
+// are for the cells that are unsure, whose numbers can be anything.
 inline fn spell_out(edit bytes: [u8; 16 * cell_count]) {
   for at in 0..4 * cell_count {
     number = bytes.load_le32(4 * at) & 0x3fff
@@ -97,7 +97,6 @@ pub const unsure: u8 = 255
 
 // The loops are short so that the processor can overlap their passes.
 pub simd fn Digits.set(edit self, shares: Block, homes: Block) {
-  simd512.enable()
   for row in 0..side {
     for k in 0..side {
       decimal = Decimal.of(homes[row][k])

@@ -1,8 +1,7 @@
 // How exposed a home is to the cameras: how often its animal should be seen in the whole survey.
 //
 // A camera at distance d sees the animal rate * exp(-d² / (2 range²)) times a day on average.
-import hint
-import ./bell { Bell, Factors, Sweep }
+import ./bell { Bell, Factors, Span, Sweep }
 import ./cameras { Cameras }
 import ./curve { Step }
 import ./habitat { Habitat, Spot }
@@ -94,23 +93,26 @@ pub fn Exposer.new(traps: [Bell], first_row: Int, columns: Int) -> Exposer {
 
 pub fn Exposer.may_reach(self, tile: Tile) -> Bool { @downs.may_reach(tile) }
 
-pub simd fn Exposer.expose(edit self, tile: Tile, edit exposure: Exposure) {
-  hint.no_inline()
+// This isn't a simd function, since its two kernels are a quarter slower if they're inlined.
+pub fn Exposer.expose(edit self, tile: Tile, edit exposure: Exposure) {
   traps = @traps
   @downs.move_to(tile, index => traps[index].down(tile), (_, _) => {})
   exposure = Exposure {}
   for first in 0..@downs.spans.size by group_size {
     end = min(first + group_size, @downs.spans.size)
-    for at, span in @downs.spans[first..end] { @acrosses[at] = traps[span.bell].across(tile) }
+    set_acrosses(traps, @downs.spans[first..end], tile, edit @acrosses)
     add_product(@downs.states[first..end], @acrosses[..end - first], edit exposure)
   }
+}
+
+simd fn set_acrosses(traps: [Bell], spans: [Span], tile: Tile, edit acrosses: [Factors]) {
+  for at, span in spans { acrosses[at] = traps[span.bell].across(tile) }
 }
 
 // The matrix product over cameras. Two rows at a time fill the processor's registers.
 simd fn add_product(downs: [Factors], acrosses: [Factors], edit exposure: Exposure) {
   require downs.size == acrosses.size
 
-  hint.no_inline()
   for first_row in 0..side by 2 {
     var expected = [[0.0; side]; 2], slope = [[0.0; side]; 2], half_bend = [[0.0; side]; 2]
     for index, across in acrosses {

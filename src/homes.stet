@@ -1,6 +1,5 @@
 // The expected number of homes in each cell. That's the chance that each animal seen lives there,
 // plus those that could live there and have been missed.
-import hint
 import ./bell { Bell, Sweep }
 import ./exponential { exp }
 import ./exposure { Detection }
@@ -78,7 +77,6 @@ simd fn Adder.sum(edit self, tile: Tile, edit sums: Block) {
 simd fn multiply(downs: [Row], acrosses: [Row], edit sums: Block) {
   require downs.size == acrosses.size
 
-  hint.no_inline()
   for first_row in 0..side by 4 {
     var rows = [[0.0; side]; 4]
     for index, across in acrosses {

@@ -1,5 +1,4 @@
 // Part of a line of the raster.
-import hint
 import ./digits { Digits, no_data_size, no_data_text }
 import ./tiles { Row, side }
 
@@ -68,7 +67,6 @@ fn add_exponent(exponent: u8, size: Int, edit cell: [u8]) -> Int {
 
 // Returns the size of the number with its space.
 fn write_slowly(number: F64, edit cell: [u8]) -> Int {
-  hint.no_inline()
   text = "{number} "
   cell[..text.size].copy_from(text)
   text.size

@@ -85,7 +85,9 @@ data Sums { effective_cells: Curve, weights: List<(Int, Weight)> }
 // An animal that's being weighed along a band.
 data Weighing { down: Factors, weight: Weight }
 
-simd fn sum_band(habitat: Habitat, first_row: Int, traps: [Bell], animals: [Bell]) -> Sums {
+// This isn't a simd function, so that its kernels aren't inlined. If they were, the compiler would
+// do part of a faint animal's work for every tile.
+fn sum_band(habitat: Habitat, first_row: Int, traps: [Bell], animals: [Bell]) -> Sums {
   var exposer = Exposer(traps, first_row, habitat.columns)
   var sweep = Sweep<Weighing>.new(animals, Tile { first_column: 0, first_row }, habitat.columns)
   var shares = tiles.zeros, exposed = Exposure {}, missed = animal.blank_missed()

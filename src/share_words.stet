@@ -1,6 +1,5 @@
 // Reads the words of a grid's body as shares.
 import masks
-import cpu/simd512
 import ./shares { Shares }
 
 // The word for a cell with no data, and its number if it is one.
@@ -59,7 +58,6 @@ inline fn places_of(word: [u8], text: [u8], at: Int) -> u64 {
 // Reads words for as long as they're whole hundredths, a block at a time, but leaves the last few.
 // Returns the offset at which to go on, which isn't inside a word.
 simd fn leading_hundredths(text: [u8], no_data: NoData) -> (List<u8>, Int) {
-  simd512.enable()
   no_data_hundredths = shares.hundredths_of(no_data.number else 0.0) else 0
   var found = List.filled(text.size / 2 + 32, u8(0)), count = 0
   var at = 0, follows_space: u64 = 1

@@ -1,7 +1,5 @@
 // How much of each cell is habitat. Most grids have at most two decimals, and take a byte a cell.
-import hint
 import math
-import cpu/simd512
 
 type Values = hundredths(List<u8>) | fractions(List<F64>)
 
@@ -67,7 +65,6 @@ pub inline fn Shares.copy_to(self, start: Int, edit into: [F64]) {
 
 // Fills in rows of 16 shares, which start `stride` apart.
 pub simd fn Shares.copy_rows(self, start: Int, stride: Int, edit rows: [[F64; 16]]) {
-  hint.no_inline()
   match @values {
     :hundredths(hundredths) => {
       for index, edit row in rows {
@@ -92,7 +89,6 @@ pub simd fn Shares.copy_rows(self, start: Int, stride: Int, edit rows: [[F64; 16
 
 // Adds a multiple of each share from `start` on to one of the sums.
 pub simd fn Shares.add_scaled(self, start: Int, factor: F32, edit sums: [F32]) {
-  simd512.enable()
   match @values {
     :hundredths(hundredths) => {
       each_factor = factor / 100.0
@@ -133,16 +129,7 @@ pub fn Shares.has_habitat(self) -> Bool { @first_habitat(0, @count()) is not non
 
 pub simd fn Shares.sum(self) -> F64 {
   match @values {
-    :hundredths(hundredths) => {
-      var total = 0
-      for part in hundredths.chunks(1 << 16) {
-        var subtotal: u32 = 0
-        for each in part { subtotal +%= u32(each) }  // A part is too short for this to wrap.
-        total += subtotal
-      }
-
-      F64(total) / 100.0
-    }
+    :hundredths(hundredths) => F64(hundredths.sum(each => Int(each))) / 100.0
     :fractions(fractions) => math.sum(fractions)
   }
 }

@@ -16,7 +16,7 @@ pub const lanes: Row = [
 pub data Tile { first_column: Int, first_row: Int }
 
 // Fills in the tile's shares, with 0 beyond the edge of the grid. Returns whether any isn't 0.
-pub simd fn Tile.load(self, habitat: Habitat, edit shares: Block) -> Bool {
+pub fn Tile.load(self, habitat: Habitat, edit shares: Block) -> Bool {
   width = min(side, habitat.columns - @first_column)
   height = min(side, habitat.rows - @first_row)
   first = @first_row * habitat.columns + @first_column
@@ -29,13 +29,7 @@ pub simd fn Tile.load(self, habitat: Habitat, edit shares: Block) -> Bool {
     }
   }
 
-  for row in shares {
-    var count = 0
-    for k in 0..side { count += Int(row[k] != 0.0) }
-    if count > 0 { return true }
-  }
-
-  false
+  shares.any(row => row.any(share => share != 0.0))
 }
 
 pub inline fn total(row: Row) -> F64 {
