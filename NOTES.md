@@ -23,3 +23,4 @@
 - CSV columns can be in any order and any case, and others are ignored. Cells are trimmed, and then names have to match exactly, so `tashi` and `Tashi` are two animals.
 - A cell with no data has no habitat. Homes are taken to be at the centers of cells.
 - `--map` refuses to overwrite one of the inputs.
+- The raster's numbers are written in full, but the fit only settles their first five or six digits. A cell that's below about 1e-150 may be written as 0.
