@@ -4,6 +4,8 @@
 - **Does a rejected sighting stop the run, or is it left out?** It stops the run. Leaving it out would break the rule that totals match the input, and the mistake may well be in the working days.
 - **Are two rows for the same animal, camera and day one sighting or two?** Two, so that totals match the input. A burst of photos has to be entered as one row, or the interval will be too narrow.
 - **Do two cameras at the very same position count as "two different cameras"?** No. Such a pair says nothing about how far an animal ranges, so the command still declines.
+- **Among which detections is the fit the best?** Ranges from half a cell to endless, and rates up to 1,000 sightings a day. Beyond those, the likelihood has many narrow peaks that come from where the cells' centers fall. One is used, or declined, if the search comes upon it, but it may be missed.
+- **Should it warn when a second peak fits nearly as well?** It doesn't. The intervals describe the highest peak alone, so with few cameras or few moves they can leave out a density that's almost as likely.
 
 ## Rules that must always hold
 1. Every sighting that I supply is counted once, for its own animal and its own camera.
@@ -15,7 +17,7 @@
 7. The map adds up to the estimate, and puts no home outside the habitat.
 
 ## Other rules
-- It also declines if the likelihood has no peak that gives finite intervals, or if the fitted range is under half a cell.
+- It also declines if the best fit isn't a peak with finite intervals, as when an endless range fits better than any peak, or if its range is under half a cell. It never falls back on a lower peak.
 - When it declines, it still prints the totals. It saves no map, and leaves an older one as it was.
 - Every rejected sighting is listed. Any other mistake stops the run at the first one.
 - A camera has to stand within the grid's rectangle, though not on habitat. Cells have to be at least 1 m, which catches a grid in degrees.

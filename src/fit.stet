@@ -4,15 +4,18 @@ import ./coarse
 import ./curve { Curve, Step }
 import ./exposure { Detection }
 import ./model { Evaluation, Model }
+import ./scout
 
 // A peak takes about ten steps. If there's none, the steps would go on forever.
-const max_steps = 100
+pub const max_steps = 100
 const max_halvings = 30
 
 // The fit is done when the next step would change the rate and the range by less than this part.
 const precision = 1e-6
 
 pub data Fit { detection: Detection, evaluation: Evaluation }
+
+pub fn Fit.height(self) -> F64 { @evaluation.log_likelihood.value }
 
 // Minus the second derivatives of the log-likelihood. Its inverse is the fit's covariance.
 data Information { rate: F64, both: F64, range: F64 }
@@ -45,11 +48,11 @@ pub fn Fit.variance_of(self, quantity: Curve) -> F64 {
   quantity.by_rate * spread.rate + quantity.by_range * spread.range
 }
 
-fn is_peak(log_likelihood: Curve) -> Bool {
+pub fn is_peak(log_likelihood: Curve, within: F64 = precision) -> Bool {
   information = Information.of(log_likelihood)
 
   // Where the likelihood is flat to within rounding, a gradient of 0 doesn't mark a peak.
-  information.least_eigenvalue() > 1e-8 and information.solve(log_likelihood).length() < precision
+  information.least_eigenvalue() > 1e-8 and information.solve(log_likelihood).length() < within
 }
 
 // Newton's step. Where that could lead downhill, the diagonal is raised until it can't.
@@ -66,11 +69,11 @@ fn uphill(log_likelihood: Curve) -> Step {
 }
 
 // Halves the step until it's no worse than staying, apart from rounding.
-fn climb(model: Model, from: Fit) -> Fit? {
+pub fn climb(model: Model, from: Fit, halvings: Int) -> Fit? {
   here = from.evaluation.log_likelihood
 
-  // A rough likelihood has tiny jumps where a bell is cut off, and isn't worth a long struggle.
-  (rounding, halvings) = if model.is_rough { (1e-8, 3) } else { (1e-12, max_halvings) }
+  // A rough likelihood has tiny jumps where a bell is cut off.
+  rounding = if model.is_rough { 1e-8 } else { 1e-12 }
   lowest = here.value - rounding * (1.0 + here.value.abs())
   var step = uphill(here)
   for _ in 0..halvings {
@@ -102,15 +105,28 @@ fn may_mislead(rough: Model, fit: Fit) -> Bool {
     or not Information.of(fit.evaluation.log_likelihood).least_eigenvalue() > 0.0
 }
 
-fn search(model: Model, start: Detection) -> Fit? {
+// At a thousand times the grid's size, detection is as good as flat, and no peak has an interval.
+pub fn is_flat(model: Model, detection: Detection) -> Bool {
+  detection.range > 1000.0 * model.habitat.diagonal()
+}
+
+// Returns where the climb ends, which needn't be a peak.
+fn ascend(model: Model, start: Detection) -> Fit? {
   var fit = Fit { detection: start, evaluation: try model.evaluate(start) }
   for _ in 0..max_steps {
     if model.is_rough and may_mislead(model, fit) { return none }
-    if is_peak(fit.evaluation.log_likelihood) { return fit }
-    fit = try climb(model, fit)
+    if is_peak(fit.evaluation.log_likelihood) or is_flat(model, fit.detection) { break }
+
+    // A rough likelihood isn't worth a long struggle.
+    fit = climb(model, fit, if model.is_rough { 3 } else { max_halvings }) else break
   }
 
-  none
+  fit
+}
+
+fn search(model: Model, start: Detection) -> Fit? {
+  fit = try ascend(model, start)
+  if is_peak(fit.evaluation.log_likelihood) { fit } else { none }
 }
 
 // Whether the coarse grid can be trusted over the step from its peak to the real one. The step has
@@ -149,28 +165,80 @@ fn search_coarsely(model: Model, start: Detection, scale: Int) -> Fit? {
 // With fewer cells than this, a whole search takes only a few milliseconds.
 const least_cells_to_coarsen = 250_000
 
-// The scale of a coarse grid that can still follow the animals' bells, or none if it would save
-// little. An animal's bell is narrower the more often it was seen.
-fn coarse_scale(model: Model, range: F64) -> Int? {
-  if model.habitat.shares.count() < least_cells_to_coarsen { return none }
+// The widest cell, in the model's own, that can still follow the animals' bells. An animal's bell
+// is narrower the more often it was seen.
+pub fn widest_cell(model: Model, range: F64) -> F64 {
   sightings = model.animals.sum(animal => animal.sightings)
   usual_count = model.animals.sum(animal => animal.sightings * animal.sightings) / sightings
-  cells = range / model.habitat.cell_size / max(usual_count, 12.0).sqrt()
-  scale = (1.2 * cells).to_int_clamped(1, max(model.habitat.columns, model.habitat.rows))
+  1.2 * (range / model.habitat.cell_size / max(usual_count, 12.0).sqrt())
+}
+
+// The scale of a coarse grid for this range, or none if it would save little.
+fn coarse_scale(model: Model, range: F64) -> Int? {
+  if model.habitat.shares.count() < least_cells_to_coarsen { return none }
+  scale =
+    widest_cell(model, range).to_int_clamped(1, max(model.habitat.columns, model.habitat.rows))
   coarse_cells =
     coarse.cells_along(model.habitat.columns, scale) * coarse.cells_along(model.habitat.rows, scale)
   if 3 * coarse_cells < model.habitat.shares.count() { scale } else { none }
 }
 
-// Returns none if the likelihood has no peak, as when sightings don't fade with distance.
-pub fn best(model: Model, cell_size: F64) -> Fit? {
-  require model.animals.any(animal => animal.sightings > 1.0)
-
-  start = first_guess(model, cell_size)
+// Like `ascend`, but by way of a coarse grid where that's quicker.
+fn ascend_quickly(model: Model, start: Detection) -> Fit? {
   if coarse_scale(model, start.range) is some(scale)
       and search_coarsely(model, start, scale) is some(fit) {
     return fit
   }
 
-  search(model, start)
+  ascend(model, start)
+}
+
+// Whether the sightings pin this peak down so well that no other is worth looking for. These limits
+// were found by trial, on made-up surveys.
+fn is_clear_cut(model: Model, fit: Fit) -> Bool {
+  (range, cell_size) = (fit.detection.range, model.habitat.cell_size)
+  moved = model.animals.count(animal => animal.scatter.sqrt() > cell_size)
+
+  // Cells that are wider than the animals' bells leave bumps, which take more animals to even out.
+  is_smooth = if widest_cell(model, range) >= 1.0 {
+    moved >= 20
+  } else {
+    moved >= 100 and range >= cell_size
+  }
+
+  // With cameras everywhere, each repeat sighting would add 4 to the information on the range. It
+  // adds less the more that the cameras' layout cuts the moves short.
+  information = 1.0 / fit.variance_of(Curve { value: 0.0, by_range: 1.0 })
+  sees_whole_moves = model.traps.size >= 20
+    and information >= 2.0 * model.animals.sum(animal => animal.sightings - 1.0)
+  is_peak(fit.evaluation.log_likelihood) and is_smooth and sees_whole_moves
+}
+
+// A scouted place is climbed on the real grid unless it's this far below the best so far.
+const scouting_error = 1.0
+
+// The highest end of a climb, from `first` or from any place that the scout finds.
+fn highest(model: Model, take first: Fit?, guess: Detection) -> Fit? {
+  var top = first
+  for place in scout.high_places(model, guess) {
+    height = top?.height() else -F64.infinity()
+    if place.height() < height - scouting_error { break }
+    if top is some(fit) and scout.is_near(place.detection, fit.detection) { continue }
+    other = ascend_quickly(model, place.detection) else continue
+    if other.height() > height + 1e-9 { top = other }
+  }
+
+  top
+}
+
+// Returns none if the likelihood is highest where it has no peak, as when sightings don't fade with
+// distance.
+pub fn best(model: Model, cell_size: F64) -> Fit? {
+  require model.animals.any(animal => animal.sightings > 1.0)
+
+  guess = first_guess(model, cell_size)
+  first = ascend_quickly(model, guess)
+  if first is some(fit) and is_clear_cut(model, fit) { return first }
+  top = try highest(model, first, guess)
+  if is_peak(top.evaluation.log_likelihood) { top } else { none }
 }

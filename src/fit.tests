@@ -1,7 +1,8 @@
 import random
 import ./habitat { Habitat }
 import ./plain
-import ./samples
+import ./samples { Layout }
+import ./survey { Survey }
 
 const truth = Detection { rate: 0.03, range: 2500.0 }
 
@@ -20,8 +21,9 @@ test "by the plain likelihood, no detection near or far is better than the fit" 
   habitat = samples.open_country(20, 20)
   cameras = samples.camera_square(habitat, 3)
   survey = samples.simulated_survey(edit rng, habitat, cameras, 25, truth)
-  if survey.moved_count() < 3 { return }
-  fit = best(Model.of(survey, habitat), habitat.cell_size) else panic("it has a peak")
+  if survey.moved_count() == 0 { return }
+  fit = best(Model.of(survey, habitat), habitat.cell_size)
+    else return expect_no_peak(survey, habitat)
   top = plain.survey_log_likelihood(survey, habitat, fit.detection)
   for size in [1e-3, 1.0] {
     for (by_rate, by_range) in [
@@ -35,6 +37,90 @@ test "by the plain likelihood, no detection near or far is better than the fit" 
       expect plain.survey_log_likelihood(survey, habitat, other) < top
     }
   }
+}
+
+// The plain likelihood is highest at an endless range, or is still rising at half a cell.
+fn expect_no_peak(survey: Survey, habitat: Habitat) {
+  (range, height) = plain.best_range(survey, habitat)
+  expect height < plain.best_at_range(survey, habitat, 1e12) + 1e-4
+    or range == habitat.cell_size / 2.0
+}
+
+fn expect_best_of_all(survey: Survey, habitat: Habitat) {
+  if survey.moved_count() == 0 { return }
+  fit = best(Model.of(survey, habitat), habitat.cell_size)
+    else return expect_no_peak(survey, habitat)
+  (_, height) = plain.best_range(survey, habitat)
+  expect plain.survey_log_likelihood(survey, habitat, fit.detection) > height - 1e-9
+}
+
+test "a small survey gets the best of all detections, however few animals moved" (
+  layout: Layout,
+  seed: u32,
+) {
+  set_time_limit(120s)
+  (survey, habitat) = samples.small_survey(layout, seed)
+  expect_best_of_all(survey, habitat)
+}
+
+test "the fit doesn't stop on a lower peak, or give up while there's a good one" {
+  set_time_limit(120s)
+  (layout, seed) = each(
+    (Layout.square, u32(371)),  // The higher peak is at three times the range.
+    (:square, 687),             // Twelve animals moved.
+    (:scattered, 219),          // At the first guess, no camera can see the habitat.
+    (:scattered, 1930),         // The lower peak is under half a cell.
+    (:scattered, 2053),         // The higher peak is at a shorter range.
+    (:scattered, 2721),         // The first climb never ends.
+    (:arbitrary, 118),          // The higher peak is at a higher rate.
+    (:arbitrary, 2330),         // The peaks are close together.
+  )
+
+  (survey, habitat) = samples.small_survey(layout, seed)
+  whole = Model.of(survey, habitat)
+  first = search(whole, first_guess(whole, habitat.cell_size))?.height() else -F64.infinity()
+  expect best(whole, habitat.cell_size) is some(fit) and fit.height() > first + 0.01
+  expect_best_of_all(survey, habitat)
+}
+
+test "a peak isn't the fit if an endless range does better" {
+  (survey, habitat) = samples.small_survey(:square, each(241, 2565))
+  whole = Model.of(survey, habitat)
+  expect search(whole, first_guess(whole, habitat.cell_size)) is not none
+  expect best(whole, habitat.cell_size) is none
+  expect_no_peak(survey, habitat)
+}
+
+test "the higher peak is also found on a grid that's scouted coarsely" {
+  set_time_limit(120s)
+  (survey, habitat) = samples.small_survey(:square, each(371, 687, 2517))
+  fine = Habitat { ..samples.open_country(160, 160), cell_size: 125.0 }
+  fit = best(Model.of(survey, fine), fine.cell_size) else panic("it has a peak")
+  expect_near(
+    fit,
+    best(Model.of(survey, habitat), habitat.cell_size) else panic("so has this"),
+    0.02,
+  )
+}
+
+test "only many moves among many cameras are taken to have one peak" {
+  (per_side, animals, range, expected) = each(
+    (6, 50, 3200.0, true),
+    (6, 20, 3200.0, false),
+    (4, 80, 3200.0, false),
+    (6, 80, 2000.0, false),
+    (6, 400, 2000.0, true),
+    (6, 50, 12_000.0, false),
+  )
+
+  var rng = random.new(1)
+  habitat = samples.open_country(32, 32)
+  cameras = samples.camera_square(habitat, per_side)
+  survey =
+    samples.simulated_survey(edit rng, habitat, cameras, animals, Detection { rate: 0.02, range })
+  whole = Model.of(survey, habitat)
+  fit = search(whole, first_guess(whole, habitat.cell_size)) else panic("it has a peak")
+  expect is_clear_cut(whole, fit) == expected
 }
 
 test "sightings that don't fade with distance have no fit" {

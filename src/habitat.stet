@@ -24,6 +24,8 @@ pub fn Habitat.width(self) -> F64 { F64(@columns) * @cell_size }
 
 pub fn Habitat.height(self) -> F64 { F64(@rows) * @cell_size }
 
+pub fn Habitat.diagonal(self) -> F64 { @width().hypot(@height()) }
+
 // Whether the point is on the grid or its edge, whether or not there's habitat there.
 pub fn Habitat.covers(self, point: Point) -> Bool {
   0.0 <= point.x - @southwest.x <= @width() and 0.0 <= point.y - @southwest.y <= @height()

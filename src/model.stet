@@ -67,6 +67,10 @@ pub fn Evaluation.moved(self, step: Step, start: Evaluation, end: Evaluation) ->
   }
 }
 
+// If an animal should have been seen this many times as often as it was, a rough model doesn't
+// follow its bell any further out. At an absurd rate, that could take in the whole grid.
+const most_rough_excess = 50.0
+
 // Each animal's bell. No weight is above the bell, and their sum is at least the weight of the
 // nearest home, so the bell is cut off where it's negligible beside that.
 fn Model.animal_bells(self, detection: Detection) -> List<Bell> {
@@ -74,7 +78,12 @@ fn Model.animal_bells(self, detection: Detection) -> List<Bell> {
   reach = exposure.rough_reach(traps)
   parallel.filled_by(@animals.size, index => {
     (whole, home) = (@animals[index].bell(@habitat, detection), @nearest_homes[index])
-    least = whole.log_at(home.spot) + home.share.ln() - exposure.roughly_at(home.spot, traps, reach)
+    var expected = exposure.roughly_at(home.spot, traps, reach)
+    if @is_rough {
+      expected = min(expected, most_rough_excess * @animals[index].sightings)
+    }
+
+    least = whole.log_at(home.spot) + home.share.ln() - expected
     Bell { ..whole, log_cutoff: least - if @is_rough { roughly_negligible } else { negligible } }
   })
 }

@@ -80,3 +80,84 @@ pub fn survey_log_likelihood(survey: Survey, habitat: Habitat, detection: Detect
 
   total
 }
+
+// The survey's log-likelihood at one range, with all that doesn't depend on the rate worked out.
+type AtRange {
+  shares: List<F64> = [],
+  expected: List<F64> = [],  // each home's expected sightings at a rate of 1
+
+  // For each animal and home, the log of the share times the Poisson terms but for exp(-expected).
+  logs: List<List<F64>> = [],
+  sightings: F64,
+}
+
+fn AtRange.new(survey: Survey, habitat: Habitat, range: F64) -> AtRange {
+  detection = Detection { rate: 1.0, range }
+  (cameras, histories) = (survey.cameras, survey.animals.values())
+  var at = AtRange {
+    logs: histories.map(_ => List<F64>()),
+    sightings: F64(survey.sighting_count()),
+  }
+
+  for_each_home(habitat, (home, share) => {
+    at.shares.push(share)
+    at.expected.push(expected_sightings(cameras, home, detection))
+    for index, history in histories {
+      var log = share.ln()
+      for name, count in history {
+        log_mean = log_expected(cameras[name], home, detection)
+        for nth in 1..=count { log += log_mean - F64(nth).ln() }
+      }
+
+      at.logs[index].push(log)
+    }
+  })
+
+  at
+}
+
+fn AtRange.height(self, log_rate: F64) -> F64 {
+  rate = log_rate.exp()
+  var seen = 0.0, total = @sightings * log_rate
+  for home, share in @shares { seen -= share * (-rate * @expected[home]).expm1() }
+  if seen < 1e-150 { return -F64.infinity() }
+  for logs in @logs {
+    var most = -F64.infinity(), sum = 0.0
+    for home, log in logs { most = max(most, log - rate * @expected[home]) }
+    for home, log in logs { sum += (log - rate * @expected[home] - most).exp() }
+    total += most + sum.ln() - seen.ln()
+  }
+
+  total
+}
+
+// The highest log-likelihood at this range, for rates from 1e-5 to about 1,000 a day.
+pub fn best_at_range(survey: Survey, habitat: Habitat, range: F64) -> F64 {
+  at = AtRange(survey, habitat, range)
+  var best = List.filled_by(19, k => F64(k) - 11.5).max_by(log => at.height(log)) else 0.0
+  var height = at.height(best), step = 0.5
+  while step > 1e-3 {
+    for log in [best - step, best + step] {
+      there = at.height(log)
+      if there > height { (best, height) = (log, there) }
+    }
+
+    step /= 2.0
+  }
+
+  height
+}
+
+// Tries ranges from half a cell to a thousand cells, with no climbing. Returns the best of them,
+// and its log-likelihood.
+pub fn best_range(survey: Survey, habitat: Habitat) -> (F64, F64) {
+  var best = (0.0, -F64.infinity()), cells = 0.5
+  while cells < 1000.0 {
+    range = cells * habitat.cell_size
+    height = best_at_range(survey, habitat, range)
+    if height > best.1 { best = (range, height) }
+    cells *= if cells < 10.0 { 1.15 } else { 1.6 }
+  }
+
+  best
+}

@@ -160,6 +160,39 @@ pub fn simulated_survey(
   survey_of(cameras, histories)
 }
 
+// `square` and `scattered` say how the cameras stand, and their sightings follow the model. An
+// `arbitrary` survey's sightings don't.
+pub type Layout = square | scattered | arbitrary
+
+// A survey with few cameras and few animals, whose likelihood may well have several peaks.
+pub fn small_survey(layout: Layout, seed: u32) -> (Survey, Habitat) {
+  var rng = random.new(seed)
+  if layout == :square {
+    habitat = open_country(20, 20)
+    cameras = camera_square(habitat, rng.between(2, 4))
+    truth = Detection {
+      rate: between(edit rng, 0.003, 0.06),
+      range: between(edit rng, 700.0, 4200.0),
+    }
+
+    return (simulated_survey(edit rng, habitat, cameras, rng.between(3, 40), truth), habitat)
+  }
+
+  habitat = patchy_country(edit rng)
+  cameras = scattered_cameras(edit rng, habitat)
+  if layout == :scattered {
+    truth = Detection {
+      rate: between(edit rng, 0.003, 0.09),
+      range: between(edit rng, 700.0, 7000.0),
+    }
+
+    return (simulated_survey(edit rng, habitat, cameras, rng.between(3, 40), truth), habitat)
+  }
+
+  histories = List.filled_by(rng.between(1, 4), _ => any_history(edit rng, cameras))
+  (survey_of(cameras, histories), habitat)
+}
+
 // Visits each tile that has habitat, with its shares and its exposure.
 pub fn for_each_tile(
   habitat: Habitat,

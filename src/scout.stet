@@ -1,0 +1,104 @@
+// Looks all over the likelihood for high ground, since a climb only finds the peak above its start.
+// A survey with few cameras or few moves often has two peaks, or rises again toward an endless
+// range.
+import ./coarse
+import ./curve { Step }
+import ./exposure { Detection }
+import ./fit { Fit }
+import ./habitat { Habitat }
+import ./model { Model }
+
+// Two detections that are this close, in their logs, are taken to be on the same hill.
+const same_hill = 0.05
+
+pub fn is_near(one: Detection, other: Detection) -> Bool {
+  (one.rate / other.rate).ln().hypot(2.0 * (one.range / other.range).ln()) < same_hill
+}
+
+// The ranges go from a quarter of the guess, where only an absurd rate could explain the animals'
+// moves, to well beyond the grid. Much higher rates can have peaks of their own, with homes in a
+// ring around the cameras, but only where such a ring fits.
+fn starts(model: Model, guess: Detection) -> List<Detection> {
+  (rate, diagonal) = (guess.rate, model.habitat.diagonal())
+  var all = List<Detection>(), range = guess.range / 4.0
+  while range < 4.0 * diagonal {
+    all.push(Detection { rate, range })
+    if range < diagonal / 6.0 {
+      all.extend([50.0, 150_000.0].map(factor => Detection { rate: factor * rate, range }))
+    }
+
+    range *= 2.0.sqrt()
+  }
+
+  // From this far, every camera sees an animal alike, and they share its sightings.
+  all.push(Detection { rate: rate / F64(model.traps.size), range: 30.0 * diagonal })
+  all
+}
+
+// Where single cells matter, a hill has bumps. These are starts around one of them.
+fn starts_around(top: Detection) -> List<Detection> {
+  [(-1.0, 0.0), (1.0, 0.0), (0.0, -0.2), (0.0, 0.2), (3.0, -0.3), (10.0, -0.3), (-3.0, 0.3)].map(
+    ((rate, range)) => top.moved(Step { rate, range })
+  )
+}
+
+// A grid with fewer cells than this is quick enough at any range.
+const least_cells_to_halve = 4096
+
+// Each is twice as coarse as the one before.
+fn coarser_grids(habitat: Habitat) -> List<Habitat> {
+  var grids = List<Habitat>()
+  loop {
+    finer = grids.last() else habitat
+    if finer.shares.count() < least_cells_to_halve { break }
+    grid = coarse.grid(finer, 2) else break
+    if 2 * grid.shares.count() > finer.shares.count() { break }
+    grids.push(grid)
+  }
+
+  grids
+}
+
+type Scout {
+  // on ever coarser grids, so that a long range costs no more than a short one
+  models: List<Model>,
+  passed: List<Detection> = [],
+  ends: List<Fit> = [],
+}
+
+fn Scout.model_for(self, detection: Detection) -> read Model {
+  finest = @models[0]
+  widest = fit.widest_cell(finest, detection.range) * finest.habitat.cell_size
+  @models.last_where(model => model.habitat.cell_size <= widest) else finest
+}
+
+// Climbs nearly to the top, unless it meets the path of an earlier climb.
+fn Scout.climb_from(edit self, start: Detection) {
+  evaluation = @model_for(start).evaluate(start) else return
+  var here = Fit { detection: start, evaluation }
+  earlier = @passed.size
+  for _ in 0..fit.max_steps {
+    if @passed[..earlier].any(place => is_near(place, here.detection)) { return }
+    @passed.push(here.detection)
+    if fit.is_peak(here.evaluation.log_likelihood, within: 0.01) { break }
+    if fit.is_flat(@models[0], here.detection) { break }
+    here = fit.climb(@model_for(here.detection), here, halvings: 10) else break
+  }
+
+  if here.height().is_finite() { @ends.push(here) }
+}
+
+// Returns where each climb ended, with the highest first.
+pub fn high_places(model: Model, guess: Detection) -> List<Fit> {
+  grids = coarser_grids(model.habitat)
+  var scout = Scout { models: [Model { ..model, is_rough: not grids.is_empty() }] }
+  for grid in grids { scout.models.push(model.roughly_on(grid)) }
+  for start in starts(model, guess) { scout.climb_from(start) }
+  var explored = -F64.infinity()
+  while scout.ends.max_by(end => end.height()) is some(top) and top.height() > explored + 0.01 {
+    explored = top.height()
+    for start in starts_around(top.detection) { scout.climb_from(start) }
+  }
+
+  scout.ends.sorted_by(end => -end.height())
+}
