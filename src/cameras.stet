@@ -14,25 +14,74 @@ pub type Cameras = Map<Text, Camera>
 
 pub fn Camera.was_working(self, date: Date) -> Bool {
   claim result == any period in @periods { period.first <= date and date <= period.last }
+  claim result == has_day(@periods, date.day_number())
 
   @periods.any(period => period.first <= date <= period.last)
 }
 
 pub fn Camera.ever_worked(self) -> Bool { not @periods.is_empty() }
 
+spec fn has_day(periods: [Period], day: Int) -> Bool {
+  any period in periods { period.first.day_number() <= day <= period.last.day_number() }
+}
+
+// The days that a Date can be, from 0000-01-01 up to the year 10000.
+const earliest_day = -719_528
+const end_day = 2_932_897
+
+spec fn days_before(periods: [Period], end: Int) -> Int {
+  range_list(earliest_day, end).count(day => has_day(periods, day))
+}
+
 // A day that's in several periods counts once.
 pub fn Camera.working_days(self) -> Int {
+  claim result == days_before(@periods, end_day)
+
+  in_order = @periods.sorted_by(period => period.first.day_number())
   var days = 0, counted_through = Int.min_value()
-  for period in @periods.sorted_by(period => period.first) {
+  for at, period in in_order {
+    invariant days == days_before(in_order[..at], end_day)
+    invariant counted_through < end_day
+    invariant every day in earliest_day..end_day {
+      if at == 0 or day >= in_order[at - 1].first.day_number() {
+        has_day(in_order[..at], day) == (day <= counted_through)
+      }
+    }
+
     first = max(period.first.day_number(), counted_through + 1)
     last = period.last.day_number()
+    prove every day in earliest_day..end_day {
+      has_day(in_order[..at + 1], day)
+        == (has_day(in_order[..at], day) or period.first.day_number() <= day <= last)
+    }
+
+    proof new_days_add_up(in_order[..at], in_order[..at + 1], first, last, end_day)
     if first <= last {
       days += last - first + 1
       counted_through = last
     }
   }
 
+  prove every day in earliest_day..end_day { has_day(in_order, day) == has_day(@periods, day) }
+  proof new_days_add_up(in_order, @periods, 1, 0, end_day)
   days
+}
+
+// If the only new days are those from `first` to `last`, the count grows by their number.
+proof fn new_days_add_up(before: [Period], after: [Period], first: Int, last: Int, end: Int) {
+  require earliest_day <= first, earliest_day <= end
+  require every day in earliest_day..end {
+    if first <= day <= last {
+      has_day(after, day) and not has_day(before, day)
+    } else {
+      has_day(after, day) == has_day(before, day)
+    }
+  }
+
+  claim days_before(after, end) == days_before(before, end) + max(min(last + 1, end) - first, 0)
+  decreases end - earliest_day
+
+  if end > earliest_day { new_days_add_up(before, after, first, last, end - 1) }
 }
 
 data PositionRow { camera: Name, x: F64, y: F64 }

@@ -14,7 +14,11 @@ pub data Interval { low: F64, best: F64, high: F64 }
 
 // An interval that's symmetric in the log, so that it stays above 0.
 fn Interval.around(best: F64, log_variance: F64) -> Interval {
-  factor = (z95 * log_variance.sqrt()).exp()
+  claim if best > 0.0 and not result.high.is_nan() { result.high >= 0.0 and result.best == best }
+  claim if best > 0.0 and result.high.is_finite() { result.low >= 0.0 }
+
+  // The factor is never under 1 anyway, but the prover can't see into `exp`.
+  factor = max((z95 * log_variance.sqrt()).exp(), 1.0)
   Interval { low: best / factor, best, high: best * factor }
 }
 
@@ -33,10 +37,13 @@ pub table Declined | reason: Str {
   too_coarse       | "the detection range is under half a cell, which this grid can't resolve"
 }
 
+spec fn leaves_room(animals: Interval, seen: F64) -> Bool {
+  animals.low >= seen and animals.best >= seen and animals.high >= seen
+}
+
 // The animals that were seen are certain, so only the number of the others is in doubt.
 fn population(seen: F64, seen_share: F64, share_log_variance: F64) -> Interval {
-  // It never says that there are fewer animals than were seen.
-  tested claim not (result.low < seen or result.best < seen or result.high < seen)
+  claim if result.high.is_finite() { leaves_room(result, seen) }
 
   total = seen / seen_share
   unseen = total - seen
@@ -52,6 +59,9 @@ pub fn Estimate.of(survey: Survey, habitat: Habitat) -> Estimate fails Declined 
   // It declines for this reason exactly when no animal was seen in two places.
   claim (fails :no_movement)
     == not any _, history in survey.animals { seen_in_two_places(history, survey.cameras) }
+
+  // It never says that there are fewer animals than were seen.
+  claim if succeeds { leaves_room(result.animals, F64(survey.animals.size)) }
 
   if survey.moved_count() == 0 { fail :no_movement }
   model = Model.of(survey, habitat)

@@ -82,6 +82,12 @@ pub fn Survey.of(take cameras: Cameras, sightings: [Sighting]) -> Survey {
   // The survey is accepted exactly when each sighting's camera was working that day.
   claim succeeds == every sighting in sightings { is_possible(sighting, old cameras) }
 
+  // Otherwise it names the line of every sighting that's impossible, once, and no other line.
+  claim if fails rejected {
+    rejected.mistakes.map(mistake => mistake.line)
+      == sightings.filter(each => not is_possible(each, old cameras)).map(each => some(each.line))
+  }
+
   // Each sighting is counted once, for its own animal and camera.
   claim if succeeds {
     every animal: Text {
