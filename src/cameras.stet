@@ -89,8 +89,13 @@ PositionRow is csv.Csv
 
 // Returns cameras that have no working days yet.
 pub fn parse_positions(text: Str, habitat: Habitat) -> Cameras {
-  var cameras = Cameras()
-  input.each_row<PositionRow>(text, (line, row) => {
+  claim if succeeds {
+    every _, camera in result { camera.periods.is_empty() }
+  }
+
+  var table = input.open<PositionRow>(text), cameras = Cameras()
+  while table.next<PositionRow>() is some(row) {
+    line = table.line()
     if cameras.has(row.camera) {
       fail Mistake { line, message: "camera {row.camera} is listed twice" }
     }
@@ -102,7 +107,7 @@ pub fn parse_positions(text: Str, habitat: Habitat) -> Cameras {
     }
 
     cameras[row.camera] = Camera { position }
-  })
+  }
 
   cameras
 }
@@ -110,14 +115,55 @@ pub fn parse_positions(text: Str, habitat: Habitat) -> Cameras {
 data PeriodRow { camera: Name, first: Date, last: Date }
 PeriodRow is csv.Csv
 
+// Whether the row says that this camera was working on this date.
+pub spec fn says_working(header: [List<u8>], row: [List<u8>], camera: Text, date: Date) -> Bool {
+  input.cell_in(header, row, "camera") == camera.bytes
+    and input.date_in(header, row, "first") is some(first)
+    and input.date_in(header, row, "last") is some(last)
+    and first <= date <= last
+}
+
+pub spec fn is_working(cameras: Cameras, name: Text, date: Date) -> Bool {
+  cameras.get(name) is some(camera)
+    and any period in camera.periods { period.first <= date <= period.last }
+}
+
+// Whether the new cameras work on the old ones' days and those in the rows, and on no others.
+pub spec fn adds_days(
+  cameras: Cameras,
+  before: Cameras,
+  header: [List<u8>],
+  rows: [List<List<u8>>],
+) -> Bool {
+  every name: Text {
+    every date: Date {
+      is_working(cameras, name, date)
+        == (is_working(before, name, date)
+          or any row in rows { says_working(header, row, name, date) })
+    }
+  }
+}
+
 pub fn add_working_days(edit cameras: Cameras, text: Str) {
-  input.each_row<PeriodRow>(text, (line, row) => {
-    edit camera = cameras.get(row.camera)
-      else fail Mistake { line, message: "there's no camera {row.camera}" }
-    if row.last < row.first {
+  spec rows = input.rows_of(text)
+  claim if succeeds { adds_days(cameras, old cameras, input.header_of(text), rows) }
+
+  var table = input.open<PeriodRow>(text)
+  spec var done = 0
+  loop {
+    invariant table.header == input.header_of(text)
+    invariant 0 <= done <= rows.size and table.rows_left() == rows[done..]
+    invariant adds_days(cameras, old cameras, table.header, rows[..done])
+
+    if table.next<PeriodRow>() is none { return }
+    (line, name) = (table.line(), table.cell("camera"))
+    period = Period { first: table.date("first"), last: table.date("last") }
+    edit camera = cameras.get(name) else fail Mistake { line, message: "there's no camera {name}" }
+    if period.last < period.first {
       fail Mistake { line, message: "the last day is before the first" }
     }
 
-    camera.periods.push(Period { first: row.first, last: row.last })
-  })
+    camera.periods.push(period)
+    spec done += 1
+  }
 }

@@ -9,13 +9,34 @@ pub data Sighting { line: Int, animal: Text, camera: Text, date: Date }
 data SightingRow { animal: Name, camera: Name, date: Date }
 SightingRow is csv.Csv
 
-pub fn parse_sightings(text: Str) -> List<Sighting> {
-  var sightings = List<Sighting>()
-  input.each_row<SightingRow>(text, (line, row) => {
-    sightings.push(Sighting { line, animal: row.animal, camera: row.camera, date: row.date })
-  })
+spec fn is_read_from(sighting: Sighting, header: [List<u8>], row: [List<u8>]) -> Bool {
+  input.cell_in(header, row, "animal") == sighting.animal.bytes
+    and input.cell_in(header, row, "camera") == sighting.camera.bytes
+    and input.date_in(header, row, "date") == sighting.date
+}
 
-  sightings
+pub fn parse_sightings(text: Str) -> List<Sighting> {
+  // Each row becomes one sighting, with that row's animal, camera and date.
+  spec rows = input.rows_of(text)
+  claim if succeeds {
+    result.size == rows.size
+      and every at, sighting in result { is_read_from(sighting, input.header_of(text), rows[at]) }
+  }
+
+  var table = input.open<SightingRow>(text), sightings = List<Sighting>()
+  loop {
+    invariant table.header == input.header_of(text)
+    invariant sightings.size <= rows.size and table.rows_left() == rows[sightings.size..]
+    invariant every at, sighting in sightings { is_read_from(sighting, table.header, rows[at]) }
+
+    if table.next<SightingRow>() is none { return sightings }
+    sightings.push(Sighting {
+      line: table.line(),
+      animal: table.cell("animal"),
+      camera: table.cell("camera"),
+      date: table.date("date"),
+    })
+  }
 }
 
 // How often one animal was seen, by camera.

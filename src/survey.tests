@@ -53,6 +53,26 @@ test "a sighting with no animal is a mistake, and isn't dropped" {
   expect survey_of(",pass,2026-01-11") fails Mistake { line: 2, .. }
 }
 
+test "a row is one sighting, however a spreadsheet has written it" {
+  text = "\u{feff}Date,note, CAMERA ,Animal\r\n\r\n2026-01-07 00:00:00,\"two\nlines\",\tpass ,\"Dawa, jr\"\r\n"
+    + " 2026-01-08,,ridge,Nima"
+  expect parse_sightings(text) == [
+    Sighting { line: 3, animal: "Dawa, jr", camera: "pass", date: january(7) },
+    Sighting { line: 5, animal: "Nima", camera: "ridge", date: january(8) },
+  ]
+}
+
+test "a row with a bad date or no cells is a mistake, and isn't dropped" {
+  row = each(
+    "Nima,pass,2026-01-07 10:00:00",
+    "Nima,pass,2026-01-071",
+    "Nima,pass,",
+    ",,",
+    "Nima,pass",
+  )
+  expect survey_of(row) fails Mistake { line: 2, .. }
+}
+
 type Cat = tashi | dawa | nima
 type Site = ridge | twin | pass
 
