@@ -116,8 +116,8 @@ data PeriodRow { camera: Name, first: Date, last: Date }
 PeriodRow is csv.Csv
 
 // Whether the row says that this camera was working on this date.
-pub spec fn says_working(header: [List<u8>], row: [List<u8>], camera: Text, date: Date) -> Bool {
-  input.cell_in(header, row, "camera") == camera.bytes
+pub spec fn says_working(header: [List<u8>], row: [List<u8>], camera: [u8], date: Date) -> Bool {
+  input.cell_in(header, row, "camera") == camera
     and input.date_in(header, row, "first") is some(first)
     and input.date_in(header, row, "last") is some(last)
     and first <= date <= last
@@ -139,7 +139,7 @@ pub spec fn adds_days(
     every date: Date {
       is_working(cameras, name, date)
         == (is_working(before, name, date)
-          or any row in rows { says_working(header, row, name, date) })
+          or any row in rows { says_working(header, row, name.bytes, date) })
     }
   }
 }

@@ -37,18 +37,52 @@ type Failure =
   | unwritable(Text)
   | declined(Declined)
 
+fn read_input(file: cli.File) -> Text {
+  io.read_text(file.path()) catch e { fail Failure.unusable(e.unquoted()) }
+}
+
+fn invalid(file: cli.File, mistake: Mistake) -> Failure { :invalid(file.text(), [mistake]) }
+
 fn load<T: Owned>(file: cli.File, parse: fn(Str) -> T fails Mistake) -> T {
-  text = io.read_text(file.path()) catch e { fail Failure.unusable(e.unquoted()) }
-  parse(text) catch mistake { fail Failure.invalid(file.text(), [mistake]) }
+  text = read_input(file)
+  parse(text) catch mistake { fail invalid(file, mistake) }
 }
 
 fn load_survey(options: Options, landscape: Habitat) -> Survey {
+  // Each row of the sightings file is counted once, for its own animal and camera.
+  claim if succeeds {
+    any read_input(file) returned text {
+      file.path() == options.sightings.path() and survey.counts_each_row(result, text)
+    }
+  }
+
+  // No row is on a day when the days file has its camera off.
+  claim if succeeds {
+    any read_input(file) returned text {
+      any read_input(days_file) returned days {
+        file.path() == options.sightings.path()
+          and days_file.path() == options.days.path()
+          and survey.is_on_working_days(text, days)
+      }
+    }
+  }
+
   var traps = load(options.cameras, text => cameras.parse_positions(text, landscape))
-  load(options.days, text => cameras.add_working_days(edit traps, text))
-  sightings = load(options.sightings, survey.parse_sightings)
-  Survey.of(traps, sightings) catch rejected {
+  days = read_input(options.days)
+  spec idle = traps
+  cameras.add_working_days(edit traps, days) catch mistake { fail invalid(options.days, mistake) }
+  text = read_input(options.sightings)
+  sightings = survey.parse_sightings(text) catch mistake {
+    fail invalid(options.sightings, mistake)
+  }
+
+  checked = Survey.of(traps, sightings) catch rejected {
     fail Failure.invalid(options.sightings.text(), rejected.mistakes)
   }
+
+  proof survey.rows_are_counted(checked, sightings, text)
+  proof survey.rows_are_possible(sightings, text, checked.cameras, idle, days)
+  checked
 }
 
 fn print(text: Str) {
@@ -119,6 +153,17 @@ fn print_map(landscape: Habitat, squares: Squares, checked: Survey, estimated: E
 }
 
 fn run(options: Options) {
+  // The totals and the estimate that are printed are those of the survey that was checked.
+  claim before report.totals(shown, _) {
+    any load_survey(_, _) returned loaded { identical(shown, loaded) }
+  }
+
+  claim before report.results(shown) {
+    any load_survey(_, _) returned loaded {
+      any Estimate.of(used, _) returned made { identical(used, loaded) and identical(shown, made) }
+    }
+  }
+
   if options.map is some(output) { protect_inputs(options, output) }
   landscape =
     habitat_file.read_large(options.habitat.path()) else load(options.habitat, habitat.parse)

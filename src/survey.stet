@@ -1,7 +1,7 @@
 // The sightings, checked against the cameras' working days and counted.
 import csv
 import time { Date }
-import ./cameras { Cameras }
+import ./cameras { Cameras, adds_days, is_working, says_working }
 import ./input { Mistake, Name }
 
 pub data Sighting { line: Int, animal: Text, camera: Text, date: Date }
@@ -15,13 +15,15 @@ spec fn is_read_from(sighting: Sighting, header: [List<u8>], row: [List<u8>]) ->
     and input.date_in(header, row, "date") == sighting.date
 }
 
+spec fn are_read_from(sightings: [Sighting], header: [List<u8>], rows: [List<List<u8>>]) -> Bool {
+  sightings.size == rows.size
+    and every at, sighting in sightings { is_read_from(sighting, header, rows[at]) }
+}
+
 pub fn parse_sightings(text: Str) -> List<Sighting> {
   // Each row becomes one sighting, with that row's animal, camera and date.
   spec rows = input.rows_of(text)
-  claim if succeeds {
-    result.size == rows.size
-      and every at, sighting in result { is_read_from(sighting, input.header_of(text), rows[at]) }
-  }
+  claim if succeeds { are_read_from(result, input.header_of(text), rows) }
 
   var table = input.open<SightingRow>(text), sightings = List<Sighting>()
   loop {
@@ -74,14 +76,17 @@ spec fn times_seen(animals: Map<Text, History>, animal: Text, camera: Text) -> I
   history.get(camera) else 0
 }
 
-fn tally(sightings: [Sighting]) -> Map<Text, History> {
-  claim every animal: Text {
+spec fn is_tally_of(animals: Map<Text, History>, sightings: [Sighting]) -> Bool {
+  every animal: Text {
     every camera: Text {
-      times_seen(result, animal, camera)
+      times_seen(animals, animal, camera)
         == sightings.count(each => each.animal == animal and each.camera == camera)
     }
   }
+}
 
+fn tally(sightings: [Sighting]) -> Map<Text, History> {
+  claim is_tally_of(result, sightings)
   claim every _, history in result {
     every camera, count in history {
       count > 0 and any each in sightings { each.camera == camera }
@@ -110,15 +115,7 @@ pub fn Survey.of(take cameras: Cameras, sightings: [Sighting]) -> Survey {
   }
 
   // Each sighting is counted once, for its own animal and camera.
-  claim if succeeds {
-    every animal: Text {
-      every camera: Text {
-        times_seen(result.animals, animal, camera)
-          == sightings.count(each => each.animal == animal and each.camera == camera)
-      }
-    }
-  }
-
+  claim if succeeds { is_tally_of(result.animals, sightings) }
   claim if succeeds { result.sighting_count() == sightings.size }
   claim if succeeds { identical(result.cameras, old cameras) }
 
@@ -129,6 +126,94 @@ pub fn Survey.of(take cameras: Cameras, sightings: [Sighting]) -> Survey {
 
 pub fn Survey.sighting_count(self) -> Int {
   @animals.values().sum(history => history.values().sum())
+}
+
+spec fn rows_with(header: [List<u8>], rows: [List<List<u8>>], animal: Text, camera: Text) -> Int {
+  rows.count(row => {
+    input.cell_in(header, row, "animal") == animal.bytes
+      and input.cell_in(header, row, "camera") == camera.bytes
+  })
+}
+
+// The survey's totals are those of the file's rows, for each animal and camera and in all.
+pub spec fn counts_each_row(survey: Survey, text: Str) -> Bool {
+  (header, rows) = (input.header_of(text), input.rows_of(text))
+  survey.animals.values().sum(history => history.values().sum()) == rows.size
+    and every animal: Text {
+      every camera: Text {
+        times_seen(survey.animals, animal, camera) == rows_with(header, rows, animal, camera)
+      }
+    }
+}
+
+// For each row of the sightings, some row of the days says that its camera was working then.
+pub spec fn is_on_working_days(sightings: Str, days: Str) -> Bool {
+  header = input.header_of(sightings)
+  every row in input.rows_of(sightings) {
+    input.date_in(header, row, "date") is some(date) and any period in input.rows_of(days) {
+      says_working(input.header_of(days), period, input.cell_in(header, row, "camera"), date)
+    }
+  }
+}
+
+pub proof fn rows_are_counted(survey: Survey, sightings: [Sighting], text: Str) {
+  spec header = input.header_of(text)
+  spec rows = input.rows_of(text)
+
+  require are_read_from(sightings, header, rows), is_tally_of(survey.animals, sightings)
+  require survey.animals.values().sum(history => history.values().sum()) == sightings.size
+
+  claim counts_each_row(survey, text)
+
+  prove every animal: Text {
+    every camera: Text {
+      times_seen(survey.animals, animal, camera) == rows_with(header, rows, animal, camera)
+    }
+  } by {
+    counts_agree(sightings, header, rows, animal, camera)
+  }
+}
+
+proof fn counts_agree(
+  sightings: [Sighting],
+  header: [List<u8>],
+  rows: [List<List<u8>>],
+  animal: Text,
+  camera: Text,
+) {
+  require are_read_from(sightings, header, rows)
+  claim sightings.count(each => each.animal == animal and each.camera == camera)
+    == rows_with(header, rows, animal, camera)
+  decreases rows.size
+
+  if rows.size > 0 {
+    counts_agree(sightings[..rows.size - 1], header, rows[..rows.size - 1], animal, camera)
+  }
+}
+
+// `idle` has the cameras from before the days were read.
+pub proof fn rows_are_possible(
+  sightings: [Sighting],
+  text: Str,
+  working: Cameras,
+  idle: Cameras,
+  days: Str,
+) {
+  spec header = input.header_of(text)
+  spec rows = input.rows_of(text)
+
+  require are_read_from(sightings, header, rows)
+  require every _, camera in idle { camera.periods.is_empty() }
+  require adds_days(working, idle, input.header_of(days), input.rows_of(days))
+  require every sighting in sightings { is_possible(sighting, working) }
+
+  claim is_on_working_days(text, days)
+
+  prove every at, row in rows {
+    is_read_from(sightings[at], header, row)
+      and is_working(working, sightings[at].camera, sightings[at].date)
+      and not is_working(idle, sightings[at].camera, sightings[at].date)
+  }
 }
 
 pub spec fn seen_in_two_places(history: History, cameras: Cameras) -> Bool {
