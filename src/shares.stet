@@ -8,11 +8,15 @@ pub type Shares { values: Values = :hundredths([]) }
 // This is exactly `F64(hundredths) / 100.0`, without the division. The second term is what rounding
 // took from 0.01.
 inline fn fraction_of(hundredths: u8) -> F64 {
+  claim if hundredths <= 100 { result == F64(hundredths) / 100.0 }
+
   F64(hundredths).mul_add(0.01, F64(hundredths) * -2.081_668_171_172_168_4e-19)
 }
 
 // Returns none unless the share is exactly a whole number of hundredths.
 pub fn hundredths_of(share: F64) -> u8? {
+  claim if result is some(kept) { kept <= 100 and F64(kept) / 100.0 == share }
+
   hundredths = u8(try (share * 100.0).round().to_int(0, 100))
   if F64(hundredths) / 100.0 == share { hundredths } else { none }
 }
@@ -26,6 +30,11 @@ pub fn Shares.with_room(count: Int) -> Shares {
 }
 
 pub fn Shares.of_hundredths(take hundredths: List<u8>) -> Shares {
+  claim result.count() == (old hundredths).size
+  claim every index, each in old hundredths {
+    if each <= 100 { result.at(index) == F64(each) / 100.0 }
+  }
+
   Shares { values: :hundredths(hundredths) }
 }
 
@@ -53,8 +62,15 @@ pub inline fn Shares.at(self, index: Int) -> F64 {
   }
 }
 
+// The same, for any index.
+pub spec fn Shares.at_or_zero(self, index: Int) -> F64 {
+  if 0 <= index < @count() { @at(index) } else { 0.0 }
+}
+
 // Fills `into` with the shares from `start` on.
 pub inline fn Shares.copy_to(self, start: Int, edit into: [F64]) {
+  claim every k, share in into { identical(share, @at_or_zero(start + k)) }
+
   match @values {
     :hundredths(hundredths) => {
       for k, each in hundredths[start..start + into.size] { into[k] = fraction_of(each) }
@@ -65,6 +81,10 @@ pub inline fn Shares.copy_to(self, start: Int, edit into: [F64]) {
 
 // Fills in rows of 16 shares, which start `stride` apart.
 pub simd fn Shares.copy_rows(self, start: Int, stride: Int, edit rows: [[F64; 16]]) {
+  claim every index, row in rows {
+    every k in 0..16 { identical(row[k], @at_or_zero(start + index * stride + k)) }
+  }
+
   match @values {
     :hundredths(hundredths) => {
       for index, edit row in rows {
@@ -105,6 +125,8 @@ pub simd fn Shares.add_scaled(self, start: Int, factor: F32, edit sums: [F32]) {
 }
 
 pub simd fn Shares.list(self) -> List<F64> {
+  claim result.size == @count() and every index, share in result { identical(share, @at(index)) }
+
   var fractions = List.filled(@count(), 0.0)
   @copy_to(0, edit fractions)
   fractions
@@ -141,7 +163,16 @@ pub fn Shares.sum_in_order(self) -> F64 {
   total
 }
 
+// Whether these begin with the earlier shares, however either is kept.
+pub spec fn Shares.starts_with(self, earlier: Shares) -> Bool {
+  earlier.count() <= @count()
+    and every index in 0..earlier.count() { identical(@at(index), earlier.at(index)) }
+}
+
 pub fn Shares.push(edit self, share: F64) {
+  claim @count() == (old self).count() + 1 and @starts_with(old self)
+  claim share.is_nan() or @at(@count() - 1) == share
+
   if edit @values is :hundredths(hundredths) and hundredths_of(share) is some(next) {
     hundredths.push(next)
   } else {
@@ -150,6 +181,11 @@ pub fn Shares.push(edit self, share: F64) {
 }
 
 pub fn Shares.append(edit self, more: Shares) {
+  claim @count() == (old self).count() + more.count() and @starts_with(old self)
+  claim every index in 0..more.count() {
+    identical(@at((old self).count() + index), more.at(index))
+  }
+
   match more.values {
     :hundredths(next) => {
       if edit @values is :hundredths(hundredths) {
@@ -163,6 +199,9 @@ pub fn Shares.append(edit self, more: Shares) {
 }
 
 fn Shares.add_fractions(edit self, more: [F64]) {
+  claim @count() == (old self).count() + more.size and @starts_with(old self)
+  claim every index, share in more { identical(@at((old self).count() + index), share) }
+
   if @values is :hundredths(_) { @values = :fractions(@list()) }
   if edit @values is :fractions(fractions) { fractions.extend(more) }
 }

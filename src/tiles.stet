@@ -15,8 +15,21 @@ pub const lanes: Row = [
 
 pub data Tile { first_column: Int, first_row: Int }
 
+spec fn Tile.share_at(self, habitat: Habitat, row: Int, k: Int) -> F64 {
+  if @first_row + row >= habitat.rows or @first_column + k >= habitat.columns { return 0.0 }
+  habitat.shares.at_or_zero((@first_row + row) * habitat.columns + @first_column + k)
+}
+
 // Fills in the tile's shares, with 0 beyond the edge of the grid. Returns whether any isn't 0.
 pub fn Tile.load(self, habitat: Habitat, edit shares: Block) -> Bool {
+  claim every row in 0..side {
+    every k in 0..side { identical(shares[row][k], @share_at(habitat, row, k)) }
+  }
+
+  claim result == any row in 0..side {
+    any k in 0..side { shares[row][k] != 0.0 }
+  }
+
   width = min(side, habitat.columns - @first_column)
   height = min(side, habitat.rows - @first_row)
   first = @first_row * habitat.columns + @first_column
@@ -25,6 +38,12 @@ pub fn Tile.load(self, habitat: Habitat, edit shares: Block) -> Bool {
   } else {
     shares = zeros
     for row in 0..height {
+      invariant every r in 0..side {
+        every k in 0..side {
+          identical(shares[r][k], if r < row { @share_at(habitat, r, k) } else { 0.0 })
+        }
+      }
+
       habitat.shares.copy_to(first + row * habitat.columns, edit shares[row][..width])
     }
   }
