@@ -85,12 +85,19 @@ pub type Sweep<T> {
   pub readonly spans: List<Span> = [],
   pub states: List<T> = [],
 }
+  claim every later in 0..@waiting.size {
+    every earlier in 0..later { @waiting[later].first <= @waiting[earlier].first }
+  }
 
 // It's for the tiles from `start` up to the column `end`.
 pub fn Sweep.new<T>(bells: [Bell], start: Tile, end: Int) -> Sweep<T> {
+  require start.first_column >= 0
+
   (top, west, east) = (F64(start.first_row), F64(start.first_column), F64(end - 1))
   var waiting = List<Span>()
   for index, bell in bells {
+    invariant every span in waiting { span.first >= 0 }
+
     room = bell.room_in_rows(top, top + F64(side - 1))
     gap = gap_between(bell.center.column, west, east)
     if not bell.fade * gap * gap <= room { continue }
@@ -109,11 +116,23 @@ pub fn Sweep.new<T>(bells: [Bell], start: Tile, end: Int) -> Sweep<T> {
 
 // Whether any bell may reach the tile, which mustn't be west of the last one.
 pub fn Sweep.may_reach<T>(self, tile: Tile) -> Bool {
+  claim result
+    or @spans.is_empty() and every span in @waiting { span.first >= tile.first_column + side }
+
   not @spans.is_empty() or (@waiting.last() is some(next) and next.first < tile.first_column + side)
 }
 
 // Moves east to the tile. `enter` and `leave` are passed a bell's index.
 pub inline fn Sweep.move_to<T>(edit self, tile: Tile, enter: fn(Int) -> T, leave: fn(Int, T)) {
+  // A span that reaches the tile is in `spans` once, and one that's further east still waits.
+  claim every span in @waiting { span.first >= tile.first_column + side }
+  claim every span: Span {
+    if span.last >= tile.first_column {
+      @spans.count_of(span) + @waiting.count_of(span)
+        == (old @spans).count_of(span) + (old @waiting).count_of(span)
+    }
+  }
+
   for at in reverse 0..@spans.size {
     if @spans[at].last < tile.first_column {
       leave(@spans[at].bell, @states[at])

@@ -109,18 +109,102 @@ simd fn set_acrosses(traps: [Bell], spans: [Span], tile: Tile, edit acrosses: [F
   for at, span in spans { acrosses[at] = traps[span.bell].across(tile) }
 }
 
+// One cell's plain sum over the first `count` cameras, with its slope and half of its bend.
+spec fn cell_sums(
+  downs: [Factors],
+  acrosses: [Factors],
+  row: Int,
+  k: Int,
+  count: Int,
+) -> (F64, F64, F64) {
+  require 0 <= row < side, 0 <= k < side, 0 <= count <= min(downs.size, acrosses.size)
+  decreases count
+
+  if count == 0 { return (0.0, 0.0, 0.0) }
+  (value, slope, half_bend) = cell_sums(downs, acrosses, row, k, count - 1)
+  (x, y) = (acrosses[count - 1], downs[count - 1])
+  (
+    x.value[k].mul_add(y.value[row], value),
+    x.value[k].mul_add(y.slope[row], x.slope[k].mul_add(y.value[row], slope)),
+    x.value[k].mul_add(
+      y.half_bend[row],
+      x.slope[k].mul_add(y.slope[row], x.half_bend[k].mul_add(y.value[row], half_bend)),
+    ),
+  )
+}
+
+// Whether each cell before this row and column has had its plain sums added, to the last bit, and
+// the others are as they were.
+spec fn Exposure.has_added(
+  self,
+  before: Exposure,
+  downs: [Factors],
+  acrosses: [Factors],
+  end_row: Int,
+  end_k: Int,
+) -> Bool {
+  every row in 0..side {
+    every k in 0..side {
+      (value, slope, half_bend) = cell_sums(downs, acrosses, row, k, min(downs.size, acrosses.size))
+      was = (before.expected[row][k], before.slope[row][k], before.bend[row][k])
+      is_done = row < end_row or (row == end_row and k < end_k)
+      identical(
+        (@expected[row][k], @slope[row][k], @bend[row][k]),
+        if is_done { (was.0 + value, was.1 + slope, was.2 + 2.0 * half_bend) } else { was },
+      )
+    }
+  }
+}
+
 // The matrix product over cameras. Two rows at a time fill the processor's registers.
 simd fn add_product(downs: [Factors], acrosses: [Factors], edit exposure: Exposure) {
   require downs.size == acrosses.size
+  claim exposure.has_added(old exposure, downs, acrosses, side, 0)
 
-  for first_row in 0..side by 2 {
+  for pair in 0..side / 2 {
+    invariant exposure.has_added(old exposure, downs, acrosses, 2 * pair, 0)
+
+    first_row = 2 * pair
     var expected = [[0.0; side]; 2], slope = [[0.0; side]; 2], half_bend = [[0.0; side]; 2]
     for index, across in acrosses {
+      invariant every r in 0..2 {
+        every k in 0..side {
+          identical(
+            (expected[r][k], slope[r][k], half_bend[r][k]),
+            cell_sums(downs, acrosses, first_row + r, k, index),
+          )
+        }
+      }
+
       down = downs[index]
       for r in 0..2 {
+        invariant every i in 0..2 {
+          every j in 0..side {
+            identical(
+              (expected[i][j], slope[i][j], half_bend[i][j]),
+              cell_sums(downs, acrosses, first_row + i, j, index + Int(i < r)),
+            )
+          }
+        }
+
         row = first_row + r
         (y_value, y_slope, y_half_bend) = (down.value[row], down.slope[row], down.half_bend[row])
         for k in 0..side {
+          invariant every i in 0..2 {
+            every j in 0..side {
+              identical(
+                (expected[i][j], slope[i][j], half_bend[i][j]),
+                cell_sums(
+                  downs,
+                  acrosses,
+                  first_row + i,
+                  j,
+                  index + Int(i < r or (i == r and j < k)),
+                ),
+              )
+            }
+          }
+
           // The derivatives follow the product rule.
           expected[r][k] = across.value[k].mul_add(y_value, expected[r][k])
           slope[r][k] = across.slope[k].mul_add(y_value, slope[r][k])
@@ -133,8 +217,12 @@ simd fn add_product(downs: [Factors], acrosses: [Factors], edit exposure: Exposu
     }
 
     for r in 0..2 {
+      invariant exposure.has_added(old exposure, downs, acrosses, first_row + r, 0)
+
       row = first_row + r
       for k in 0..side {
+        invariant exposure.has_added(old exposure, downs, acrosses, row, k)
+
         exposure.expected[row][k] += expected[r][k]
         exposure.slope[row][k] += slope[r][k]
         exposure.bend[row][k] += 2.0 * half_bend[r][k]

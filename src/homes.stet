@@ -74,12 +74,42 @@ simd fn Adder.sum(edit self, tile: Tile, edit sums: Block) {
   multiply(@downs.states, @acrosses[..count], edit sums)
 }
 
+// One cell's plain sum over the first `count` bells.
+spec fn cell_sum(downs: [Row], acrosses: [Row], row: Int, k: Int, count: Int) -> F64 {
+  require 0 <= row < side, 0 <= k < side, 0 <= count <= min(downs.size, acrosses.size)
+  decreases count
+
+  if count == 0 { return 0.0 }
+  acrosses[count - 1][k].mul_add(
+    downs[count - 1][row],
+    cell_sum(downs, acrosses, row, k, count - 1),
+  )
+}
+
 simd fn multiply(downs: [Row], acrosses: [Row], edit sums: Block) {
   require downs.size == acrosses.size
+  claim every row in 0..side {
+    every k in 0..side {
+      identical(sums[row][k], cell_sum(downs, acrosses, row, k, downs.size))
+    }
+  }
 
-  for first_row in 0..side by 4 {
+  for group in 0..side / 4 {
+    invariant every row in 0..4 * group {
+      every k in 0..side {
+        identical(sums[row][k], cell_sum(downs, acrosses, row, k, downs.size))
+      }
+    }
+
+    first_row = 4 * group
     var rows = [[0.0; side]; 4]
     for index, across in acrosses {
+      invariant every r in 0..4 {
+        every k in 0..side {
+          identical(rows[r][k], cell_sum(downs, acrosses, first_row + r, k, index))
+        }
+      }
+
       for r in 0..4 {
         down = downs[index][first_row + r]
         for k in 0..side { rows[r][k] = across[k].mul_add(down, rows[r][k]) }

@@ -1,4 +1,5 @@
 import random
+import ./cameras { Cameras }
 import ./plain
 import ./samples { nudged }
 
@@ -22,6 +23,24 @@ test "the survey's likelihood and effective area are the plain ones" (seed: u32)
   cells = plain.effective_cells(survey.cameras, habitat, detection)
   expect (evaluation is none) == (cells < 1e-150)
   fast = evaluation else return
+  log = plain.survey_log_likelihood(survey, habitat, detection)
+  expect fast.effective_cells.value.is_near(cells, 1e-11 * cells)
+  expect fast.log_likelihood.value.is_near(log, 1e-9 + 1e-13 * log.abs())
+}
+
+test "so are they with more cameras than are multiplied at once" {
+  (count, range) = (each(24, 25, 48, 61), each(700.0, 9000.0))
+  var rng = random.new(count), cameras = Cameras()
+  habitat = samples.open_country(35, 18)
+  for index in 0..count {
+    cameras["{index}"] =
+      samples.camera_at(samples.any_point(edit rng, habitat), rng.between(1, 200))
+  }
+
+  detection = Detection { rate: 0.01, range }
+  survey = samples.survey_of(cameras, [samples.any_history(edit rng, cameras)])
+  fast = Model.of(survey, habitat).evaluate(detection) else panic("it's all habitat")
+  cells = plain.effective_cells(cameras, habitat, detection)
   log = plain.survey_log_likelihood(survey, habitat, detection)
   expect fast.effective_cells.value.is_near(cells, 1e-11 * cells)
   expect fast.log_likelihood.value.is_near(log, 1e-9 + 1e-13 * log.abs())
