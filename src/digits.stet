@@ -56,19 +56,82 @@ inline fn halves_of(whole: F64) -> u64 {
   bits_of(first) | (bits_of(first.mul_add(-1e4, whole)) <<% 32)
 }
 
-// Turns each 32-bit number under 10^4 into its four digits. It divides by multiplying. The masks
-// are for the cells that are unsure, whose numbers can be anything.
-inline fn spell_out(edit bytes: [u8; 16 * cell_count]) {
-  for at in 0..4 * cell_count {
-    number = bytes.load_le32(4 * at) & 0x3fff
-    hundreds = (number * 5243) >> 19
-    bytes.store_le32(4 * at, hundreds | ((number -% hundreds * 100) <<% 16))
+// The next two divide by multiplying. Their masks are for the cells that are unsure, whose numbers
+// can be anything.
+inline fn pairs_of(four_digits: u32) -> u32 {
+  claim if four_digits < 10_000 { result == four_digits / 100 + four_digits % 100 * 0x1_0000 }
+
+  number = four_digits & 0x3fff
+  hundreds = (number * 5243) >> 19
+  hundreds | ((number -% hundreds * 100) <<% 16)
+}
+
+inline fn text_of(two_digits: u16) -> u16 {
+  claim if two_digits < 100 {
+    result == '0' + two_digits / 10 + ('0' + two_digits % 10) * 0x100
   }
 
+  pair = two_digits & 0x7f
+  tens = (pair * 103) >> 10
+  tens | ((pair -% tens * 10) <<% 8) | 0x3030
+}
+
+spec fn number_at(bytes: [u8; 16 * cell_count], at: Int) -> Int {
+  require 0 <= at < 4 * cell_count
+
+  bytes[4 * at]
+    + 0x100 * bytes[4 * at + 1]
+    + 0x1_0000 * bytes[4 * at + 2]
+    + 0x100_0000 * bytes[4 * at + 3]
+}
+
+// Turns each 32-bit number under 10^4 into its four digits.
+inline fn spell_out(edit bytes: [u8; 16 * cell_count]) {
+  claim every at in 0..4 * cell_count {
+    number = number_at(old bytes, at)
+    if number < 10_000 {
+      bytes[4 * at] == '0' + number / 1000
+        and bytes[4 * at + 1] == '0' + number / 100 % 10
+        and bytes[4 * at + 2] == '0' + number / 10 % 10
+        and bytes[4 * at + 3] == '0' + number % 10
+    }
+  }
+
+  for at in 0..4 * cell_count {
+    invariant every i in 4 * at..16 * cell_count { bytes[i] == (old bytes)[i] }
+    invariant every i in 0..at {
+      number = number_at(old bytes, i)
+      if number < 10_000 {
+        bytes[4 * i] == number / 100
+          and bytes[4 * i + 1] == 0
+          and bytes[4 * i + 2] == number % 100
+          and bytes[4 * i + 3] == 0
+      }
+    }
+
+    prove bytes.load_le32(4 * at) == number_at(old bytes, at)
+    bytes.store_le32(4 * at, pairs_of(bytes.load_le32(4 * at)))
+  }
+
+  spec pairs = bytes
   for at in 0..8 * cell_count {
-    pair = bytes.load_le16(2 * at) & 0x7f
-    tens = (pair * 103) >> 10
-    bytes.store_le16(2 * at, tens | ((pair -% tens * 10) <<% 8) | 0x3030)
+    invariant every i in 2 * at..16 * cell_count { bytes[i] == pairs[i] }
+    invariant every i in 0..at {
+      if pairs[2 * i] < 100 and pairs[2 * i + 1] == 0 {
+        bytes[2 * i] == '0' + pairs[2 * i] / 10 and bytes[2 * i + 1] == '0' + pairs[2 * i] % 10
+      }
+    }
+
+    bytes.store_le16(2 * at, text_of(bytes.load_le16(2 * at)))
+  }
+
+  prove every i in 0..4 * cell_count {
+    if number_at(old bytes, i) < 10_000 {
+      bytes[2 * (2 * i)] == '0' + pairs[4 * i] / 10
+        and bytes[2 * (2 * i) + 1] == '0' + pairs[4 * i] % 10
+        and bytes[2 * (2 * i + 1)] == '0' + pairs[4 * i + 2] / 10
+        and bytes[2 * (2 * i + 1) + 1] == '0' + pairs[4 * i + 2] % 10
+    }
   }
 }
 
@@ -95,8 +158,21 @@ pub inline fn low_at(cell: Int) -> Int { 8 * (cell_count + cell) }
 // Marks a cell whose text wasn't worked out.
 pub const unsure: u8 = 255
 
+pub spec fn Digits.is_no_data(self, cell: Int) -> Bool {
+  0 <= cell < cell_count
+    and @heads[cell] == no_data_text
+    and @offsets[cell] == 8
+    and @sizes[cell] == no_data_size
+    and @exponents[cell] == 0
+}
+
 // The loops are short so that the processor can overlap their passes.
 pub simd fn Digits.set(edit self, shares: Block, homes: Block) {
+  // A cell is no data exactly where there's no habitat, whatever its homes are.
+  claim every row in 0..side {
+    every k in 0..side { @is_no_data(row * side + k) == (shares[row][k] == 0.0) }
+  }
+
   for row in 0..side {
     for k in 0..side {
       decimal = Decimal.of(homes[row][k])
@@ -111,7 +187,17 @@ pub simd fn Digits.set(edit self, shares: Block, homes: Block) {
 
   spell_out(edit @tails)
   for row in 0..side {
+    invariant every r in 0..row {
+      every j in 0..side { @is_no_data(r * side + j) == (shares[r][j] == 0.0) }
+    }
+
     for k in 0..side {
+      invariant every r in 0..row {
+        every j in 0..side { @is_no_data(r * side + j) == (shares[r][j] == 0.0) }
+      }
+
+      invariant every j in 0..k { @is_no_data(row * side + j) == (shares[row][j] == 0.0) }
+
       at = row * side + k
       (extra, high) = ((@heads[at] >> 4) & 15, @heads[at] & 15)
       low = @tails.load_le64(low_at(at)) ^ zeros_text

@@ -36,24 +36,25 @@ pub fn Line.add_cells(
 
   var at = @end
   for k in 0..count {
-    edit cell = buffer[at..at + max_cell_bytes]
-    index = row * side + k
-    (offset, exponent) = (Int(text.offsets[index]), text.exponents[index])
-    if exponent == digits.unsure {
-      at += write_slowly(homes[k], edit cell)
-      continue
-    }
-
-    cell.store_le64(0, text.heads[index])
-    cell.store_le64(offset, text.tails.load_le64(digits.middle_at(index)))
-    cell.store_le64(offset + 8, text.tails.load_le64(digits.low_at(index)))
-    var size = Int(text.sizes[index])
-    if exponent != 0 { size = add_exponent(exponent, size, edit cell) }
-    cell[size] = ' '
-    at += size + 1
+    at += write_cell(text, row * side + k, homes[k], edit buffer[at..at + max_cell_bytes])
   }
 
   @end = at
+}
+
+// Returns the size of the cell's text with its space.
+inline fn write_cell(text: Digits, index: Int, number: F64, edit cell: [u8]) -> Int {
+  claim if text.is_no_data(index) { result == 6 and cell[..6] == "-9999 " }
+
+  (offset, exponent) = (Int(text.offsets[index]), text.exponents[index])
+  if exponent == digits.unsure { return write_slowly(number, edit cell) }
+  cell.store_le64(0, text.heads[index])
+  cell.store_le64(offset, text.tails.load_le64(digits.middle_at(index)))
+  cell.store_le64(offset + 8, text.tails.load_le64(digits.low_at(index)))
+  var size = Int(text.sizes[index])
+  if exponent != 0 { size = add_exponent(exponent, size, edit cell) }
+  cell[size] = ' '
+  size + 1
 }
 
 // Returns the cell's new size.

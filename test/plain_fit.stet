@@ -206,11 +206,12 @@ fn Survey.check_report(self, report: Str, fit: Fit) {
 }
 
 fn Survey.check_map(self, raster: Str, fit: Fit) {
-  cells =
-    raster.words().list()[12..].map(word => word.to_float() else panic("not a number: {word}"))
+  words = raster.words().list()[12..].list()
+  cells = words.map(word => word.to_float() else panic("not a number: {word}"))
   if cells.size != @shares.size { panic("the map has {cells.size} cells") }
   var logs = List.filled(@cameras.size, 0.0)
   for cell, share in @shares {
+    if words[cell] != "{cells[cell]}" { panic("cell {cell} isn't written in the fewest digits") }
     @expect_at(cell, Logs { rate: fit.logs[1], range: fit.logs[2] }, edit logs)
     total = logs.sum(log => log.exp())
     var homes = (fit.logs[0] - total).exp()
