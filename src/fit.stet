@@ -201,7 +201,7 @@ fn is_clear_cut(model: Model, fit: Fit) -> Bool {
 
   // Cells that are wider than the animals' bells leave bumps, which take more animals to even out.
   is_smooth = if widest_cell(model, range) >= 1.0 {
-    moved >= 20
+    moved >= 12
   } else {
     moved >= 100 and range >= cell_size
   }
