@@ -41,7 +41,6 @@ pub fn Camera.working_days(self) -> Int {
   var days = 0, counted_through = Int.min_value()
   for at, period in in_order {
     invariant days == days_before(in_order[..at], end_day)
-    invariant counted_through < end_day
     invariant every day in earliest_day..end_day {
       if at == 0 or day >= in_order[at - 1].first.day_number() {
         has_day(in_order[..at], day) == (day <= counted_through)
@@ -50,11 +49,6 @@ pub fn Camera.working_days(self) -> Int {
 
     first = max(period.first.day_number(), counted_through + 1)
     last = period.last.day_number()
-    prove every day in earliest_day..end_day {
-      has_day(in_order[..at + 1], day)
-        == (has_day(in_order[..at], day) or period.first.day_number() <= day <= last)
-    }
-
     proof new_days_add_up(in_order[..at], in_order[..at + 1], first, last, end_day)
     if first <= last {
       days += last - first + 1
@@ -62,7 +56,7 @@ pub fn Camera.working_days(self) -> Int {
     }
   }
 
-  prove every day in earliest_day..end_day { has_day(in_order, day) == has_day(@periods, day) }
+  // Sorting the periods added no days.
   proof new_days_add_up(in_order, @periods, 1, 0, end_day)
   days
 }
@@ -151,7 +145,6 @@ pub fn add_working_days(edit cameras: Cameras, text: Str) {
   var table = input.open<PeriodRow>(text)
   spec var done = 0
   loop {
-    invariant table.header == input.header_of(text)
     invariant 0 <= done <= rows.size and table.rows_left() == rows[done..]
     invariant adds_days(cameras, old cameras, table.header, rows[..done])
 

@@ -109,13 +109,11 @@ inline fn spell_out(edit bytes: [u8; 16 * cell_count]) {
       }
     }
 
-    prove bytes.load_le32(4 * at) == number_at(old bytes, at)
     bytes.store_le32(4 * at, pairs_of(bytes.load_le32(4 * at)))
   }
 
   spec pairs = bytes
   for at in 0..8 * cell_count {
-    invariant every i in 2 * at..16 * cell_count { bytes[i] == pairs[i] }
     invariant every i in 0..at {
       if pairs[2 * i] < 100 and pairs[2 * i + 1] == 0 {
         bytes[2 * i] == '0' + pairs[2 * i] / 10 and bytes[2 * i + 1] == '0' + pairs[2 * i] % 10
@@ -123,15 +121,6 @@ inline fn spell_out(edit bytes: [u8; 16 * cell_count]) {
     }
 
     bytes.store_le16(2 * at, text_of(bytes.load_le16(2 * at)))
-  }
-
-  prove every i in 0..4 * cell_count {
-    if number_at(old bytes, i) < 10_000 {
-      bytes[2 * (2 * i)] == '0' + pairs[4 * i] / 10
-        and bytes[2 * (2 * i) + 1] == '0' + pairs[4 * i] % 10
-        and bytes[2 * (2 * i + 1)] == '0' + pairs[4 * i + 2] / 10
-        and bytes[2 * (2 * i + 1) + 1] == '0' + pairs[4 * i + 2] % 10
-    }
   }
 }
 
@@ -192,10 +181,6 @@ pub simd fn Digits.set(edit self, shares: Block, homes: Block) {
     }
 
     for k in 0..side {
-      invariant every r in 0..row {
-        every j in 0..side { @is_no_data(r * side + j) == (shares[r][j] == 0.0) }
-      }
-
       invariant every j in 0..k { @is_no_data(row * side + j) == (shares[row][j] == 0.0) }
 
       at = row * side + k

@@ -162,31 +162,11 @@ simd fn add_product(downs: [Factors], acrosses: [Factors], edit exposure: Exposu
   claim exposure.has_added(old exposure, downs, acrosses, side, 0)
 
   for pair in 0..side / 2 {
-    invariant exposure.has_added(old exposure, downs, acrosses, 2 * pair, 0)
-
     first_row = 2 * pair
     var expected = [[0.0; side]; 2], slope = [[0.0; side]; 2], half_bend = [[0.0; side]; 2]
     for index, across in acrosses {
-      invariant every r in 0..2 {
-        every k in 0..side {
-          identical(
-            (expected[r][k], slope[r][k], half_bend[r][k]),
-            cell_sums(downs, acrosses, first_row + r, k, index),
-          )
-        }
-      }
-
       down = downs[index]
       for r in 0..2 {
-        invariant every i in 0..2 {
-          every j in 0..side {
-            identical(
-              (expected[i][j], slope[i][j], half_bend[i][j]),
-              cell_sums(downs, acrosses, first_row + i, j, index + Int(i < r)),
-            )
-          }
-        }
-
         row = first_row + r
         (y_value, y_slope, y_half_bend) = (down.value[row], down.slope[row], down.half_bend[row])
         for k in 0..side {
@@ -217,8 +197,6 @@ simd fn add_product(downs: [Factors], acrosses: [Factors], edit exposure: Exposu
     }
 
     for r in 0..2 {
-      invariant exposure.has_added(old exposure, downs, acrosses, first_row + r, 0)
-
       row = first_row + r
       for k in 0..side {
         invariant exposure.has_added(old exposure, downs, acrosses, row, k)

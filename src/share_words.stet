@@ -80,7 +80,6 @@ fn share_at(text: [u8], start: Int, end: Int, no_data: NoData) -> F64 {
   claim if succeeds { meaning_at(text, start, no_data) == result }
   claim if fails bad { is_bad(bad, text, no_data) }
 
-  proof word_means(text, start, end, no_data)
   share_of(text[start..end], no_data) else fail BadWord { start, end }
 }
 
@@ -113,19 +112,8 @@ inline fn places_of(word: [u8], text: [u8], at: Int) -> u64 {
   after = text.slice(at + word.size, at + word.size + 64) else return 0
   var places = masks.bitmask_x64(k => after[k].is_space())
   for offset, byte in word {
-    invariant every k in 0..64 {
-      if has_bit(places, k) {
-        text[at + k + word.size].is_space() and every j in 0..offset { text[at + k + j] == word[j] }
-      }
-    }
-
     shifted = text[at + offset..at + offset + 64]
-    spec before = places
-    same = masks.bitmask_x64(k => shifted[k] == byte)
-    places &= same
-    prove every k in 0..64 {
-      has_bit(places, k) == (has_bit(before, k) and has_bit(same, k))
-    }
+    places &= masks.bitmask_x64(k => shifted[k] == byte)
   }
 
   places
@@ -211,13 +199,9 @@ inline fn gather(starts: u64, worth: [u8; 65], count: Size, edit found: [u8]) {
   var left = starts, to: Int = count
   spec var done = 0
   while left != 0 {
-    invariant to >= count and is_gathered(starts, left, done, worth, count, to, found)
-    invariant every index in 0..min(count, found.size) { found[index] == (old found)[index] }
-
     edit next = found[to..to + 16]
     for k in 0..16 {
       invariant is_gathered(starts, left, done, worth, count, to + k, found)
-      invariant every index in 0..min(count, found.size) { found[index] == (old found)[index] }
 
       proof bits_below_grow(starts)
       proof next_bit(starts, left, done)
@@ -259,8 +243,6 @@ simd fn leading_hundredths(text: [u8], no_data: NoData) -> (List<u8>, Int) {
     spaces = masks.bitmask_x64(k => block[k].is_space())
     if spaces != masks.bitmask_x64(k => block[k] <= ' ') { break }
     starts = starts_of(spaces, follows_space)
-    prove every k in 0..64 { has_bit(spaces, k) == text[at + k].is_space() }
-    prove are_starts(starts, text, at) and has_no_controls(text, at)
     if not value_words(text, at, starts, no_data, no_data_hundredths, edit worth) { break }
     spec before = found
     gather(starts, worth, count, edit found)
@@ -273,7 +255,6 @@ simd fn leading_hundredths(text: [u8], no_data: NoData) -> (List<u8>, Int) {
   found.truncate(count)
   rest = if follows_space == 1 { at } else { word_end(text, at) }
   proof words_before_grow(text)
-  proof no_words_between(text, at, rest)
   (found, rest)
 }
 

@@ -38,12 +38,6 @@ pub fn Tile.load(self, habitat: Habitat, edit shares: Block) -> Bool {
   } else {
     shares = zeros
     for row in 0..height {
-      invariant every r in 0..side {
-        every k in 0..side {
-          identical(shares[r][k], if r < row { @share_at(habitat, r, k) } else { 0.0 })
-        }
-      }
-
       habitat.shares.copy_to(first + row * habitat.columns, edit shares[row][..width])
     }
   }

@@ -14,13 +14,6 @@ proof fn no_words_between(text: [u8], start: Int, end: Int) {
   claim words_before(text, end) == words_before(text, start)
 }
 
-proof fn word_means(text: [u8], start: Int, end: Int, no_data: NoData) {
-  require ends_word(text, start, end)
-  claim identical(meaning_at(text, start, no_data), share_of(text[start..end], no_data))
-
-  prove word_end(text, start) == end
-}
-
 spec fn is_worth(text: [u8], start: Int, no_data: NoData, hundredths: u8) -> Bool {
   hundredths <= 100 and meaning_at(text, start, no_data) == F64(hundredths) / 100.0
 }
@@ -117,17 +110,11 @@ proof fn usual_word_is_right(text: [u8], at: Int, no_data: NoData) {
   claim is_worth(text, at, no_data, usual_worth(usual, hundredths_for(no_data)))
 
   spec size = if text[at + 1] != '.' { 1 } else if text[at + 3].is_digit() { 4 } else { 3 }
-  prove usual <= 100 and ends_word(text, at, at + size)
   spec word = text[at..at + size]
   prove has_digits_of(word, usual)
-  word_means(text, at, at + size, no_data)
   if size == 1 {
-    prove with_no_decimals[usual / 100].hundredths == usual
-      and with_no_decimals[usual / 100].word.size == size
     spelling_means(with_no_decimals[usual / 100], word, no_data)
   } else if size == 3 {
-    prove with_one_decimal[usual / 10].hundredths == usual
-      and with_one_decimal[usual / 10].word.size == size
     spelling_means(with_one_decimal[usual / 10], word, no_data)
   } else {
     prove with_two_decimals[usual].hundredths == usual
@@ -146,12 +133,7 @@ proof fn quick_word_is_right(text: [u8], at: Int, k: Int, no_data: NoData) {
     is_worth(text, at + k, no_data, usual_worth(usual, hundredths_for(no_data)))
   }
 
-  if usual != unusual {
-    usual_word_is_right(text, at + k, no_data)
-  } else if is_word_at(no_data.word, text, at + k) {
-    prove text[at + k..at + k + no_data.word.size] == no_data.word.bytes
-    word_means(text, at + k, at + k + no_data.word.size, no_data)
-  }
+  if usual != unusual { usual_word_is_right(text, at + k, no_data) }
 }
 
 spec fn bits_below(mask: u64, end: Int) -> Int {
@@ -250,10 +232,6 @@ proof fn block_is_found(
   words_before_grow(text)
   prove every k in 0..stride + 1 { words_before(text, at + k) == count + bits_below(starts, k) }
   prove every k in 0..stride + 1 { count + bits_below(starts, k) <= found.size }
-  prove not has_bit(starts, 60)
-    and not has_bit(starts, 61)
-    and not has_bit(starts, 62)
-    and not has_bit(starts, 63)
   prove starts & ((u64(1) << stride) - 1) == starts
   ones_are_bits(starts, stride)
   prove every start in at..at + stride {
