@@ -69,6 +69,19 @@ test "if every home is watched, the animals seen are all there are" {
   expect population(7.0, each(1.0, 1.0 + 1e-15), 0.0) == Interval { low: 7.0, best: 7.0, high: 7.0 }
 }
 
+test "in a reserve where every animal was seen, the interval holds their number" {
+  var rng = random.new(1)
+  habitat = samples.open_country(14, 14)
+  cameras = samples.camera_square(habitat, 4)
+  survey = samples.simulated_survey(edit rng, habitat, cameras, 20, Detection {
+    rate: 0.03,
+    range: 2000.0,
+  })
+
+  expect survey.animals.size == 20
+  expect Estimate.of(survey, habitat).animals.low == 20.0
+}
+
 test "the map is the plain one" {
   var rng = random.new(3)
   habitat = samples.open_country(35, 19)
