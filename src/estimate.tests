@@ -69,6 +69,33 @@ test "if every home is watched, the animals seen are all there are" {
   expect population(7.0, each(1.0, 1.0 + 1e-15), 0.0) == Interval { low: 7.0, best: 7.0, high: 7.0 }
 }
 
+fn poisson_chance(mean: F64, count: Int) -> F64 {
+  (F64(count) * mean.ln() - mean - F64(count + 1).ln_gamma()).exp()
+}
+
+type MeanSeen = Int where 10 <= it <= 100
+type Hundredths = Int where 1 <= it <= 10_000
+
+// The numbers seen and unseen are independent Poisson counts, so this adds up exact chances.
+test "the interval holds the true number 95 times in 100, however few go unseen" (
+  mean_seen: MeanSeen,
+  hundredths_unseen: Hundredths,
+) {
+  mean_unseen = F64(hundredths_unseen) / 100.0
+  seen_share = F64(mean_seen) / (F64(mean_seen) + mean_unseen)
+  var held = 0.0
+  for seen in 1..200 {
+    animals = population(F64(seen), seen_share, 0.0)
+    for unseen in 0..200 {
+      if animals.low <= F64(seen + unseen) <= animals.high {
+        held += poisson_chance(F64(mean_seen), seen) * poisson_chance(mean_unseen, unseen)
+      }
+    }
+  }
+
+  expect held >= 0.945
+}
+
 test "in a reserve where every animal was seen, the interval holds their number" {
   var rng = random.new(1)
   habitat = samples.open_country(14, 14)

@@ -35,3 +35,18 @@ for label in LABELS:
     mean, share = statistics.mean(ratios[label]), held[label] / RUNS
     print(f"{label}: {mean:.3f} of the truth on average, which {share:.1%} of intervals hold")
     assert 0.96 < mean < 1.04 and 0.92 < share < 0.98
+
+# In a reserve that the cameras nearly fill, only a few animals go unseen. A count is whole, so the
+# interval may then hold it more often than it has to.
+for width in [39, 43, 47]:
+    inside = range(32 - width // 2, 33 + width // 2)
+    reserve = [[int(column in inside and row in inside) for column in range(70)]
+               for row in range(70)]
+    held = 0
+    for seed in range(RUNS):
+        animals, _ = surveys.write_survey(random.Random(seed), reserve, 1000, cameras,
+                                          DENSITY, RATE, REACH)
+        _, low, high = surveys.numbers(surveys.run(os.environ["PROGRAM"]).stdout, LABELS[1])
+        held += low <= animals <= high
+    print(f"In a reserve {width} km wide, {held / RUNS:.1%} of intervals hold the animals")
+    assert held / RUNS > 0.92
