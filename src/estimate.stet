@@ -52,7 +52,11 @@ fn population(seen: F64, seen_share: F64, share_log_variance: F64) -> Interval {
   // The first term is the luck of which animals were seen, and the second is the fit's.
   variance = total * unseen / seen + total * total * share_log_variance
   others = Interval.around(unseen, (variance / (unseen * unseen)).log1p())
-  Interval { low: seen + others.low, best: seen + others.best, high: seen + others.high }
+
+  // A count is whole. Without rounding down, the interval could never hold that none was missed.
+  fewest = others.low.floor()
+  prove if others.low >= 0.0 { fewest >= 0.0 }
+  Interval { low: seen + fewest, best: seen + others.best, high: seen + others.high }
 }
 
 pub fn Estimate.of(survey: Survey, habitat: Habitat) -> Estimate fails Declined {

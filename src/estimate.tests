@@ -59,10 +59,11 @@ test "the density is the animals seen over the plain effective area" {
   expect estimate.animals.low < 40.0 < estimate.animals.high
 }
 
-test "the interval for the unseen animals is log-normal" {
-  // 10 of 20 were seen, so the variance is 20 + 400 / 100, and the log's is ln(1.24).
+test "the interval for the unseen animals is log-normal, and starts at a whole number" {
+  // 10 of 20 were seen, so the variance is 20 + 400 / 100, and the log's is ln(1.24). The low end
+  // is 14.0291 before it's rounded down.
   animals = population(10.0, 0.5, 0.01)
-  expect animals.low.is_near(14.0291, 1e-4) and animals.high.is_near(34.8192, 1e-4)
+  expect animals.low == 14.0 and animals.high.is_near(34.8192, 1e-4)
 }
 
 test "if every home is watched, the animals seen are all there are" {

@@ -63,7 +63,7 @@ const expected_report = """
 
                            Estimate  95% interval
   Density, per 100 km²         4.29  0.829 to 22.2
-  Animals in the habitat       17.2  5.86 to 73.2
+  Animals in the habitat       17.2  5.00 to 73.2
   Detection rate, per day    0.0301  0.00916 to 0.0988
   Detection range, km          1.62  0.670 to 3.89
   Effective area, km²          69.9

@@ -201,7 +201,8 @@ fn Survey.check_report(self, report: Str, fit: Fit) {
   // The animals that are really there vary less than their expected number, by a Poisson variance.
   total = per_cell * @shares.sum()
   (unseen, variance) = (total - seen, total * total * fit.variances[0] - total)
-  others = interval(unseen, (variance / (unseen * unseen)).log1p())
+  var others = interval(unseen, (variance / (unseen * unseen)).log1p())
+  others[1] = others[1].floor()
   check_line(report, "Animals in the habitat", others.map(each => seen + each))
 }
 
