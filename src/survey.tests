@@ -53,6 +53,11 @@ test "a sighting with no animal is a mistake, and isn't dropped" {
   expect survey_of(",pass,2026-01-11") fails Mistake { line: 2, .. }
 }
 
+test "a no-break space after a name doesn't make a second animal" {
+  survey = survey_of("Tashi,ridge,2026-01-07\nTashi\u{a0},pass,2026-01-07")
+  expect survey.animals.keys() == ["Tashi"] and survey.moved_count() == 1
+}
+
 test "a row is one sighting, however a spreadsheet has written it" {
   text = "\u{feff}Date,note, CAMERA ,Animal\r\n\r\n2026-01-07 00:00:00,\"two\nlines\",\tpass ,\"Dawa, jr\"\r\n"
     + " 2026-01-08,,ridge,Nima"
