@@ -1,5 +1,6 @@
 import ./cameras { Camera, Period }
 import ./input { Point }
+import ./samples
 
 fn january(day: Int) -> Date { Date.of(2026, 1, day) else panic("January has that day") }
 
@@ -56,6 +57,54 @@ test "a sighting with no animal is a mistake, and isn't dropped" {
 test "a no-break space after a name doesn't make a second animal" {
   survey = survey_of("Tashi,ridge,2026-01-07\nTashi\u{a0},pass,2026-01-07")
   expect survey.animals.keys() == ["Tashi"] and survey.moved_count() == 1
+}
+
+table Padding | text: Str {
+  space       | " "
+  tab         | "\t"
+  line_break  | "\r\n"
+  no_break    | "\u{a0}"
+  ideographic | "\u{3000}"
+  zero_width  | "\u{200b}"
+  direction   | "\u{200e}"
+  order_mark  | "\u{feff}"
+}
+
+fn padding_text(paddings: [Padding]) -> Text { paddings.map(each => each.text).join("") }
+
+// One of the ways to write a cell that reads as "Big Zoë".
+data Spelling { before: List<Padding>, gap: List<Padding>, after: List<Padding>, is_composed: Bool }
+
+fn Spelling.cell(self) -> Text {
+  words = ["Big ", if @is_composed { "Zo\u{eb}" } else { "Zoe\u{308}" }].join(padding_text(@gap))
+  "\"{padding_text(@before)}{words}{padding_text(@after)}\""
+}
+
+test "names that differ only in what can't be seen are one, in every file" (
+  placed: Spelling,
+  working: Spelling,
+  seen: List<(Spelling, Spelling)>,
+) {
+  habitat = samples.open_country(1, 1)
+  (x, y) = (habitat.southwest.x, habitat.southwest.y)
+  var traps = cameras.parse_positions("camera,x,y\n{placed.cell()},{x},{y}", habitat)
+  cameras.add_working_days(edit traps, "camera,first,last\n{working.cell()},2026-01-07,2026-01-07")
+  rows = seen.map(((animal, camera)) => "{animal.cell()},{camera.cell()},2026-01-07\n").join("")
+  survey = Survey.of(traps, parse_sightings("animal,camera,date\n{rows}"))
+  expect survey.animals.size == min(seen.size, 1)
+  expect (survey.animals.get("Big Zo\u{eb}")?.get("Big Zo\u{eb}") else 0) == seen.size
+}
+
+test "a name with nothing to see is blank" (paddings: List<Padding>) {
+  expect survey_of("\"{padding_text(paddings)}\",pass,2026-01-11") fails Mistake {
+    line: 2,
+    message: "animal: can't be blank",
+  }
+}
+
+test "names that can be told apart stay apart" {
+  names: List<Text> = ["Big Zoë", "big zoë", "Big Zoe", "BigZoë", "Big-Zoë", "Ирбис", "གསའ", "雪豹"]
+  expect survey_of(names.map(name => "{name},pass,2026-01-11\n").join("")).animals.keys() == names
 }
 
 test "a row is one sighting, however a spreadsheet has written it" {
