@@ -2,7 +2,7 @@
 import csv
 import time { Date }
 import ./habitat { Habitat }
-import ./input { Mistake, Name, Point }
+import ./input { Mistake, Point }
 
 // A run of working days, which includes both of its ends.
 pub data Period { first: Date, last: Date }
@@ -78,7 +78,7 @@ proof fn new_days_add_up(before: [Period], after: [Period], first: Int, last: In
   if end > earliest_day { new_days_add_up(before, after, first, last, end - 1) }
 }
 
-data PositionRow { camera: Name, x: F64, y: F64 }
+data PositionRow { camera: Text, x: F64, y: F64 }
 PositionRow is csv.Csv
 
 // Returns cameras that have no working days yet.
@@ -89,29 +89,29 @@ pub fn parse_positions(text: Str, habitat: Habitat) -> Cameras {
 
   var table = input.open<PositionRow>(text), cameras = Cameras()
   while table.next<PositionRow>() is some(row) {
-    line = table.line()
-    if cameras.has(row.camera) {
-      fail Mistake { line, message: "camera {row.camera} is listed twice" }
+    (line, name) = (table.line(), table.name("camera"))
+    if cameras.has(name) {
+      fail Mistake { line, message: "camera {name} is listed twice" }
     }
 
     // A mistyped coordinate or another projection would otherwise look like a very long journey.
     position = Point { x: row.x, y: row.y }
     if not habitat.covers(position) {
-      fail Mistake { line, message: "camera {row.camera} is outside the habitat grid" }
+      fail Mistake { line, message: "camera {name} is outside the habitat grid" }
     }
 
-    cameras[row.camera] = Camera { position }
+    cameras[name] = Camera { position }
   }
 
   cameras
 }
 
-data PeriodRow { camera: Name, first: Date, last: Date }
+data PeriodRow { camera: Text, first: Date, last: Date }
 PeriodRow is csv.Csv
 
 // Whether the row says that this camera was working on this date.
-pub spec fn says_working(header: [List<u8>], row: [List<u8>], camera: [u8], date: Date) -> Bool {
-  input.cell_in(header, row, "camera") == camera
+pub spec fn says_working(header: [List<u8>], row: [List<u8>], camera: Text, date: Date) -> Bool {
+  input.name_in(header, row, "camera") == camera
     and input.date_in(header, row, "first") is some(first)
     and input.date_in(header, row, "last") is some(last)
     and first <= date <= last
@@ -133,7 +133,7 @@ pub spec fn adds_days(
     every date: Date {
       is_working(cameras, name, date)
         == (is_working(before, name, date)
-          or any row in rows { says_working(header, row, name.bytes, date) })
+          or any row in rows { says_working(header, row, name, date) })
     }
   }
 }
@@ -149,7 +149,7 @@ pub fn add_working_days(edit cameras: Cameras, text: Str) {
     invariant adds_days(cameras, old cameras, table.header, rows[..done])
 
     if table.next<PeriodRow>() is none { return }
-    (line, name) = (table.line(), table.cell("camera"))
+    (line, name) = (table.line(), table.name("camera"))
     period = Period { first: table.date("first"), last: table.date("last") }
     edit camera = cameras.get(name) else fail Mistake { line, message: "there's no camera {name}" }
     if period.last < period.first {

@@ -1,12 +1,10 @@
 // What the readers of the input files have in common.
 import csv
 import time { Date }
+import unicode
 
 // Something that's wrong with an input file. It has no line if it's about the whole file.
 pub data Mistake { line: Int?, message: Text }
-
-// What a team calls a camera or an animal.
-pub type Name = Text where not it.is_empty(), "can't be blank"
 
 // A position in a projected coordinate system, in meters. x grows to the east, and y to the north.
 pub data Point { x: F64, y: F64 }
@@ -29,9 +27,32 @@ pub spec fn rows_of(text: Str) -> List<List<List<u8>>> {
 
 const blanks = ascii_set(" \t")
 
-pub spec fn cell_in(header: [List<u8>], row: [List<u8>], column: Str) -> [u8] {
+spec fn cell_in(header: [List<u8>], row: [List<u8>], column: Str) -> [u8] {
   at = header.find_where(name => name.trim().lower_ascii() == column) else return []
   if at < row.size { row[at].trim_chars(blanks) } else { [] }
+}
+
+// The text without the differences that nobody can see in a spreadsheet.
+fn as_seen(text: Str) -> Text {
+  var visible = ""
+  for char in text.chars {
+    if not unicode.is_default_ignorable(char) { visible.push_char(char) }
+  }
+
+  unicode.nfc(unicode.words(visible).join(" "))
+}
+
+// A camera's or an animal's name, or none if the cell looks blank.
+fn name_of(cell: [u8]) -> Text? {
+  name = as_seen(try cell.utf8())
+  if name.is_empty() { none } else { name }
+}
+
+pub spec fn name_in(header: [List<u8>], row: [List<u8>], column: Str) -> Text? {
+  cell = cell_in(header, row, column)
+
+  // A proof's list has no limit on its size, but a real cell does.
+  if cell.size <= Size.max_items() { name_of(cell) } else { none }
 }
 
 // A date can be followed by the time of midnight, as a spreadsheet may write it.
@@ -87,11 +108,17 @@ pub fn Table.next<T: csv.Csv + Owned>(edit self) -> T? fails Mistake {
 
 pub fn Table.line(self) -> Int { @reader.line }
 
-// Nothing is proved about the record that `next` returns, so proofs rely on this and `date`.
-pub fn Table.cell(self, column: Str) -> Str {
+fn Table.cell(self, column: Str) -> Str {
   claim result.bytes == cell_in(@header, @row(), column)
 
   (@reader.get(column) else panic("the row has each of T's columns")).trim_chars(blanks)
+}
+
+// Nothing is proved about the record that `next` returns, so proofs rely on this and `date`.
+pub fn Table.name(self, column: Str) -> Text fails Mistake {
+  claim if succeeds { name_in(@header, @row(), column) == result }
+
+  name_of(@cell(column)) else fail Mistake { line: @line(), message: "{column}: can't be blank" }
 }
 
 pub fn Table.date(self, column: Str) -> Date fails Mistake {

@@ -2,16 +2,16 @@
 import csv
 import time { Date }
 import ./cameras { Cameras, adds_days, is_working, says_working }
-import ./input { Mistake, Name }
+import ./input { Mistake }
 
 pub data Sighting { line: Int, animal: Text, camera: Text, date: Date }
 
-data SightingRow { animal: Name, camera: Name, date: Date }
+data SightingRow { animal: Text, camera: Text, date: Date }
 SightingRow is csv.Csv
 
 spec fn is_read_from(sighting: Sighting, header: [List<u8>], row: [List<u8>]) -> Bool {
-  input.cell_in(header, row, "animal") == sighting.animal.bytes
-    and input.cell_in(header, row, "camera") == sighting.camera.bytes
+  input.name_in(header, row, "animal") == sighting.animal
+    and input.name_in(header, row, "camera") == sighting.camera
     and input.date_in(header, row, "date") == sighting.date
 }
 
@@ -34,8 +34,8 @@ pub fn parse_sightings(text: Str) -> List<Sighting> {
     if table.next<SightingRow>() is none { return sightings }
     sightings.push(Sighting {
       line: table.line(),
-      animal: table.cell("animal"),
-      camera: table.cell("camera"),
+      animal: table.name("animal"),
+      camera: table.name("camera"),
       date: table.date("date"),
     })
   }
@@ -130,8 +130,8 @@ pub fn Survey.sighting_count(self) -> Int {
 
 spec fn rows_with(header: [List<u8>], rows: [List<List<u8>>], animal: Text, camera: Text) -> Int {
   rows.count(row => {
-    input.cell_in(header, row, "animal") == animal.bytes
-      and input.cell_in(header, row, "camera") == camera.bytes
+    input.name_in(header, row, "animal") == animal
+      and input.name_in(header, row, "camera") == camera
   })
 }
 
@@ -148,11 +148,15 @@ pub spec fn counts_each_row(survey: Survey, text: Str) -> Bool {
 
 // For each row of the sightings, some row of the days says that its camera was working then.
 pub spec fn is_on_working_days(sightings: Str, days: Str) -> Bool {
+  opaque
+
   header = input.header_of(sightings)
   every row in input.rows_of(sightings) {
-    input.date_in(header, row, "date") is some(date) and any period in input.rows_of(days) {
-      says_working(input.header_of(days), period, input.cell_in(header, row, "camera"), date)
-    }
+    input.name_in(header, row, "camera") is some(camera)
+      and input.date_in(header, row, "date") is some(date)
+      and any period in input.rows_of(days) {
+        says_working(input.header_of(days), period, camera, date)
+      }
   }
 }
 
