@@ -149,6 +149,17 @@ test "a missing file or option exits with 2" with scenarios {
   })
 }
 
+test "an option that's given twice is refused, so that no file is silently left out"
+    with scenarios {
+  with_survey(() => {
+    write_file("more.csv", sightings)
+    option = each("--cameras", "--days", "--habitat", "--sightings", "--map")
+    result = run_command("{option} more.csv {command} --map homes.asc")
+    expect result.exit_code == 2 and result.stdout == ""
+    expect result.stderr.contains("{option} was given twice")
+  })
+}
+
 test "a name can't send escape codes to the terminal" with scenarios {
   with_survey(() => {
     write_file("seen.csv", sightings + "\u{1b}[2J,ridge,{each("2026-01-02", "2026-01-25")}")
