@@ -26,4 +26,5 @@
 - Names are the same if they differ only in what can't be seen: the kind or number of spaces, invisible characters, or how an accent was typed. Case counts, so `tashi` and `Tashi` are two animals.
 - A cell with no data has no habitat. Homes are taken to be at the centers of cells.
 - `--map` refuses to overwrite one of the inputs.
+- An option can be given only once, so sightings that are in several files have to be joined first.
 - The raster's numbers are written in full, but the fit only settles their first five or six digits. A cell that's below about 1e-150 may be written as 0.

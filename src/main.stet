@@ -205,7 +205,7 @@ fn explain(failure: Failure) -> u8 {
 }
 
 fn main() -> u8 {
-  options = cli.read<Options>("leopards") catch e { return cli.report(e) }
+  options = cli.read<Options>("leopards", reject_repeats: true) catch e { return cli.report(e) }
   run(options) catch failure { return explain(failure) }
   0
 }
