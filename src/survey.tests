@@ -116,6 +116,11 @@ test "a row is one sighting, however a spreadsheet has written it" {
   ]
 }
 
+test "two columns of notes are ignored, like one" {
+  expect parse_sightings("animal,note,camera,date,note\nNima,left side,pass,2026-01-07,snow")
+    == [Sighting { line: 2, animal: "Nima", camera: "pass", date: january(7) }]
+}
+
 test "a row with a bad date or no cells is a mistake, and isn't dropped" {
   row = each(
     "Nima,pass,2026-01-07 10:00:00",
