@@ -121,6 +121,40 @@ test "two columns of notes are ignored, like one" {
     == [Sighting { line: 2, animal: "Nima", camera: "pass", date: january(7) }]
 }
 
+table Column   | heading: Str | cell: Str {
+  animal       | "animal"     | "Nima"
+  camera       | "camera"     | "pass"
+  date         | "date"       | "2026-01-07"
+  note         | "note"       | "snow"
+  capital_note | " Note"      | "2026-01-08"
+  unnamed      | ""           | "ridge"
+}
+
+test "a table is read if it has each needed column once, whatever others it has" (
+  others: List<(Column, u8)>,
+) {
+  var columns: List<Column> = [:animal, :camera, :date]
+  for (column, at) in others { columns.insert(Int(at) % (columns.size + 1), column) }
+  text =
+    columns.map(each => each.heading).join(",") + "\n" + columns.map(each => each.cell).join(",")
+  if others.any(((column, _)) => column is :animal | :camera | :date) {
+    expect parse_sightings(text) fails Mistake { line: 1, .. }
+  } else {
+    expect parse_sightings(text)
+      == [Sighting { line: 2, animal: "Nima", camera: "pass", date: january(7) }]
+  }
+}
+
+test "a date can be followed by midnight, and by no other time" {
+  for time in [" 00:00:00", "T00:00:00", " 00:00:00.000"] {
+    expect survey_of("Nima,pass,2026-01-07{time}") succeeds
+  }
+
+  for time in [" 00:00:01", " 00:00:00.001", "T00:00:00Z", "T00:00:00+06:00", ".0"] {
+    expect survey_of("Nima,pass,2026-01-07{time}") fails Mistake { line: 2, .. }
+  }
+}
+
 test "a row with a bad date or no cells is a mistake, and isn't dropped" {
   row = each(
     "Nima,pass,2026-01-07 10:00:00",
@@ -128,6 +162,7 @@ test "a row with a bad date or no cells is a mistake, and isn't dropped" {
     "Nima,pass,",
     ",,",
     "Nima,pass",
+    "Nima,pass,2026-01-07,snow",
   )
   expect survey_of(row) fails Mistake { line: 2, .. }
 }
