@@ -22,7 +22,7 @@
 - Every rejected sighting is listed. Any other mistake stops the run at the first one.
 - A camera has to stand within the grid's rectangle, though not on habitat. Cells have to be at least 1 m, which catches a grid in degrees.
 - A camera with no working days adds nothing, and isn't drawn. One that was moved needs a new name.
-- CSV columns can be in any order and any case, and others are ignored. Cells are trimmed.
+- CSV columns can be in any order and any case, and others are ignored. One that's needed can be there only once. Cells are trimmed.
 - Names are the same if they differ only in what can't be seen: the kind or number of spaces, invisible characters, or how an accent was typed. Case counts, so `tashi` and `Tashi` are two animals.
 - A cell with no data has no habitat. Homes are taken to be at the centers of cells.
 - `--map` refuses to overwrite one of the inputs.

@@ -1,5 +1,4 @@
 // The cameras: where each one stood, and on which days it was working.
-import csv
 import time { Date }
 import ./habitat { Habitat }
 import ./input { Mistake, Point }
@@ -78,24 +77,21 @@ proof fn new_days_add_up(before: [Period], after: [Period], first: Int, last: In
   if end > earliest_day { new_days_add_up(before, after, first, last, end - 1) }
 }
 
-data PositionRow { camera: Text, x: F64, y: F64 }
-PositionRow is csv.Csv
-
 // Returns cameras that have no working days yet.
 pub fn parse_positions(text: Str, habitat: Habitat) -> Cameras {
   claim if succeeds {
     every _, camera in result { camera.periods.is_empty() }
   }
 
-  var table = input.open<PositionRow>(text), cameras = Cameras()
-  while table.next<PositionRow>() is some(row) {
+  var table = input.open(text, ["camera", "x", "y"]), cameras = Cameras()
+  while table.next() {
     (line, name) = (table.line(), table.name("camera"))
     if cameras.has(name) {
       fail Mistake { line, message: "camera {name} is listed twice" }
     }
 
     // A mistyped coordinate or another projection would otherwise look like a very long journey.
-    position = Point { x: row.x, y: row.y }
+    position = Point { x: table.number("x"), y: table.number("y") }
     if not habitat.covers(position) {
       fail Mistake { line, message: "camera {name} is outside the habitat grid" }
     }
@@ -105,9 +101,6 @@ pub fn parse_positions(text: Str, habitat: Habitat) -> Cameras {
 
   cameras
 }
-
-data PeriodRow { camera: Text, first: Date, last: Date }
-PeriodRow is csv.Csv
 
 // Whether the row says that this camera was working on this date.
 pub spec fn says_working(header: [List<u8>], row: [List<u8>], camera: Text, date: Date) -> Bool {
@@ -142,13 +135,13 @@ pub fn add_working_days(edit cameras: Cameras, text: Str) {
   spec rows = input.rows_of(text)
   claim if succeeds { adds_days(cameras, old cameras, input.header_of(text), rows) }
 
-  var table = input.open<PeriodRow>(text)
+  var table = input.open(text, ["camera", "first", "last"])
   spec var done = 0
   loop {
     invariant 0 <= done <= rows.size and table.rows_left() == rows[done..]
     invariant adds_days(cameras, old cameras, table.header, rows[..done])
 
-    if table.next<PeriodRow>() is none { return }
+    if not table.next() { return }
     (line, name) = (table.line(), table.name("camera"))
     period = Period { first: table.date("first"), last: table.date("last") }
     edit camera = cameras.get(name) else fail Mistake { line, message: "there's no camera {name}" }

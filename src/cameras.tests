@@ -48,8 +48,7 @@ test "each mistake in the positions is named" {
     == "4: camera far is outside the habitat grid"
   expect mistake_in(positions + " ,1,2", no_days) == "4: camera: can't be blank"
   expect mistake_in(positions + "cave,east,2", no_days) == "4: x: must be a number"
-  expect mistake_in(positions + "cave,NaN,2", no_days)
-    == "4: camera cave is outside the habitat grid"
+  expect mistake_in(positions + "cave,NaN,2", no_days) == "4: x: must be a number"
   expect mistake_in(positions + "cave,1", no_days)
     == "4: a row has a different number of cells than the header"
 }

@@ -61,11 +61,16 @@ pub spec fn date_in(header: [List<u8>], row: [List<u8>], column: Str) -> Date? {
   time.parsed_date(cell[..min(10, cell.size)])
 }
 
-// Reads a CSV table a row at a time.
-pub type Table { reader: csv.Reader, pub readonly header: ProofOnly<List<List<u8>>> }
+// Reads a CSV table a row at a time. It keeps the columns' names itself, since the library would
+// refuse two that are the same, even if neither is needed.
+pub type Table {
+  reader: csv.Reader,
+  names: List<Text>,
+  pub readonly header: ProofOnly<List<List<u8>>>,
+}
   claim @reader.separator_byte() == ',' and not @reader.is_exact()
-  claim @reader.names.size == @header.size
-  claim every at, name in @reader.names { name.bytes == @header[at].trim().lower_ascii() }
+  claim @names.size == @header.size
+  claim every at, name in @names { name.bytes == @header[at].trim().lower_ascii() }
 
 pub spec fn Table.row(self) -> List<List<u8>> { @reader.row.map(cell => cell.bytes) }
 
@@ -75,35 +80,39 @@ fn syntax_mistake(error: csv.ParseError) -> Mistake {
   Mistake { line: error.line, message: "{error.kind.message()}" }
 }
 
-// The header has to name each of T's fields, in any order and any case. Other columns are ignored.
-pub fn open<T: csv.Csv>(text: Str) -> Table fails Mistake {
+// The header has to name each column once, in any order and any case. Other columns are ignored.
+pub fn open(text: Str, columns: [Str]) -> Table fails Mistake {
   claim if succeeds {
     result.header == header_of(text) and result.rows_left() == rows_of(text)
   }
 
-  var reader = csv.named_reader(text, ',') catch e { fail syntax_mistake(e) }
-  proof csv.table_splits_at_first_record(reader.names, csv.without_bom(text, true), ',')
-  reader.rename_columns(name => name.trim().lower_ascii()) catch e { fail syntax_mistake(e) }
-  for name in csv.column_names<T>() {
-    if not reader.names.has(name) {
-      fail Mistake { line: none, message: "the header has no column named {name}" }
+  var reader = csv.reader(text, ',')
+  _ = reader.next() catch e { fail syntax_mistake(e) }
+  names = reader.row.map(name => name.trim().lower_ascii())
+  for column in columns {
+    match names.count(name => name == column) {
+      0 => fail Mistake { line: none, message: "the header has no column named {column}" }
+      1 => {}
+      else => fail Mistake { line: reader.line, message: "two columns are named {column}" }
     }
   }
 
-  Table { reader, header: proof_only(header_of(text)) }
+  Table { reader, names, header: proof_only(header_of(text)) }
 }
 
-// Moves to the next row, which has to be a valid T. Returns none if there's none left.
-pub fn Table.next<T: csv.Csv + Owned>(edit self) -> T? fails Mistake {
+// Moves to the next row. Returns false if there's none left.
+pub fn Table.next(edit self) -> Bool fails Mistake {
   claim @header == old @header
   claim if succeeds {
-    (old self).rows_left() == if result is none { [] } else { [@row()] + @rows_left() }
+    (old self).rows_left() == if result { [@row()] + @rows_left() } else { [] }
   }
 
-  if not (@reader.next() catch e { fail syntax_mistake(e) }) { return none }
-  @reader.decode<T>(csv.RecordOptions { trim_cells: true }) catch e {
-    fail Mistake { line: e.line, message: "{e.column}: {e.message}" }
+  if not (@reader.next() catch e { fail syntax_mistake(e) }) { return false }
+  if @reader.row.size != @names.size {
+    fail syntax_mistake(csv.ParseError { line: @reader.line, kind: :wrong_cell_count })
   }
+
+  true
 }
 
 pub fn Table.line(self) -> Int { @reader.line }
@@ -111,19 +120,37 @@ pub fn Table.line(self) -> Int { @reader.line }
 fn Table.cell(self, column: Str) -> Str {
   claim result.bytes == cell_in(@header, @row(), column)
 
-  (@reader.get(column) else panic("the row has each of T's columns")).trim_chars(blanks)
+  at = @names.find_where(name => name == column) else panic("it was opened with this column")
+  @reader.row[at].trim_chars(blanks)
 }
 
-// Nothing is proved about the record that `next` returns, so proofs rely on this and `date`.
+fn Table.mistake(self, column: Str, problem: Str) -> Mistake {
+  Mistake { line: @line(), message: "{column}: {problem}" }
+}
+
 pub fn Table.name(self, column: Str) -> Text fails Mistake {
   claim if succeeds { name_in(@header, @row(), column) == result }
 
-  name_of(@cell(column)) else fail Mistake { line: @line(), message: "{column}: can't be blank" }
+  name_of(@cell(column)) else fail @mistake(column, "can't be blank")
+}
+
+pub fn Table.number(self, column: Str) -> F64 fails Mistake {
+  @cell(column).to_float() else fail @mistake(column, "must be a number")
+}
+
+fn is_midnight(time: [u8]) -> Bool {
+  (seconds, fraction) = time.cut('.')
+  (seconds == " 00:00:00" or seconds == "T00:00:00") and (fraction else "").all(byte => byte == '0')
 }
 
 pub fn Table.date(self, column: Str) -> Date fails Mistake {
   claim if succeeds { date_in(@header, @row(), column) == result }
 
-  Date.parse(@cell(column).bytes.first_items(10))
-    else fail Mistake { line: @line(), message: "{column}: must be a date, such as 2026-01-02" }
+  cell = @cell(column).bytes
+  if Date.parse(cell.first_items(10)) is some(date)
+      and (cell.size == 10 or is_midnight(cell[10..])) {
+    return date
+  }
+
+  fail @mistake(column, "must be a date, such as 2026-01-02")
 }

@@ -1,13 +1,9 @@
 // The sightings, checked against the cameras' working days and counted.
-import csv
 import time { Date }
 import ./cameras { Cameras, adds_days, is_working, says_working }
 import ./input { Mistake }
 
 pub data Sighting { line: Int, animal: Text, camera: Text, date: Date }
-
-data SightingRow { animal: Text, camera: Text, date: Date }
-SightingRow is csv.Csv
 
 spec fn is_read_from(sighting: Sighting, header: [List<u8>], row: [List<u8>]) -> Bool {
   input.name_in(header, row, "animal") == sighting.animal
@@ -25,13 +21,13 @@ pub fn parse_sightings(text: Str) -> List<Sighting> {
   spec rows = input.rows_of(text)
   claim if succeeds { are_read_from(result, input.header_of(text), rows) }
 
-  var table = input.open<SightingRow>(text), sightings = List<Sighting>()
+  var table = input.open(text, ["animal", "camera", "date"]), sightings = List<Sighting>()
   loop {
     invariant table.header == input.header_of(text)
     invariant sightings.size <= rows.size and table.rows_left() == rows[sightings.size..]
     invariant every at, sighting in sightings { is_read_from(sighting, table.header, rows[at]) }
 
-    if table.next<SightingRow>() is none { return sightings }
+    if not table.next() { return sightings }
     sightings.push(Sighting {
       line: table.line(),
       animal: table.name("animal"),
