@@ -1,0 +1,40 @@
+#!/usr/bin/env python3
+"""Sightings that spread very widely don't make a large survey take hundreds of times as long.
+
+The yardstick is the same survey with its true names, in processor time on one core.
+"""
+import os
+import random
+import sys
+
+sys.dont_write_bytecode = True
+import surveys
+
+os.environ["STET_CORES"] = "1"
+cameras = [(22500 + 5000 * i, 22500 + 5000 * j) for i in range(32) for j in range(32)]
+surveys.write_survey(random.Random(1), [[1] * 1000] * 1000, 200, cameras, 1.0, 0.02, 4000)
+with open(surveys.FILES["sightings"]) as file:
+    header, *rows = [line.split(",", 1) for line in file.read().splitlines()]
+
+
+def seconds(rename, runs=1):
+    """`rename` gives an animal's name from its row's index and its true name."""
+    renamed = [f"{rename(index, name)},{rest}" for index, (name, rest) in enumerate(rows)]
+    surveys.save("sightings", [",".join(header)] + renamed)
+    start = os.times()
+    for _ in range(runs):
+        result = surveys.run(os.environ["PROGRAM"])
+        assert result.returncode == 0, result.stderr
+    end = os.times()
+    used = end.children_user + end.children_system - start.children_user - start.children_system
+    return used / runs
+
+
+MIX_UPS = {
+    "half are unknown": lambda index, name: name if index % 2 else "unknown",
+}
+
+usual = seconds(lambda _, name: name, runs=10)
+ratios = {label: round(seconds(rename) / usual) for label, rename in MIX_UPS.items()}
+print(ratios)
+assert max(ratios.values()) < 50
