@@ -32,6 +32,9 @@ def seconds(rename, runs=1):
 
 MIX_UPS = {
     "half are unknown": lambda index, name: name if index % 2 else "unknown",
+    "a fifth are unknown": lambda index, name: name if index % 5 else "unknown",
+    "two teams share some names": lambda _, name: f"SL{int(name[2:]) % 200:02}",
+    "a fifth are mistyped": lambda index, name: name if index % 5 else f"SL{index % 250 + 1:02}",
 }
 
 usual = seconds(lambda _, name: name, runs=10)
