@@ -98,6 +98,16 @@ fn first_guess(model: Model, cell_size: F64) -> Detection {
   Detection { rate: sightings / animals / mean_days, range: max(spread, cell_size) }
 }
 
+// The guess, with its rate shared among all the cameras that would see an animal. At a long range
+// those are hundreds, and a coarse grid can't follow the likelihood at a rate that much too high.
+fn shared_out(model: Model, guess: Detection) -> Detection {
+  traps = exposure.bells_of(model.traps, model.habitat, guess, 0.0)
+  reach = exposure.rough_reach(traps)
+  expected = model.nearest_homes.sum(home => exposure.roughly_at(home.spot, traps, reach))
+  excess = expected / model.animals.sum(animal => animal.sightings)
+  Detection { ..guess, rate: guess.rate / max(excess, 1.0) }
+}
+
 // Where the range is too short for its grid, or off a plain hill, the errors of a rough model can
 // lead the steps to another peak.
 fn may_mislead(rough: Model, fit: Fit) -> Bool {
@@ -237,7 +247,8 @@ pub fn best(model: Model, cell_size: F64) -> Fit? {
   require model.animals.any(animal => animal.sightings > 1.0)
 
   guess = first_guess(model, cell_size)
-  first = ascend_quickly(model, guess)
+  start = if coarse_scale(model, guess.range) is none { guess } else { shared_out(model, guess) }
+  first = ascend_quickly(model, start)
   if first is some(fit) and is_clear_cut(model, fit) { return first }
   top = try highest(model, first, guess)
   if is_peak(top.evaluation.log_likelihood) { top } else { none }

@@ -12,7 +12,7 @@ import surveys
 
 os.environ["STET_CORES"] = "1"
 cameras = [(22500 + 5000 * i, 22500 + 5000 * j) for i in range(32) for j in range(32)]
-surveys.write_survey(random.Random(1), [[1] * 1000] * 1000, 200, cameras, 1.0, 0.02, 4000)
+surveys.write_survey(random.Random(1), [[1] * 520] * 520, 385, cameras, 1.0, 0.02, 4000)
 with open(surveys.FILES["sightings"]) as file:
     header, *rows = [line.split(",", 1) for line in file.read().splitlines()]
 
