@@ -1,10 +1,17 @@
 # Notes
 
 ## Open questions about the spec
+- **Should it warn of a move that's far too long for one cat?** It doesn't, and trusts every name. In the national survey, one wrong name in 5,756 rows takes the density from 1.11 to 0.970, whose interval leaves out 1.11. Ten rows named `unknown` halve it. A warning needs a limit on how far a cat goes.
+- **Is a cell with no data outside the habitat, or just not mapped?** It's outside. So a grid that's masked to 4 km around the example's cameras gives 1.46 in place of 1.17, with no caution. Cautioning there too would also caution every grid that marks lakes or lowland as no data.
+- **Should a cell with a line break be refused?** It isn't, since that's valid CSV. But two hand-typed ditto marks (`"`) in a column of notes make one cell of all the rows between them, and those sightings are lost with no warning.
+- **Should a working period of many years be refused?** It isn't. A last day of 2062 in place of 2026 counts in full, and only the total of camera-days shows it.
+- **Does rule 6 cover the density's interval?** No. That interval is for the density of such landscapes in general, so in the example its low end comes to 26 animals, though 28 were seen. Raising it to the number seen would mix two kinds of interval.
+- **Should it decline when only a handful of cats were seen?** It doesn't. With 4 or 9 cameras and about five cats, the intervals fall short of rule 5, and hold the truth 86 to 89 times in 100.
 - **Does a rejected sighting stop the run, or is it left out?** It stops the run. Leaving it out would break the rule that totals match the input, and the mistake may well be in the working days.
 - **Are two rows for the same animal, camera and day one sighting or two?** Two, so that totals match the input. A burst of photos has to be entered as one row, or the interval will be too narrow.
-- **Do two cameras at the very same position count as "two different cameras"?** No. Such a pair says nothing about how far an animal ranges, so the command still declines.
-- **Among which detections is the fit the best?** Ranges from half a cell to endless, and rates up to 1,000 sightings a day. Beyond those, the likelihood has many narrow peaks that come from where the cells' centers fall. One is used, or declined, if the search comes upon it, but it may be missed.
+- **Do two cameras at the very same position count as "two different cameras"?** No. Such a pair says nothing about how far an animal ranges, so the command still declines. Facing cameras a few meters apart do count as two, so enter them as one: with every pass entered twice, sparse made-up surveys gave 0.6 of the true density.
+- **Among which detections is the fit the best?** Ranges from half a cell to endless, and rates up to 1,000 sightings a day. Beyond those, the likelihood has many narrow peaks that come from where the cells' centers fall. One is used, or declined, if the search comes upon it, but it may be missed. A rate as absurd as 1e23 a day gets no caution.
+- **Is a slower search wanted where the likelihood is bumpy?** It can stop on a lower peak nearby, against rule 5, if the habitat is in small specks or cats were seen hundreds of times each. That happened in 8 of about 6,200 odd made-up surveys, and the density was off by 12% at most, well inside its interval.
 - **Should it warn when a second peak fits nearly as well?** It doesn't. The intervals describe the highest peak alone, so with few cameras or few moves they can leave out a density that's almost as likely.
 
 ## Rules that must always hold
