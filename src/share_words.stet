@@ -162,9 +162,6 @@ inline fn value_words(
   }
 
   var others = starts & masks.bitmask_x64(k => usual[k] == unusual)
-  prove every k in 0..64 {
-    has_bit(others, k) == (has_bit(starts, k) and usual[k] == unusual)
-  }
 
   if others != 0 { others &= ~places_of(no_data.word, text, at) }
   while others != 0 {

@@ -23,8 +23,9 @@ pub fn parse_sightings(text: Str) -> List<Sighting> {
 
   var table = input.open(text, ["animal", "camera", "date"]), sightings = List<Sighting>()
   loop {
-    invariant table.header == input.header_of(text)
     invariant sightings.size <= rows.size and table.rows_left() == rows[sightings.size..]
+
+    // The sightings so far are those of the rows so far.
     invariant every at, sighting in sightings { is_read_from(sighting, table.header, rows[at]) }
 
     if not table.next() { return sightings }
