@@ -11,7 +11,7 @@
 - **Are two rows for the same animal, camera and day one sighting or two?** Two, so that totals match the input. A burst of photos has to be entered as one row, or the interval will be too narrow.
 - **Do two cameras at the very same position count as "two different cameras"?** No. Such a pair says nothing about how far an animal ranges, so the command still declines. Facing cameras a few meters apart do count as two, so enter them as one: with every pass entered twice, sparse made-up surveys gave 0.6 of the true density.
 - **Among which detections is the fit the best?** Ranges from half a cell to endless, and rates up to 1,000 sightings a day. Beyond those, the likelihood has many narrow peaks that come from where the cells' centers fall. One is used, or declined, if the search comes upon it, but it may be missed. A rate as absurd as 1e23 a day gets no caution.
-- **Is a slower search wanted where the likelihood is bumpy?** It can stop on a lower peak nearby, against rule 5, if the habitat is in small specks or cats were seen hundreds of times each. That happened in 8 of about 6,200 odd made-up surveys, and the density was off by 12% at most, well inside its interval.
+- **Is a slower search wanted where the likelihood is bumpy?** It can stop on a lower peak nearby, against rule 5, if the habitat is in small specks or cats were seen hundreds of times each. That happened in at least 8 of about 6,200 odd made-up surveys, where the density was off by 12% at most, well inside its interval.
 - **Should it warn when a second peak fits nearly as well?** It doesn't. The intervals describe the highest peak alone, so with few cameras or few moves they can leave out a density that's almost as likely.
 
 ## Rules that must always hold
