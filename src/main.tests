@@ -223,3 +223,107 @@ test "a map that goes to standard output comes after the whole report" with scen
       == CommandResult { stdout: expected_report + saved }
   })
 }
+
+fn grid_of_5_km(columns: Size, rows: Size, cells: Str) -> Text {
+  "ncols {columns}\nnrows {rows}\nxllcorner 500000\nyllcorner 4000000\ncellsize 5000\n"
+    + "NODATA_value -9999\n{cells}"
+}
+
+// The caves are exactly 50 m apart, New took over from Old, and the survey lasts exactly 366 days.
+fn write_valley() {
+  write_file("habitat.asc", grid_of_5_km(4, 4, "1 1 1 1\n".repeat(4)))
+  write_file(
+    "cameras.csv",
+    """
+      camera,x,y
+      Cave1,506000,4008000
+      Cave2,506030,4008040
+      Old,512000,4009000
+      New,512000,4009000
+      """,
+  )
+  write_file(
+    "days.csv",
+    """
+      camera,first,last
+      Cave1,2026-01-01,2026-03-31
+      Cave2,2026-01-01,2026-03-31
+      Old,2026-01-01,2026-02-10
+      New,2026-02-11,2027-01-01
+      """,
+  )
+  write_file("seen.csv", "animal,camera,date\nTashi,Cave1,2026-01-05\nPema,Old,2026-01-21\n")
+}
+
+const dittoed_sightings = """
+  animal,camera,date,notes
+  Tashi,Cave1,2026-01-05,left flank
+  Tashi,Cave1,2026-01-09,"
+  Pema,Old,2026-01-21,"
+  Dawa,New,2026-03-01,
+  """
+
+const dittoed_days = """
+  camera,checked by,first,last
+  Cave1,ranger,2026-01-01,2026-03-31
+  Old,ranger,2026-01-01,2026-02-10
+  Cave2,",2026-01-01,2026-01-20
+  Cave2,herder,2026-02-01,2026-02-20
+  New,",2026-02-11,2026-03-31
+  """
+
+const dittoed_positions = """
+  camera,x,y,"
+  Spare,507000,4008000,"
+  Cave1,506000,4008000,
+  Cave2,506030,4008040,
+  Old,512000,4009000,
+  New,512000,4009000,
+  """
+
+test "ditto marks that would swallow a row stop the run, in each table" with scenarios {
+  with_survey(() => {
+    write_valley()
+    (file, text, line) = each(
+      ("seen.csv", dittoed_sightings, 3),
+      ("days.csv", dittoed_days, 4),
+      ("cameras.csv", dittoed_positions, 1),
+    )
+
+    write_file(file, text)
+    expect run_command(command) == CommandResult {
+      exit_code: 1,
+      stderr: "leopards: {file}:{line}: a cell seems to hold another row, so look for a stray quotation mark\n",
+    }
+  })
+}
+
+test "a survey that's just within every limit gets no complaint" with scenarios {
+  with_survey(() => {
+    write_valley()
+    write_file(
+      "seen.csv",
+      """
+        animal,camera,date,notes
+        Tashi,Cave1,2026-01-05,"male, adult,
+        left flank"
+        Pema,Old,2026-01-21,"female, two cubs, dusk, snow"
+        """,
+    )
+    result = run_command(command)
+    expect result.exit_code == 4 and result.stderr.contains("no estimate")
+    expect result.stdout == """
+      Animal  Sightings  Cameras
+      Pema            1        1
+      Tashi           1        1
+
+      Sightings                     2
+      Animals seen                  2
+      Seen in two places or more    0
+      Cameras                       4
+      Working camera-days         546
+      Habitat, km²                400
+
+      """
+  })
+}
