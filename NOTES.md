@@ -1,9 +1,10 @@
 # Notes
 
 ## Open questions about the spec
+- **Is it right to refuse a little more than one cell with a row's commas?** Ditto marks in three columns of two rows lose a row too, though no one cell has enough commas. Rule 8 comes first, so the commas between all of a row's ditto marks count together.
+- **Should every cell with a line break be refused?** It isn't, so notes can have several lines. That leaves a gap in rule 8 where the lines around a stray mark don't match the header, as README.md says under "Lost rows".
 - **Should it warn of a move that's far too long for one cat?** It doesn't, and trusts every name. In the national survey, one wrong name in 5,756 rows takes the density from 1.11 to 0.970, whose interval leaves out 1.11. Ten rows named `unknown` halve it. A warning needs a limit on how far a cat goes.
 - **Is a cell with no data outside the habitat, or just not mapped?** It's outside. So a grid that's masked to 4 km around the example's cameras gives 1.46 in place of 1.17, with no caution. Cautioning there too would also caution every grid that marks lakes or lowland as no data.
-- **Should a cell with a line break be refused?** It isn't, since that's valid CSV. But two hand-typed ditto marks (`"`) in a column of notes make one cell of all the rows between them, and those sightings are lost with no warning.
 - **Should a working period of many years be refused?** It isn't. A last day of 2062 in place of 2026 counts in full, and only the total of camera-days shows it.
 - **Does rule 6 cover the density's interval?** No. That interval is for the density of such landscapes in general, so in the example its low end comes to 26 animals, though 28 were seen. Raising it to the number seen would mix two kinds of interval.
 - **Should it decline when only a handful of cats were seen?** It doesn't. With 4 or 9 cameras and about five cats, the intervals fall short of rule 5, and hold the truth 86 to 89 times in 100.
@@ -22,6 +23,7 @@
 5. The density comes from the detection rate and range that fit best, and its 95% interval holds the truth about 95 times in 100.
 6. I'm never told that there are fewer animals than I have seen.
 7. The map adds up to the estimate, and puts no home outside the habitat.
+8. No row of my files vanishes into another row's cell without my being told.
 
 ## Other rules
 - It also declines if the best fit isn't a peak with finite intervals, as when an endless range fits better than any peak, or if its range is under half a cell. It never falls back on a lower peak.

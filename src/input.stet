@@ -80,6 +80,36 @@ fn syntax_mistake(error: csv.ParseError) -> Mistake {
   Mistake { line: error.line, message: "{error.kind.message()}" }
 }
 
+fn has_line_break(cell: Str) -> Bool { cell.has('\n') or cell.has('\r') }
+
+const cell_ends = ascii_set(",\r\n")
+
+// Whether each of the quotation marks around the cell looks like a whole cell itself.
+fn is_between_dittos(cell: Str) -> Bool {
+  text = cell.trim_chars(blanks)
+  not text.is_empty() and cell_ends.has(text[0]) and cell_ends.has(text[text.size - 1])
+}
+
+// Two stray quotation marks, such as ditto marks, make one cell of all that's between them. For two
+// rows to pass for one, they have to hide as many commas as a row has.
+fn hides_a_row(cells: [Text], commas: Int) -> Bool {
+  if not cells.any(cell => has_line_break(cell)) { return false }
+
+  // With ditto marks in several columns, those commas are spread over several cells.
+  dittoed = cells.filter(cell => is_between_dittos(cell))
+  cells.any(cell => has_line_break(cell) and cell.count(",") >= commas)
+    or dittoed.sum(cell => cell.count(",")) >= commas
+}
+
+fn check_quotes(reader: csv.Reader, columns: Size) fails Mistake {
+  if hides_a_row(reader.row, columns - 1) {
+    fail Mistake {
+      line: reader.line,
+      message: "a cell seems to hold another row, so look for a stray quotation mark",
+    }
+  }
+}
+
 // The header has to name each column once, in any order and any case. Other columns are ignored.
 pub fn open(text: Str, columns: [Str]) -> Table fails Mistake {
   claim if succeeds {
@@ -88,6 +118,7 @@ pub fn open(text: Str, columns: [Str]) -> Table fails Mistake {
 
   var reader = csv.reader(text, ',')
   _ = reader.next() catch e { fail syntax_mistake(e) }
+  check_quotes(reader, reader.row.size)
   names = reader.row.map(name => name.trim().lower_ascii())
   for column in columns {
     match names.count(name => name == column) {
@@ -108,6 +139,7 @@ pub fn Table.next(edit self) -> Bool fails Mistake {
   }
 
   if not (@reader.next() catch e { fail syntax_mistake(e) }) { return false }
+  check_quotes(@reader, @names.size)
   if @reader.row.size != @names.size {
     fail syntax_mistake(csv.ParseError { line: @reader.line, kind: :wrong_cell_count })
   }

@@ -72,3 +72,12 @@ test "a note is refused just if it has a line break and a row's commas" (
     expect row_count(text) == 1
   }
 }
+
+test "ditto marks in three columns are refused, though no one cell has a row's commas" {
+  text = """
+    animal,camera,date,sex,age,notes
+    Tashi,Cave1,2026-01-09,",","
+    Pema,Old,2026-01-21,",","
+    """
+  expect mistake_in(text) == stray_quote_at(2)
+}
