@@ -1,11 +1,23 @@
-// Ways in which the habitat grid, once the range is known, turns out to distort the estimate.
+// Reasons to doubt the estimate, which end the report. They change nothing else in it.
 import ./cameras { Cameras }
 import ./habitat { Habitat }
 import ./input { Point }
 import ./report { rounded }
+import ./survey { Survey }
 
 // At three ranges, detection has faded to about 1% of its peak.
 const reach_in_ranges = 3.0
+
+pub type Caution = coarse_grid | grid_ends(reach: F64)
+
+fn in_km(meters: F64) -> Text { "{rounded(meters / 1000.0)} km" }
+
+pub fn Caution.message(self) -> Text {
+  match self {
+    :coarse_grid => "the detection range is less than one cell, so don't trust this estimate until a finer grid confirms it"
+    :grid_ends(reach) => "the grid ends within {in_km(reach)} of a camera, so if the habitat goes on, the density is too high"
+  }
+}
 
 // The first and last of `count` columns or rows that may be within reach, with one to spare.
 fn nearby(center: F64, reach: F64, count: Int) -> (Int, Int) {
@@ -41,22 +53,20 @@ fn is_in_reach(habitat: Habitat, column: Int, row: Int, camera: Point, reach: F6
   habitat.share(column, row) != 0.0 and camera.distance(habitat.center(column, row)) < reach
 }
 
-pub fn about(habitat: Habitat, cameras: Cameras, range: F64) -> List<Text> {
-  var cautions = List<Text>()
-  if range < habitat.cell_size {
-    cautions.push(
-      "the detection range is less than one cell, so don't trust this estimate until a finer grid confirms it"
-    )
-  }
-
+fn about_grid(habitat: Habitat, cameras: Cameras, range: F64) -> List<Caution> {
+  var cautions = List<Caution>()
+  if range < habitat.cell_size { cautions.push(:coarse_grid) }
   reach = reach_in_ranges * range
   if cameras.any(
     (_, camera) => camera.ever_worked() and is_cut_off(habitat, camera.position, reach)
   ) {
-    cautions.push(
-      "the grid ends within {rounded(reach / 1000.0)} km of a camera, so if the habitat goes on, the density is too high"
-    )
+    cautions.push(:grid_ends(reach))
   }
 
   cautions
+}
+
+// The cautions in the report's order. `range` is none if the command declines to estimate.
+pub fn about(survey: Survey, habitat: Habitat, range: F64?) -> List<Caution> {
+  if range is some(meters) { about_grid(habitat, survey.cameras, meters) } else { [] }
 }

@@ -2,11 +2,11 @@ import random
 import ./samples
 
 fn cautions_for(habitat: Habitat, column: Int, row: Int, range: F64, days: Int = 30) -> List<Text> {
-  about(
+  about_grid(
     habitat,
     Map.of_pairs([("ridge", samples.camera_at(habitat.center(column, row), days))]),
     range,
-  )
+  ).map(caution => caution.message())
 }
 
 test "a range below one cell gets a caution" {

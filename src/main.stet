@@ -145,11 +145,15 @@ fn map_not_saved(error: io.Error) -> Failure {
   :unwritable("the map wasn't saved: {error.unquoted()}")
 }
 
+fn print_cautions(checked: Survey, landscape: Habitat, range: F64?) {
+  for caution in cautions.about(checked, landscape, range) {
+    print("\nCaution: {caution.message()}.\n")
+  }
+}
+
 fn print_map(landscape: Habitat, squares: Squares, checked: Survey, estimated: Estimate) {
   print("\n{map.draw(landscape, squares, checked.cameras)}")
-  for caution in cautions.about(landscape, checked.cameras, estimated.range.best) {
-    print("\nCaution: {caution}.\n")
-  }
+  print_cautions(checked, landscape, estimated.range.best)
 }
 
 fn run(options: Options) {
@@ -169,7 +173,11 @@ fn run(options: Options) {
     habitat_file.read_large(options.habitat.path()) else load(options.habitat, habitat.parse)
   checked = load_survey(options, landscape)
   print(report.totals(checked, landscape))
-  estimated = Estimate.of(checked, landscape) catch why { fail Failure.declined(why) }
+  estimated = Estimate.of(checked, landscape) catch why {
+    print_cautions(checked, landscape, none)
+    fail Failure.declined(why)
+  }
+
   print("\n{report.results(estimated)}")
   if options.map is some(output) {
     save_map(
