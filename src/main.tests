@@ -327,3 +327,109 @@ test "a survey that's just within every limit gets no complaint" with scenarios 
       """
   })
 }
+
+const plateau_positions = """
+  camera,x,y
+  A1,530000,4028000
+  A2,537000,4028000
+  A3,544000,4028000
+  A4,551000,4028000
+  B1,530000,4035000
+  B2,537000,4035000
+  B3,544000,4035000
+  B4,551000,4035000
+  C1,530000,4042000
+  C2,537000,4042000
+  C3,544000,4042000
+  C4,551000,4042000
+  Far,594000,4035000
+
+  """
+
+// Seven cats were seen in two places or more.
+const plateau_sightings = """
+  animal,camera,date
+  Dawa,B1,2026-01-06
+  Dagina,C4,2026-01-12
+  Dawa,C3,2026-01-14
+  Pema,B2,2026-01-18
+  Anu,A3,2026-01-21
+  Dawa,A2,2026-01-26
+  Nyima,A2,2026-01-26
+  Pema,A1,2026-02-11
+  Bayar,C2,2026-02-14
+  Bayar,C1,2026-02-17
+  Dawa,C1,2026-02-17
+  Dawa,B2,2026-03-06
+  Karma,B1,2026-03-07
+  Karma,B1,2026-03-10
+  Dagina,C3,2026-03-12
+  Pema,B2,2026-03-15
+  Tashi,A2,2026-03-17
+  Tashi,B1,2026-03-20
+  Pema,A2,2026-03-20
+  Khashaa,C2,2026-03-22
+  Tashi,A1,2026-03-25
+  Pema,B1,2026-03-25
+  Khashaa,B3,2026-03-26
+  Shonkhor,C4,2026-03-28
+  Dagina,C1,2026-03-29
+  Dagina,C3,2026-03-30
+  Nyima,B2,2026-03-30
+  Pema,A1,2026-03-30
+
+  """
+
+// Every camera works from January to March.
+fn write_plateau(more_positions: Str = "", more_sightings: Str = "") {
+  placed = plateau_positions + more_positions
+  periods = placed.lines()[1..].map(row => "{row.cut(',').0},2026-01-01,2026-03-31\n")
+  write_file("habitat.asc", grid_of_5_km(25, 14, "1 ".repeat(25 * 14)))
+  write_file("cameras.csv", placed)
+  write_file("days.csv", "camera,first,last\n{periods.join("")}")
+  write_file("seen.csv", plateau_sightings + more_sightings)
+}
+
+const wrong_name_report: Str = embed "golden/wrong_name.txt"
+const wrong_names_declined_report: Str = embed "golden/wrong_names_declined.txt"
+
+test "a cat that was seen over 50 km apart is named" with scenarios {
+  with_survey(() => {
+    write_plateau(
+      "Far2,594000,4028000\nFar3,587000,4035000\nFar4,587000,4028000\n",
+      """
+        Zara,Far,2026-01-13
+        Zara,Far2,2026-01-31
+        Zara,Far3,2026-02-11
+        Tsetsen,Far4,2026-02-20
+        Tsetsen,Far2,2026-03-03
+        Dawa,Far,2026-03-22
+        """,
+    )
+    expect run_command(command + each("", " --map homes.asc"))
+      == CommandResult { stdout: wrong_name_report }
+  })
+}
+
+test "such cats are named without an estimate too, but not one at exactly 50 km" with scenarios {
+  with_survey(() => {
+    write_plateau(more_sightings: """
+      Dawa,Far,2026-03-22
+      Zaya,B3,2026-01-11
+      Zaya,Far,2026-03-12
+      Anu,Far,2026-01-04
+      """)
+    result = run_command(command)
+    expect result.exit_code == 4 and result.stderr.contains("no estimate")
+    expect result.stdout == wrong_names_declined_report
+  })
+}
+
+test "a name in a caution is as safe to show as in the table" with scenarios {
+  with_survey(() => {
+    write_plateau(more_sightings: "\u{1b}[2J,B1,2026-01-11\n\u{1b}[2J,Far,2026-03-12\n")
+    stdout = run_command(command).stdout
+    expect stdout.contains("\n\u{fffd}[2J  ") and stdout.contains("Caution: \u{fffd}[2J was seen")
+    expect not stdout.contains("\u{1b}")
+  })
+}
