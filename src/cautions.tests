@@ -1,5 +1,8 @@
-import random
+import random { Rng }
+import time { Date }
+import ./cameras { Camera, Period }
 import ./samples
+import ./survey { Sighting }
 
 fn cautions_for(habitat: Habitat, column: Int, row: Int, range: F64, days: Int = 30) -> List<Text> {
   about_grid(
@@ -45,4 +48,93 @@ test "the edge cells near a camera give the answer that all of them would" (seed
 
   expect not is_cut_off(habitat, camera, least)
   expect is_cut_off(habitat, camera, least + each(1e-6, 1e4, 1e300))
+}
+
+// A camera on a small lattice, where ties are common and distances can be worked out exactly. Its
+// runs of working days count from the samples' first day.
+data Site { name: Text, east: Int, north: Int, runs: List<(Int, Int)> }
+
+fn Site.square_to(self, other: Site) -> Int {
+  (@east - other.east).pow(2) + (@north - other.north).pow(2)
+}
+
+// These are in the order of the report's table.
+const names: List<Text> = ["C1", "C10", "C2", "Zara", "anu", "Éla"]
+
+fn any_sites(edit rng: Rng, side: Int) -> List<Site> {
+  names[..rng.between(1, names.size)].map(name => Site {
+    name,
+    east: rng.below(side),
+    north: rng.below(side),
+    runs: [(0, 30)],
+  })
+}
+
+// The first pair comes first.
+fn pairs_of(sites: [Site]) -> List<(Site, Site)> {
+  var pairs = List<(Site, Site)>()
+  for at, one in sites {
+    for other in sites[at + 1..] { pairs.push((one, other)) }
+  }
+
+  pairs
+}
+
+fn day(offset: Int) -> Date {
+  Date.from_day_number(samples.first_day.day_number() + offset)
+}
+
+// The cameras are in any order. Their coordinates lie on both sides of a power of two, where
+// floats round the same decimals differently.
+fn cameras_at(edit rng: Rng, sites: [Site], step: Int) -> Cameras {
+  var cameras = sites.map(site => {
+    position = Point {
+      x: F64(5_242_671 + 10 * step * site.east) / 10.0,
+      y: F64(41_942_833 + 10 * step * site.north) / 10.0,
+    }
+
+    periods = site.runs.map(((first, last)) => Period { first: day(first), last: day(last) })
+    (copy site.name, Camera { position, periods })
+  })
+
+  rng.shuffle(edit cameras)
+  Map.of_pairs(cameras)
+}
+
+// The cautions that have these words, which have to be the same with and without an estimate.
+fn messages_with(words: Str, survey: Survey) -> List<Text> {
+  (habitat, ranges) = (samples.open_country(1, 1), [none, some(5000.0)])
+  found = ranges.map(range => {
+    about(survey, habitat, range).map(each => each.message()).filter(each => each.contains(words))
+  })
+
+  expect found[0] == found[1]
+  found[0]
+}
+
+test "just the cats seen over 50 km apart are named, in order, with their first farthest pair" (
+  seed: u32,
+) {
+  var rng = random.new(seed), sightings = List<Sighting>(), expected = List<Text>()
+  sites = any_sites(edit rng, 7)
+  for animal in names {
+    visited = sites.filter(_ => rng.chance(0.7))
+    for site in visited {
+      sightings.push(Sighting { line: 0, animal, camera: site.name, date: day(0) })
+    }
+
+    pairs = pairs_of(visited)
+    most = pairs.map(((one, other)) => one.square_to(other)).max() else continue
+    if most > 25
+        and pairs.first_where(pair => pair.0.square_to(pair.1) == most) is some((one, other)) {
+      km = (10.0 * F64(most).sqrt()).to_fixed(1)
+      expected.push(
+        "{animal} was seen at {one.name} and {other.name}, {km} km apart, so check that it's one cat"
+      )
+    }
+  }
+
+  rng.shuffle(edit sightings)
+  survey = Survey.of(cameras_at(edit rng, sites, 10_000), sightings)
+  expect messages_with("was seen at", survey) == expected
 }
