@@ -3,7 +3,6 @@
 ## Open questions about the spec
 - **Is it right to refuse a little more than one cell with a row's commas?** Ditto marks in three columns of two rows lose a row too, though no one cell has enough commas. Rule 8 comes first, so the commas between all of a row's ditto marks count together.
 - **Should every cell with a line break be refused?** It isn't, so notes can have several lines. That leaves a gap in rule 8 where the lines around a stray mark don't match the header, as README.md says under "Lost rows".
-- **Should it warn of a move that's far too long for one cat?** It doesn't, and trusts every name. In the national survey, one wrong name in 5,756 rows takes the density from 1.11 to 0.970, whose interval leaves out 1.11. Ten rows named `unknown` halve it. A warning needs a limit on how far a cat goes.
 - **Is a cell with no data outside the habitat, or just not mapped?** It's outside. So a grid that's masked to 4 km around the example's cameras gives 1.46 in place of 1.17, with no caution. Cautioning there too would also caution every grid that marks lakes or lowland as no data.
 - **Should a working period of many years be refused?** It isn't. A last day of 2062 in place of 2026 counts in full, and only the total of camera-days shows it.
 - **Does rule 6 cover the density's interval?** No. That interval is for the density of such landscapes in general, so in the example its low end comes to 26 animals, though 28 were seen. Raising it to the number seen would mix two kinds of interval.
@@ -24,10 +23,14 @@
 6. I'm never told that there are fewer animals than I have seen.
 7. The map adds up to the estimate, and puts no home outside the habitat.
 8. No row of my files vanishes into another row's cell without my being told.
+9. Every cat that was seen at cameras more than 50 km apart is named, and no other, whether or not I get a density.
+10. A caution changes no total, estimate, map or exit code.
 
 ## Other rules
 - It also declines if the best fit isn't a peak with finite intervals, as when an endless range fits better than any peak, or if its range is under half a cell. It never falls back on a lower peak.
 - When it declines, it still prints the totals. It saves no map, and leaves an older one as it was.
+- Cautions compare the distances between cameras to the micrometer.
+- Cautions are part of the report, so if one can't be written, the exit code is 3, as for any lost output.
 - Every rejected sighting is listed. Any other mistake stops the run at the first one.
 - A camera has to stand within the grid's rectangle, though not on habitat. Cells have to be at least 1 m, which catches a grid in degrees.
 - A camera with no working days adds nothing, and isn't drawn. One that was moved needs a new name.

@@ -1,22 +1,27 @@
 // Reasons to doubt the estimate, which end the report. They change nothing else in it.
+import printf
 import ./cameras { Cameras }
 import ./habitat { Habitat }
 import ./input { Point }
+import ./pairs { Pair, was_seen_far_apart }
 import ./report { rounded }
 import ./survey { Survey }
 
 // At three ranges, detection has faded to about 1% of its peak.
 const reach_in_ranges = 3.0
 
-pub type Caution = coarse_grid | grid_ends(reach: F64)
+pub type Caution = coarse_grid | grid_ends(reach: F64) | long_move(animal: Text, Pair)
 
 fn in_km(meters: F64) -> Text { "{rounded(meters / 1000.0)} km" }
 
 pub fn Caution.message(self) -> Text {
-  match self {
+  words = match self {
     :coarse_grid => "the detection range is less than one cell, so don't trust this estimate until a finer grid confirms it"
     :grid_ends(reach) => "the grid ends within {in_km(reach)} of a camera, so if the habitat goes on, the density is too high"
+    :long_move(animal, pair) => "{animal} was seen at {pair.first} and {pair.second}, {in_km(pair.meters)} apart, so check that it's one cat"
   }
+
+  printf.replace_control_chars(words)
 }
 
 // The first and last of `count` columns or rows that may be within reach, with one to spare.
@@ -66,7 +71,43 @@ fn about_grid(habitat: Habitat, cameras: Cameras, range: F64) -> List<Caution> {
   cautions
 }
 
+spec fn names_animal(cautions: [Caution], animal: Text) -> Bool {
+  any caution in cautions { caution is :long_move(named, _) and named == animal }
+}
+
+spec fn is_far_cat(survey: Survey, animal: Text) -> Bool {
+  survey.animals.get(animal) is some(history) and was_seen_far_apart(history, survey.cameras)
+}
+
+// Every cat that was seen over 50 km apart is named, and no other.
+spec fn names_far_cats(cautions: [Caution], survey: Survey) -> Bool {
+  every animal: Text { names_animal(cautions, animal) == is_far_cat(survey, animal) }
+}
+
+fn long_moves(survey: Survey) -> List<Caution> {
+  claim names_far_cats(result, survey)
+
+  names = survey.animals.keys().sorted()
+  var cautions = List<Caution>()
+  for at, name in names {
+    invariant every animal: Text {
+      names_animal(cautions, animal) == (names[..at].has(animal) and is_far_cat(survey, animal))
+    }
+
+    if pairs.long_move(survey.animals[name], survey.cameras) is some(pair) {
+      cautions.push(:long_move(name, pair))
+    }
+  }
+
+  cautions
+}
+
 // The cautions in the report's order. `range` is none if the command declines to estimate.
 pub fn about(survey: Survey, habitat: Habitat, range: F64?) -> List<Caution> {
-  if range is some(meters) { about_grid(habitat, survey.cameras, meters) } else { [] }
+  claim names_far_cats(result, survey)
+
+  var cautions = List<Caution>()
+  if range is some(meters) { cautions = about_grid(habitat, survey.cameras, meters) }
+  cautions.append(long_moves(survey))
+  cautions
 }

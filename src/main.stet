@@ -168,6 +168,13 @@ fn run(options: Options) {
     }
   }
 
+  // That survey's cautions are printed, whether or not there's an estimate.
+  claim if succeeds or fails :declined(_) {
+    any load_survey(_, _) returned loaded {
+      any print_cautions(shown, _, _) returned _ { identical(shown, loaded) }
+    }
+  }
+
   if options.map is some(output) { protect_inputs(options, output) }
   landscape =
     habitat_file.read_large(options.habitat.path()) else load(options.habitat, habitat.parse)
