@@ -433,3 +433,46 @@ test "a name in a caution is as safe to show as in the table" with scenarios {
     expect not stdout.contains("\u{1b}")
   })
 }
+
+// The ridge's last year is mistyped, and two pairs of cameras face each other.
+fn write_careless_valley() {
+  write_valley()
+  write_file(
+    "cameras.csv",
+    """
+      camera,x,y
+      Ridge,512000,4009000
+      Cave2,506005,4008000
+      Cave1,506000,4008000
+      Ridge2,512000,4009010
+      """,
+  )
+  write_file(
+    "days.csv",
+    """
+      camera,first,last
+      Ridge,2026-01-01,2062-03-31
+      Cave2,2026-01-01,2026-02-10
+      Cave1,2026-02-10,2026-03-31
+      Ridge2,2026-01-04,2026-03-31
+      """,
+  )
+  write_file(
+    "seen.csv",
+    """
+      animal,camera,date
+      Tashi,Cave1,2026-02-15
+      Tashi,Cave1,2026-03-02
+      Pema,Ridge,2026-01-21
+      """,
+  )
+}
+
+test "a mistyped year gets a caution" with scenarios {
+  with_survey(() => {
+    write_careless_valley()
+    expect run_command(command).stdout.contains(
+      "\nCaution: the survey runs from 2026-01-01 (Cave2) to 2062-03-31 (Ridge), which is over a year, so check these dates.\n"
+    )
+  })
+}
