@@ -138,3 +138,33 @@ test "just the cats seen over 50 km apart are named, in order, with their first 
   survey = Survey.of(cameras_at(edit rng, sites, 10_000), sightings)
   expect messages_with("was seen at", survey) == expected
 }
+
+// Gives each site up to two runs, which start and end on any of these days.
+fn with_any_runs(edit rng: Rng, sites: [Site], days: [Int]) -> List<Site> {
+  sites.map(site => {
+    runs = List.filled_by(rng.below(3), _ => {
+      (one, other) = (days[rng.below(days.size)], days[rng.below(days.size)])
+      (min(one, other), max(one, other))
+    })
+
+    Site { ..site, runs }
+  })
+}
+
+test "just a survey of over 366 days gets a caution, with the first camera at each end" (
+  seed: u32,
+) {
+  var rng = random.new(seed), expected = List<Text>()
+  placed = any_sites(edit rng, 1)
+  sites = with_any_runs(edit rng, placed, [0, 1, 200, 365, each(366, 367)])
+  ends = sites.flat_map(site => site.runs).flat_map(((first, last)) => [first, last])
+  if ends.min() is some(start) and ends.max() is some(end) and end - start >= 366 {
+    starters = sites.filter(site => site.runs.any(run => run.0 == start))
+    enders = sites.filter(site => site.runs.any(run => run.1 == end))
+    expected.push(
+      "the survey runs from {day(start)} ({starters[0].name}) to {day(end)} ({enders[0].name}), which is over a year, so check these dates"
+    )
+  }
+
+  expect messages_with("over a year", Survey.of(cameras_at(edit rng, sites, 1), [])) == expected
+}
