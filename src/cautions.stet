@@ -1,5 +1,6 @@
 // Reasons to doubt the estimate, which end the report. They change nothing else in it.
 import printf
+import time { Date }
 import ./cameras { Cameras }
 import ./habitat { Habitat }
 import ./input { Point }
@@ -10,7 +11,15 @@ import ./survey { Survey }
 // At three ranges, detection has faded to about 1% of its peak.
 const reach_in_ranges = 3.0
 
-pub type Caution = coarse_grid | grid_ends(reach: F64) | long_move(animal: Text, Pair)
+const longest_survey_days = 366
+
+pub data WorkingDay { date: Date, camera: Text }
+
+pub type Caution =
+  | coarse_grid
+  | grid_ends(reach: F64)
+  | long_move(animal: Text, Pair)
+  | long_survey(start: WorkingDay, end: WorkingDay)
 
 fn in_km(meters: F64) -> Text { "{rounded(meters / 1000.0)} km" }
 
@@ -19,6 +28,7 @@ pub fn Caution.message(self) -> Text {
     :coarse_grid => "the detection range is less than one cell, so don't trust this estimate until a finer grid confirms it"
     :grid_ends(reach) => "the grid ends within {in_km(reach)} of a camera, so if the habitat goes on, the density is too high"
     :long_move(animal, pair) => "{animal} was seen at {pair.first} and {pair.second}, {in_km(pair.meters)} apart, so check that it's one cat"
+    :long_survey(start, end) => "the survey runs from {start.date} ({start.camera}) to {end.date} ({end.camera}), which is over a year, so check these dates"
   }
 
   printf.replace_control_chars(words)
@@ -102,6 +112,20 @@ fn long_moves(survey: Survey) -> List<Caution> {
   cautions
 }
 
+fn long_survey(cameras: Cameras) -> Caution? {
+  var ends = List<WorkingDay>()
+  for name, camera in cameras {
+    for period in camera.periods {
+      for date in [period.first, period.last] { ends.push(WorkingDay { date, camera: name }) }
+    }
+  }
+
+  start = try ends.min_by(day => (day.date.day_number(), day.camera[..]))
+  end = try ends.min_by(day => (-day.date.day_number(), day.camera[..]))
+  days = end.date.day_number() - start.date.day_number() + 1
+  if days > longest_survey_days { :long_survey(start, end) } else { none }
+}
+
 // The cautions in the report's order. `range` is none if the command declines to estimate.
 pub fn about(survey: Survey, habitat: Habitat, range: F64?) -> List<Caution> {
   claim names_far_cats(result, survey)
@@ -109,5 +133,6 @@ pub fn about(survey: Survey, habitat: Habitat, range: F64?) -> List<Caution> {
   var cautions = List<Caution>()
   if range is some(meters) { cautions = about_grid(habitat, survey.cameras, meters) }
   cautions.append(long_moves(survey))
+  if long_survey(survey.cameras) is some(caution) { cautions.push(caution) }
   cautions
 }
