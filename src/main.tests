@@ -476,3 +476,28 @@ test "a mistyped year gets a caution" with scenarios {
     )
   })
 }
+
+test "facing cameras get one caution, after that for the year" with scenarios {
+  with_survey(() => {
+    write_careless_valley()
+    result = run_command(command)
+    expect result.exit_code == 4 and result.stderr.contains("no estimate")
+    expect result.stdout == """
+      Animal  Sightings  Cameras
+      Pema            1        1
+      Tashi           2        1
+
+      Sightings                       3
+      Animals seen                    2
+      Seen in two places or more      0
+      Cameras                         4
+      Working camera-days         13417
+      Habitat, km²                  400
+
+      Caution: the survey runs from 2026-01-01 (Cave2) to 2062-03-31 (Ridge), which is over a year, so check these dates.
+
+      Caution: Cave1 and Cave2 worked together under 50 m apart, so enter such cameras as one.
+
+      """
+  })
+}
