@@ -168,3 +168,24 @@ test "just a survey of over 366 days gets a caution, with the first camera at ea
 
   expect messages_with("over a year", Survey.of(cameras_at(edit rng, sites, 1), [])) == expected
 }
+
+fn Site.works_on(self, offset: Int) -> Bool {
+  @runs.any(((first, last)) => first <= offset <= last)
+}
+
+test "just the first pair of cameras that worked together under 50 m apart is named" (seed: u32) {
+  var rng = random.new(seed)
+  placed = any_sites(edit rng, each(2, 7, 14))
+  days = [0, 1, 2, 3, 4]
+  sites = with_any_runs(edit rng, placed, days)
+  facing = pairs_of(sites).filter(((one, other)) => {
+    one.square_to(other) < 25
+      and days.any(offset => one.works_on(offset) and other.works_on(offset))
+  })
+
+  expected = facing.first_items(1).map(((one, other)) => {
+    "{one.name} and {other.name} worked together under 50 m apart, so enter such cameras as one"
+  })
+
+  expect messages_with("together", Survey.of(cameras_at(edit rng, sites, 10), [])) == expected
+}
