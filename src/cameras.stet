@@ -20,6 +20,12 @@ pub fn Camera.was_working(self, date: Date) -> Bool {
 
 pub fn Camera.ever_worked(self) -> Bool { not @periods.is_empty() }
 
+pub fn Camera.shares_a_day(self, other: Camera) -> Bool {
+  @periods.any(
+    mine => other.periods.any(theirs => mine.first <= theirs.last and theirs.first <= mine.last)
+  )
+}
+
 spec fn has_day(periods: [Period], day: Int) -> Bool {
   any period in periods { period.first.day_number() <= day <= period.last.day_number() }
 }

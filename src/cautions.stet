@@ -20,6 +20,7 @@ pub type Caution =
   | grid_ends(reach: F64)
   | long_move(animal: Text, Pair)
   | long_survey(start: WorkingDay, end: WorkingDay)
+  | facing(Pair)
 
 fn in_km(meters: F64) -> Text { "{rounded(meters / 1000.0)} km" }
 
@@ -29,6 +30,7 @@ pub fn Caution.message(self) -> Text {
     :grid_ends(reach) => "the grid ends within {in_km(reach)} of a camera, so if the habitat goes on, the density is too high"
     :long_move(animal, pair) => "{animal} was seen at {pair.first} and {pair.second}, {in_km(pair.meters)} apart, so check that it's one cat"
     :long_survey(start, end) => "the survey runs from {start.date} ({start.camera}) to {end.date} ({end.camera}), which is over a year, so check these dates"
+    :facing(pair) => "{pair.first} and {pair.second} worked together under {pairs.facing_meters} m apart, so enter such cameras as one"
   }
 
   printf.replace_control_chars(words)
@@ -134,5 +136,6 @@ pub fn about(survey: Survey, habitat: Habitat, range: F64?) -> List<Caution> {
   if range is some(meters) { cautions = about_grid(habitat, survey.cameras, meters) }
   cautions.append(long_moves(survey))
   if long_survey(survey.cameras) is some(caution) { cautions.push(caution) }
+  if pairs.first_facing(survey.cameras) is some(pair) { cautions.push(:facing(pair)) }
   cautions
 }

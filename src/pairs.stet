@@ -4,6 +4,7 @@ import ./input { Point }
 import ./survey { History }
 
 const longest_move_meters = 50_000.0
+pub const facing_meters = 50.0
 
 // Two cameras, in order of name, and the distance between them.
 pub data Pair { first: Text, second: Text, meters: F64 }
@@ -75,4 +76,39 @@ pub fn long_move(history: History, cameras: Cameras) -> Pair? {
     second: names[second],
     meters: meters_apart(points[first], points[second]),
   }
+}
+
+fn square_index(meters: F64) -> Int {
+  (meters / facing_meters).floor().to_int() else panic("a camera is on the grid")
+}
+
+fn square_of(point: Point) -> (Int, Int) { (square_index(point.x), square_index(point.y)) }
+
+// The first two cameras that worked together, close enough to record the same passes. A camera is
+// only compared with those in its own square and the eight around it.
+pub fn first_facing(cameras: Cameras) -> Pair? {
+  names = cameras.keys().sorted()
+  points = names.map(name => cameras[name].position)
+  var squares = Map<(Int, Int), List<Int>>()
+  for index, point in points { squares.get_or_insert(square_of(point), []).push(index) }
+  for first, point in points {
+    (east, north) = square_of(point)
+    var nearby = List<Int>()
+    for column in east - 1..=east + 1 {
+      for row in north - 1..=north + 1 {
+        if squares.get((column, row)) is some(indexes) {
+          nearby.append(indexes.filter(index => index > first))
+        }
+      }
+    }
+
+    for second in nearby.sorted() {
+      meters = meters_apart(point, points[second])
+      if meters < facing_meters and cameras[names[first]].shares_a_day(cameras[names[second]]) {
+        return Pair { first: names[first], second: names[second], meters }
+      }
+    }
+  }
+
+  none
 }
