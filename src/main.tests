@@ -501,3 +501,24 @@ test "facing cameras get one caution, after that for the year" with scenarios {
       """
   })
 }
+
+const masked_report: Str = embed "golden/masked.txt"
+
+test "a grid that's masked to the cameras gets a caution, whether by no data or by 0"
+    with scenarios {
+  with_survey(() => {
+    write_plateau()
+    outside = each("-9999 ", "0 ")
+    middle = """
+      .....######..............
+      .....#######.............
+      .....#######.....###.....
+      .....#######.....###.....
+      .....#######.............
+      .....######..............
+      """
+    cells = ".".repeat(100) + middle + ".".repeat(100)
+    write_file("habitat.asc", grid_of_5_km(25, 14, cells.replace(".", outside).replace("#", "1 ")))
+    expect run_command(command) == CommandResult { stdout: masked_report }
+  })
+}
