@@ -189,3 +189,31 @@ test "just the first pair of cameras that worked together under 50 m apart is na
 
   expect messages_with("together", Survey.of(cameras_at(edit rng, sites, 10), [])) == expected
 }
+
+test "the habitat ends just if its farthest cell is within three ranges, and the grid doesn't" (
+  seed: u32,
+) {
+  var rng = random.new(seed), farthest = 0.0
+  patches = samples.patchy_country(edit rng)
+  border = each(0, 1)
+  columns = patches.columns + 2 * border
+  var shares = List.filled(columns * (patches.rows + 2 * border), 0.0)
+  for index, share in patches.shares.list() {
+    shares[(index / patches.columns + border) * columns + index % patches.columns + border] = share
+  }
+
+  habitat = samples.country(columns, shares)
+  survey = Survey.of(samples.scattered_cameras(edit rng, habitat), [])
+  working = survey.cameras.values().filter(camera => camera.working_days() > 0)
+  for index, share in shares {
+    center = habitat.center(index % columns, index / columns)
+    nearest = working.map(camera => camera.position.distance(center)).min() else panic("one worked")
+    if share > 0.0 { farthest = max(farthest, nearest) }
+  }
+
+  for factor in [0.5, 0.999_999, 1.000_001, 2.0, 1e300] {
+    messages = about(survey, habitat, factor * farthest / 3.0).map(caution => caution.message())
+    expect messages.any(message => message.starts_with("the habitat ends"))
+      == (factor > 1.0 and not messages.any(message => message.starts_with("the grid ends")))
+  }
+}
