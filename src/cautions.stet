@@ -4,6 +4,7 @@ import time { Date }
 import ./cameras { Cameras }
 import ./habitat { Habitat }
 import ./input { Point }
+import ./mask
 import ./pairs { Pair, was_seen_far_apart }
 import ./report { rounded }
 import ./survey { Survey }
@@ -21,6 +22,7 @@ pub type Caution =
   | long_move(animal: Text, Pair)
   | long_survey(start: WorkingDay, end: WorkingDay)
   | facing(Pair)
+  | habitat_ends(reach: F64)
 
 fn in_km(meters: F64) -> Text { "{rounded(meters / 1000.0)} km" }
 
@@ -31,6 +33,7 @@ pub fn Caution.message(self) -> Text {
     :long_move(animal, pair) => "{animal} was seen at {pair.first} and {pair.second}, {in_km(pair.meters)} apart, so check that it's one cat"
     :long_survey(start, end) => "the survey runs from {start.date} ({start.camera}) to {end.date} ({end.camera}), which is over a year, so check these dates"
     :facing(pair) => "{pair.first} and {pair.second} worked together under {pairs.facing_meters} m apart, so enter such cameras as one"
+    :habitat_ends(reach) => "the habitat ends within {in_km(reach)} of the cameras, so if it goes on, the density is too high"
   }
 
   printf.replace_control_chars(words)
@@ -137,5 +140,11 @@ pub fn about(survey: Survey, habitat: Habitat, range: F64?) -> List<Caution> {
   cautions.append(long_moves(survey))
   if long_survey(survey.cameras) is some(caution) { cautions.push(caution) }
   if pairs.first_facing(survey.cameras) is some(pair) { cautions.push(:facing(pair)) }
+  reach = reach_in_ranges * (range else return cautions)
+  if not cautions.any(caution => caution is :grid_ends(_))
+      and mask.is_all_in_reach(habitat, survey.cameras, reach) {
+    cautions.push(:habitat_ends(reach))
+  }
+
   cautions
 }

@@ -28,7 +28,7 @@ test "habitat on any edge within three ranges of a working camera gets a caution
   expect cautions_for(habitat, column, row, 1700.0, days: 0).is_empty()
 }
 
-test "habitat that ends before the grid does gets none" {
+test "habitat that ends before the grid does isn't cut off by its edge" {
   island = samples.country(3, List.filled_by(9, index => F64(Int(index == 4))))
   expect cautions_for(island, 1, 1, 5000.0).is_empty()
 }
