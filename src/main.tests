@@ -522,3 +522,14 @@ test "a grid that's masked to the cameras gets a caution, whether by no data or 
     expect run_command(command) == CommandResult { stdout: masked_report }
   })
 }
+
+const thin_report: Str = embed "golden/thin.txt"
+
+test "a survey with six cats in two places gets a caution" with scenarios {
+  with_survey(() => {
+    write_plateau()
+    rows = plateau_sightings.lines().filter(row => not row.starts_with("Bayar"))
+    write_file("seen.csv", rows.join("\n"))
+    expect run_command(command) == CommandResult { stdout: thin_report }
+  })
+}
