@@ -2,7 +2,7 @@ import random { Rng }
 import time { Date }
 import ./cameras { Camera, Period }
 import ./samples
-import ./survey { Sighting }
+import ./survey { History, Sighting }
 
 fn cautions_for(habitat: Habitat, column: Int, row: Int, range: F64, days: Int = 30) -> List<Text> {
   about_grid(
@@ -216,4 +216,20 @@ test "the habitat ends just if its farthest cell is within three ranges, and the
     expect messages.any(message => message.starts_with("the habitat ends"))
       == (factor > 1.0 and not messages.any(message => message.starts_with("the grid ends")))
   }
+}
+
+test "an estimate is thin just if fewer than 7 cats moved, however many others were seen" {
+  (movers, others, range) = (each(0..=9), each(0, 10), each(none, some(5000.0)))
+  habitat = samples.open_country(2, 1)
+  cameras: Cameras = Map.of_pairs([
+    ("ridge", samples.camera_at(habitat.center(0, 0), 30)),
+    ("twin", samples.camera_at(habitat.center(0, 0), 30)),
+    ("pass", samples.camera_at(habitat.center(1, 0), 30)),
+  ])
+
+  moved: History = Map.of_pairs([("ridge", 2), ("twin", 1), ("pass", 3)])
+  stayed: History = Map.of_pairs([("ridge", 2), ("twin", 1)])
+  survey = samples.survey_of(cameras, List.filled(movers, moved) + List.filled(others, stayed))
+  expect about(survey, habitat, range).any(caution => caution.message().contains("too narrow"))
+    == (movers < 7 and range is not none)
 }
