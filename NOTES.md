@@ -4,7 +4,6 @@
 - **Is it right to refuse a little more than one cell with a row's commas?** Ditto marks in three columns of two rows lose a row too, though no one cell has enough commas. Rule 8 comes first, so the commas between all of a row's ditto marks count together.
 - **Should every cell with a line break be refused?** It isn't, so notes can have several lines. That leaves a gap in rule 8 where the lines around a stray mark don't match the header, as README.md says under "Lost rows".
 - **Does rule 6 cover the density's interval?** No. That interval is for the density of such landscapes in general, so in the example its low end comes to 26 animals, though 28 were seen. Raising it to the number seen would mix two kinds of interval.
-- **Should it decline when only a handful of cats were seen?** It doesn't. With 4 or 9 cameras and about five cats, the intervals fall short of rule 5, and hold the truth 86 to 89 times in 100.
 - **Does a rejected sighting stop the run, or is it left out?** It stops the run. Leaving it out would break the rule that totals match the input, and the mistake may well be in the working days.
 - **Are two rows for the same animal, camera and day one sighting or two?** Two, so that totals match the input. A burst of photos has to be entered as one row, or the interval will be too narrow.
 - **Do two cameras at the very same position count as "two different cameras"?** No. Such a pair says nothing about how far an animal ranges, so the command still declines. Facing cameras a few meters apart do count as two, so enter them as one: with every pass entered twice, sparse made-up surveys gave 0.6 of the true density.

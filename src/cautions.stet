@@ -14,6 +14,9 @@ const reach_in_ranges = 3.0
 
 const longest_survey_days = 366
 
+// With fewer cats seen in two places, made-up surveys' intervals held the truth too seldom.
+const enough_movers = 7
+
 pub data WorkingDay { date: Date, camera: Text }
 
 pub type Caution =
@@ -23,6 +26,7 @@ pub type Caution =
   | long_survey(start: WorkingDay, end: WorkingDay)
   | facing(Pair)
   | habitat_ends(reach: F64)
+  | few_movers
 
 fn in_km(meters: F64) -> Text { "{rounded(meters / 1000.0)} km" }
 
@@ -34,6 +38,8 @@ pub fn Caution.message(self) -> Text {
     :long_survey(start, end) => "the survey runs from {start.date} ({start.camera}) to {end.date} ({end.camera}), which is over a year, so check these dates"
     :facing(pair) => "{pair.first} and {pair.second} worked together under {pairs.facing_meters} m apart, so enter such cameras as one"
     :habitat_ends(reach) => "the habitat ends within {in_km(reach)} of the cameras, so if it goes on, the density is too high"
+    :few_movers =>
+      "fewer than {enough_movers} cats were seen in two places, so the intervals may be too narrow"
   }
 
   printf.replace_control_chars(words)
@@ -146,5 +152,6 @@ pub fn about(survey: Survey, habitat: Habitat, range: F64?) -> List<Caution> {
     cautions.push(:habitat_ends(reach))
   }
 
+  if survey.moved_count() < enough_movers { cautions.push(:few_movers) }
   cautions
 }

@@ -94,6 +94,8 @@ const expected_report = """
   · under 2.15   ░ under 6.44   ▒ under 12.9   ▓ under 25.7   █ more
   + is a camera, and blank isn't habitat. North is up. Two characters are 1.00 km.
 
+  Caution: fewer than 7 cats were seen in two places, so the intervals may be too narrow.
+
   """
 
 test "the report has the totals, the estimate and the map" with scenarios {
@@ -211,7 +213,10 @@ test "a caution ends the report" with scenarios {
   with_survey(() => {
     write_file("habitat.asc", grid(12))
     result = run_command(command)
-    expect result.exit_code == 0 and result.stdout.ends_with("the density is too high.\n")
+    expect result.exit_code == 0
+      and result.stdout.ends_with(
+        "the density is too high.\n\nCaution: fewer than 7 cats were seen in two places, so the intervals may be too narrow.\n"
+      )
   })
 }
 
