@@ -233,3 +233,22 @@ test "an estimate is thin just if fewer than 7 cats moved, however many others w
   expect about(survey, habitat, range).any(caution => caution.message().contains("too narrow"))
     == (movers < 7 and range is not none)
 }
+
+test "the grid's cautions come first, and the others follow in their order" {
+  is_island = each(false, true)
+  shares = List.filled_by(9, index => F64(Int(index == 4 or not is_island)))
+  habitat = Habitat { ..samples.country(3, shares), cell_size: 30_000.0 }
+  cameras: Cameras = Map.of_pairs([
+    ("ridge", samples.camera_at(habitat.center(0, 1), 367)),
+    ("twin", samples.camera_at(habitat.center(0, 1), 30)),
+    ("pass", samples.camera_at(habitat.center(2, 1), 30)),
+  ])
+
+  survey = samples.survey_of(cameras, [Map.of_pairs([("ridge", 1), ("pass", 1)])])
+  all: List<Text> = [
+    "the detection", "the grid", "cat 0", "the survey", "ridge and", "the habitat", "fewer than",
+  ]
+  left_out = if is_island { "the grid" } else { "the habitat" }
+  expect about(survey, habitat, 20_000.0).map(each => each.message().words().list()[..2].join(" "))
+    == all.filter(words => words != left_out)
+}

@@ -538,3 +538,22 @@ test "a survey with six cats in two places gets a caution" with scenarios {
     expect run_command(command) == CommandResult { stdout: thin_report }
   })
 }
+
+test "a caution changes nothing else in the report, the map or the exit code" with scenarios {
+  with_survey(() => {
+    write_plateau()
+    plain = run_command("{command} --map plain.asc")
+    expect plain.exit_code == 0 and not plain.stdout.contains("Caution")
+
+    // The fit only sees how many days a camera worked.
+    periods = read_file("days.csv") else panic("it was written")
+    write_file(
+      "days.csv",
+      periods.replace("Far,2026-01-01,2026-03-31", "Far,2027-01-01,2027-03-31"),
+    )
+    caution = "the survey runs from 2026-01-01 (A1) to 2027-03-31 (Far), which is over a year, so check these dates"
+    expect run_command("{command} --map cautioned.asc")
+      == CommandResult { stdout: "{plain.stdout}\nCaution: {caution}.\n" }
+    expect read_file("cautioned.asc") == read_file("plain.asc")
+  })
+}

@@ -27,6 +27,7 @@ expect_text out 'Sightings                    211'
 expect_text out 'Density, per 100 km²         1.17  0.806 to 1.69'
 expect_text out 'Animals in the habitat       37.7  32.0 to 47.7'
 expect_text homes.asc 'ncols 78'
+if grep Caution out; then exit 1; fi
 
 if [ -e /dev/full ]; then
   expect_exit 3 sh -c '"$0" "$@" > /dev/full' "$PROGRAM" $inputs
