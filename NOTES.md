@@ -27,7 +27,7 @@
 - It also declines if the best fit isn't a peak with finite intervals, as when an endless range fits better than any peak, or if its range is under half a cell. It never falls back on a lower peak.
 - When it declines, it still prints the totals. It saves no map, and leaves an older one as it was.
 - Cautions compare the distances between cameras to the micrometer.
-- Cautions are part of the report, so if one can't be written, the exit code is 3, as for any lost output.
+- If a caution can't be written, it says that the report is incomplete. When it declines, it still exits with 4. After an estimate it exits with 3, as for any lost output.
 - Every rejected sighting is listed. Any other mistake stops the run at the first one.
 - A camera has to stand within the grid's rectangle, though not on habitat. Cells have to be at least 1 m, which catches a grid in degrees.
 - A camera with no working days adds nothing, and isn't drawn. One that was moved needs a new name.

@@ -168,12 +168,15 @@ fn run(options: Options) {
     }
   }
 
-  // That survey's cautions are printed, whether or not there's an estimate.
+  // That survey's cautions are printed with or without an estimate, unless output is lost.
   claim if succeeds or fails :declined(_) {
     any load_survey(_, _) returned loaded {
       any print_cautions(shown, _, _) returned _ { identical(shown, loaded) }
+        or any print_cautions(shown, _, _) failed { identical(shown, loaded) }
     }
   }
+
+  claim if succeeds { print_cautions returned _ }
 
   if options.map is some(output) { protect_inputs(options, output) }
   landscape =
@@ -181,7 +184,8 @@ fn run(options: Options) {
   checked = load_survey(options, landscape)
   print(report.totals(checked, landscape))
   estimated = Estimate.of(checked, landscape) catch why {
-    print_cautions(checked, landscape, none)
+    // A caution that can't be written mustn't hide why it declined, or change the exit code.
+    print_cautions(checked, landscape, none) catch lost { _ = explain(lost) }
     fail Failure.declined(why)
   }
 

@@ -41,6 +41,16 @@ cat habitat.asc | "$PROGRAM" --cameras cameras.csv --days days.csv --habitat /de
 "$PROGRAM" $inputs | cmp - piped
 cmp linked.asc homes.asc
 
+# The totals fit in one block, but the caution with this name doesn't. It still exits with 4.
+name=$(printf '%02000d' 0)
+{ cat cameras.csv; sed -n "2s/^[^,]*/$name/p" cameras.csv; } > more_cameras.csv
+{ cat days.csv; echo "$name,2062-01-01,2062-01-01"; } > more_days.csv
+head -n 2 sightings.csv > one.csv
+expect_exit 4 sh -c 'trap "" XFSZ; ulimit -f 1; exec "$0" "$@"' "$PROGRAM" \
+  --cameras more_cameras.csv --days more_days.csv --habitat habitat.asc --sightings one.csv
+expect_text err 'the report is incomplete'
+expect_text err 'no estimate of density'
+
 echo 'SL01,C3,2026-02-20' >> sightings.csv
 expect_exit 1 "$PROGRAM" $inputs
 expect_text err 'sightings.csv:213: SL01 was sighted on 2026-02-20, when camera C3 was off'
