@@ -3,13 +3,6 @@
 ## Open questions about the spec
 - **Is it right to refuse a little more than one cell with a row's commas?** Ditto marks in three columns of two rows lose a row too, though no one cell has enough commas. Rule 8 comes first, so the commas between all of a row's ditto marks count together.
 - **Should every cell with a line break be refused?** It isn't, so notes can have several lines. That leaves a gap in rule 8 where the lines around a stray mark don't match the header, as README.md says under "Lost rows".
-- **Does rule 6 cover the density's interval?** No. That interval is for the density of such landscapes in general, so in the example its low end comes to 26 animals, though 28 were seen. Raising it to the number seen would mix two kinds of interval.
-- **Does a rejected sighting stop the run, or is it left out?** It stops the run. Leaving it out would break the rule that totals match the input, and the mistake may well be in the working days.
-- **Are two rows for the same animal, camera and day one sighting or two?** Two, so that totals match the input. A burst of photos has to be entered as one row, or the interval will be too narrow.
-- **Do two cameras at the very same position count as "two different cameras"?** No. Such a pair says nothing about how far an animal ranges, so the command still declines. Facing cameras a few meters apart do count as two, so enter them as one: with every pass entered twice, sparse made-up surveys gave 0.6 of the true density.
-- **Among which detections is the fit the best?** Ranges from half a cell to endless, and rates up to 1,000 sightings a day. Beyond those, the likelihood has many narrow peaks that come from where the cells' centers fall. One is used, or declined, if the search comes upon it, but it may be missed. A rate as absurd as 1e23 a day gets no caution.
-- **Is a slower search wanted where the likelihood is bumpy?** It can stop on a lower peak nearby, against rule 5, if the habitat is in small specks or cats were seen hundreds of times each. That happened in at least 8 of about 6,200 odd made-up surveys, where the density was off by 12% at most, well inside its interval.
-- **Should it warn when a second peak fits nearly as well?** It doesn't. The intervals describe the highest peak alone, so with few cameras or few moves they can leave out a density that's almost as likely.
 
 ## Rules that must always hold
 1. Every sighting that I supply is counted once, for its own animal and its own camera.
@@ -24,11 +17,18 @@
 10. A caution changes no total, estimate, map or exit code.
 
 ## Other rules
+- Two rows for the same animal, camera and day are two sightings. A burst of photos has to be entered as one row, or the interval will be too narrow.
+- In rule 3, two cameras at the very same position count as one. Facing cameras a few meters apart count as two.
+- In rule 5, the fit is the best among ranges from half a cell to endless, and rates up to 1,000 sightings a day. A peak beyond those is used, or declined, if the search comes upon it, but it may be missed. A rate as absurd as 1e23 a day gets no caution.
+- As a limit to rule 5, the search can stop on a lower peak nearby if the habitat is in small specks or cats were seen hundreds of times each. That happened in at least 8 of about 6,200 odd made-up surveys, where the density was off by 12% at most, well inside its interval.
+- The intervals describe the highest peak alone, and a second peak gets no caution. So with few cameras or few moves, they can leave out a density that's almost as likely.
+- A thin survey's intervals fall short of rule 5, but it gets a caution and isn't declined.
+- Rule 6 doesn't cover the density's interval, which is for such landscapes in general. In the example its low end comes to 26 animals, though 28 were seen.
 - It also declines if the best fit isn't a peak with finite intervals, as when an endless range fits better than any peak, or if its range is under half a cell. It never falls back on a lower peak.
 - When it declines, it still prints the totals. It saves no map, and leaves an older one as it was.
 - Cautions compare the distances between cameras to the micrometer.
 - If a caution can't be written, it says that the report is incomplete. When it declines, it still exits with 4. After an estimate it exits with 3, as for any lost output.
-- Every rejected sighting is listed. Any other mistake stops the run at the first one.
+- A rejected sighting stops the run, and every one is listed. Any other mistake stops the run at the first one.
 - A camera has to stand within the grid's rectangle, though not on habitat. Cells have to be at least 1 m, which catches a grid in degrees.
 - A camera with no working days adds nothing, and isn't drawn. One that was moved needs a new name.
 - CSV columns can be in any order and any case, and others are ignored. One that's needed can be there only once. Cells are trimmed.
