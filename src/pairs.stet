@@ -47,10 +47,8 @@ fn farthest_pair(points: [Point]) -> (Int, Int)? {
   var farthest: (Int, Int)? = none, most = longest_move_meters
   for first in 0..points.size {
     invariant if farthest is none { most == 50_000.0 } else { most > 50_000.0 }
-    invariant is_right_so_far(farthest, points, first, 0)
 
     for second in first + 1..points.size {
-      invariant if farthest is none { most == 50_000.0 } else { most > 50_000.0 }
       invariant is_right_so_far(farthest, points, first, second)
 
       meters = meters_apart(points[first], points[second])
