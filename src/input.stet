@@ -1,6 +1,6 @@
 // What the readers of the input files have in common.
 import csv
-import time { Date }
+import time { Date, TimeOfDay }
 import unicode
 
 // Something that's wrong with an input file. It has no line if it's about the whole file.
@@ -160,10 +160,16 @@ fn Table.mistake(self, column: Str, problem: Str) -> Mistake {
   Mistake { line: @line(), message: "{column}: {problem}" }
 }
 
+pub fn Table.optional_name(self, column: Str) -> Text? {
+  claim name_in(@header, @row(), column) == result
+
+  name_of(@cell(column))
+}
+
 pub fn Table.name(self, column: Str) -> Text fails Mistake {
   claim if succeeds { name_in(@header, @row(), column) == result }
 
-  name_of(@cell(column)) else fail @mistake(column, "can't be blank")
+  @optional_name(column) else fail @mistake(column, "can't be blank")
 }
 
 pub fn Table.number(self, column: Str) -> F64 fails Mistake {
@@ -185,4 +191,17 @@ pub fn Table.date(self, column: Str) -> Date fails Mistake {
   }
 
   fail @mistake(column, "must be a date, such as 2026-01-02")
+}
+
+// The files' one local clock is taken for UTC, so that no time is skipped or comes twice.
+pub fn Table.time(self, column: Str) -> Moment fails Mistake {
+  cell = @cell(column).bytes
+  if cell.size is 16 | 19
+      and Date.parse(cell[..10]) is some(date)
+      and cell[10] is ' ' | 'T'
+      and TimeOfDay.parse(cell[11..]) is some(clock) {
+    return date.at(clock)
+  }
+
+  fail @mistake(column, "must be a date and time, such as 2026-01-31 18:04:59")
 }
