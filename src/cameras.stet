@@ -6,8 +6,8 @@ import ./input { Mistake, Point }
 // A run of working days, which includes both of its ends.
 pub data Period { first: Date, last: Date }
 
-// The periods can be in any order, and can overlap.
-pub data Camera { position: Point, periods: List<Period> = [] }
+// The periods can be in any order, and can overlap. With no station, it's in that of its own name.
+pub data Camera { position: Point, periods: List<Period> = [], station: Text? = none }
 
 pub type Cameras = Map<Text, Camera>
 
@@ -84,12 +84,13 @@ proof fn new_days_add_up(before: [Period], after: [Period], first: Int, last: In
 }
 
 // Returns cameras that have no working days yet.
-pub fn parse_positions(text: Str, habitat: Habitat) -> Cameras {
+pub fn parse_positions(text: Str, habitat: Habitat, with_stations: Bool = false) -> Cameras {
   claim if succeeds {
     every _, camera in result { camera.periods.is_empty() }
   }
 
   var table = input.open(text, ["camera", "x", "y"]), cameras = Cameras()
+  has_stations = with_stations and table.has_column("station")
   while table.next() {
     (line, name) = (table.line(), table.name("camera"))
     if cameras.has(name) {
@@ -102,7 +103,8 @@ pub fn parse_positions(text: Str, habitat: Habitat) -> Cameras {
       fail Mistake { line, message: "camera {name} is outside the habitat grid" }
     }
 
-    cameras[name] = Camera { position }
+    station = if has_stations { table.optional_name("station") } else { none }
+    cameras[name] = Camera { position, station }
   }
 
   cameras

@@ -120,15 +120,14 @@ pub fn open(text: Str, columns: [Str]) -> Table fails Mistake {
   _ = reader.next() catch e { fail syntax_mistake(e) }
   check_quotes(reader, reader.row.size)
   names = reader.row.map(name => name.trim().lower_ascii())
+  table = Table { reader, names, header: proof_only(header_of(text)) }
   for column in columns {
-    match names.count(name => name == column) {
-      0 => fail Mistake { line: none, message: "the header has no column named {column}" }
-      1 => {}
-      else => fail Mistake { line: reader.line, message: "two columns are named {column}" }
+    if not table.has_column(column) {
+      fail Mistake { line: none, message: "the header has no column named {column}" }
     }
   }
 
-  Table { reader, names, header: proof_only(header_of(text)) }
+  table
 }
 
 // Moves to the next row. Returns false if there's none left.
@@ -145,6 +144,15 @@ pub fn Table.next(edit self) -> Bool fails Mistake {
   }
 
   true
+}
+
+// Ask this before the first row, since a column that's there twice is a mistake in the header.
+pub fn Table.has_column(self, column: Str) -> Bool fails Mistake {
+  match @names.count(name => name == column) {
+    0 => false
+    1 => true
+    else => fail Mistake { line: @line(), message: "two columns are named {column}" }
+  }
 }
 
 pub fn Table.line(self) -> Int { @reader.line }

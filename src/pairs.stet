@@ -1,10 +1,12 @@
 // Pairs of cameras whose distance suggests a mistake in the files.
 import ./cameras { Cameras }
-import ./input { Point }
+import ./input { Mistake, Point }
+import ./stations
 import ./survey { History }
 
 const longest_move_meters = 50_000.0
 pub const facing_meters = 50.0
+const widest_station_meters = 100.0
 
 // Two cameras, in order of name, and the distance between them.
 pub data Pair { first: Text, second: Text, meters: F64 }
@@ -109,4 +111,21 @@ pub fn first_facing(cameras: Cameras) -> Pair? {
   }
 
   none
+}
+
+// Refuses a station if any two of its cameras are too far apart to see the same pass.
+pub fn check_stations(cameras: Cameras) fails Mistake {
+  for station, names in stations.members(cameras) {
+    points = names.map(name => cameras[name].position)
+    for first in 0..points.size {
+      for second in first + 1..points.size {
+        if meters_apart(points[first], points[second]) > widest_station_meters {
+          fail Mistake {
+            line: none,
+            message: "cameras {names[first]} and {names[second]} of station {station} are over {widest_station_meters} m apart",
+          }
+        }
+      }
+    }
+  }
 }
