@@ -1,5 +1,7 @@
-// The photo records.
+// The photo records, and how they're thinned to sightings.
+import ./cameras { Cameras }
 import ./input
+import ./stations { station_of }
 
 // `animal` is none if the photo is unidentified.
 pub data Photo { line: Int, animal: Text?, camera: Text, time: Moment }
@@ -20,4 +22,39 @@ pub fn parse(text: Str) -> List<Photo> {
   }
 
   photos
+}
+
+// A photo of a known cat, at a station.
+data Shot { animal: Text, station: Text, time: Moment }
+
+Shot is Ordered
+
+// One sighting: a photo and its repeats.
+pub data Visit { animal: Text, station: Text, first: Moment, last: Moment, photos: Int }
+
+fn is_repeat(shot: Shot, visit: Visit, gap: Duration) -> Bool {
+  shot.animal == visit.animal and shot.station == visit.station and shot.time - visit.last <= gap
+}
+
+// The sightings, in order of animal, station and time.
+pub fn thin(photos: [Photo], cameras: Cameras, gap: Duration) -> List<Visit> {
+  var shots = photos.filter_map(photo => Shot {
+    animal: try photo.animal,
+    station: station_of(cameras, photo.camera),
+    time: photo.time,
+  })
+
+  shots.sort()
+  var visits = List<Visit>()
+  for shot in shots {
+    if edit visits.last() is some(visit) and is_repeat(shot, visit, gap) {
+      visit.last = shot.time
+      visit.photos += 1
+    } else {
+      (first, last) = (shot.time, shot.time)
+      visits.push(Visit { animal: shot.animal, station: shot.station, first, last, photos: 1 })
+    }
+  }
+
+  visits
 }

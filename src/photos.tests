@@ -1,5 +1,8 @@
+import random
 import time
-import ./input { Mistake }
+import ./cameras { Camera }
+import ./input { Mistake, Point }
+import ./samples
 
 fn only_photo(row: Str) -> Photo {
   [photo] = parse("animal,camera,time\n{row}") else panic("there's one row")
@@ -76,4 +79,74 @@ test "ditto marks can't swallow a photo" {
     line: 2,
     message: "a cell seems to hold another row, so look for a stray quotation mark",
   }
+}
+
+table Cat | animal: Text? {
+  dawa    | "Dawa"
+  tashi   | "Tashi"
+  unknown | none
+}
+
+table Site | station: Text {
+  cave1    | "cave"
+  cave2    | "cave"
+  ridge    | "ridge"
+}
+
+fn paired_cameras() -> Cameras {
+  Map.of(Site.all, site => {
+    (copy site.name, Camera { position: Point { x: 0.0, y: 0.0 }, station: site.station })
+  })
+}
+
+// The photos are on either side of midnight, and often at a gap's very end or a second past it.
+type Step = Int where 0 <= it <= 8
+data Row { cat: Cat, site: Site, step: Step, is_late: Bool }
+
+fn Row.time(self) -> Moment {
+  samples.first_day.start_of_day() + 15m * (@step - 4) + 1s * Int(@is_late)
+}
+
+fn thinned(rows: [Row], gap: Duration) -> List<Visit> {
+  photos = rows.map(row => Photo {
+    line: 0,
+    animal: row.cat.animal,
+    camera: row.site.name,
+    time: row.time(),
+  })
+
+  thin(photos, paired_cameras(), gap)
+}
+
+// A sighting starts at each time with no photo in the gap before it, and lasts until the next does.
+fn plainly_thinned(rows: [Row], gap: Duration) -> List<Visit> {
+  var visits = List<Visit>()
+  for animal in ["Dawa", "Tashi"] {
+    for station in ["cave", "ridge"] {
+      own = rows.filter(row => row.cat.animal == animal and row.site.station == station)
+      times = own.map(row => row.time())
+      starts = times.filter(start => not times.any(other => start - gap <= other < start))
+      for first in Set.of(starts).keys().sorted() {
+        within = times.filter(at => first <= at and not starts.any(next => first < next <= at))
+        last = within.max() else panic("it has its first photo")
+        visits.push(Visit { animal, station, first, last, photos: within.size })
+      }
+    }
+  }
+
+  visits
+}
+
+test "the sightings are those of the plain rule, in order" (rows: List<Row>) {
+  gap = each(0m, 15m, 30m, 24h)
+  expect thinned(rows, gap) == plainly_thinned(rows, gap)
+}
+
+test "reordering photos or entering them twice changes no sighting" (rows: List<Row>, seed: u32) {
+  var rng = random.new(seed)
+  var mixed = rows + rows.filter(_ => rng.chance(0.5))
+  rng.shuffle(edit mixed)
+  gap = each(0m, 30m)
+  expect thinned(mixed, gap).map(visit => Visit { ..visit, photos: 0 })
+    == thinned(rows, gap).map(visit => Visit { ..visit, photos: 0 })
 }
