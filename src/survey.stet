@@ -2,6 +2,8 @@
 import time { Date }
 import ./cameras { Cameras, adds_days, is_working, says_working }
 import ./input { Mistake }
+import ./photos { Photo, Visit, thin }
+import ./stations
 
 pub data Sighting { line: Int, animal: Text, camera: Text, date: Date }
 
@@ -41,7 +43,17 @@ pub fn parse_sightings(text: Str) -> List<Sighting> {
 // How often one animal was seen, by camera.
 pub type History = Map<Text, Int>
 
-pub type Survey { pub readonly cameras: Cameras, pub readonly animals: Map<Text, History> }
+// How photos from this many cameras became a survey's sightings.
+pub data Thinning { cameras: Size, photos: Size, unidentified: Size, visits: List<Visit> }
+
+pub fn Thinning.repeats(self) -> Int { @visits.sum(visit => visit.photos - 1) }
+
+// In a survey from photos, each of the `cameras` is a station.
+pub type Survey {
+  pub readonly cameras: Cameras,
+  pub readonly animals: Map<Text, History>,
+  pub readonly thinning: Thinning? = none,
+}
   claim every _, history in @animals {
     every camera, count in history { count > 0 and @cameras.has(camera) }
   }
@@ -119,6 +131,37 @@ pub fn Survey.of(take cameras: Cameras, sightings: [Sighting]) -> Survey {
   mistakes = sightings.filter_map(sighting => objection(sighting, cameras))
   if not mistakes.is_empty() { fail Rejected { mistakes } }
   Survey { cameras, animals: tally(sightings) }
+}
+
+// A photo is rejected just as this sighting would be.
+fn sighting_in(photo: Photo) -> Sighting {
+  Sighting {
+    line: photo.line,
+    animal: photo.animal else "an unidentified cat",
+    camera: photo.camera,
+    date: time.date(photo.time),
+  }
+}
+
+// The row that a team would enter by hand. It's on no line of a file.
+fn sighting_of(visit: Visit) -> Sighting {
+  Sighting { line: 0, animal: visit.animal, camera: visit.station, date: time.date(visit.first) }
+}
+
+pub fn Survey.of_photos(cameras: Cameras, photos: [Photo], gap: Duration) -> Survey {
+  mistakes = photos.filter_map(photo => objection(sighting_in(photo), cameras))
+  if not mistakes.is_empty() { fail Rejected { mistakes } }
+  visits = thin(photos, cameras, gap)
+  Survey {
+    cameras: stations.merged(cameras),
+    animals: tally(visits.map(visit => sighting_of(visit))),
+    thinning: Thinning {
+      cameras: cameras.size,
+      photos: photos.size,
+      unidentified: photos.count(photo => photo.animal is none),
+      visits,
+    },
+  }
 }
 
 pub fn Survey.sighting_count(self) -> Int {

@@ -185,3 +185,50 @@ test "the totals are those of the rows, even if rows repeat" (seen: List<(Cat, S
     seen.has((cat, :pass)) and (seen.has((cat, :ridge)) or seen.has((cat, :twin)))
   })
 }
+
+// The twin and the spare are at the ridge's station.
+fn photo_survey(rows: Str) -> Survey {
+  var traps = some_cameras()
+  for name in ["twin", "spare"] { traps[name].station = "ridge" }
+  Survey.of_photos(traps, photos.parse("animal,camera,time\n{rows}"), 30m)
+}
+
+test "every photo whose own camera was off is named, even if it's unidentified or a repeat" {
+  rows = """
+    Tashi,ridge,2026-01-10 23:59:59
+    Tashi,twin,2026-01-11 00:00
+    Tashi,ridge,2026-01-11 00:00
+    Unknown,spare,2026-01-05 12:00
+    ,cave,2026-01-05 12:00
+    """
+  expect photo_survey(rows) fails Rejected {
+    mistakes: [
+      Mistake { line: 4, message: "Tashi was sighted on 2026-01-11, when camera ridge was off" },
+      Mistake {
+        line: 5,
+        message: "an unidentified cat was sighted on 2026-01-05, when camera spare was off",
+      },
+      Mistake { line: 6, message: "there's no camera cave" },
+    ],
+  }
+}
+
+test "each photo is counted once, and the survey has just the thinned sightings" (
+  seen: List<(Cat?, Site, u8)>,
+) {
+  rows = seen.map(((cat, site, minute)) => {
+    "{cat?.name else ""},{site.name},2026-01-07 0{minute / 60}:{(minute % 60).zero_pad(2)}\n"
+  })
+
+  survey = photo_survey(rows.join(""))
+  thinning = survey.thinning else panic("it's from photos")
+  expect thinning.photos == seen.size and thinning.unidentified == seen.count(row => row.0 is none)
+  expect thinning.unidentified + thinning.repeats() + survey.sighting_count() == seen.size
+  expect thinning.cameras == 4 and survey.cameras.keys() == ["ridge", "pass"]
+  for cat in Cat.all {
+    for site in Site.all {
+      expect (survey.animals.get(cat.name)?.get(site.name) else 0)
+        == thinning.visits.count(visit => visit.animal == cat.name and visit.station == site.name)
+    }
+  }
+}
