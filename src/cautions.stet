@@ -24,7 +24,7 @@ pub type Caution =
   | grid_ends(reach: F64)
   | long_move(animal: Text, Pair)
   | long_survey(start: WorkingDay, end: WorkingDay)
-  | facing(Pair)
+  | facing(Pair, are_stations: Bool)
   | habitat_ends(reach: F64)
   | few_movers
 
@@ -36,7 +36,10 @@ pub fn Caution.message(self) -> Text {
     :grid_ends(reach) => "the grid ends within {in_km(reach)} of a camera, so if the habitat goes on, the density is too high"
     :long_move(animal, pair) => "{animal} was seen at {pair.first} and {pair.second}, {in_km(pair.meters)} apart, so check that it's one cat"
     :long_survey(start, end) => "the survey runs from {start.date} ({start.camera}) to {end.date} ({end.camera}), which is over a year, so check these dates"
-    :facing(pair) => "{pair.first} and {pair.second} worked together under {pairs.facing_meters} m apart, so enter such cameras as one"
+    :facing(pair, are_stations) => {
+      remedy = if are_stations { "make them one station" } else { "enter such cameras as one" }
+      "{pair.first} and {pair.second} worked together under {pairs.facing_meters} m apart, so {remedy}"
+    }
     :habitat_ends(reach) => "the habitat ends within {in_km(reach)} of the cameras, so if it goes on, the density is too high"
     :few_movers =>
       "fewer than {enough_movers} cats were seen in two places, so the intervals may be too narrow"
@@ -145,7 +148,10 @@ pub fn about(survey: Survey, habitat: Habitat, range: F64?) -> List<Caution> {
   if range is some(meters) { cautions = about_grid(habitat, survey.cameras, meters) }
   cautions.append(long_moves(survey))
   if long_survey(survey.cameras) is some(caution) { cautions.push(caution) }
-  if pairs.first_facing(survey.cameras) is some(pair) { cautions.push(:facing(pair)) }
+  if pairs.first_facing(survey.cameras) is some(pair) {
+    cautions.push(:facing(pair, are_stations: survey.thinning is not none))
+  }
+
   reach = reach_in_ranges * (range else return cautions)
   if not cautions.any(caution => caution is :grid_ends(_))
       and mask.is_all_in_reach(habitat, survey.cameras, reach) {

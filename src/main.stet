@@ -11,25 +11,39 @@ import ./habitat_file
 import ./input { Mistake }
 import ./homes { Homes }
 import ./map { Squares }
+import ./pairs
+import ./photos
 import ./raster
 import ./report
 import ./survey { Survey }
 
+const usual_gap_minutes = 30
+
+type GapMinutes = Int where 0 <= it <= 1440
+
 // Estimates how many snow leopards live in a landscape, from a camera trap survey.
 data Options {
-  cameras: cli.File,    // CSV with the columns camera, x and y, in meters
-  days: cli.File,       // CSV with camera, first and last, for each run of working days
-  habitat: cli.File,    // Esri ASCII grid of each cell's share of habitat, from 0 to 1
-  sightings: cli.File,  // CSV with animal, camera and date, for each sighting
-  map: cli.File?,       // also save each cell's expected homes, as an Esri ASCII grid
+  // CSV with the columns camera, x and y, in meters, and for photos maybe station
+  cameras: cli.File,
+  days: cli.File,        // CSV with camera, first and last, for each run of working days
+  habitat: cli.File,     // Esri ASCII grid of each cell's share of habitat, from 0 to 1
+  sightings: cli.File?,  // CSV with animal, camera and date, for each sighting
+  photos: cli.File?,     // in place of that, CSV with animal, camera and time, for each photo
+  gap: GapMinutes?,      // a photo this soon after the one before is a repeat (30 if left out)
+  map: cli.File?,        // also save each cell's expected homes, as an Esri ASCII grid
 }
+  where (sightings is none) != (photos is none), "give exactly one of --sightings and --photos",
+    gap is none or photos is not none, "--gap needs --photos"
 
 Options is cli.Cli {
   cameras as "--cameras FILE",
   days as "--days FILE",
   habitat as "--habitat FILE",
-  sightings as "--sightings FILE"
+  gap as "--gap MINUTES"
 }
+
+// The file of sightings or of photos.
+fn Options.records(self) -> cli.File { @sightings else @photos else panic("one is required") }
 
 type Failure =
   | invalid(file: Text, mistakes: List<Mistake>)
@@ -50,34 +64,50 @@ fn load<T: Owned>(file: cli.File, parse: fn(Str) -> T fails Mistake) -> T {
 
 fn load_survey(options: Options, landscape: Habitat) -> Survey {
   // Each row of the sightings file is counted once, for its own animal and camera.
-  claim if succeeds {
+  claim if succeeds and options.sightings is some(source) {
     any read_input(file) returned text {
-      file.path() == options.sightings.path() and survey.counts_each_row(result, text)
+      file.path() == source.path() and survey.counts_each_row(result, text)
     }
   }
 
   // No row is on a day when the days file has its camera off.
-  claim if succeeds {
+  claim if succeeds and options.sightings is some(source) {
     any read_input(file) returned text {
       any read_input(days_file) returned days {
-        file.path() == options.sightings.path()
+        file.path() == source.path()
           and days_file.path() == options.days.path()
           and survey.is_on_working_days(text, days)
       }
     }
   }
 
-  var traps = load(options.cameras, text => cameras.parse_positions(text, landscape))
+  with_stations = options.photos is not none
+  var traps = load(options.cameras, text => cameras.parse_positions(text, landscape, with_stations))
+  if with_stations {
+    pairs.check_stations(traps) catch mistake { fail invalid(options.cameras, mistake) }
+  }
+
   days = read_input(options.days)
   spec idle = traps
   cameras.add_working_days(edit traps, days) catch mistake { fail invalid(options.days, mistake) }
-  text = read_input(options.sightings)
-  sightings = survey.parse_sightings(text) catch mistake {
-    fail invalid(options.sightings, mistake)
+  source = options.records()
+  text = read_input(source)
+  if with_stations {
+    taken = photos.parse(text) catch mistake { fail invalid(source, mistake) }
+    checked = Survey.of_photos(
+      traps,
+      taken,
+      1m * (options.gap else usual_gap_minutes),
+    ) catch rejected {
+      fail Failure.invalid(source.text(), rejected.mistakes)
+    }
+
+    return checked
   }
 
+  sightings = survey.parse_sightings(text) catch mistake { fail invalid(source, mistake) }
   checked = Survey.of(traps, sightings) catch rejected {
-    fail Failure.invalid(options.sightings.text(), rejected.mistakes)
+    fail Failure.invalid(source.text(), rejected.mistakes)
   }
 
   proof survey.rows_are_counted(checked, sightings, text)
@@ -92,7 +122,7 @@ fn print(text: Str) {
 }
 
 fn protect_inputs(options: Options, output: cli.File) {
-  for source in [options.cameras, options.days, options.habitat, options.sightings] {
+  for source in [options.cameras, options.days, options.habitat, options.records()] {
     is_input = io.is_same_file(source.path(), output.path()) catch e {
       fail Failure.unusable(e.unquoted())
     }

@@ -557,3 +557,224 @@ test "a caution changes nothing else in the report, the map or the exit code" wi
     expect read_file("cautioned.asc") == read_file("plain.asc")
   })
 }
+
+const photo_command =
+  "--cameras cameras.csv --days days.csv --habitat habitat.asc --photos photos.csv"
+
+const cave_positions = """
+  camera,station,x,y
+  Cave2,Cave,505060,4005080
+  Cave1,Cave,505000,4005000
+  Ridge,,512000,4009000
+
+  """
+
+const cave_days = """
+  camera,first,last
+  Cave1,2026-01-01,2026-01-20
+  Cave2,2026-01-10,2026-01-30
+  Ridge,2026-01-01,2026-01-10
+
+  """
+
+const cave_photos = """
+  animal,camera,time
+  Dawa,Cave1,2026-01-11 00:35:00
+  Dawa,Cave1,2026-01-10 23:40:00
+  Dawa,Cave2,2026-01-10T23:40:00
+  Tashi,Cave1,2026-01-10 23:55:10
+  Dawa,Cave2,2026-01-11 00:10
+  ,Cave1,2026-01-11 00:50:00
+  Dawa,Cave2,2026-01-11 01:05:01
+  UNKNOWN,Ridge,2026-01-03 06:00:00
+  Dawa,Cave2,2026-01-30 23:59:59
+  Pema,Ridge,2026-01-01 00:00:00
+  Pema,Ridge,2026-01-01 00:00:00
+  Pema,Ridge,2026-01-02T00:00
+
+  """
+
+// The cave's two cameras are exactly 100 m apart.
+fn write_cave() {
+  write_file("habitat.asc", grid_of_5_km(4, 3, "1 1 1 1\n".repeat(3)))
+  write_file("cameras.csv", cave_positions)
+  write_file("days.csv", cave_days)
+  write_file("photos.csv", cave_photos)
+}
+
+const cave_totals = """
+  Animal  Photos  Sightings  Stations
+  Dawa         6          3         1
+  Pema         3          2         1
+  Tashi        1          1         1
+
+  Photos                       12
+  Unidentified photos           2
+  Repeat photos                 4
+  Sightings                     6
+  Animals seen                  3
+  Seen in two places or more    0
+  Cameras                       3
+  Stations                      2
+  Working station-days         40
+  Habitat, km²                300
+
+  """
+
+const no_movement =
+  "leopards: no estimate of density: no animal was seen at two cameras in different places\n"
+
+test "photos are thinned to sightings, and a station's cameras are one place" with scenarios {
+  with_survey(() => {
+    write_cave()
+    expect run_command(photo_command + each("", " --gap 30"))
+      == CommandResult { exit_code: 4, stdout: cave_totals, stderr: no_movement }
+  })
+}
+
+test "the gap can be a whole day, and the cautions name stations" with scenarios {
+  with_survey(() => {
+    write_cave()
+    write_file("cameras.csv", cave_positions + "Spur,Ridge,512010,4009000\nGully,,505000,4004960\n")
+    write_file(
+      "days.csv",
+      cave_days
+        + "Cave2,2027-01-01,2027-01-02\nSpur,2026-01-06,2026-01-15\nGully,2026-01-26,2026-01-30\n",
+    )
+    stdout = """
+      Animal  Photos  Sightings  Stations
+      Dawa         6          2         1
+      Pema         3          1         1
+      Tashi        1          1         1
+
+      Photos                       12
+      Unidentified photos           2
+      Repeat photos                 6
+      Sightings                     4
+      Animals seen                  3
+      Seen in two places or more    0
+      Cameras                       5
+      Stations                      3
+      Working station-days         52
+      Habitat, km²                300
+
+      Caution: the survey runs from 2026-01-01 (Cave) to 2027-01-02 (Cave), which is over a year, so check these dates.
+
+      Caution: Cave and Gully worked together under 50 m apart, so make them one station.
+
+      """
+    expect run_command("{photo_command} --gap 1440")
+      == CommandResult { exit_code: 4, stdout, stderr: no_movement }
+  })
+}
+
+test "a photo from a camera that was off stops the run, though its station worked" with scenarios {
+  with_survey(() => {
+    write_cave()
+    write_file(
+      "photos.csv",
+      """
+        animal,camera,time
+        Dawa,Cave1,2026-01-20 23:58:00
+        Dawa,Cave2,2026-01-21 00:01:00
+        Dawa,Cave1,2026-01-21 00:01:00
+        Dawa,Ridge,2026-01-05 12:00:00
+
+        """,
+    )
+    expect run_command(photo_command) == CommandResult {
+      exit_code: 1,
+      stderr: "leopards: photos.csv:4: Dawa was sighted on 2026-01-21, when camera Cave1 was off\n",
+    }
+  })
+}
+
+test "a photo with a bare date stops the run" with scenarios {
+  with_survey(() => {
+    write_cave()
+    write_file(
+      "photos.csv",
+      "animal,camera,time\nDawa,Cave1,2026-01-02 10:00:00\nDawa,Ridge,2026-01-05\n",
+    )
+    expect run_command(photo_command) == CommandResult {
+      exit_code: 1,
+      stderr: "leopards: photos.csv:3: time: must be a date and time, such as 2026-01-31 18:04:59\n",
+    }
+  })
+}
+
+test "a station that's too wide stops a run from photos, and means nothing to sightings"
+    with scenarios {
+  with_survey(() => {
+    write_cave()
+    write_file(
+      "cameras.csv",
+      """
+        camera,station,x,y
+        A,Saddle,505000,4005000
+        B,Saddle,504940,4005000
+        C,Saddle,505041,4005000
+        Ridge,,512000,4009000
+
+        """,
+    )
+    periods = ["A", "B", "C", "Ridge"].map(name => "{name},2026-01-01,2026-01-20\n")
+    write_file("days.csv", "camera,first,last\n{periods.join("")}")
+    write_file(
+      "photos.csv",
+      "animal,camera,time\nDawa,A,2026-01-02 10:00:00\nDawa,Ridge,2026-01-05 12:00:00\n",
+    )
+    expect run_command(photo_command) == CommandResult {
+      exit_code: 1,
+      stderr: "leopards: cameras.csv: cameras B and C of station Saddle are over 100 m apart\n",
+    }
+
+    write_file(
+      "seen.csv",
+      "animal,camera,date\nunknown,A,2026-01-02\nunknown,A,2026-01-02\nDawa,Ridge,2026-01-05\n",
+    )
+    stdout = """
+      Animal   Sightings  Cameras
+      Dawa             1        1
+      unknown          2        1
+
+      Sightings                     3
+      Animals seen                  2
+      Seen in two places or more    0
+      Cameras                       4
+      Working camera-days          80
+      Habitat, km²                300
+
+      Caution: A and C worked together under 50 m apart, so enter such cameras as one.
+
+      """
+    expect run_command(command) == CommandResult { exit_code: 4, stdout, stderr: no_movement }
+  })
+}
+
+test "it takes either photos or sightings, and a gap only with photos" with scenarios {
+  with_survey(() => {
+    write_cave()
+    (arguments, message) = each(
+      ("{command} --photos photos.csv", "exactly one of --sightings and --photos"),
+      (command.replace(" --sightings seen.csv", ""), "exactly one of --sightings and --photos"),
+      ("{command} --gap 30", "--gap needs --photos"),
+      ("{photo_command} --photos photos.csv", "--photos was given twice"),
+      ("{photo_command} --map ./photos.csv", "--map would overwrite the input photos.csv"),
+    )
+
+    result = run_command(arguments)
+    expect result.exit_code == 2 and result.stdout == "" and result.stderr.contains(message)
+  })
+}
+
+test "a gap has to be a whole number from 0 to 1440" with scenarios {
+  with_survey(() => {
+    write_cave()
+    expect run_command("{photo_command} --gap 0").stdout
+      .contains("\nRepeat photos                 2\n")
+    result =
+      run_command("{photo_command} --gap={each("-1", "1441", "1.5", "30m", "1e2", "0x10", "")}")
+    expect result.exit_code == 2 and result.stdout == "" and result.stderr.contains("--gap")
+  })
+}

@@ -2,7 +2,7 @@
 import unicode
 import ./estimate { Estimate, Interval }
 import ./habitat { Habitat }
-import ./survey { Survey }
+import ./survey { Survey, Thinning }
 
 // Three significant digits, or all of those before the point.
 pub fn rounded(number: F64) -> Text {
@@ -18,26 +18,55 @@ fn area_text(habitat: Habitat) -> Text {
   rounded(habitat.shares.sum_in_order() * habitat.cell_km2())
 }
 
-pub fn totals(survey: Survey, habitat: Habitat) -> Text {
-  var animals: List<List<Text>> = [["Animal", "Sightings", "Cameras"]]
+fn animal_table(survey: Survey) -> Text {
+  var rows: List<List<Text>> = [["Animal", "Sightings", "Cameras"]]
   for name in survey.animals.keys().sorted() {
     history = survey.animals[name]
-    animals.push([name, "{history.values().sum()}", "{history.size}"])
+    rows.push([name, "{history.values().sum()}", "{history.size}"])
   }
 
+  unicode.format_table(rows, [:left, :right, :right])
+}
+
+fn animal_table_with_photos(survey: Survey, thinning: Thinning) -> Text {
+  var photos = Map<Text, Int>()
+  for visit in thinning.visits { photos.get_or_insert(visit.animal, 0) += visit.photos }
+  var rows: List<List<Text>> = [["Animal", "Photos", "Sightings", "Stations"]]
+  for name in survey.animals.keys().sorted() {
+    history = survey.animals[name]
+    rows.push([name, "{photos[name]}", "{history.values().sum()}", "{history.size}"])
+  }
+
+  unicode.format_table(rows, [:left, :right, :right, :right])
+}
+
+pub fn totals(survey: Survey, habitat: Habitat) -> Text {
   days = survey.cameras.values().sum(camera => camera.working_days())
-  summary: List<List<Text>> = [
+  seen: List<List<Text>> = [
     ["Sightings", "{survey.sighting_count()}"],
     ["Animals seen", "{survey.animals.size}"],
     ["Seen in two places or more", "{survey.moved_count()}"],
-    ["Cameras", "{survey.cameras.size}"],
-    ["Working camera-days", "{days}"],
-    ["Habitat, km²", area_text(habitat)],
   ]
 
-  unicode.format_table(animals, [:left, :right, :right])
-    + "\n"
-    + unicode.format_table(summary, [:left, :right])
+  var animals = "", summary = List<List<Text>>()
+  if survey.thinning is some(thinning) {
+    animals = animal_table_with_photos(survey, thinning)
+    summary.push(["Photos", "{thinning.photos}"])
+    summary.push(["Unidentified photos", "{thinning.unidentified}"])
+    summary.push(["Repeat photos", "{thinning.repeats()}"])
+    summary.append(seen)
+    summary.push(["Cameras", "{thinning.cameras}"])
+    summary.push(["Stations", "{survey.cameras.size}"])
+    summary.push(["Working station-days", "{days}"])
+  } else {
+    animals = animal_table(survey)
+    summary.append(seen)
+    summary.push(["Cameras", "{survey.cameras.size}"])
+    summary.push(["Working camera-days", "{days}"])
+  }
+
+  summary.push(["Habitat, km²", area_text(habitat)])
+  animals + "\n" + unicode.format_table(summary, [:left, :right])
 }
 
 fn interval_row(label: Str, interval: Interval, unit: F64 = 1.0) -> List<Text> {
