@@ -42,7 +42,7 @@ With `--photos`, stations take the place of cameras in rules 1, 3 and 9, and in 
 - A station stands at its first camera by name, even if that one never worked. A camera with a blank station shares one with any camera that gives its name as a station.
 - Only a blank and `unknown` mean that a photo is unidentified, so `?` or `unknown 2` is a cat's name. In a sightings file, so is `unknown`.
 - Times are taken as written, with no allowance for a change of the clocks. A fraction of a second is refused.
-- If the sightings can't be saved, it still prints the report and saves the map. It exits with 3, even if it also declines.
+- If the sightings can't be saved, it still prints the report and saves the map, unless the path can't even be looked up. It exits with 3, even if it also declines.
 - Saved names are those of the report, with nothing added, so a spreadsheet may take one that starts with `=` for a formula.
 - Neither `--map` nor `--save-sightings` may name an input or the other's file, by any path or link.
 - An option can be given only once, so sightings or photos that are in several files have to be joined first.

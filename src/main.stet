@@ -1,6 +1,7 @@
 // The command: it reads the four input files, prints the report and saves the map.
 import cli
 import file_changes
+import file_details
 import io
 import system
 import ./cameras
@@ -25,21 +26,26 @@ type GapMinutes = Int where 0 <= it <= 1440
 data Options {
   // CSV with the columns camera, x and y, in meters, and for photos maybe station
   cameras: cli.File,
-  days: cli.File,        // CSV with camera, first and last, for each run of working days
-  habitat: cli.File,     // Esri ASCII grid of each cell's share of habitat, from 0 to 1
+  days: cli.File,  // CSV with camera, first and last, for each run of working days
+  habitat: cli.File,  // Esri ASCII grid of each cell's share of habitat, from 0 to 1
   sightings: cli.File?,  // CSV with animal, camera and date, for each sighting
-  photos: cli.File?,     // in place of that, CSV with animal, camera and time, for each photo
-  gap: GapMinutes?,      // a photo this soon after the one before is a repeat (30 if left out)
-  map: cli.File?,        // also save each cell's expected homes, as an Esri ASCII grid
+  photos: cli.File?,  // in place of that, CSV with animal, camera and time, for each photo
+  gap: GapMinutes?,  // a photo this soon after the last is a repeat, and it's 30 if left out
+  map: cli.File?,  // also save each cell's expected homes, as an Esri ASCII grid
+  save_sightings: cli.File?,  // also save the sightings that the photos were thinned to, as CSV
 }
   where (sightings is none) != (photos is none), "give exactly one of --sightings and --photos",
-    gap is none or photos is not none, "--gap needs --photos"
+    gap is none or photos is not none, "--gap needs --photos",
+    save_sightings is none or photos is not none, "--save-sightings needs --photos"
 
 Options is cli.Cli {
   cameras as "--cameras FILE",
   days as "--days FILE",
   habitat as "--habitat FILE",
-  gap as "--gap MINUTES"
+  sightings as "--sightings FILE",
+  photos as "--photos FILE",
+  gap as "--gap MINUTES",
+  save_sightings as "--save-sightings FILE"
 }
 
 // The file of sightings or of photos.
@@ -121,16 +127,55 @@ fn print(text: Str) {
   }
 }
 
-fn protect_inputs(options: Options, output: cli.File) {
+fn protect_inputs(options: Options, option: Str, output: cli.File) {
   for source in [options.cameras, options.days, options.habitat, options.records()] {
     is_input = io.is_same_file(source.path(), output.path()) catch e {
       fail Failure.unusable(e.unquoted())
     }
 
     if is_input {
-      fail Failure.unusable("--map would overwrite the input {source.text()}")
+      fail Failure.unusable("{option} would overwrite the input {source.text()}")
     }
   }
+}
+
+// Neither file has to exist yet, and a link to a missing one stands for that file.
+fn are_one_file(one: Path, other: Path) -> Bool {
+  if io.stat(one) is not none or io.stat(other) is not none { return io.is_same_file(one, other) }
+  {
+    (first, second) = (file_details.resolve_link(one), file_details.resolve_link(other))
+    io.is_within(first, second) and io.is_within(second, first)
+  } catch io.Error { reason: :not_folder, .. } {
+    false
+  }
+}
+
+fn check_outputs(options: Options) {
+  if options.map is some(output) { protect_inputs(options, "--map", output) }
+  saved = options.save_sightings else return
+
+  // A path that can't be looked up can't be checked, or saved to.
+  _ = io.stat(saved.path()) catch e { fail sightings_not_saved(e) }
+  protect_inputs(options, "--save-sightings", saved)
+  output = options.map else return
+  is_clash = are_one_file(output.path(), saved.path()) catch e { fail sightings_not_saved(e) }
+  if is_clash {
+    fail Failure.unusable("--map and --save-sightings would overwrite each other")
+  }
+}
+
+// Returns the failure if they were asked for and couldn't be saved.
+fn save_sightings(options: Options, checked: Survey) -> Failure? {
+  (output, thinning) = (try options.save_sightings, try checked.thinning)
+  io.save_or_print(output.path(), add => add(photos.to_csv(thinning.visits))) catch e {
+    return sightings_not_saved(e)
+  }
+
+  none
+}
+
+fn sightings_not_saved(error: io.Error) -> Failure {
+  :unwritable("the sightings weren't saved: {error.unquoted()}")
 }
 
 // Whether saving to the path puts a new file in its place, as opposed to writing to a pipe, a
@@ -186,6 +231,27 @@ fn print_map(landscape: Habitat, squares: Squares, checked: Survey, estimated: E
   print_cautions(checked, landscape, estimated.range.best)
 }
 
+fn report_on(options: Options, landscape: Habitat, checked: Survey) {
+  print(report.totals(checked, landscape))
+  estimated = Estimate.of(checked, landscape) catch why {
+    // A caution that can't be written mustn't hide why it declined, or change the exit code.
+    print_cautions(checked, landscape, none) catch lost { _ = explain(lost) }
+    fail Failure.declined(why)
+  }
+
+  print("\n{report.results(estimated)}")
+  if options.map is some(output) {
+    save_map(
+      output,
+      landscape,
+      estimated.homes,
+      squares => print_map(landscape, squares, checked, estimated),
+    )
+  } else {
+    print_map(landscape, Squares.of(landscape, estimated.homes), checked, estimated)
+  }
+}
+
 fn run(options: Options) {
   // The totals and the estimate that are printed are those of the survey that was checked.
   claim before report.totals(shown, _) {
@@ -208,28 +274,19 @@ fn run(options: Options) {
 
   claim if succeeds { print_cautions returned _ }
 
-  if options.map is some(output) { protect_inputs(options, output) }
+  check_outputs(options)
   landscape =
     habitat_file.read_large(options.habitat.path()) else load(options.habitat, habitat.parse)
   checked = load_survey(options, landscape)
-  print(report.totals(checked, landscape))
-  estimated = Estimate.of(checked, landscape) catch why {
-    // A caution that can't be written mustn't hide why it declined, or change the exit code.
-    print_cautions(checked, landscape, none) catch lost { _ = explain(lost) }
-    fail Failure.declined(why)
+  unsaved = save_sightings(options, checked)
+
+  // The report is still of use if they weren't saved, but no other failure may hide that.
+  report_on(options, landscape, checked) catch failure {
+    if unsaved is none { fail failure }
+    _ = explain(failure)
   }
 
-  print("\n{report.results(estimated)}")
-  if options.map is some(output) {
-    save_map(
-      output,
-      landscape,
-      estimated.homes,
-      squares => print_map(landscape, squares, checked, estimated),
-    )
-  } else {
-    print_map(landscape, Squares.of(landscape, estimated.homes), checked, estimated)
-  }
+  if unsaved is some(failure) { fail failure }
 }
 
 // Prints the message on standard error, with any control characters escaped, and returns the code.

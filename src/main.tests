@@ -752,13 +752,15 @@ test "a station that's too wide stops a run from photos, and means nothing to si
   })
 }
 
-test "it takes either photos or sightings, and a gap only with photos" with scenarios {
+test "it takes either photos or sightings, and the photos' options only with photos"
+    with scenarios {
   with_survey(() => {
     write_cave()
     (arguments, message) = each(
       ("{command} --photos photos.csv", "exactly one of --sightings and --photos"),
       (command.replace(" --sightings seen.csv", ""), "exactly one of --sightings and --photos"),
       ("{command} --gap 30", "--gap needs --photos"),
+      ("{command} --save-sightings thinned.csv", "--save-sightings needs --photos"),
       ("{photo_command} --photos photos.csv", "--photos was given twice"),
       ("{photo_command} --map ./photos.csv", "--map would overwrite the input photos.csv"),
     )
@@ -776,5 +778,101 @@ test "a gap has to be a whole number from 0 to 1440" with scenarios {
     result =
       run_command("{photo_command} --gap={each("-1", "1441", "1.5", "30m", "1e2", "0x10", "")}")
     expect result.exit_code == 2 and result.stdout == "" and result.stderr.contains("--gap")
+  })
+}
+
+test "the sightings are saved even if it declines" with scenarios {
+  with_survey(() => {
+    write_cave()
+    expect run_command("{photo_command} --save-sightings thinned.csv --map homes.asc")
+      == CommandResult { exit_code: 4, stdout: cave_totals, stderr: no_movement }
+    expect read_file("homes.asc") is none
+    expect read_file("thinned.csv") == """
+      animal,station,first,last,photos
+      Dawa,Cave,2026-01-10 23:40:00,2026-01-11 00:35:00,4
+      Dawa,Cave,2026-01-11 01:05:01,2026-01-11 01:05:01,1
+      Dawa,Cave,2026-01-30 23:59:59,2026-01-30 23:59:59,1
+      Pema,Ridge,2026-01-01 00:00:00,2026-01-01 00:00:00,2
+      Pema,Ridge,2026-01-02 00:00:00,2026-01-02 00:00:00,1
+      Tashi,Cave,2026-01-10 23:55:10,2026-01-10 23:55:10,1
+
+      """
+  })
+}
+
+test "saved names are quoted where needed, and unidentified photos have no row" with scenarios {
+  with_survey(() => {
+    write_cave()
+    write_file("cameras.csv", cave_positions.replace("Ridge,,", `Ridge,"Ridge, top",`))
+    (animal, rows) = each(
+      (
+        `"Dawa ""jr"""`,
+        `"Dawa ""jr""","Ridge, top",2026-01-03 06:00:00,2026-01-03 06:00:00,1` + "\n",
+      ),
+      ("unknown", ""),
+    )
+
+    write_file("photos.csv", "animal,camera,time\n{animal},Ridge,2026-01-03 06:00")
+    expect run_command("{photo_command} --save-sightings thinned.csv").exit_code == 4
+    expect read_file("thinned.csv") == "animal,station,first,last,photos\n{rows}"
+  })
+}
+
+test "refused input leaves older saved sightings as they were" with scenarios {
+  with_survey(() => {
+    write_cave()
+    write_file("thinned.csv", "older")
+    (file, text) = each(
+      ("photos.csv", cave_photos + "unknown,Ridge,2026-01-11 00:00"),
+      ("photos.csv", cave_photos + "Dawa,Ridge,2026-01-10 24:00"),
+      ("cameras.csv", cave_positions + "Cave3,Cave,504999,4005000"),
+      ("days.csv", ""),
+      ("habitat.asc", ""),
+    )
+
+    write_file(file, text)
+    result = run_command("{photo_command} --save-sightings thinned.csv")
+    expect result.exit_code == 1 and result.stdout == "" and read_file("thinned.csv") == "older"
+  })
+}
+
+test "sightings that can't be saved exit with 3, and it still says why it declines" with scenarios {
+  with_survey(() => {
+    write_cave()
+    expect run_command("{photo_command} --save-sightings gone/thinned.csv") == CommandResult {
+      exit_code: 3,
+      stdout: cave_totals,
+      stderr: no_movement
+        + "leopards: the sightings weren't saved: gone/thinned.csv: no such file or folder\n",
+    }
+  })
+}
+
+test "the saved sightings never replace an input" with scenarios {
+  with_survey(() => {
+    write_cave()
+    file = each("cameras.csv", "days.csv", "habitat.asc", "photos.csv")
+    before = read_file(file)
+    expect run_command("{photo_command} --save-sightings ./{file}") == CommandResult {
+      exit_code: 2,
+      stderr: "leopards: --save-sightings would overwrite the input {file}\n",
+    }
+
+    expect read_file(file) == before
+  })
+}
+
+test "the map and the sightings can't be one file, even a new one" with scenarios {
+  with_survey(() => {
+    write_cave()
+    if each(false, true) { write_file("out", "older") }
+    before = read_file("out")
+    expect run_command("{photo_command} --save-sightings out --map {each("out", "./out")}")
+      == CommandResult {
+        exit_code: 2,
+        stderr: "leopards: --map and --save-sightings would overwrite each other\n",
+      }
+
+    expect read_file("out") == before
   })
 }

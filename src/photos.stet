@@ -1,4 +1,6 @@
 // The photo records, and how they're thinned to sightings.
+import csv
+import time
 import ./cameras { Cameras }
 import ./input
 import ./stations { station_of }
@@ -57,4 +59,25 @@ pub fn thin(photos: [Photo], cameras: Cameras, gap: Duration) -> List<Visit> {
   }
 
   visits
+}
+
+fn time_text(moment: Moment) -> Text {
+  clock = time.time_of_day(moment)
+  "{time.date(moment)} {clock.hour.zero_pad(2)}:{clock.minute.zero_pad(2)}:{clock.second.zero_pad(2)}"
+}
+
+pub fn to_csv(visits: [Visit]) -> Text {
+  var text = "animal,station,first,last,photos\n"
+  for visit in visits {
+    row: List<Text> = [
+      visit.animal,
+      visit.station,
+      time_text(visit.first),
+      time_text(visit.last),
+      "{visit.photos}",
+    ]
+    csv.add_exact_row(edit text, row, ',', line_ending: :lf)
+  }
+
+  text
 }

@@ -51,6 +51,20 @@ expect_exit 4 sh -c 'trap "" XFSZ; ulimit -f 1; exec "$0" "$@"' "$PROGRAM" \
 expect_text err 'the report is incomplete'
 expect_text err 'no estimate of density'
 
+# Thinned sightings can go to a pipe. A link doesn't hide a clash, even before its file is made.
+sed '1s/date/time/; 2,$s/$/ 12:00/' sightings.csv > photos.csv
+from_photos="--cameras cameras.csv --days days.csv --habitat habitat.asc --photos photos.csv"
+"$PROGRAM" $from_photos --save-sightings /dev/stdout --map homes.asc | cat > piped
+expect_text piped 'animal,station,first,last,photos'
+ln -s thinned.csv ahead.csv
+expect_exit 2 "$PROGRAM" $from_photos --save-sightings thinned.csv --map ahead.csv
+expect_text err 'would overwrite each other'
+ln -s loop.csv loop.csv
+for path in loop.csv days.csv/thinned.csv; do
+  expect_exit 3 "$PROGRAM" $from_photos --save-sightings $path --map new.asc
+  expect_text err "the sightings weren't saved"
+done
+
 echo 'SL01,C3,2026-02-20' >> sightings.csv
 expect_exit 1 "$PROGRAM" $inputs
 expect_text err 'sightings.csv:213: SL01 was sighted on 2026-02-20, when camera C3 was off'
