@@ -876,3 +876,59 @@ test "the map and the sightings can't be one file, even a new one" with scenario
     expect read_file("out") == before
   })
 }
+
+const photo_example = embed "../example_photos/"
+const photo_report: Str = embed "golden/photos.txt"
+
+fn write_photo_example() {
+  for (name, bytes) in photo_example { write_file(name, bytes) }
+}
+
+test "photos give a whole report, with or without the saved files" with scenarios {
+  with_survey(() => {
+    write_photo_example()
+    expect run_command(photo_command + each("", " --map homes.asc --save-sightings thinned.csv"))
+      == CommandResult { stdout: photo_report }
+  })
+}
+
+test "one file that can't be saved costs neither the other nor the report" with scenarios {
+  with_survey(() => {
+    write_photo_example()
+    (lost, kept) = each(("--map", "--save-sightings"), ("--save-sightings", "--map"))
+    result = run_command("{photo_command} {lost} gone/lost {kept} kept")
+    expect result.exit_code == 3 and result.stderr.contains("saved: gone/lost")
+    expect result.stdout == photo_report and read_file("kept") is not none
+  })
+}
+
+test "the 50 km rule goes by where the stations stand, and not their other cameras" with scenarios {
+  with_survey(() => {
+    write_file("habitat.asc", grid_of_5_km(25, 14, "1 ".repeat(25 * 14)))
+    write_file(
+      "cameras.csv",
+      """
+        camera,station,x,y
+        Home,,530000,4035000
+        E2,East,580050,4035000
+        E1,East,580000,4035000
+        F2,Far,579950,4035000
+        F1,Far,580050,4035000
+        """,
+    )
+    periods = ["Home", "E2", "F2"].map(name => "{name},2026-01-01,2026-03-31\n")
+    write_file("days.csv", "camera,first,last\n{periods.join("")}")
+    write_file(
+      "photos.csv",
+      """
+        animal,camera,time
+        Dawa,Home,2026-01-05 12:00
+        Dawa,E2,2026-02-05 12:00
+        Pema,Home,2026-01-05 12:00
+        Pema,F2,2026-02-05 12:00
+        """,
+    )
+    expect run_command(photo_command).stdout.lines().filter(line => line.contains("was seen at"))
+      == ["Caution: Pema was seen at Far and Home, 50.0 km apart, so check that it's one cat."]
+  })
+}
