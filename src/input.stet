@@ -203,6 +203,8 @@ pub fn Table.date(self, column: Str) -> Date fails Mistake {
 
 // The files' one local clock is taken for UTC, so that no time is skipped or comes twice.
 pub fn Table.time(self, column: Str) -> Moment fails Mistake {
+  claim if succeeds { date_in(@header, @row(), column) == time.date(result) }
+
   cell = @cell(column).bytes
   if cell.size is 16 | 19
       and Date.parse(cell[..10]) is some(date)

@@ -8,13 +8,39 @@ import ./stations { station_of }
 // `animal` is none if the photo is unidentified.
 pub data Photo { line: Int, animal: Text?, camera: Text, time: Moment }
 
+spec fn is_unidentified(name: Text?) -> Bool {
+  name is not some(text) or text.bytes.equals_no_case_ascii("unknown")
+}
+
 fn identified(name: Text?) -> Text? {
+  claim result == if is_unidentified(name) { none } else { name }
+
   if (try name).equals_no_case_ascii("unknown") { none } else { name }
 }
 
+pub spec fn is_read_from(photo: Photo, header: [List<u8>], row: [List<u8>]) -> Bool {
+  animal = input.name_in(header, row, "animal")
+  photo.animal == (if is_unidentified(animal) { none } else { animal })
+    and input.name_in(header, row, "camera") == photo.camera
+    and input.date_in(header, row, "time") == time.date(photo.time)
+}
+
+// Each row is one photo, with that row's animal, camera and date.
+pub spec fn are_read_from(photos: [Photo], text: Str) -> Bool {
+  (header, rows) = (input.header_of(text), input.rows_of(text))
+  photos.size == rows.size and every at, photo in photos { is_read_from(photo, header, rows[at]) }
+}
+
 pub fn parse(text: Str) -> List<Photo> {
+  spec rows = input.rows_of(text)
+  claim if succeeds { are_read_from(result, text) }
+
   var table = input.open(text, ["animal", "camera", "time"]), photos = List<Photo>()
-  while table.next() {
+  loop {
+    invariant photos.size <= rows.size and table.rows_left() == rows[photos.size..]
+    invariant every at, photo in photos { is_read_from(photo, table.header, rows[at]) }
+
+    if not table.next() { return photos }
     photos.push(Photo {
       line: table.line(),
       animal: identified(table.optional_name("animal")),
@@ -22,8 +48,6 @@ pub fn parse(text: Str) -> List<Photo> {
       time: table.time("time"),
     })
   }
-
-  photos
 }
 
 // A photo of a known cat, at a station.
@@ -34,21 +58,86 @@ Shot is Ordered
 // One sighting: a photo and its repeats.
 pub data Visit { animal: Text, station: Text, first: Moment, last: Moment, photos: Int }
 
+spec fn Visit.start(self) -> Shot { Shot { animal: @animal, station: @station, time: @first } }
+
+spec fn photos_in(visits: [Visit], animal: Text, station: Text) -> Int {
+  visits.sum(visit => if visit.animal == animal and visit.station == station {
+    visit.photos
+  } else {
+    0
+  })
+}
+
+// Whether the shot comes within the gap after the other, for the same cat and station.
+spec fn follows(shot: Shot, other: Shot, gap: Duration) -> Bool {
+  shot.animal == other.animal
+    and shot.station == other.station
+    and other.time < shot.time
+    and shot.time - other.time <= gap
+}
+
+// This rule doesn't depend on the shots' order, or on how often each is there.
+spec fn is_start(shot: Shot, shots: [Shot], gap: Duration) -> Bool {
+  shots.has(shot) and not any other in shots { follows(shot, other, gap) }
+}
+
+// The visits start at just those shots, each once and in order.
+spec fn have_right_starts(visits: [Visit], shots: [Shot], gap: Duration) -> Bool {
+  (every visit in visits { is_start(visit.start(), shots, gap) })
+    and (every shot in shots {
+      if is_start(shot, shots, gap) {
+        any visit in visits { visit.start() == shot }
+      }
+    })
+    and every later in 0..visits.size {
+      every earlier in 0..later { visits[earlier].start() < visits[later].start() }
+    }
+}
+
 fn is_repeat(shot: Shot, visit: Visit, gap: Duration) -> Bool {
   shot.animal == visit.animal and shot.station == visit.station and shot.time - visit.last <= gap
 }
 
-// The sightings, in order of animal, station and time.
-pub fn thin(photos: [Photo], cameras: Cameras, gap: Duration) -> List<Visit> {
-  var shots = photos.filter_map(photo => Shot {
-    animal: try photo.animal,
-    station: station_of(cameras, photo.camera),
-    time: photo.time,
-  })
+fn visits_of(shots: [Shot], gap: Duration) -> List<Visit> {
+  proved require shots.sorted((one, other) => one < other), gap >= 0s
+  claim have_right_starts(result, shots, gap)
+  claim every visit in result { visit.photos >= 1 }
+  claim result.sum(visit => visit.photos) == shots.size
+  claim every animal: Text {
+    every station: Text {
+      photos_in(result, animal, station)
+        == shots.count(shot => shot.animal == animal and shot.station == station)
+    }
+  }
 
-  shots.sort()
   var visits = List<Visit>()
-  for shot in shots {
+  for at, shot in shots {
+    invariant if at == 0 {
+      visits.is_empty()
+    } else {
+      visits.last() is some(visit)
+        and shots[at - 1] == Shot { ..visit.start(), time: visit.last }
+        and visit.first <= visit.last
+    }
+
+    invariant every visit in visits { is_start(visit.start(), shots, gap) }
+    invariant every done in shots[..at] {
+      if is_start(done, shots, gap) {
+        any visit in visits { visit.start() == done }
+      }
+    }
+
+    invariant every later in 0..visits.size {
+      every earlier in 0..later { visits[earlier].start() < visits[later].start() }
+    }
+
+    invariant every animal: Text {
+      every station: Text {
+        photos_in(visits, animal, station)
+          == shots[..at].count(done => done.animal == animal and done.station == station)
+      }
+    }
+
     if edit visits.last() is some(visit) and is_repeat(shot, visit, gap) {
       visit.last = shot.time
       visit.photos += 1
@@ -59,6 +148,101 @@ pub fn thin(photos: [Photo], cameras: Cameras, gap: Duration) -> List<Visit> {
   }
 
   visits
+}
+
+fn shot_in(photo: Photo, cameras: Cameras) -> Shot? {
+  Shot { animal: try photo.animal, station: station_of(cameras, photo.camera), time: photo.time }
+}
+
+// The sightings, in order of animal, station and time.
+pub fn thin(photos: [Photo], cameras: Cameras, gap: Duration) -> List<Visit> {
+  require gap >= 0s
+  claim have_right_starts(result, photos.filter_map(photo => shot_in(photo, cameras)), gap)
+  claim every visit in result {
+    visit.photos >= 1 and any photo in photos { station_of(cameras, photo.camera) == visit.station }
+  }
+
+  // Each photo of a known cat is in one sighting, which is of that cat and that station.
+  claim result.sum(visit => visit.photos) == photos.count(photo => photo.animal is not none)
+  claim every animal: Text {
+    every station: Text {
+      photos_in(result, animal, station) == photos.count(
+        photo => photo.animal == animal and station_of(cameras, photo.camera) == station
+      )
+    }
+  }
+
+  var shots = photos.filter_map(photo => shot_in(photo, cameras))
+  spec unsorted = shots
+  shots.sort()
+  visits = visits_of(shots, gap)
+  proof starts_ignore_order(visits, shots, unsorted, gap)
+  proof shots_are_counted(photos, cameras)
+  visits
+}
+
+spec fn have_same_shots(one: [Shot], other: [Shot]) -> Bool {
+  (every shot in one { other.has(shot) }) and every shot in other { one.has(shot) }
+}
+
+proof fn starts_ignore_order(visits: [Visit], one: [Shot], other: [Shot], gap: Duration) {
+  require have_right_starts(visits, one, gap), have_same_shots(one, other)
+  claim have_right_starts(visits, other, gap)
+
+  prove every shot in one { is_start(shot, one, gap) == is_start(shot, other, gap) }
+}
+
+proof fn shots_are_counted(photos: [Photo], cameras: Cameras) {
+  claim every animal: Text {
+    every station: Text {
+      photos
+          .filter_map(photo => shot_in(photo, cameras))
+          .count(shot => shot.animal == animal and shot.station == station)
+        == photos.count(
+          photo => photo.animal == animal and station_of(cameras, photo.camera) == station
+        )
+    }
+  }
+
+  decreases photos.size
+
+  if photos.size > 0 { shots_are_counted(photos[..photos.size - 1], cameras) }
+}
+
+// Whether each photo of one list is in the other, on any line.
+spec fn are_all_in(photos: [Photo], others: [Photo]) -> Bool {
+  every photo in photos {
+    any other in others { Photo { ..other, line: photo.line } == photo }
+  }
+}
+
+// Reordering the photos, or entering some of them twice, changes no sighting's cat, station or
+// start.
+pub proof fn order_and_copies_change_nothing(
+  one: [Photo],
+  other: [Photo],
+  cameras: Cameras,
+  gap: Duration,
+) {
+  require gap >= 0s, are_all_in(one, other), are_all_in(other, one)
+  claim thin(one, cameras, gap).map(visit => visit.start())
+    == thin(other, cameras, gap).map(visit => visit.start())
+
+  (first, second) = (thin(one, cameras, gap), thin(other, cameras, gap))
+  shots = other.filter_map(photo => shot_in(photo, cameras))
+  starts_ignore_order(first, one.filter_map(photo => shot_in(photo, cameras)), shots, gap)
+  starts_are_unique(first, second, shots, gap)
+}
+
+proof fn starts_are_unique(one: [Visit], other: [Visit], shots: [Shot], gap: Duration) {
+  require have_right_starts(one, shots, gap), have_right_starts(other, shots, gap)
+  claim one.map(visit => visit.start()) == other.map(visit => visit.start())
+
+  same_members_sorted(
+    one.map(visit => visit.start()),
+    other.map(visit => visit.start()),
+    (a, b) => a < b,
+  )
 }
 
 fn time_text(moment: Moment) -> Text {
