@@ -4,7 +4,7 @@ import file_changes
 import file_details
 import io
 import system
-import ./cameras
+import ./cameras { Cameras }
 import ./cautions
 import ./estimate { Declined, Estimate }
 import ./habitat { Habitat }
@@ -68,49 +68,30 @@ fn load<T: Owned>(file: cli.File, parse: fn(Str) -> T fails Mistake) -> T {
   parse(text) catch mistake { fail invalid(file, mistake) }
 }
 
-fn load_survey(options: Options, landscape: Habitat) -> Survey {
+fn load_sightings(options: Options, source: cli.File, landscape: Habitat) -> Survey {
   // Each row of the sightings file is counted once, for its own animal and camera.
-  claim if succeeds and options.sightings is some(source) {
+  claim if succeeds {
     any read_input(file) returned text {
       file.path() == source.path() and survey.counts_each_row(result, text)
     }
   }
 
   // No row is on a day when the days file has its camera off.
-  claim if succeeds and options.sightings is some(source) {
+  claim if succeeds {
     any read_input(file) returned text {
       any read_input(days_file) returned days {
         file.path() == source.path()
           and days_file.path() == options.days.path()
-          and survey.is_on_working_days(text, days)
+          and survey.is_on_working_days(text, "date", days)
       }
     }
   }
 
-  with_stations = options.photos is not none
-  var traps = load(options.cameras, text => cameras.parse_positions(text, landscape, with_stations))
-  if with_stations {
-    pairs.check_stations(traps) catch mistake { fail invalid(options.cameras, mistake) }
-  }
-
+  var traps = load(options.cameras, text => cameras.parse_positions(text, landscape))
   days = read_input(options.days)
   spec idle = traps
   cameras.add_working_days(edit traps, days) catch mistake { fail invalid(options.days, mistake) }
-  source = options.records()
   text = read_input(source)
-  if with_stations {
-    taken = photos.parse(text) catch mistake { fail invalid(source, mistake) }
-    checked = Survey.of_photos(
-      traps,
-      taken,
-      1m * (options.gap else usual_gap_minutes),
-    ) catch rejected {
-      fail Failure.invalid(source.text(), rejected.mistakes)
-    }
-
-    return checked
-  }
-
   sightings = survey.parse_sightings(text) catch mistake { fail invalid(source, mistake) }
   checked = Survey.of(traps, sightings) catch rejected {
     fail Failure.invalid(source.text(), rejected.mistakes)
@@ -119,6 +100,73 @@ fn load_survey(options: Options, landscape: Habitat) -> Survey {
   proof survey.rows_are_counted(checked, sightings, text)
   proof survey.rows_are_possible(sightings, text, checked.cameras, idle, days)
   checked
+}
+
+fn parse_stations(text: Str, landscape: Habitat) -> Cameras {
+  claim if succeeds {
+    every _, camera in result { camera.periods.is_empty() }
+  }
+
+  traps = cameras.parse_positions(text, landscape, with_stations: true)
+  pairs.check_stations(traps)
+  traps
+}
+
+fn load_photos(options: Options, source: cli.File, landscape: Habitat) -> Survey {
+  // Each row of the photos file is counted once.
+  claim if succeeds {
+    any read_input(file) returned text {
+      file.path() == source.path()
+        and survey.counts_each_photo(
+          result,
+          input.rows_of(text).size,
+          photos.unidentified_rows(text),
+        )
+    }
+  }
+
+  // No row is on a day when the days file has its own camera off.
+  claim if succeeds {
+    any read_input(file) returned text {
+      any read_input(days_file) returned days {
+        file.path() == source.path()
+          and days_file.path() == options.days.path()
+          and survey.is_on_working_days(text, "time", days)
+      }
+    }
+  }
+
+  var traps = load(options.cameras, text => parse_stations(text, landscape))
+  days = read_input(options.days)
+  spec idle = traps
+  cameras.add_working_days(edit traps, days) catch mistake { fail invalid(options.days, mistake) }
+  text = read_input(source)
+  taken = photos.parse(text) catch mistake { fail invalid(source, mistake) }
+  gap = 1m * (options.gap else usual_gap_minutes)
+  checked = Survey.of_photos(traps, taken, gap) catch rejected {
+    fail Failure.invalid(source.text(), rejected.mistakes)
+  }
+
+  proof survey.photos_are_possible(taken, text, traps, idle, days)
+  prove survey.is_on_working_days(text, "time", days)
+  checked
+}
+
+fn load_survey(options: Options, landscape: Habitat) -> Survey {
+  claim if succeeds and options.sightings is some(given) {
+    any load_sightings(_, source, _) returned loaded {
+      identical(source, given) and identical(result, loaded)
+    }
+  }
+
+  claim if succeeds and options.photos is some(given) {
+    any load_photos(_, source, _) returned loaded {
+      identical(source, given) and identical(result, loaded)
+    }
+  }
+
+  if options.photos is some(source) { return load_photos(options, source, landscape) }
+  load_sightings(options, options.records(), landscape)
 }
 
 fn print(text: Str) {
@@ -261,6 +309,13 @@ fn run(options: Options) {
   claim before report.results(shown) {
     any load_survey(_, _) returned loaded {
       any Estimate.of(used, _) returned made { identical(used, loaded) and identical(shown, made) }
+    }
+  }
+
+  // The sightings that are saved are that survey's too.
+  claim before photos.to_csv(saved) {
+    any load_survey(_, _) returned loaded {
+      loaded.thinning is some(thinning) and saved == thinning.visits
     }
   }
 

@@ -27,18 +27,31 @@ pub spec fn is_read_from(photo: Photo, header: [List<u8>], row: [List<u8>]) -> B
 
 // Each row is one photo, with that row's animal, camera and date.
 pub spec fn are_read_from(photos: [Photo], text: Str) -> Bool {
+  opaque
+
   (header, rows) = (input.header_of(text), input.rows_of(text))
   photos.size == rows.size and every at, photo in photos { is_read_from(photo, header, rows[at]) }
+}
+
+pub spec fn unidentified_rows(text: Str) -> Int {
+  input.rows_of(text)
+    .count(row => is_unidentified(input.name_in(input.header_of(text), row, "animal")))
 }
 
 pub fn parse(text: Str) -> List<Photo> {
   spec rows = input.rows_of(text)
   claim if succeeds { are_read_from(result, text) }
+  claim if succeeds {
+    result.count(photo => photo.animal is none) == unidentified_rows(text)
+  }
 
   var table = input.open(text, ["animal", "camera", "time"]), photos = List<Photo>()
   loop {
     invariant photos.size <= rows.size and table.rows_left() == rows[photos.size..]
     invariant every at, photo in photos { is_read_from(photo, table.header, rows[at]) }
+    invariant photos.count(photo => photo.animal is none) == rows[..photos.size].count(
+      row => is_unidentified(input.name_in(input.header_of(text), row, "animal"))
+    )
 
     if not table.next() { return photos }
     photos.push(Photo {

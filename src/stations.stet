@@ -8,7 +8,13 @@ pub fn station_of(cameras: Cameras, camera: Text) -> Text {
   cameras.get(camera)?.station else camera
 }
 
-// Each station's cameras, in order of name. The stations are in the order of the cameras file.
+spec fn is_first(first: Text, station: Text, cameras: Cameras) -> Bool {
+  station_of(cameras, first) == station and every name, _ in cameras {
+    if station_of(cameras, name) == station { first <= name }
+  }
+}
+
+// Each station's cameras. Both are in the order of the cameras file.
 pub fn members(cameras: Cameras) -> Map<Text, List<Text>> {
   claim every name, _ in cameras {
     result.get(station_of(cameras, name)) is some(names) and names.has(name)
@@ -19,9 +25,7 @@ pub fn members(cameras: Cameras) -> Map<Text, List<Text>> {
       and every name in names { cameras.has(name) and station_of(cameras, name) == station }
   }
 
-  var stations = cameras.keys().group_by(name => station_of(cameras, name))
-  for _, edit names in stations { names.sort() }
-  stations
+  cameras.keys().group_by(name => station_of(cameras, name))
 }
 
 spec fn works_with(station: Camera, names: [Text], cameras: Cameras) -> Bool {
@@ -31,13 +35,20 @@ spec fn works_with(station: Camera, names: [Text], cameras: Cameras) -> Bool {
   }
 }
 
-// A station stands where its first camera does, and works when any of them does.
+spec fn stands_at_first(station: Camera, names: [Text], cameras: Cameras) -> Bool {
+  names.min() is some(first)
+    and cameras.get(first) is some(camera)
+    and identical(station.position, camera.position)
+}
+
+// A station stands where its first camera by name does, and works when any of them does.
 fn as_one(names: [Text], cameras: Cameras) -> Camera {
   proved require names.size > 0, every name in names { cameras.has(name) }
-  claim works_with(result, names, cameras)
+  claim works_with(result, names, cameras), stands_at_first(result, names, cameras)
 
+  first = names.min() else panic("a station has a camera")
   Camera {
-    position: cameras[names[0]].position,
+    position: cameras[first].position,
     periods: names.flat_map(name => cameras[name].periods),
   }
 }
@@ -53,12 +64,26 @@ pub fn merged(cameras: Cameras) -> Cameras {
     }
   }
 
+  claim every station, one in result {
+    any first, camera in cameras {
+      is_first(first, station, cameras) and identical(one.position, camera.position)
+    }
+  }
+
   var stations = Cameras()
   all = members(cameras)
   for station, names in all {
-    invariant every done, one in stations { all.has(done) and works_with(one, all[done], cameras) }
+    invariant every done, one in stations {
+      all.has(done)
+        and works_with(one, all[done], cameras)
+        and stands_at_first(one, all[done], cameras)
+    }
 
     stations[station] = as_one(names, cameras)
+  }
+
+  prove every station, names in all {
+    names.min() is some(first) and is_first(first, station, cameras)
   }
 
   stations

@@ -21,7 +21,7 @@ test "a camera's station is the one in its cell, or else its own name" {
     Pass,\u{200b},612000,4731000
     """
   expect members(placed(text)).map((station, own) => "{station}: {own.join(" ")}")
-    == ["Cave: C10 C2", "Ridge: Ridge Spur", "Gully: Cave", "Pass: Pass"]
+    == ["Cave: C2 C10", "Ridge: Ridge Spur", "Gully: Cave", "Pass: Pass"]
 }
 
 test "without the column, each camera is a station" {

@@ -46,7 +46,11 @@ pub type History = Map<Text, Int>
 // How photos from this many cameras became a survey's sightings.
 pub data Thinning { cameras: Size, photos: Size, unidentified: Size, visits: List<Visit> }
 
-pub fn Thinning.repeats(self) -> Int { @visits.sum(visit => visit.photos - 1) }
+pub fn Thinning.repeats(self) -> Int {
+  claim result == @visits.sum(visit => visit.photos) - @visits.size
+
+  @visits.sum(visit => visit.photos - 1)
+}
 
 // In a survey from photos, each of the `cameras` is a station.
 pub type Survey {
@@ -148,10 +152,53 @@ fn sighting_of(visit: Visit) -> Sighting {
   Sighting { line: 0, animal: visit.animal, camera: visit.station, date: time.date(visit.first) }
 }
 
+// Each photo is unidentified, a repeat or the start of a sighting, and the fit is given just the
+// sightings that can be saved.
+pub spec fn counts_each_photo(survey: Survey, photos: Int, unidentified: Int) -> Bool {
+  survey.thinning is some(thinning)
+    and thinning.photos == photos
+    and thinning.unidentified == unidentified
+    and unidentified + thinning.visits.sum(visit => visit.photos - 1) + thinning.visits.size
+      == photos
+    and survey.animals.values().sum(history => history.values().sum()) == thinning.visits.size
+    and every animal: Text {
+      every station: Text {
+        times_seen(survey.animals, animal, station)
+          == thinning.visits.count(visit => visit.animal == animal and visit.station == station)
+      }
+    }
+}
+
+spec fn is_taken_on_duty(photo: Photo, cameras: Cameras) -> Bool {
+  is_working(cameras, photo.camera, time.date(photo.time))
+}
+
 pub fn Survey.of_photos(cameras: Cameras, photos: [Photo], gap: Duration) -> Survey {
+  require gap >= 0s
+
+  // They're accepted exactly when each photo's own camera was working that day.
+  claim succeeds == every photo in photos { is_taken_on_duty(photo, cameras) }
+
+  // Otherwise it names the line of every other photo, once, and no other line.
+  claim if fails rejected {
+    rejected.mistakes.map(mistake => mistake.line)
+      == photos.filter(each => not is_taken_on_duty(each, cameras)).map(each => some(each.line))
+  }
+
+  claim if succeeds {
+    counts_each_photo(result, photos.size, photos.count(photo => photo.animal is none))
+  }
+
+  claim if succeeds {
+    result.thinning is some(thinning) and thinning.visits == thin(photos, cameras, gap)
+  }
+
+  claim if succeeds { identical(result.cameras, stations.merged(cameras)) }
+
   mistakes = photos.filter_map(photo => objection(sighting_in(photo), cameras))
   if not mistakes.is_empty() { fail Rejected { mistakes } }
   visits = thin(photos, cameras, gap)
+  proof visits_are_counted(visits)
   Survey {
     cameras: stations.merged(cameras),
     animals: tally(visits.map(visit => sighting_of(visit))),
@@ -186,14 +233,15 @@ pub spec fn counts_each_row(survey: Survey, text: Str) -> Bool {
     }
 }
 
-// For each row of the sightings, some row of the days says that its camera was working then.
-pub spec fn is_on_working_days(sightings: Str, days: Str) -> Bool {
+// For each row of the sightings or photos, some row of the days says that its camera was working
+// then.
+pub spec fn is_on_working_days(sightings: Str, date_column: Str, days: Str) -> Bool {
   opaque
 
   header = input.header_of(sightings)
   every row in input.rows_of(sightings) {
     input.name_in(header, row, "camera") is some(camera)
-      and input.date_in(header, row, "date") is some(date)
+      and input.date_in(header, row, date_column) is some(date)
       and any period in input.rows_of(days) {
         says_working(input.header_of(days), period, camera, date)
       }
@@ -235,6 +283,21 @@ proof fn counts_agree(
   }
 }
 
+proof fn visits_are_counted(visits: [Visit]) {
+  claim every animal: Text {
+    every station: Text {
+      visits
+          .map(visit => sighting_of(visit))
+          .count(each => each.animal == animal and each.camera == station)
+        == visits.count(visit => visit.animal == animal and visit.station == station)
+    }
+  }
+
+  decreases visits.size
+
+  if visits.size > 0 { visits_are_counted(visits[..visits.size - 1]) }
+}
+
 // `idle` has the cameras from before the days were read.
 pub proof fn rows_are_possible(
   sightings: [Sighting],
@@ -251,12 +314,33 @@ pub proof fn rows_are_possible(
   require adds_days(working, idle, input.header_of(days), input.rows_of(days))
   require every sighting in sightings { is_possible(sighting, working) }
 
-  claim is_on_working_days(text, days)
+  claim is_on_working_days(text, "date", days)
 
   prove every at, row in rows {
     is_read_from(sightings[at], header, row)
       and is_working(working, sightings[at].camera, sightings[at].date)
       and not is_working(idle, sightings[at].camera, sightings[at].date)
+  }
+}
+
+pub proof fn photos_are_possible(
+  taken: [Photo],
+  text: Str,
+  working: Cameras,
+  idle: Cameras,
+  days: Str,
+) {
+  require photos.are_read_from(taken, text)
+  require every _, camera in idle { camera.periods.is_empty() }
+  require adds_days(working, idle, input.header_of(days), input.rows_of(days))
+  require every photo in taken { is_taken_on_duty(photo, working) }
+
+  claim is_on_working_days(text, "time", days)
+
+  prove every at, row in input.rows_of(text) {
+    photos.is_read_from(taken[at], input.header_of(text), row)
+      and is_working(working, taken[at].camera, time.date(taken[at].time))
+      and not is_working(idle, taken[at].camera, time.date(taken[at].time))
   }
 }
 
