@@ -1,4 +1,4 @@
-// The command: it reads the four input files, prints the report and saves the map.
+// The command: it reads the four input files, prints the report and saves the map and sightings.
 import cli
 import file_changes
 import file_details
@@ -24,14 +24,13 @@ type GapMinutes = Int where 0 <= it <= 1440
 
 // Estimates how many snow leopards live in a landscape, from a camera trap survey.
 data Options {
-  // CSV with the columns camera, x and y, in meters, and for photos maybe station
-  cameras: cli.File,
-  days: cli.File,  // CSV with camera, first and last, for each run of working days
-  habitat: cli.File,  // Esri ASCII grid of each cell's share of habitat, from 0 to 1
-  sightings: cli.File?,  // CSV with animal, camera and date, for each sighting
-  photos: cli.File?,  // in place of that, CSV with animal, camera and time, for each photo
-  gap: GapMinutes?,  // a photo this soon after the last is a repeat, and it's 30 if left out
-  map: cli.File?,  // also save each cell's expected homes, as an Esri ASCII grid
+  cameras: cli.File,          // CSV with camera, x and y in meters, and optionally station
+  days: cli.File,             // CSV with camera, first and last, for each run of working days
+  habitat: cli.File,          // Esri ASCII grid of each cell's share of habitat, from 0 to 1
+  sightings: cli.File?,       // CSV with animal, camera and date, for each sighting
+  photos: cli.File?,          // in place of that, CSV with animal, camera and time, for each photo
+  gap: GapMinutes?,           // the longest wait for a repeat photo, by default 30
+  map: cli.File?,             // also save each cell's expected homes, as an Esri ASCII grid
   save_sightings: cli.File?,  // also save the sightings that the photos were thinned to, as CSV
 }
   where (sightings is none) != (photos is none), "give exactly one of --sightings and --photos",

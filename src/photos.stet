@@ -48,6 +48,8 @@ pub fn parse(text: Str) -> List<Photo> {
   var table = input.open(text, ["animal", "camera", "time"]), photos = List<Photo>()
   loop {
     invariant photos.size <= rows.size and table.rows_left() == rows[photos.size..]
+
+    // The photos so far are those of the rows so far.
     invariant every at, photo in photos { is_read_from(photo, table.header, rows[at]) }
     invariant photos.count(photo => photo.animal is none) == rows[..photos.size].count(
       row => is_unidentified(input.name_in(input.header_of(text), row, "animal"))
@@ -164,6 +166,8 @@ fn visits_of(shots: [Shot], gap: Duration) -> List<Visit> {
 }
 
 fn shot_in(photo: Photo, cameras: Cameras) -> Shot? {
+  claim if result is some(shot) { shot.time == photo.time }
+
   Shot { animal: try photo.animal, station: station_of(cameras, photo.camera), time: photo.time }
 }
 
@@ -201,8 +205,6 @@ spec fn have_same_shots(one: [Shot], other: [Shot]) -> Bool {
 proof fn starts_ignore_order(visits: [Visit], one: [Shot], other: [Shot], gap: Duration) {
   require have_right_starts(visits, one, gap), have_same_shots(one, other)
   claim have_right_starts(visits, other, gap)
-
-  prove every shot in one { is_start(shot, one, gap) == is_start(shot, other, gap) }
 }
 
 proof fn shots_are_counted(photos: [Photo], cameras: Cameras) {

@@ -155,6 +155,8 @@ fn sighting_of(visit: Visit) -> Sighting {
 // Each photo is unidentified, a repeat or the start of a sighting, and the fit is given just the
 // sightings that can be saved.
 pub spec fn counts_each_photo(survey: Survey, photos: Int, unidentified: Int) -> Bool {
+  opaque
+
   survey.thinning is some(thinning)
     and thinning.photos == photos
     and thinning.unidentified == unidentified
