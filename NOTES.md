@@ -4,7 +4,7 @@
 None.
 
 ## Rules that must always hold
-1. Every sighting that I supply is counted once, for its own animal and its own camera.
+1. Every sighting that I supply is counted once, for its own animal and its own camera, or else as out of season.
 2. A sighting or a photo on a day when its own camera was off is never used, and I'm told which one it is.
 3. If no animal was seen at two different cameras, I get no density.
 4. The fast likelihoods are those of the plain formula, within tolerance.
@@ -17,8 +17,12 @@ None.
 11. Every photo is counted exactly once, as unidentified, as a repeat or as the start of a sighting. The saved rows are just the sightings that the estimate used.
 12. The estimate and map from photos are those that I'd get by thinning them by hand and entering each station as one camera.
 13. Reordering the photos' rows, or entering a photo twice, never changes the number of sightings or the estimate.
+14. Any estimate and map for a season are those that I'd get by cutting the sightings and working days down to it by hand.
+15. A season that covers every working day changes nothing but the line `Out-of-season sightings`.
 
 With `--photos`, stations take the place of cameras in rules 1, 3 and 9, and in what's said below of the fit, the map and the cautions.
+
+With `--from` or `--to`, "seen" in rules 3, 6 and 9 means seen in the season. Rules 2 and 8 still cover every row of the files. In rule 11, a photo may start a sighting that's out of season, which isn't used and so isn't saved. In rule 14, photos are thinned before they're cut.
 
 ## Other rules
 - In a sightings file, two rows for the same animal, camera and day are two sightings. A burst of photos has to be entered as one row, or the interval will be too narrow.
@@ -35,13 +39,14 @@ With `--photos`, stations take the place of cameras in rules 1, 3 and 9, and in 
 - If a caution can't be written, it says that the report is incomplete. When it declines, it still exits with 4. After an estimate it exits with 3, as for any lost output.
 - A rejected sighting or photo stops the run, and every one is listed. Any other mistake stops the run at the first one.
 - A camera has to stand within the grid's rectangle, though not on habitat. Cells have to be at least 1 m, which catches a grid in degrees.
-- A camera with no working days adds nothing, and isn't drawn. One that was moved needs a new name.
+- A camera with no working days, or none in the season, adds nothing, and isn't drawn. One that was moved needs a new name.
 - CSV columns can be in any order and any case, and others are ignored. One that's needed can be there only once, and so can `station` with `--photos`. Cells are trimmed.
 - Names are the same if they differ only in what can't be seen: the kind or number of spaces, invisible characters, or how an accent was typed. Case counts, so `tashi` and `Tashi` are two animals.
 - A cell with no data has no habitat. Homes are taken to be at the centers of cells.
-- A station stands at its first camera by name, even if that one never worked. A camera with a blank station shares one with any camera that gives its name as a station.
+- A station stands at its first camera by name, even if that one never worked, or didn't in the season. A camera with a blank station shares one with any camera that gives its name as a station.
 - Only a blank and `unknown` mean that a photo is unidentified, so `?` or `unknown 2` is a cat's name. In a sightings file, so is `unknown`.
 - Times are taken as written, with no allowance for a change of the clocks. A fraction of a second is refused.
+- A run of working days is cut at the season's ends, so the caution about a survey of over a year may name `--from` or `--to` as a camera's date. A mistyped year that falls outside the season gets no caution.
 - If the sightings can't be saved, it still prints the report and saves the map, unless the path can't even be looked up. It exits with 3, even if it also declines.
 - Saved names are those of the report, with nothing added, so a spreadsheet may take one that starts with `=` for a formula.
 - Neither `--map` nor `--save-sightings` may name an input or the other's file, by any path or link.
