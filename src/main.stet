@@ -4,6 +4,7 @@ import file_changes
 import file_details
 import io
 import system
+import time { Date }
 import ./cameras { Cameras }
 import ./cautions
 import ./estimate { Declined, Estimate }
@@ -16,6 +17,7 @@ import ./pairs
 import ./photos
 import ./raster
 import ./report
+import ./season { Season, are_in_order }
 import ./survey { Survey }
 
 const usual_gap_minutes = 30
@@ -30,12 +32,15 @@ data Options {
   sightings: cli.File?,       // CSV with animal, camera and date, for each sighting
   photos: cli.File?,          // in place of that, CSV with animal, camera and time, for each photo
   gap: GapMinutes?,           // the longest wait for a repeat photo, by default 30
+  from: Date?,                // the season's first day, such as 2026-01-31
+  to: Date?,                  // the season's last day
   map: cli.File?,             // also save each cell's expected homes, as an Esri ASCII grid
   save_sightings: cli.File?,  // also save the sightings that the photos were thinned to, as CSV
 }
   where (sightings is none) != (photos is none), "give exactly one of --sightings and --photos",
     gap is none or photos is not none, "--gap needs --photos",
-    save_sightings is none or photos is not none, "--save-sightings needs --photos"
+    save_sightings is none or photos is not none, "--save-sightings needs --photos",
+    are_in_order(from, to), "--from is after --to"
 
 Options is cli.Cli {
   cameras as "--cameras FILE",
@@ -44,11 +49,15 @@ Options is cli.Cli {
   sightings as "--sightings FILE",
   photos as "--photos FILE",
   gap as "--gap MINUTES",
+  from as "--from DATE",
+  to as "--to DATE",
   save_sightings as "--save-sightings FILE"
 }
 
 // The file of sightings or of photos.
 fn Options.records(self) -> cli.File { @sightings else @photos else panic("one is required") }
+
+fn Options.season(self) -> Season { Season { from: @from, to: @to } }
 
 type Failure =
   | invalid(file: Text, mistakes: List<Mistake>)
@@ -68,7 +77,12 @@ fn load<T: Owned>(file: cli.File, parse: fn(Str) -> T fails Mistake) -> T {
 }
 
 fn load_sightings(options: Options, source: cli.File, landscape: Habitat) -> Survey {
-  // Each row of the sightings file is counted once, for its own animal and camera.
+  claim if succeeds {
+    result.season.from == options.from and result.season.to == options.to
+  }
+
+  // Each row of the sightings file is counted once, for its own animal and camera or else as out of
+  // season.
   claim if succeeds {
     any read_input(file) returned text {
       file.path() == source.path() and survey.counts_each_row(result, text)
@@ -92,12 +106,13 @@ fn load_sightings(options: Options, source: cli.File, landscape: Habitat) -> Sur
   cameras.add_working_days(edit traps, days) catch mistake { fail invalid(options.days, mistake) }
   text = read_input(source)
   sightings = survey.parse_sightings(text) catch mistake { fail invalid(source, mistake) }
-  checked = Survey.of(traps, sightings) catch rejected {
+  spec working = traps
+  checked = Survey.of(traps, sightings, options.season()) catch rejected {
     fail Failure.invalid(source.text(), rejected.mistakes)
   }
 
   proof survey.rows_are_counted(checked, sightings, text)
-  proof survey.rows_are_possible(sightings, text, checked.cameras, idle, days)
+  proof survey.rows_are_possible(sightings, text, working, idle, days)
   checked
 }
 

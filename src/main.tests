@@ -932,3 +932,196 @@ test "the 50 km rule goes by where the stations stand, and not their other camer
       == ["Caution: Pema was seen at Far and Home, 50.0 km apart, so check that it's one cat."]
   })
 }
+
+const season_case = embed "cases/season/"
+const season_report: Str = embed "golden/season.txt"
+
+test "a season gives a report from just its own sightings and working days" with scenarios {
+  with_survey(() => {
+    for (name, bytes) in season_case { write_file(name, bytes) }
+    arguments = command.replace("seen.csv", "sightings.csv")
+    expect run_command("{arguments} --from 2026-02-01 --to 2026-03-31")
+      == CommandResult { stdout: season_report }
+  })
+}
+
+test "a season that covers every working day changes nothing but its own line" with scenarios {
+  with_survey(() => {
+    ends = each("--from 2026-01-01 --to 2026-03-31", "--from 0000-01-01", "--to 9999-12-31")
+    stdout =
+      expected_report.replace("\nSightings ", "\nOut-of-season sightings       0\nSightings ")
+    expect run_command("{command} {ends} --map season.asc") == CommandResult { stdout }
+    expect run_command("{command} --map whole.asc").exit_code == 0
+    expect read_file("season.asc") == read_file("whole.asc")
+  })
+}
+
+test "the moves, dates and facing cameras of other seasons don't count" with scenarios {
+  with_survey(() => {
+    write_file("habitat.asc", grid_of_5_km(4, 3, "1 1 1 1\n".repeat(3)))
+    write_file(
+      "cameras.csv",
+      """
+        camera,x,y
+        Cave,504000,4004000
+        Cave2,504010,4004000
+        Ridge,512000,4009000
+        """,
+    )
+    write_file(
+      "days.csv",
+      """
+        camera,first,last
+        Cave,2026-01-01,2026-03-01
+        Cave,2027-01-01,2027-03-01
+        Cave2,2027-01-01,2027-03-01
+        Ridge,2026-01-10,2026-03-12
+        Ridge,2027-01-01,2027-03-01
+        """,
+    )
+    write_file(
+      "seen.csv",
+      """
+        animal,camera,date
+        Dawa,Cave,2026-01-05
+        Dawa,Cave,2026-02-28
+        Pema,Ridge,2026-01-21
+        Dawa,Ridge,2026-03-01
+        Tashi,Cave2,2027-01-06
+        Pema,Cave,2027-02-05
+        """,
+    )
+    stdout = """
+      Animal  Sightings  Cameras
+      Dawa            2        1
+      Pema            1        1
+
+      Out-of-season sightings       3
+      Sightings                     3
+      Animals seen                  2
+      Seen in two places or more    0
+      Cameras                       3
+      Working camera-days         109
+      Habitat, km²                300
+
+      """
+    expect run_command("{command} --to 2026-02-28")
+      == CommandResult { exit_code: 4, stdout, stderr: no_movement }
+  })
+}
+
+test "a cat's long move is named only if both of its ends are in the season" with scenarios {
+  with_survey(() => {
+    write_plateau(more_sightings: "Zaya,B1,2026-01-11\nZaya,Far,2026-03-12\n")
+    (ends, is_named) = each(
+      ("--from 2026-01-11 --to 2026-03-12", true),
+      ("--from 2026-01-12", false),
+      ("--to 2026-03-11", false),
+    )
+
+    expect run_command("{command} {ends}").stdout.contains("Caution: Zaya was seen") == is_named
+  })
+}
+
+fn write_two_sightings() {
+  write_file("habitat.asc", grid_of_5_km(4, 3, "1 1 1 1\n".repeat(3)))
+  write_file(
+    "cameras.csv",
+    """
+      camera,x,y
+      Cave,504000,4004000
+      Ridge,512000,4009000
+      """,
+  )
+  write_file(
+    "days.csv",
+    """
+      camera,first,last
+      Cave,2026-01-01,2026-03-01
+      Ridge,2026-01-10,2026-03-12
+      """,
+  )
+  write_file(
+    "seen.csv",
+    """
+      animal,camera,date
+      Dawa,Cave,2026-01-21
+      Pema,Ridge,2026-01-21
+      """,
+  )
+}
+
+test "a season can be one day" with scenarios {
+  with_survey(() => {
+    write_two_sightings()
+    stdout = """
+      Animal  Sightings  Cameras
+      Dawa            1        1
+      Pema            1        1
+
+      Out-of-season sightings       0
+      Sightings                     2
+      Animals seen                  2
+      Seen in two places or more    0
+      Cameras                       2
+      Working camera-days           2
+      Habitat, km²                300
+
+      """
+    expect run_command("{command} --from 2026-01-21 --to 2026-01-21")
+      == CommandResult { exit_code: 4, stdout, stderr: no_movement }
+  })
+}
+
+test "a season with no sightings is declined" with scenarios {
+  with_survey(() => {
+    write_two_sightings()
+    stdout = """
+      Animal  Sightings  Cameras
+
+      Out-of-season sightings       2
+      Sightings                     0
+      Animals seen                  0
+      Seen in two places or more    0
+      Cameras                       2
+      Working camera-days           0
+      Habitat, km²                300
+
+      """
+    expect run_command("{command} --from 2027-01-01 --map homes.asc")
+      == CommandResult { exit_code: 4, stdout, stderr: no_movement }
+    expect read_file("homes.asc") is none
+  })
+}
+
+test "a sighting on a day off stops the run, even outside the season" with scenarios {
+  with_survey(() => {
+    write_file("seen.csv", sightings + "Nima,ridge,2026-01-21\nNima,gully,2025-01-01\n")
+    stderr = """
+      leopards: seen.csv:10: Nima was sighted on 2026-01-21, when camera ridge was off
+      leopards: seen.csv:11: there's no camera gully
+
+      """
+    expect run_command("{command} --from 2026-02-01") == CommandResult { exit_code: 1, stderr }
+  })
+}
+
+test "a season can't end before it starts" with scenarios {
+  with_survey(() => {
+    write_two_sightings()
+    result = run_command("{command} --from 2026-01-22 --to 2026-01-21")
+    expect result.exit_code == 2 and result.stdout == ""
+    expect result.stderr.contains("--from is after --to")
+  })
+}
+
+test "a season's bad date is refused, with its option's name" with scenarios {
+  with_survey(() => {
+    write_two_sightings()
+    option = each("--from", "--to")
+    date = each("2026-02-30", "2026-1-31", "20260131", "31/01/2026", "2026-01-31T00:00:00", "")
+    result = run_command("{command} {option}={date}")
+    expect result.exit_code == 2 and result.stdout == ""
+    expect result.stderr.starts_with("leopards: {option}")
+  })
+}

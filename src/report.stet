@@ -42,11 +42,15 @@ fn animal_table_with_photos(survey: Survey, thinning: Thinning) -> Text {
 
 pub fn totals(survey: Survey, habitat: Habitat) -> Text {
   days = survey.cameras.values().sum(camera => camera.working_days())
-  seen: List<List<Text>> = [
+  var seen: List<List<Text>> = [
     ["Sightings", "{survey.sighting_count()}"],
     ["Animals seen", "{survey.animals.size}"],
     ["Seen in two places or more", "{survey.moved_count()}"],
   ]
+
+  if survey.season.has_an_end() {
+    seen.insert(0, ["Out-of-season sightings", "{survey.out_of_season}"])
+  }
 
   var animals = "", summary = List<List<Text>>()
   if survey.thinning is some(thinning) {

@@ -3,6 +3,7 @@ import time { Date }
 import ./cameras { Cameras, adds_days, is_working, says_working }
 import ./input { Mistake }
 import ./photos { Photo, Visit, thin }
+import ./season { Season }
 import ./stations
 
 pub data Sighting { line: Int, animal: Text, camera: Text, date: Date }
@@ -52,10 +53,13 @@ pub fn Thinning.repeats(self) -> Int {
   @visits.sum(visit => visit.photos - 1)
 }
 
-// In a survey from photos, each of the `cameras` is a station.
+// In a survey from photos, each of the `cameras` is a station. They have only the season's working
+// days, and the `animals` only its sightings.
 pub type Survey {
   pub readonly cameras: Cameras,
   pub readonly animals: Map<Text, History>,
+  pub readonly season: Season = Season {},
+  pub readonly out_of_season: Size = 0,
   pub readonly thinning: Thinning? = none,
 }
   claim every _, history in @animals {
@@ -117,8 +121,12 @@ fn tally(sightings: [Sighting]) -> Map<Text, History> {
   animals
 }
 
-pub fn Survey.of(take cameras: Cameras, sightings: [Sighting]) -> Survey {
-  // The survey is accepted exactly when each sighting's camera was working that day.
+pub fn Survey.of(
+  take cameras: Cameras,
+  sightings: [Sighting],
+  season: Season = Season {},
+) -> Survey {
+  // It's accepted exactly when each sighting's camera was working that day, in season or not.
   claim succeeds == every sighting in sightings { is_possible(sighting, old cameras) }
 
   // Otherwise it names the line of every sighting that's impossible, once, and no other line.
@@ -127,14 +135,32 @@ pub fn Survey.of(take cameras: Cameras, sightings: [Sighting]) -> Survey {
       == sightings.filter(each => not is_possible(each, old cameras)).map(each => some(each.line))
   }
 
-  // Each sighting is counted once, for its own animal and camera.
-  claim if succeeds { is_tally_of(result.animals, sightings) }
-  claim if succeeds { result.sighting_count() == sightings.size }
-  claim if succeeds { identical(result.cameras, old cameras) }
+  // Each sighting is counted once, for its own animal and camera or else as out of season.
+  claim if succeeds {
+    is_tally_of(result.animals, sightings.filter(each => season.has(each.date)))
+  }
+
+  claim if succeeds {
+    result.out_of_season == sightings.count(each => not season.has(each.date))
+  }
+
+  claim if succeeds {
+    result.sighting_count() + result.out_of_season == sightings.size
+  }
+
+  claim if succeeds {
+    result.season == season and identical(result.cameras, season.cut(old cameras))
+  }
 
   mistakes = sightings.filter_map(sighting => objection(sighting, cameras))
   if not mistakes.is_empty() { fail Rejected { mistakes } }
-  Survey { cameras, animals: tally(sightings) }
+  kept = sightings.filter(each => season.has(each.date))
+  Survey {
+    cameras: season.cut(cameras),
+    animals: tally(kept),
+    season,
+    out_of_season: sightings.size - kept.size,
+  }
 }
 
 // A photo is rejected just as this sighting would be.
@@ -217,20 +243,34 @@ pub fn Survey.sighting_count(self) -> Int {
   @animals.values().sum(history => history.values().sum())
 }
 
-spec fn rows_with(header: [List<u8>], rows: [List<List<u8>>], animal: Text, camera: Text) -> Int {
+spec fn is_in_season(header: [List<u8>], row: [List<u8>], season: Season) -> Bool {
+  input.date_in(header, row, "date") is some(date) and season.has(date)
+}
+
+spec fn rows_with(
+  header: [List<u8>],
+  rows: [List<List<u8>>],
+  season: Season,
+  animal: Text,
+  camera: Text,
+) -> Int {
   rows.count(row => {
-    input.name_in(header, row, "animal") == animal
+    is_in_season(header, row, season)
+      and input.name_in(header, row, "animal") == animal
       and input.name_in(header, row, "camera") == camera
   })
 }
 
-// The survey's totals are those of the file's rows, for each animal and camera and in all.
+// The survey's totals are those of the file's rows in its season, for each animal and camera and in
+// all. The other rows are counted as out of season.
 pub spec fn counts_each_row(survey: Survey, text: Str) -> Bool {
   (header, rows) = (input.header_of(text), input.rows_of(text))
-  survey.animals.values().sum(history => history.values().sum()) == rows.size
+  survey.animals.values().sum(history => history.values().sum()) + survey.out_of_season == rows.size
+    and survey.out_of_season == rows.count(row => not is_in_season(header, row, survey.season))
     and every animal: Text {
       every camera: Text {
-        times_seen(survey.animals, animal, camera) == rows_with(header, rows, animal, camera)
+        times_seen(survey.animals, animal, camera)
+          == rows_with(header, rows, survey.season, animal, camera)
       }
     }
 }
@@ -254,17 +294,21 @@ pub proof fn rows_are_counted(survey: Survey, sightings: [Sighting], text: Str) 
   spec header = input.header_of(text)
   spec rows = input.rows_of(text)
 
-  require are_read_from(sightings, header, rows), is_tally_of(survey.animals, sightings)
-  require survey.animals.values().sum(history => history.values().sum()) == sightings.size
+  require are_read_from(sightings, header, rows)
+  require is_tally_of(survey.animals, sightings.filter(each => survey.season.has(each.date)))
+  require survey.out_of_season == sightings.count(each => not survey.season.has(each.date))
+  require survey.animals.values().sum(history => history.values().sum()) + survey.out_of_season
+    == sightings.size
 
   claim counts_each_row(survey, text)
 
   prove every animal: Text {
     every camera: Text {
-      times_seen(survey.animals, animal, camera) == rows_with(header, rows, animal, camera)
+      times_seen(survey.animals, animal, camera)
+        == rows_with(header, rows, survey.season, animal, camera)
     }
   } by {
-    counts_agree(sightings, header, rows, animal, camera)
+    counts_agree(sightings, header, rows, survey.season, animal, camera)
   }
 }
 
@@ -272,16 +316,19 @@ proof fn counts_agree(
   sightings: [Sighting],
   header: [List<u8>],
   rows: [List<List<u8>>],
+  season: Season,
   animal: Text,
   camera: Text,
 ) {
   require are_read_from(sightings, header, rows)
-  claim sightings.count(each => each.animal == animal and each.camera == camera)
-    == rows_with(header, rows, animal, camera)
+  claim sightings
+      .filter(each => season.has(each.date))
+      .count(each => each.animal == animal and each.camera == camera)
+    == rows_with(header, rows, season, animal, camera)
   decreases rows.size
 
   if rows.size > 0 {
-    counts_agree(sightings[..rows.size - 1], header, rows[..rows.size - 1], animal, camera)
+    counts_agree(sightings[..rows.size - 1], header, rows[..rows.size - 1], season, animal, camera)
   }
 }
 
