@@ -127,6 +127,10 @@ fn parse_stations(text: Str, landscape: Habitat) -> Cameras {
 }
 
 fn load_photos(options: Options, source: cli.File, landscape: Habitat) -> Survey {
+  claim if succeeds {
+    result.season.from == options.from and result.season.to == options.to
+  }
+
   // Each row of the photos file is counted once.
   claim if succeeds {
     any read_input(file) returned text {
@@ -157,7 +161,7 @@ fn load_photos(options: Options, source: cli.File, landscape: Habitat) -> Survey
   text = read_input(source)
   taken = photos.parse(text) catch mistake { fail invalid(source, mistake) }
   gap = 1m * (options.gap else usual_gap_minutes)
-  checked = Survey.of_photos(traps, taken, gap) catch rejected {
+  checked = Survey.of_photos(traps, taken, gap, options.season()) catch rejected {
     fail Failure.invalid(source.text(), rejected.mistakes)
   }
 

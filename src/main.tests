@@ -1125,3 +1125,111 @@ test "a season's bad date is refused, with its option's name" with scenarios {
     expect result.stderr.starts_with("leopards: {option}")
   })
 }
+
+const season_photo_case = embed "cases/season_photos/"
+const season_photo_report: Str = embed "golden/season_photos.txt"
+
+test "photos give a season's report, whose totals still account for every photo" with scenarios {
+  with_survey(() => {
+    for (name, bytes) in season_photo_case { write_file(name, bytes) }
+    expect run_command("{photo_command} --from 2026-03-01")
+      == CommandResult { stdout: season_photo_report }
+  })
+}
+
+test "a sighting's repeats go in or out of the season with it, and only those in it are saved"
+    with scenarios {
+  with_survey(() => {
+    write_file("habitat.asc", grid_of_5_km(4, 3, "1 1 1 1\n".repeat(3)))
+    write_file(
+      "cameras.csv",
+      """
+        camera,station,x,y
+        Cave1,Cave,504000,4004000
+        Cave2,Cave,504010,4004000
+        Ridge,,512000,4009000
+        """,
+    )
+    write_file(
+      "days.csv",
+      """
+        camera,first,last
+        Cave1,2026-01-01,2026-01-15
+        Cave2,2026-01-06,2026-01-31
+        Ridge,2026-01-01,2026-01-31
+        """,
+    )
+    write_file(
+      "photos.csv",
+      """
+        animal,camera,time
+        Dawa,Cave1,2026-01-09 23:50:00
+        Dawa,Cave2,2026-01-10 00:10:00
+        Dawa,Ridge,2026-01-10 06:00:00
+        Pema,Cave2,2026-01-20 23:45:00
+        Pema,Cave2,2026-01-21 00:05:00
+        Pema,Cave2,2026-01-21 00:30:00
+        Pema,Ridge,2026-01-21 05:00:00
+        Tashi,Ridge,2026-01-10 00:00:00
+        Norbu,Ridge,2026-01-21 00:00:00
+        unknown,Ridge,2026-01-03 12:00:00
+        ,Cave1,2026-01-13 12:00:00
+        """,
+    )
+    stdout = """
+      Animal  Photos  Sightings  Stations
+      Dawa         1          1         1
+      Pema         3          1         1
+      Tashi        1          1         1
+
+      Photos                       11
+      Unidentified photos           2
+      Repeat photos                 3
+      Out-of-season sightings       3
+      Sightings                     3
+      Animals seen                  3
+      Seen in two places or more    0
+      Cameras                       3
+      Stations                      2
+      Working station-days         22
+      Habitat, km²                300
+
+      """
+    arguments = "{photo_command} --from 2026-01-10 --to 2026-01-20"
+    for more in ["", " --save-sightings thinned.csv"] {
+      expect run_command("{arguments}{more}")
+        == CommandResult { exit_code: 4, stdout, stderr: no_movement }
+    }
+
+    expect read_file("thinned.csv") == """
+      animal,station,first,last,photos
+      Dawa,Ridge,2026-01-10 06:00:00,2026-01-10 06:00:00,1
+      Pema,Cave,2026-01-20 23:45:00,2026-01-21 00:30:00,3
+      Tashi,Ridge,2026-01-10 00:00:00,2026-01-10 00:00:00,1
+
+      """
+  })
+}
+
+test "a season that covers every working day changes nothing else from photos" with scenarios {
+  with_survey(() => {
+    write_photo_example()
+    stdout = photo_report.replace("\nSightings ", "\nOut-of-season sightings        0\nSightings ")
+    expect run_command(
+      "{photo_command} --from 2026-01-01 --to 2026-12-31 --save-sightings season.csv"
+    ) == CommandResult { stdout }
+    expect run_command("{photo_command} --save-sightings whole.csv").exit_code == 0
+    expect read_file("season.csv") == read_file("whole.csv")
+  })
+}
+
+test "a photo on a day off stops the run, even outside the season" with scenarios {
+  with_survey(() => {
+    write_cave()
+    write_file("photos.csv", cave_photos + "Dawa,Cave1,2026-01-21 00:01")
+    expect run_command("{photo_command} --to 2026-01-20") == CommandResult {
+      exit_code: 1,
+      stderr: "leopards: photos.csv:14: Dawa was sighted on 2026-01-21, when camera Cave1 was off\n",
+    }
+  })
+}

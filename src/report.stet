@@ -57,7 +57,7 @@ pub fn totals(survey: Survey, habitat: Habitat) -> Text {
     animals = animal_table_with_photos(survey, thinning)
     summary.push(["Photos", "{thinning.photos}"])
     summary.push(["Unidentified photos", "{thinning.unidentified}"])
-    summary.push(["Repeat photos", "{thinning.repeats()}"])
+    summary.push(["Repeat photos", "{thinning.repeats}"])
     summary.append(seen)
     summary.push(["Cameras", "{thinning.cameras}"])
     summary.push(["Stations", "{survey.cameras.size}"])

@@ -44,13 +44,14 @@ pub fn parse_sightings(text: Str) -> List<Sighting> {
 // How often one animal was seen, by camera.
 pub type History = Map<Text, Int>
 
-// How photos from this many cameras became a survey's sightings.
-pub data Thinning { cameras: Size, photos: Size, unidentified: Size, visits: List<Visit> }
-
-pub fn Thinning.repeats(self) -> Int {
-  claim result == @visits.sum(visit => visit.photos) - @visits.size
-
-  @visits.sum(visit => visit.photos - 1)
+// How photos from this many cameras became a survey's sightings. The counts are of all the photos,
+// but the visits are only the season's.
+pub data Thinning {
+  cameras: Size,
+  photos: Size,
+  unidentified: Size,
+  repeats: Int,
+  visits: List<Visit>,
 }
 
 // In a survey from photos, each of the `cameras` is a station. They have only the season's working
@@ -178,16 +179,15 @@ fn sighting_of(visit: Visit) -> Sighting {
   Sighting { line: 0, animal: visit.animal, camera: visit.station, date: time.date(visit.first) }
 }
 
-// Each photo is unidentified, a repeat or the start of a sighting, and the fit is given just the
-// sightings that can be saved.
+// Each photo is unidentified, a repeat or the start of a sighting, which may be out of season. The
+// fit is given just the sightings that can be saved.
 pub spec fn counts_each_photo(survey: Survey, photos: Int, unidentified: Int) -> Bool {
   opaque
 
   survey.thinning is some(thinning)
     and thinning.photos == photos
     and thinning.unidentified == unidentified
-    and unidentified + thinning.visits.sum(visit => visit.photos - 1) + thinning.visits.size
-      == photos
+    and unidentified + thinning.repeats + survey.out_of_season + thinning.visits.size == photos
     and survey.animals.values().sum(history => history.values().sum()) == thinning.visits.size
     and every animal: Text {
       every station: Text {
@@ -201,10 +201,15 @@ spec fn is_taken_on_duty(photo: Photo, cameras: Cameras) -> Bool {
   is_working(cameras, photo.camera, time.date(photo.time))
 }
 
-pub fn Survey.of_photos(cameras: Cameras, photos: [Photo], gap: Duration) -> Survey {
+pub fn Survey.of_photos(
+  cameras: Cameras,
+  photos: [Photo],
+  gap: Duration,
+  season: Season = Season {},
+) -> Survey {
   require gap >= 0s
 
-  // They're accepted exactly when each photo's own camera was working that day.
+  // They're accepted exactly when each photo's own camera was working that day, in season or not.
   claim succeeds == every photo in photos { is_taken_on_duty(photo, cameras) }
 
   // Otherwise it names the line of every other photo, once, and no other line.
@@ -217,23 +222,36 @@ pub fn Survey.of_photos(cameras: Cameras, photos: [Photo], gap: Duration) -> Sur
     counts_each_photo(result, photos.size, photos.count(photo => photo.animal is none))
   }
 
+  // A sighting belongs to the day of its first photo, and its repeats go with it.
   claim if succeeds {
-    result.thinning is some(thinning) and thinning.visits == thin(photos, cameras, gap)
+    all = thin(photos, cameras, gap)
+    result.thinning is some(thinning)
+      and thinning.repeats == all.sum(visit => visit.photos - 1)
+      and thinning.visits == all.filter(visit => season.has(time.date(visit.first)))
+      and result.out_of_season == all.count(visit => not season.has(time.date(visit.first)))
   }
 
-  claim if succeeds { identical(result.cameras, stations.merged(cameras)) }
+  claim if succeeds {
+    result.season == season and identical(result.cameras, season.cut(stations.merged(cameras)))
+  }
 
   mistakes = photos.filter_map(photo => objection(sighting_in(photo), cameras))
   if not mistakes.is_empty() { fail Rejected { mistakes } }
-  visits = thin(photos, cameras, gap)
+
+  // Thinning comes first, or a repeat just after the season began would start a sighting.
+  all = thin(photos, cameras, gap)
+  visits = all.filter(visit => season.has(time.date(visit.first)))
   proof visits_are_counted(visits)
   Survey {
-    cameras: stations.merged(cameras),
+    cameras: season.cut(stations.merged(cameras)),
     animals: tally(visits.map(visit => sighting_of(visit))),
+    season,
+    out_of_season: all.size - visits.size,
     thinning: Thinning {
       cameras: cameras.size,
       photos: photos.size,
       unidentified: photos.count(photo => photo.animal is none),
+      repeats: all.sum(visit => visit.photos - 1),
       visits,
     },
   }

@@ -223,7 +223,7 @@ test "each photo is counted once, and the survey has just the thinned sightings"
   survey = photo_survey(rows.join(""))
   thinning = survey.thinning else panic("it's from photos")
   expect thinning.photos == seen.size and thinning.unidentified == seen.count(row => row.0 is none)
-  expect thinning.unidentified + thinning.repeats() + survey.sighting_count() == seen.size
+  expect thinning.unidentified + thinning.repeats + survey.sighting_count() == seen.size
   expect thinning.cameras == 4 and survey.cameras.keys() == ["ridge", "pass"]
   for cat in Cat.all {
     for site in Site.all {
