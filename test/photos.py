@@ -69,14 +69,14 @@ expected = surveys.run(os.environ["PROGRAM"], "--map", "by_hand.asc")
 assert expected.returncode == 0, expected.stderr
 
 
-def check(rows):
+def check(rows, expected, sightings, *more):
     """Returns the report from these photos, after checking it against the one by hand."""
     save("photos.csv", "animal,camera,time", rng.sample(rows, len(rows)))
     start, before = time.monotonic(), os.times()
     report = subprocess.check_output(
         [os.environ["PROGRAM"], "--cameras", "paired.csv", "--days", "paired_days.csv",
          "--habitat", "habitat.asc", "--photos", "photos.csv", "--map", "homes.asc",
-         "--save-sightings", "thinned.csv"], encoding="utf-8")
+         "--save-sightings", "thinned.csv", *more], encoding="utf-8")
     print(f"{len(rows)} photos took {time.monotonic() - start:.2f} s")
 
     # This is processor time on all cores, which a busy machine changes less.
@@ -84,13 +84,30 @@ def check(rows):
     assert report.split("\n\n")[2:] == expected.stdout.split("\n\n")[2:]
     assert filecmp.cmp("homes.asc", "by_hand.asc", shallow=False)
     assert surveys.numbers(report, "Photos") == [len(rows)]
-    assert surveys.numbers(report, "Sightings") == [len(by_hand)]
+    assert surveys.numbers(report, "Sightings") == [len(sightings)]
     return report
 
 
-check(photos + rng.sample(photos, 1000))
-report = check(photos)
+check(photos + rng.sample(photos, 1000), expected, by_hand)
+report = check(photos, expected, by_hand)
 identified = sum(map(len, times.values()))
 assert surveys.numbers(report, "Unidentified photos") == [PHOTOS - identified]
 assert surveys.numbers(report, "Repeat photos") == [identified - len(by_hand)]
 assert load("thinned.csv") == [list(map(str, row)) for row in by_hand]
+
+# A season from the photos, or from the sightings, is what cutting the files by hand gives. It
+# starts so early that many stations have only one camera working, or none yet.
+first, last = "2026-01-06", "2026-03-20"
+season = ["--from", first, "--to", last]
+from_sightings = surveys.run(os.environ["PROGRAM"], "--map", "homes.asc", *season)
+surveys.cut_by_hand(load("days.csv"), load("sightings.csv"), first, last)
+expected = surveys.run(os.environ["PROGRAM"], "--map", "by_hand.asc")
+assert from_sightings.returncode == expected.returncode == 0
+assert from_sightings.stdout.split("\n\n")[2:] == expected.stdout.split("\n\n")[2:]
+assert filecmp.cmp("homes.asc", "by_hand.asc", shallow=False)
+
+kept = [row for row in by_hand if first <= str(row[2].date()) <= last]
+report = check(photos, expected, kept, *season)
+assert surveys.numbers(report, "Out-of-season sightings") == [len(by_hand) - len(kept)]
+assert surveys.numbers(report, "Repeat photos") == [identified - len(by_hand)]
+assert load("thinned.csv") == [list(map(str, row)) for row in kept]

@@ -67,3 +67,15 @@ def numbers(report, label):
     """The numbers on the report's line that starts with the label."""
     line = next(line for line in report.splitlines() if line.startswith(label))
     return [float(word) for word in line[len(label):].split() if word != "to"]
+
+
+def cut_by_hand(periods, sightings, first, last):
+    """Writes the days and sightings files with only what's from `first` to `last`.
+
+    The rows are (camera, first, last) and (animal, camera, date), and every date is text.
+    """
+    save("days", ["camera,first,last"] + [f"{camera},{max(start, first)},{min(end, last)}"
+                                          for camera, start, end in periods
+                                          if start <= last and first <= end])
+    save("sightings", ["animal,camera,date"] + [",".join(row) for row in sightings
+                                                if first <= row[2] <= last])
