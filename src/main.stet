@@ -107,12 +107,13 @@ fn load_sightings(options: Options, source: cli.File, landscape: Habitat) -> Sur
   text = read_input(source)
   sightings = survey.parse_sightings(text) catch mistake { fail invalid(source, mistake) }
   spec working = traps
+  spec parsed = sightings
   checked = Survey.of(traps, sightings, options.season()) catch rejected {
     fail Failure.invalid(source.text(), rejected.mistakes)
   }
 
-  proof survey.rows_are_counted(checked, sightings, text)
-  proof survey.rows_are_possible(sightings, text, working, idle, days)
+  proof survey.rows_are_counted(checked, parsed, text)
+  proof survey.rows_are_possible(parsed, text, working, idle, days)
   checked
 }
 

@@ -124,29 +124,31 @@ fn tally(sightings: [Sighting]) -> Map<Text, History> {
 
 pub fn Survey.of(
   take cameras: Cameras,
-  sightings: [Sighting],
+  take sightings: List<Sighting>,
   season: Season = Season {},
 ) -> Survey {
   // It's accepted exactly when each sighting's camera was working that day, in season or not.
-  claim succeeds == every sighting in sightings { is_possible(sighting, old cameras) }
+  claim succeeds == every sighting in old sightings { is_possible(sighting, old cameras) }
 
   // Otherwise it names the line of every sighting that's impossible, once, and no other line.
   claim if fails rejected {
     rejected.mistakes.map(mistake => mistake.line)
-      == sightings.filter(each => not is_possible(each, old cameras)).map(each => some(each.line))
+      == (old sightings)
+        .filter(each => not is_possible(each, old cameras))
+        .map(each => some(each.line))
   }
 
   // Each sighting is counted once, for its own animal and camera or else as out of season.
   claim if succeeds {
-    is_tally_of(result.animals, sightings.filter(each => season.has(each.date)))
+    is_tally_of(result.animals, (old sightings).filter(each => season.has(each.date)))
   }
 
   claim if succeeds {
-    result.out_of_season == sightings.count(each => not season.has(each.date))
+    result.out_of_season == (old sightings).count(each => not season.has(each.date))
   }
 
   claim if succeeds {
-    result.sighting_count() + result.out_of_season == sightings.size
+    result.sighting_count() + result.out_of_season == (old sightings).size
   }
 
   claim if succeeds {
@@ -155,12 +157,13 @@ pub fn Survey.of(
 
   mistakes = sightings.filter_map(sighting => objection(sighting, cameras))
   if not mistakes.is_empty() { fail Rejected { mistakes } }
-  kept = sightings.filter(each => season.has(each.date))
+  given = sightings.size
+  sightings.retain(each => season.has(each.date))
   Survey {
     cameras: season.cut(cameras),
-    animals: tally(kept),
+    animals: tally(sightings),
     season,
-    out_of_season: sightings.size - kept.size,
+    out_of_season: given - sightings.size,
   }
 }
 
