@@ -176,7 +176,9 @@ pub fn thin(photos: [Photo], cameras: Cameras, gap: Duration) -> List<Visit> {
   require gap >= 0s
   claim have_right_starts(result, photos.filter_map(photo => shot_in(photo, cameras)), gap)
   claim every visit in result {
-    visit.photos >= 1 and any photo in photos { station_of(cameras, photo.camera) == visit.station }
+    visit.photos >= 1 and any photo in photos {
+      station_of(cameras, photo.camera) == visit.station and photo.time == visit.first
+    }
   }
 
   // Each photo of a known cat is in one sighting, which is of that cat and that station.

@@ -155,8 +155,17 @@ pub fn Survey.of(
     result.season == season and identical(result.cameras, season.cut(old cameras))
   }
 
+  // A season that covers every working day leaves nothing out.
+  claim if succeeds and season.covers(old cameras) {
+    result.out_of_season == 0 and identical(result.cameras, old cameras)
+  }
+
   mistakes = sightings.filter_map(sighting => objection(sighting, cameras))
   if not mistakes.is_empty() { fail Rejected { mistakes } }
+  prove if season.covers(cameras) {
+    every each in sightings { season.has(each.date) }
+  }
+
   given = sightings.size
   sightings.retain(each => season.has(each.date))
   Survey {
@@ -238,6 +247,8 @@ pub fn Survey.of_photos(
     result.season == season and identical(result.cameras, season.cut(stations.merged(cameras)))
   }
 
+  claim if succeeds and season.covers(cameras) { result.out_of_season == 0 }
+
   mistakes = photos.filter_map(photo => objection(sighting_in(photo), cameras))
   if not mistakes.is_empty() { fail Rejected { mistakes } }
 
@@ -245,8 +256,17 @@ pub fn Survey.of_photos(
   all = thin(photos, cameras, gap)
   visits = all.filter(visit => season.has(time.date(visit.first)))
   proof visits_are_counted(visits)
+  prove all.sum(visit => visit.photos - 1) == all.sum(visit => visit.photos) - all.size
+  prove all.size - visits.size == all.count(visit => not season.has(time.date(visit.first)))
+  merged = stations.merged(cameras)
+  prove every visit in all { merged.has(visit.station) }
+  prove every visit in visits { merged.has(visit.station) }
+  prove if season.covers(cameras) {
+    every visit in all { season.has(time.date(visit.first)) }
+  }
+
   Survey {
-    cameras: season.cut(stations.merged(cameras)),
+    cameras: season.cut(merged),
     animals: tally(visits.map(visit => sighting_of(visit))),
     season,
     out_of_season: all.size - visits.size,
