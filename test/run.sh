@@ -29,6 +29,10 @@ expect_text out 'Animals in the habitat       37.7  32.0 to 47.7'
 expect_text homes.asc 'ncols 78'
 if grep Caution out; then exit 1; fi
 
+expect_exit 0 "$PROGRAM" $inputs --from 2026-02-01 --to 2026-03-31
+expect_text out 'Out-of-season sightings      111'
+expect_text out 'Density, per 100 km²         1.23  0.841 to 1.80'
+
 if [ -e /dev/full ]; then
   expect_exit 3 sh -c '"$0" "$@" > /dev/full' "$PROGRAM" $inputs
   expect_text err 'the report is incomplete'
