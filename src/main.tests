@@ -1233,3 +1233,47 @@ test "a photo on a day off stops the run, even outside the season" with scenario
     }
   })
 }
+
+const small_letters_case = embed "cases/small_letters/"
+const small_letters_report: Str = embed "golden/small_letters.txt"
+const small_letters_declined_report: Str = embed "golden/small_letters_declined.txt"
+
+test "names that differ only in case stay two cats, with a caution" with scenarios {
+  with_survey(() => {
+    for (name, bytes) in small_letters_case { write_file(name, bytes) }
+    expect run_command(command.replace("seen.csv", "sightings.csv"))
+      == CommandResult { stdout: small_letters_report }
+  })
+}
+
+test "the season's names get that caution when it declines, from sightings or from photos"
+    with scenarios {
+  with_survey(() => {
+    write_file("habitat.asc", grid_of_5_km(14, 2, "1 ".repeat(28)))
+    write_file("cameras.csv", "camera,x,y\nCave,504000,4004000\nPass,564000,4004000\n")
+    write_file(
+      "days.csv",
+      "camera,first,last\nCave,2026-01-01,2027-02-05\nPass,2026-01-01,2027-02-05\n",
+    )
+    rows = """
+      tashi,Cave,2026-01-21
+      Tashi,Cave,2026-01-22
+      TASHI,Cave,2026-01-23
+      Pema,Cave,2026-01-24
+      pema,Cave,2026-01-04
+      Барс,Cave,2026-01-31
+      барс,Cave,2026-02-01
+      Zaya,Cave,2026-02-10
+      Zaya,Pass,2026-02-20
+
+      """
+    write_file("seen.csv", "animal,camera,date\n{rows}")
+    result = run_command("{command} --from 2026-01-10")
+    expect result.exit_code == 4 and result.stderr.contains("no estimate")
+    expect result.stdout == small_letters_declined_report
+
+    write_file("photos.csv", "animal,camera,time\n{rows.replace("\n", " 12:00\n")}")
+    expect run_command("{photo_command} --from 2026-01-10").stdout.cut_text("Caution").1
+      == result.stdout.cut_text("Caution").1
+  })
+}
