@@ -139,6 +139,52 @@ test "just the cats seen over 50 km apart are named, in order, with their first 
   expect messages_with("was seen at", survey) == expected
 }
 
+// Each row is a word, in some of the ways that it can be written by changing only its case.
+const words_in_any_case: List<List<Text>> = [
+  ["SL16", "Sl16", "sl16"],
+  ["SL 16", "sl 16"],
+  ["SL1"],
+  ["Zoe", "zoe"],
+  ["ZOË", "Zoë", "zoë"],
+  ["БАРС", "Барс", "барс"],
+  ["ΦΩΣ", "Φως", "φως"],
+  ["WEISS", "Weiß", "weiß"],
+  ["İPEK", "İpek", "ipek"],
+  ["IŞIK", "Işık", "ışık"],
+  ["KIR", "Kir", "kir"],
+  ["KIR", "Kır", "kır"],
+  ["雪豹"],
+]
+
+fn are_one_word(one: Text, other: Text) -> Bool {
+  one != other and words_in_any_case.any(word => word.has(one) and word.has(other))
+}
+
+fn case_cautions(animals: [Text]) -> List<Text> {
+  cameras: Cameras = Map.of_pairs([("ridge", samples.camera_at(Point { x: 0.0, y: 0.0 }, 1))])
+  sightings = animals.map(animal => Sighting { line: 0, animal, camera: "ridge", date: day(0) })
+  messages_with("only in case", Survey.of(cameras, sightings))
+}
+
+test "each name that differs only in case from an earlier one is paired with the first, in order" (
+  seed: u32,
+) {
+  var rng = random.new(seed)
+  var animals = Set.of(words_in_any_case.flat_map(word => word)).keys().filter(_ => rng.chance(0.6))
+  expected = animals.sorted().filter_map(name => {
+    first = try animals.filter(other => other < name and are_one_word(other, name)).min()
+    "{first} and {name} differ only in case, so check that they're two cats"
+  })
+
+  rng.shuffle(edit animals)
+  expect case_cautions(animals) == expected
+}
+
+test "a name that could be either of two words leaves neither without a caution" {
+  expect case_cautions(["Kir", "Kır", "kIr"]).map(message => message.words().list()[..3].join(" "))
+    == ["Kir and kIr", "Kır and kIr"]
+}
+
 // Gives each site up to two runs, which start and end on any of these days.
 fn with_any_runs(edit rng: Rng, sites: [Site], days: [Int]) -> List<Site> {
   sites.map(site => {
