@@ -19,6 +19,7 @@ None.
 13. Reordering the photos' rows, or entering a photo twice, never changes the number of sightings or the estimate.
 14. Any estimate and map for a season are those that I'd get by cutting the sightings and working days down to it by hand.
 15. A season that covers every working day changes nothing but the line `Out-of-season sightings`.
+16. Every name in the animal table that differs only in case from another is in a caution that says so, and no other name is.
 
 With `--photos`, stations take the place of cameras in rules 1, 3 and 9, and in what's said below of the fit, the map and the cautions.
 
@@ -42,6 +43,7 @@ With `--from` or `--to`, "seen" in rules 3, 6 and 9 means seen in the season. Ru
 - A camera with no working days, or none in the season, adds nothing, and isn't drawn. One that was moved needs a new name.
 - CSV columns can be in any order and any case, and others are ignored. One that's needed can be there only once, and so can `station` with `--photos`. Cells are trimmed.
 - Names are the same if they differ only in what can't be seen: the kind or number of spaces, invisible characters, or how an accent was typed. Case counts, so `tashi` and `Tashi` are two animals.
+- In rule 16, case is Unicode's, so `WEISS` goes with `Weiß`, and accents count. The Turkish pairs `İ`/`i` and `I`/`ı` count too. So `kIr` goes with both `Kir` and `Kır`, and gets a caution for each, since those two don't go together.
 - A cell with no data has no habitat. Homes are taken to be at the centers of cells.
 - A station stands at its first camera by name, even if that one never worked, or didn't in the season. A camera with a blank station shares one with any camera that gives its name as a station.
 - Only a blank and `unknown` mean that a photo is unidentified, so `?` or `unknown 2` is a cat's name. In a sightings file, so is `unknown`.

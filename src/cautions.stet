@@ -1,6 +1,7 @@
 // Reasons to doubt the estimate, which end the report. They change nothing else in it.
 import printf
 import time { Date }
+import unicode
 import ./cameras { Cameras }
 import ./habitat { Habitat }
 import ./input { Point }
@@ -23,6 +24,7 @@ pub type Caution =
   | coarse_grid
   | grid_ends(reach: F64)
   | long_move(animal: Text, Pair)
+  | two_cases(first: Text, second: Text)
   | long_survey(start: WorkingDay, end: WorkingDay)
   | facing(Pair, are_stations: Bool)
   | habitat_ends(reach: F64)
@@ -35,6 +37,8 @@ pub fn Caution.message(self) -> Text {
     :coarse_grid => "the detection range is less than one cell, so don't trust this estimate until a finer grid confirms it"
     :grid_ends(reach) => "the grid ends within {in_km(reach)} of a camera, so if the habitat goes on, the density is too high"
     :long_move(animal, pair) => "{animal} was seen at {pair.first} and {pair.second}, {in_km(pair.meters)} apart, so check that it's one cat"
+    :two_cases(first, second) =>
+      "{first} and {second} differ only in case, so check that they're two cats"
     :long_survey(start, end) => "the survey runs from {start.date} ({start.camera}) to {end.date} ({end.camera}), which is over a year, so check these dates"
     :facing(pair, are_stations) => {
       remedy = if are_stations { "make them one station" } else { "enter such cameras as one" }
@@ -126,6 +130,37 @@ fn long_moves(survey: Survey) -> List<Caution> {
   cautions
 }
 
+// Names differ only in case if either of their keys is the same. The second key is for alphabets
+// like the Turkish one, where the capital of i is İ, and the capital of ı is I.
+fn case_keys(name: Str) -> (Text, Text) {
+  (unicode.name_key(name), unicode.name_key(name.replace("I", "ı").replace("İ", "i")))
+}
+
+fn differ_only_in_case(one: Str, other: Str) -> Bool {
+  (keys, others) = (case_keys(one), case_keys(other))
+  keys.0 == others.0 or keys.1 == others.1
+}
+
+fn names_in_two_cases(survey: Survey) -> List<Caution> {
+  claim every caution in result { caution is :two_cases(_, _) }
+
+  names = survey.animals.keys().sorted()
+  var first_usual = Map<Text, Int>(), first_turkish = Map<Text, Int>(), cautions = List<Caution>()
+  for at, name in names {
+    (usual, turkish) = case_keys(name)
+    (one, other) = (first_usual.get_or_insert(usual, at), first_turkish.get_or_insert(turkish, at))
+    (first, next) = (min(one, other), max(one, other))
+    if first < at { cautions.push(:two_cases(names[first], name)) }
+
+    // kIr could be Kir or Kır, and nothing pairs those two with each other.
+    if next < at and not differ_only_in_case(names[first], names[next]) {
+      cautions.push(:two_cases(names[next], name))
+    }
+  }
+
+  cautions
+}
+
 fn long_survey(cameras: Cameras) -> Caution? {
   var ends = List<WorkingDay>()
   for name, camera in cameras {
@@ -147,6 +182,7 @@ pub fn about(survey: Survey, habitat: Habitat, range: F64?) -> List<Caution> {
   var cautions = List<Caution>()
   if range is some(meters) { cautions = about_grid(habitat, survey.cameras, meters) }
   cautions.append(long_moves(survey))
+  cautions.append(names_in_two_cases(survey))
   if long_survey(survey.cameras) is some(caution) { cautions.push(caution) }
   if pairs.first_facing(survey.cameras) is some(pair) {
     cautions.push(:facing(pair, are_stations: survey.thinning is not none))
