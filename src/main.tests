@@ -1277,3 +1277,38 @@ test "the season's names get that caution when it declines, from sightings or fr
       == result.stdout.cut_text("Caution").1
   })
 }
+
+const marks_case = embed "cases/marks/"
+const marks_report: Str = embed "golden/marks.txt"
+
+test "a photo that's marked NA or the like is unidentified, but F2? is a cat" with scenarios {
+  with_survey(() => {
+    for (name, bytes) in marks_case { write_file(name, bytes) }
+    expect run_command(photo_command) == CommandResult { stdout: marks_report }
+  })
+}
+
+test "a sighting that's marked NA stops the run, even outside the season" with scenarios {
+  with_survey(() => {
+    write_file("habitat.asc", grid_of_5_km(4, 3, "1 ".repeat(12)))
+    write_file("cameras.csv", "camera,x,y\nCave,504000,4004000\nRidge,512000,4009000\n")
+    write_file(
+      "days.csv",
+      "camera,first,last\nCave,2026-01-01,2026-03-01\nRidge,2026-01-01,2026-03-01\n",
+    )
+    write_file(
+      "seen.csv",
+      """
+        animal,camera,date
+        Dawa,Cave,2026-02-10
+        Pema,Ridge,2026-02-11
+        NA,Ridge,2026-01-04
+        Dawa,Ridge,2026-02-15
+        """,
+    )
+    expect run_command(command + each("", " --from 2026-02-01")) == CommandResult {
+      exit_code: 1,
+      stderr: "leopards: seen.csv:4: animal: can't be NA, so leave out cats that weren't recognized\n",
+    }
+  })
+}
