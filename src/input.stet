@@ -55,6 +55,15 @@ pub spec fn name_in(header: [List<u8>], row: [List<u8>], column: Str) -> Text? {
   if cell.size <= Size.max_items() { name_of(cell) } else { none }
 }
 
+// Whether this stands in for the name of a cat that wasn't recognized.
+pub spec fn is_mark(name: Text) -> Bool {
+  name.bytes.equals_no_case_ascii("unknown")
+    or name.bytes.equals_no_case_ascii("unidentified")
+    or name.bytes.equals_no_case_ascii("NA")
+    or name.bytes.equals_no_case_ascii("N/A")
+    or name.bytes.equals_no_case_ascii("?")
+}
+
 // A date can be followed by the time of midnight, as a spreadsheet may write it.
 pub spec fn date_in(header: [List<u8>], row: [List<u8>], column: Str) -> Date? {
   cell = cell_in(header, row, column)

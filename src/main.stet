@@ -172,6 +172,7 @@ fn load_photos(options: Options, source: cli.File, landscape: Habitat) -> Survey
 }
 
 fn load_survey(options: Options, landscape: Habitat) -> Survey {
+  claim if succeeds { survey.has_only_cats(result) }
   claim if succeeds and options.sightings is some(given) {
     any load_sightings(_, source, _) returned loaded {
       identical(source, given) and identical(result, loaded)

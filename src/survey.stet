@@ -67,6 +67,11 @@ pub type Survey {
     every camera, count in history { count > 0 and @cameras.has(camera) }
   }
 
+// No mark for an unidentified cat is counted as an animal.
+pub spec fn has_only_cats(survey: Survey) -> Bool {
+  every animal, _ in survey.animals { not input.is_mark(animal) }
+}
+
 // It has a mistake for every sighting that was rejected, so that they can all be mended at once.
 pub data Rejected { mistakes: List<Mistake> }
 
