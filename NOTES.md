@@ -20,6 +20,7 @@ None.
 14. Any estimate and map for a season are those that I'd get by cutting the sightings and working days down to it by hand.
 15. A season that covers every working day changes nothing but the line `Out-of-season sightings`.
 16. Every name in the animal table that differs only in case from another is in a caution that says so, and no other name is.
+17. A mark for an unidentified cat is never counted as an animal.
 
 With `--photos`, stations take the place of cameras in rules 1, 3 and 9, and in what's said below of the fit, the map and the cautions.
 
@@ -38,7 +39,7 @@ With `--from` or `--to`, "seen" in rules 3, 6 and 9 means seen in the season. Ru
 - When it declines, it still prints the totals. It saves no map, and leaves an older one as it was.
 - The distances between cameras are compared to the micrometer, for the cautions and for a station's 100 m.
 - If a caution can't be written, it says that the report is incomplete. When it declines, it still exits with 4. After an estimate it exits with 3, as for any lost output.
-- A rejected sighting or photo stops the run, and every one is listed. Any other mistake stops the run at the first one.
+- A rejected sighting or photo stops the run, and every one is listed. Any other mistake, such as a mark for an animal in a sightings file, stops the run at the first one.
 - A camera has to stand within the grid's rectangle, though not on habitat. Cells have to be at least 1 m, which catches a grid in degrees.
 - A camera with no working days, or none in the season, adds nothing, and isn't drawn. One that was moved needs a new name.
 - CSV columns can be in any order and any case, and others are ignored. One that's needed can be there only once, and so can `station` with `--photos`. Cells are trimmed.
@@ -46,7 +47,6 @@ With `--from` or `--to`, "seen" in rules 3, 6 and 9 means seen in the season. Ru
 - In rule 16, case is Unicode's, so `WEISS` goes with `Weiß`, and accents count. The Turkish pairs `İ`/`i` and `I`/`ı` count too. So `kIr` goes with both `Kir` and `Kır`, and gets a caution for each, since those two don't go together.
 - A cell with no data has no habitat. Homes are taken to be at the centers of cells.
 - A station stands at its first camera by name, even if that one never worked, or didn't in the season. A camera with a blank station shares one with any camera that gives its name as a station.
-- Only a blank and `unknown` mean that a photo is unidentified, so `?` or `unknown 2` is a cat's name. In a sightings file, so is `unknown`.
 - Times are taken as written, with no allowance for a change of the clocks. A fraction of a second is refused.
 - A run of working days is cut at the season's ends, so the caution about a survey of over a year may name `--from` or `--to` as a camera's date. A mistyped year that falls outside the season gets no caution.
 - If the sightings can't be saved, it still prints the report and saves the map, unless the path can't even be looked up. It exits with 3, even if it also declines.

@@ -56,7 +56,7 @@ pub spec fn name_in(header: [List<u8>], row: [List<u8>], column: Str) -> Text? {
 }
 
 // Whether this stands in for the name of a cat that wasn't recognized.
-pub spec fn is_mark(name: Text) -> Bool {
+pub fn is_mark(name: Text) -> Bool {
   name.bytes.equals_no_case_ascii("unknown")
     or name.bytes.equals_no_case_ascii("unidentified")
     or name.bytes.equals_no_case_ascii("NA")
@@ -187,6 +187,19 @@ pub fn Table.name(self, column: Str) -> Text fails Mistake {
   claim if succeeds { name_in(@header, @row(), column) == result }
 
   @optional_name(column) else fail @mistake(column, "can't be blank")
+}
+
+// The name of a cat that was recognized.
+pub fn Table.cat(self, column: Str) -> Text fails Mistake {
+  claim succeeds == (name_in(@header, @row(), column) is some(name) and not is_mark(name))
+  claim if succeeds { name_in(@header, @row(), column) == result }
+
+  written = @optional_name(column)
+  if written is some(name) and not is_mark(name) { return name }
+  fail @mistake(
+    column,
+    "can't be {written else "blank"}, so leave out cats that weren't recognized",
+  )
 }
 
 pub fn Table.number(self, column: Str) -> F64 fails Mistake {

@@ -77,6 +77,7 @@ fn load<T: Owned>(file: cli.File, parse: fn(Str) -> T fails Mistake) -> T {
 }
 
 fn load_sightings(options: Options, source: cli.File, landscape: Habitat) -> Survey {
+  claim if succeeds { survey.has_only_cats(result) }
   claim if succeeds {
     result.season.from == options.from and result.season.to == options.to
   }
@@ -128,6 +129,7 @@ fn parse_stations(text: Str, landscape: Habitat) -> Cameras {
 }
 
 fn load_photos(options: Options, source: cli.File, landscape: Habitat) -> Survey {
+  claim if succeeds { survey.has_only_cats(result) }
   claim if succeeds {
     result.season.from == options.from and result.season.to == options.to
   }

@@ -729,14 +729,22 @@ test "a station that's too wide stops a run from photos, and means nothing to si
       stderr: "leopards: cameras.csv: cameras B and C of station Saddle are over 100 m apart\n",
     }
 
-    write_file(
-      "seen.csv",
-      "animal,camera,date\nunknown,A,2026-01-02\nunknown,A,2026-01-02\nDawa,Ridge,2026-01-05\n",
-    )
+    // Only an animal can be a mark, and only if that's its whole name.
+    for file in ["cameras.csv", "days.csv"] {
+      write_file(file, (read_file(file) else panic("it was written")).replace("Ridge", "NA"))
+    }
+
+    rows =
+      "animal,camera,date\nunknown 2,A,2026-01-02\nunknown 2,A,2026-01-02\nDawa,NA,2026-01-05\n"
+    write_file("seen.csv", rows.replace("unknown 2", "unknown"))
+    refused = run_command(command)
+    expect refused.exit_code == 1 and refused.stdout == "" and refused.stderr.contains("seen.csv:2")
+
+    write_file("seen.csv", rows)
     stdout = """
-      Animal   Sightings  Cameras
-      Dawa             1        1
-      unknown          2        1
+      Animal     Sightings  Cameras
+      Dawa               1        1
+      unknown 2          2        1
 
       Sightings                     3
       Animals seen                  2

@@ -8,14 +8,12 @@ import ./stations { station_of }
 // `animal` is none if the photo is unidentified.
 pub data Photo { line: Int, animal: Text?, camera: Text, time: Moment }
 
-spec fn is_unidentified(name: Text?) -> Bool {
-  name is not some(text) or text.bytes.equals_no_case_ascii("unknown")
-}
+spec fn is_unidentified(name: Text?) -> Bool { name is not some(text) or input.is_mark(text) }
 
 fn identified(name: Text?) -> Text? {
   claim result == if is_unidentified(name) { none } else { name }
 
-  if (try name).equals_no_case_ascii("unknown") { none } else { name }
+  if input.is_mark(try name) { none } else { name }
 }
 
 pub spec fn is_read_from(photo: Photo, header: [List<u8>], row: [List<u8>]) -> Bool {
@@ -43,6 +41,10 @@ pub fn parse(text: Str) -> List<Photo> {
   claim if succeeds { are_read_from(result, text) }
   claim if succeeds {
     result.count(photo => photo.animal is none) == unidentified_rows(text)
+  }
+
+  claim if succeeds {
+    every photo in result { photo.animal is not some(name) or not input.is_mark(name) }
   }
 
   var table = input.open(text, ["animal", "camera", "time"]), photos = List<Photo>()
@@ -177,7 +179,9 @@ pub fn thin(photos: [Photo], cameras: Cameras, gap: Duration) -> List<Visit> {
   claim have_right_starts(result, photos.filter_map(photo => shot_in(photo, cameras)), gap)
   claim every visit in result {
     visit.photos >= 1 and any photo in photos {
-      station_of(cameras, photo.camera) == visit.station and photo.time == visit.first
+      photo.animal == visit.animal
+        and station_of(cameras, photo.camera) == visit.station
+        and photo.time == visit.first
     }
   }
 

@@ -57,12 +57,16 @@ test "any other time is refused with its line, even in an unidentified photo" {
   }
 }
 
-test "a photo is unidentified just if its animal is blank or unknown" {
+test "a photo is unidentified just if its animal is blank or a mark" {
   for cell in ["", " ", "\u{a0}\u{200b}", "unknown", "UNKNOWN", "unKnown", " Unknown\u{a0}"] {
     expect only_photo("{cell},Cave,2026-01-31 18:04").animal is none
   }
 
-  for cell in ["Dawa", "?", "unknown 2", "un known"] {
+  for cell in ["unidentified", "Unidentified", "NA", "na", "N/A", "n/A", "?", "\u{200b}?"] {
+    expect only_photo("{cell},Cave,2026-01-31 18:04").animal is none
+  }
+
+  for cell in ["Dawa", "F2?", "??", "Nala", "N.A.", "unknown 2", "un known"] {
     expect only_photo("{cell},Cave,2026-01-31 18:04").animal == cell
   }
 }

@@ -23,6 +23,9 @@ pub fn parse_sightings(text: Str) -> List<Sighting> {
   // Each row becomes one sighting, with that row's animal, camera and date.
   spec rows = input.rows_of(text)
   claim if succeeds { are_read_from(result, input.header_of(text), rows) }
+  claim if succeeds {
+    every sighting in result { not input.is_mark(sighting.animal) }
+  }
 
   var table = input.open(text, ["animal", "camera", "date"]), sightings = List<Sighting>()
   loop {
@@ -34,7 +37,7 @@ pub fn parse_sightings(text: Str) -> List<Sighting> {
     if not table.next() { return sightings }
     sightings.push(Sighting {
       line: table.line(),
-      animal: table.name("animal"),
+      animal: table.cat("animal"),
       camera: table.name("camera"),
       date: table.date("date"),
     })
@@ -116,6 +119,10 @@ fn tally(sightings: [Sighting]) -> Map<Text, History> {
     }
   }
 
+  claim every animal, _ in result {
+    any each in sightings { each.animal == animal }
+  }
+
   claim result.values().sum(history => history.values().sum()) == sightings.size
 
   var animals = Map<Text, History>()
@@ -158,6 +165,12 @@ pub fn Survey.of(
 
   claim if succeeds {
     result.season == season and identical(result.cameras, season.cut(old cameras))
+  }
+
+  claim if succeeds {
+    every animal, _ in result.animals {
+      any each in old sightings { each.animal == animal }
+    }
   }
 
   // A season that covers every working day leaves nothing out.
@@ -250,6 +263,12 @@ pub fn Survey.of_photos(
 
   claim if succeeds {
     result.season == season and identical(result.cameras, season.cut(stations.merged(cameras)))
+  }
+
+  claim if succeeds {
+    every animal, _ in result.animals {
+      any photo in photos { photo.animal == animal }
+    }
   }
 
   claim if succeeds and season.covers(cameras) { result.out_of_season == 0 }

@@ -54,6 +54,14 @@ test "a sighting with no animal is a mistake, and isn't dropped" {
   expect survey_of(",pass,2026-01-11") fails Mistake { line: 2, .. }
 }
 
+test "a sighting with a mark for its animal is a mistake too" {
+  mark = each("unknown", "UNKNOWN", "Unidentified", "NA", "na", "N/A", "n/a", "?")
+  expect survey_of("Tashi,pass,2026-01-11\n{mark}\u{a0},pass,2026-01-11") fails Mistake {
+    line: 3,
+    ..,
+  }
+}
+
 test "a no-break space after a name doesn't make a second animal" {
   survey = survey_of("Tashi,ridge,2026-01-07\nTashi\u{a0},pass,2026-01-07")
   expect survey.animals.keys() == ["Tashi"] and survey.moved_count() == 1
@@ -98,7 +106,7 @@ test "names that differ only in what can't be seen are one, in every file" (
 test "a name with nothing to see is blank" (paddings: List<Padding>) {
   expect survey_of("\"{padding_text(paddings)}\",pass,2026-01-11") fails Mistake {
     line: 2,
-    message: "animal: can't be blank",
+    message: "animal: can't be blank, so leave out cats that weren't recognized",
   }
 }
 

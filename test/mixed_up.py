@@ -31,8 +31,8 @@ def seconds(rename, runs=1):
 
 
 MIX_UPS = {
-    "half are unknown": lambda index, name: name if index % 2 else "unknown",
-    "a fifth are unknown": lambda index, name: name if index % 5 else "unknown",
+    "half are named other": lambda index, name: name if index % 2 else "other",
+    "a fifth are named other": lambda index, name: name if index % 5 else "other",
     "two teams share some names": lambda _, name: f"SL{int(name[2:]) % 200:02}",
     "a fifth are mistyped": lambda index, name: name if index % 5 else f"SL{index % 250 + 1:02}",
 }
