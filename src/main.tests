@@ -1320,3 +1320,56 @@ test "a sighting that's marked NA stops the run, even outside the season" with s
     }
   })
 }
+
+// The cameras stand in rows from the south, and are numbered from C0. They start on New Year's Day.
+fn write_close_cameras(count: Int, per_row: Int, corner: Int, gap: Int, last_day: Str) {
+  var placed = "camera,x,y\n", periods = "camera,first,last\n"
+  for n in 0..count {
+    (x, y) = (500_000 + corner + n % per_row * gap, 4_000_000 + corner + n / per_row * gap)
+    placed.add("C{n},{x},{y}\n")
+    periods.add("C{n},2026-01-01,{last_day}\n")
+  }
+
+  write_file("cameras.csv", placed)
+  write_file("days.csv", periods)
+}
+
+// Each cat has its name, and then a digit for its sightings at each camera.
+fn write_counts(cats: [Str]) {
+  var rows = "animal,camera,date\n"
+  for cat in cats {
+    (name, some(digits)) = cat.cut(' ') else panic("it has counts")
+    for n, digit in digits.bytes {
+      rows.add("{name},C{n},2026-01-01\n".repeat(Int(digit - '0')))
+    }
+  }
+
+  write_file("seen.csv", rows)
+}
+
+fn write_square_grid(side: Size, cell_size: Int, cells: Str) {
+  write_file(
+    "habitat.asc",
+    "ncols {side}\nnrows {side}\nxllcorner 500000\nyllcorner 4000000\ncellsize {cell_size}\n{cells}",
+  )
+}
+
+const edge_report: Str = embed "golden/edge.txt"
+
+test "six close cameras 3 km from the habitat get an estimate on a fine grid" with scenarios {
+  with_survey(() => {
+    write_square_grid(120, 250, "1 ".repeat(48 * 120) + "0 ".repeat(72 * 120))
+    write_close_cameras(6, per_row: 3, corner: 15_000, gap: 400, last_day: "2026-03-31")
+    write_counts([
+      "A0 733434",
+      "A1 000010",
+      "A2 123333",
+      "A3 001020",
+      "A4 213222",
+      "A5 020000",
+      "A6 020120",
+      "A7 102000",
+    ])
+    expect run_command(command) == CommandResult { stdout: edge_report }
+  })
+}
