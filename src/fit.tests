@@ -83,6 +83,12 @@ test "the fit doesn't stop on a lower peak, or give up while there's a good one"
   expect_best_of_all(survey, habitat)
 }
 
+test "close cameras far from the habitat get the best fit, and are only declined if there's none" {
+  set_time_limit(120s)
+  (survey, habitat) = samples.edge_survey(u32(each(0..30)))
+  expect_best_of_all(survey, habitat)
+}
+
 test "a peak isn't the fit if an endless range does better" {
   (survey, habitat) = samples.small_survey(:square, each(241, 2565))
   whole = Model.of(survey, habitat)

@@ -136,6 +136,17 @@ fn poisson(edit rng: Rng, mean: F64) -> Int {
   count
 }
 
+fn simulated_history(edit rng: Rng, home: Point, cameras: Cameras, truth: Detection) -> History {
+  var history = History()
+  for name, camera in cameras {
+    falloff = (-0.5 * (home.distance(camera.position) / truth.range).powi(2)).exp()
+    count = poisson(edit rng, F64(camera.working_days()) * truth.rate * falloff)
+    if count > 0 { history[name] = count }
+  }
+
+  history
+}
+
 // Scatters homes anywhere on a grid that's all habitat, and draws their animals' sightings.
 pub fn simulated_survey(
   edit rng: Rng,
@@ -144,20 +155,10 @@ pub fn simulated_survey(
   animals: Size,
   truth: Detection,
 ) -> Survey {
-  var histories = List<History>()
-  for _ in 0..animals {
+  survey_of(cameras, List.filled_by(animals, _ => {
     home = any_point(edit rng, habitat)
-    var history = History()
-    for name, camera in cameras {
-      falloff = (-0.5 * (home.distance(camera.position) / truth.range).powi(2)).exp()
-      count = poisson(edit rng, F64(camera.working_days()) * truth.rate * falloff)
-      if count > 0 { history[name] = count }
-    }
-
-    histories.push(history)
-  }
-
-  survey_of(cameras, histories)
+    simulated_history(edit rng, home, cameras, truth)
+  }))
 }
 
 // `square` and `scattered` say how the cameras stand, and their sightings follow the model. An
@@ -191,6 +192,46 @@ pub fn small_survey(layout: Layout, seed: u32) -> (Survey, Habitat) {
 
   histories = List.filled_by(rng.between(1, 4), _ => any_history(edit rng, cameras))
   (survey_of(cameras, histories), habitat)
+}
+
+// Cameras that are `gap` meters apart, in rows from the middle of the grid.
+fn close_cameras(habitat: Habitat, count: Size, gap: F64, days: Int) -> Cameras {
+  (middle, per_row) = (habitat.center(habitat.columns / 2, habitat.rows / 2), count.isqrt())
+  Map.of_pairs(List.filled_by(count, n => {
+    position = Point { x: middle.x + F64(n % per_row) * gap, y: middle.y + F64(n / per_row) * gap }
+    ("camera {n}", camera_at(position, days))
+  }))
+}
+
+// A survey of animals whose homes are all in the habitat.
+fn survey_in_habitat(
+  edit rng: Rng,
+  habitat: Habitat,
+  cameras: Cameras,
+  animals: Size,
+  truth: Detection,
+) -> Survey {
+  var histories = List<History>()
+  while histories.size < animals {
+    home = any_point(edit rng, habitat)
+    (column, row) = habitat.cell_at(home)
+    if habitat.share(column, row) > 0.0 {
+      histories.push(simulated_history(edit rng, home, cameras, truth))
+    }
+  }
+
+  survey_of(cameras, histories)
+}
+
+// A few close cameras, which are many cells south of a straight edge of habitat.
+pub fn edge_survey(seed: u32) -> (Survey, Habitat) {
+  var rng = random.new(seed)
+  rows = rng.between(8, 14)
+  shares = List.filled_by(48 * 48, index => F64(Int(index / 48 < rows)))
+  habitat = Habitat { ..country(48, shares), cell_size: 250.0 }
+  cameras = close_cameras(habitat, rng.between(4, 9), between(edit rng, 200.0, 600.0), 90)
+  truth = Detection { rate: 0.05, range: between(edit rng, 2000.0, 4000.0) }
+  (survey_in_habitat(edit rng, habitat, cameras, rng.between(4, 10), truth), habitat)
 }
 
 // Visits each tile that has habitat, with its shares and its exposure.
