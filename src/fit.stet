@@ -55,6 +55,8 @@ pub fn is_peak(log_likelihood: Curve, within: F64 = precision) -> Bool {
   information.least_eigenvalue() > 1e-8 and information.solve(log_likelihood).length() < within
 }
 
+fn Fit.is_on_peak(self) -> Bool { is_peak(@evaluation.log_likelihood) }
+
 // Newton's step. Where that could lead downhill, the diagonal is raised until it can't.
 fn uphill(log_likelihood: Curve) -> Step {
   var information = Information.of(log_likelihood)
@@ -125,7 +127,7 @@ fn ascend(model: Model, start: Detection) -> Fit? {
   var fit = Fit { detection: start, evaluation: try model.evaluate(start) }
   for _ in 0..max_steps {
     if model.is_rough and may_mislead(model, fit) { return none }
-    if is_peak(fit.evaluation.log_likelihood) or is_flat(model, fit.detection) { break }
+    if fit.is_on_peak() or is_flat(model, fit.detection) { break }
 
     // A rough likelihood isn't worth a long struggle.
     fit = climb(model, fit, if model.is_rough { 3 } else { max_halvings }) else break
@@ -136,7 +138,7 @@ fn ascend(model: Model, start: Detection) -> Fit? {
 
 fn search(model: Model, start: Detection) -> Fit? {
   fit = try ascend(model, start)
-  if is_peak(fit.evaluation.log_likelihood) { fit } else { none }
+  if fit.is_on_peak() { fit } else { none }
 }
 
 // Whether the coarse grid can be trusted over the step from its peak to the real one. The step has
@@ -221,24 +223,30 @@ fn is_clear_cut(model: Model, fit: Fit) -> Bool {
   information = 1.0 / fit.variance_of(Curve { value: 0.0, by_range: 1.0 })
   sees_whole_moves = model.traps.size >= 20
     and information >= 2.0 * model.animals.sum(animal => animal.sightings - 1.0)
-  is_peak(fit.evaluation.log_likelihood) and is_smooth and sees_whole_moves
+  fit.is_on_peak() and is_smooth and sees_whole_moves
 }
 
 // A scouted place is climbed on the real grid unless it's this far below the best so far.
 const scouting_error = 1.0
 
-// The highest end of a climb, from `first` or from any place that the scout finds.
-fn highest(model: Model, take first: Fit?, guess: Detection) -> Fit? {
-  var top = first
+// The highest end of a climb, from `first` or from any place that the scout finds, if that's a
+// peak.
+fn highest_peak(model: Model, first: Fit?, guess: Detection) -> Fit? {
+  var ends = List<Fit>()
+  if first is some(fit) { ends.push(fit) }
   for place in scout.high_places(model, guess) {
-    height = top?.height() else -F64.infinity()
-    if place.height() < height - scouting_error { break }
-    if top is some(fit) and scout.is_near(place.detection, fit.detection) { continue }
-    other = ascend_quickly(model, place.detection) else continue
-    if other.height() > height + 1e-9 { top = other }
+    if ends.any(end => place.height() < end.height() - scouting_error) { break }
+
+    // A climb that ran out of steps may have ended just short of this place's peak.
+    if ends.any(end => end.is_on_peak() and scout.is_near(place.detection, end.detection)) {
+      continue
+    }
+
+    if ascend_quickly(model, place.detection) is some(end) { ends.push(end) }
   }
 
-  top
+  top = try ends.max_by(end => end.height())
+  try ends.first_where(end => end.is_on_peak() and end.height() >= top.height() - 1e-9)
 }
 
 // Returns none if the likelihood is highest where it has no peak, as when sightings don't fade with
@@ -250,6 +258,5 @@ pub fn best(model: Model, cell_size: F64) -> Fit? {
   start = if coarse_scale(model, guess.range) is none { guess } else { shared_out(model, guess) }
   first = ascend_quickly(model, start)
   if first is some(fit) and is_clear_cut(model, fit) { return first }
-  top = try highest(model, first, guess)
-  if is_peak(top.evaluation.log_likelihood) { top } else { none }
+  highest_peak(model, first, guess)
 }
