@@ -1373,3 +1373,102 @@ test "six close cameras 3 km from the habitat get an estimate on a fine grid" wi
     expect run_command(command) == CommandResult { stdout: edge_report }
   })
 }
+
+// Each # in the picture is a block of habitat, 4 km wide.
+fn write_blocks(cell_size: Int, picture: Str) {
+  per_block = 4000 / cell_size
+  rows = picture.lines().map(row => {
+    row.replace("#", "1 ".repeat(per_block)).replace(".", "0 ".repeat(per_block)).repeat(per_block)
+  })
+
+  write_square_grid(rows.size * per_block, cell_size, rows.join(""))
+}
+
+const blocks_report: Str = embed "golden/blocks.txt"
+const blocks_of_1_km_report: Str = embed "golden/blocks_of_1_km.txt"
+
+test "25 close cameras among blocks get the best fit, and not one ten times as dense"
+    with scenarios {
+  with_survey(() => {
+    write_blocks(500, """
+      #...........##.
+      #......##.#..#.
+      #..........#...
+      ...#.##....#...
+      ..#..........#.
+      ...#......#....
+      ....#.#.......#
+      #..#..........#
+      #..........##..
+      ...............
+      ##....#........
+      .....###.......
+      ..#...#...#....
+      #...##.....#...
+      #.............#
+      """)
+    write_close_cameras(25, per_row: 5, corner: 29_000, gap: 1000, last_day: "2026-01-28")
+    write_counts([
+      "A11 1000000000010000000000000",
+      "A15 0001000100000000000020000",
+      "A18 0000000000000000000010100",
+      "A21 0000010000000001000000001",
+      "A22 0021101000100100100100000",
+      "A23 0000000000000001000000000",
+      "A28 0000000000000001001100000",
+      "A31 0000000000000000110001000",
+      "A54 0001000000000000000000000",
+      "A57 0100011000000000000010000",
+      "A63 1000001100000000000001000",
+      "A64 0102012211101111101031100",
+      "A66 0000000010010000000000000",
+      "A70 0010000000000100000000020",
+      "A73 0001000000000000000000000",
+    ])
+    expect run_command(command) == CommandResult { stdout: blocks_report }
+  })
+}
+
+test "so do closer cameras among other blocks, on a coarser grid" with scenarios {
+  with_survey(() => {
+    write_blocks(1000, """
+      ...........#...
+      ........##...#.
+      #..##.........#
+      ..##......##...
+      .#......#......
+      .....#........#
+      ...............
+      ..........##...
+      .#.....#..#..#.
+      ..#.##...#.#...
+      #......#.......
+      ##..#..#.......
+      .#...#.........
+      ..#.....#.....#
+      ..#.....#......
+      """)
+    write_close_cameras(25, per_row: 5, corner: 29_000, gap: 750, last_day: "2026-01-28")
+    write_counts([
+      "A17 1100101000100100011000100",
+      "A18 0000010000000000000010010",
+      "A19 0000010001000000000000100",
+      "A21 0013120011111120211002200",
+      "A24 0100000000100100010000000",
+      "A26 0000000100100000000000010",
+      "A29 0010000000000010000010000",
+      "A32 0010010000000000000100000",
+      "A33 0000000000000000000100000",
+      "A54 0000000100000000000200000",
+      "A57 0000000000100000000000000",
+      "A58 0010001000110001001010000",
+      "A59 0000001000000000000000100",
+      "A60 0010000001010000000000010",
+      "A61 0031221121011010101111100",
+      "A66 0100100000010100100000000",
+      "A69 0000102001120000100001001",
+      "A72 0100000000000000000000000",
+    ])
+    expect run_command(command) == CommandResult { stdout: blocks_of_1_km_report }
+  })
+}
