@@ -1,7 +1,7 @@
 import random
 import ./habitat { Habitat }
 import ./plain
-import ./samples { Layout }
+import ./samples { Layout, Patches }
 import ./survey { Survey }
 
 const truth = Detection { rate: 0.03, range: 2500.0 }
@@ -87,6 +87,30 @@ test "close cameras far from the habitat get the best fit, and are only declined
   set_time_limit(120s)
   (survey, habitat) = samples.edge_survey(u32(each(0..30)))
   expect_best_of_all(survey, habitat)
+}
+
+// The best fit is at least as high as the top of the hill that the truth is on. So is an endless
+// range, if there's no fit.
+fn expect_as_high_as_truth(kind: Patches, seed: u32) {
+  (survey, habitat, made_by) = samples.patchy_survey(kind, seed)
+  if survey.moved_count() == 0 { return }
+  whole = Model.of(survey, habitat)
+  near_truth = search(whole, made_by) else return
+  height = best(whole, habitat.cell_size)?.height() else plain.best_at_range(survey, habitat, 1e12)
+  expect height > near_truth.height() - 1e-4
+}
+
+test "among patches of habitat, no fit is lower than the peak by the truth" {
+  set_time_limit(120s)
+  expect_as_high_as_truth(each(Patches.all), u32(each(0..25)))
+}
+
+test "nor is it in the surveys, out of 1,200 of each kind, where that peak is hard to find" {
+  set_time_limit(120s)
+  for seed in [442, 528, 691] { expect_as_high_as_truth(:specks, u32(seed)) }
+  for seed in [93, 99, 212, 423, 428, 437, 453, 559, 755, 860, 880, 969, 1028, 1062, 1119, 1140] {
+    expect_as_high_as_truth(:often, u32(seed))
+  }
 }
 
 test "a peak isn't the fit if an endless range does better" {

@@ -234,6 +234,30 @@ pub fn edge_survey(seed: u32) -> (Survey, Habitat) {
   (survey_in_habitat(edit rng, habitat, cameras, rng.between(4, 10), truth), habitat)
 }
 
+// `often` has cats that were seen up to hundreds of times each.
+pub type Patches = blocks | specks | often
+
+// Cameras that are close together for the range, among patches of habitat. Each patch that the
+// animals could live in may give the likelihood a peak. Also returns the detection that made it.
+pub fn patchy_survey(kind: Patches, seed: u32) -> (Survey, Habitat, Detection) {
+  var rng = random.new(seed)
+  (width, chance, count, gap, rate) = match kind {
+    :blocks => (4, 0.18, 25, between(edit rng, 600.0, 1000.0), 0.05)
+    :specks => (1, between(edit rng, 0.01, 0.06), rng.between(6, 25), 250.0, 0.03)
+    :often => (rng.between(1, 2), 0.1, rng.between(4, 16), between(edit rng, 200.0, 2000.0), 1.5)
+  }
+
+  patches = List.filled_by(48 * 48, index => index == 0 or rng.chance(chance))
+  shares = List.filled_by(48 * 48, index => {
+    F64(Int(patches[index / 48 / width * 48 + index % 48 / width]))
+  })
+
+  habitat = country(48, shares)
+  cameras = close_cameras(habitat, count, gap, 28)
+  truth = Detection { rate, range: between(edit rng, 3000.0, 6000.0) }
+  (survey_in_habitat(edit rng, habitat, cameras, 60, truth), habitat, truth)
+}
+
 // Visits each tile that has habitat, with its shares and its exposure.
 pub fn for_each_tile(
   habitat: Habitat,
