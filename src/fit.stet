@@ -90,19 +90,24 @@ pub fn climb(model: Model, from: Fit, halvings: Int) -> Fit? {
   none
 }
 
+// How far each animal's sightings spread. With cameras everywhere, that would be the range.
+fn spread(model: Model) -> F64 {
+  repeats = model.animals.sum(animal => animal.sightings - 1.0)
+  (model.animals.sum(animal => animal.scatter) / (2.0 * repeats)).sqrt()
+}
+
 // The range is guessed from how each animal's sightings spread, and the rate as if each animal
 // lived at one camera. The guess is at least a cell, since the likelihood is bumpy below that.
 fn first_guess(model: Model, cell_size: F64) -> Detection {
   animals = F64(model.animals.size)
   sightings = model.animals.sum(animal => animal.sightings)
-  spread = (model.animals.sum(animal => animal.scatter) / (2.0 * (sightings - animals))).sqrt()
   mean_days = model.traps.sum(trap => trap.log_days.exp()) / F64(model.traps.size)
-  Detection { rate: sightings / animals / mean_days, range: max(spread, cell_size) }
+  Detection { rate: sightings / animals / mean_days, range: max(spread(model), cell_size) }
 }
 
 // The guess, with its rate shared among all the cameras that would see an animal. At a long range
 // those are hundreds, and a coarse grid can't follow the likelihood at a rate that much too high.
-fn shared_out(model: Model, guess: Detection) -> Detection {
+pub fn shared_out(model: Model, guess: Detection) -> Detection {
   traps = exposure.bells_of(model.traps, model.habitat, guess, 0.0)
   reach = exposure.rough_reach(traps)
   expected = model.nearest_homes.sum(home => exposure.roughly_at(home.spot, traps, reach))
@@ -223,7 +228,10 @@ fn is_clear_cut(model: Model, fit: Fit) -> Bool {
   information = 1.0 / fit.variance_of(Curve { value: 0.0, by_range: 1.0 })
   sees_whole_moves = model.traps.size >= 20
     and information >= 2.0 * model.animals.sum(animal => animal.sightings - 1.0)
-  fit.is_on_peak() and is_smooth and sees_whole_moves
+
+  // Gaps in the habitat sharpen a peak too, even one that puts the homes in the wrong patch. So the
+  // moves themselves have to show most of the range.
+  fit.is_on_peak() and is_smooth and sees_whole_moves and spread(model) >= 0.7 * range
 }
 
 // A scouted place is climbed on the real grid unless it's this far below the best so far.
@@ -234,11 +242,12 @@ const scouting_error = 1.0
 fn highest_peak(model: Model, first: Fit?, guess: Detection) -> Fit? {
   var ends = List<Fit>()
   if first is some(fit) { ends.push(fit) }
+  near = scout.same_hill(model)
   for place in scout.high_places(model, guess) {
     if ends.any(end => place.height() < end.height() - scouting_error) { break }
 
     // A climb that ran out of steps may have ended just short of this place's peak.
-    if ends.any(end => end.is_on_peak() and scout.is_near(place.detection, end.detection)) {
+    if ends.any(end => end.is_on_peak() and scout.distance(place.detection, end.detection) < near) {
       continue
     }
 

@@ -8,11 +8,14 @@ import ./fit { Fit }
 import ./habitat { Habitat }
 import ./model { Model }
 
-// Two detections that are this close, in their logs, are taken to be on the same hill.
-const same_hill = 0.05
+// An animal that was seen very often makes the hills small, and close together.
+fn has_small_hills(model: Model) -> Bool { model.animals.any(animal => animal.sightings >= 50.0) }
 
-pub fn is_near(one: Detection, other: Detection) -> Bool {
-  (one.rate / other.rate).ln().hypot(2.0 * (one.range / other.range).ln()) < same_hill
+// Two detections that are this close, in their logs, are taken to be on the same hill.
+pub fn same_hill(model: Model) -> F64 { if has_small_hills(model) { 0.02 } else { 0.05 } }
+
+pub fn distance(one: Detection, other: Detection) -> F64 {
+  (one.rate / other.rate).ln().hypot(2.0 * (one.range / other.range).ln())
 }
 
 // The ranges go from a quarter of the guess, where only an absurd rate could explain the animals'
@@ -35,12 +38,38 @@ fn starts(model: Model, guess: Detection) -> List<Detection> {
   all
 }
 
+// Close cameras share an animal's sightings, so the guess's rate puts its home far from them. Each
+// lower rate puts it in nearer habitat, and if there are gaps in that, each patch has its own peak.
+fn lower_starts(model: Model, guess: Detection) -> List<Detection> {
+  var all = List<Detection>(), range = guess.range
+  while range < model.habitat.diagonal() / 2.0 {
+    var rate = fit.shared_out(model, Detection { ..guess, range }).rate
+    while rate < guess.rate / 2.0 {
+      all.push(Detection { rate, range })
+      rate *= 3.0
+    }
+
+    range *= 2.0.sqrt()
+  }
+
+  all
+}
+
 // Where single cells matter, a hill has bumps. These are starts around one of them.
 fn starts_around(top: Detection) -> List<Detection> {
   [(-1.0, 0.0), (1.0, 0.0), (0.0, -0.2), (0.0, 0.2), (3.0, -0.3), (10.0, -0.3), (-3.0, 0.3)].map(
     ((rate, range)) => top.moved(Step { rate, range })
   )
 }
+
+fn starts_close_around(top: Detection) -> List<Detection> {
+  [(1.0, 0.0), (0.7, 0.35), (0.0, 0.5), (-0.7, 0.35)].flat_map(((rate, range)) => {
+    [0.12, -0.12, 0.35, -0.35].map(size => top.moved(Step { rate, range }.times(size)))
+  })
+}
+
+// It looks around each end that's less than this far below the highest.
+const worth_exploring = 2.0
 
 // A grid with fewer cells than this is quick enough at any range.
 const least_cells_to_halve = 4096
@@ -64,6 +93,7 @@ type Scout {
   models: List<Model>,
   passed: List<Detection> = [],
   ends: List<Fit> = [],
+  explored: List<F64> = [],  // the heights of the ends that it has looked around
 }
 
 fn Scout.model_for(self, detection: Detection) -> read Model {
@@ -76,9 +106,9 @@ fn Scout.model_for(self, detection: Detection) -> read Model {
 fn Scout.climb_from(edit self, start: Detection) {
   evaluation = @model_for(start).evaluate(start) else return
   var here = Fit { detection: start, evaluation }
-  earlier = @passed.size
+  (earlier, near) = (@passed.size, same_hill(@models[0]))
   for _ in 0..fit.max_steps {
-    if @passed[..earlier].any(place => is_near(place, here.detection)) { return }
+    if @passed[..earlier].any(place => distance(place, here.detection) < near) { return }
     @passed.push(here.detection)
     if fit.is_peak(here.evaluation.log_likelihood, within: 0.01) { break }
     if fit.is_flat(@models[0], here.detection) { break }
@@ -88,17 +118,34 @@ fn Scout.climb_from(edit self, start: Detection) {
   if here.height().is_finite() { @ends.push(here) }
 }
 
+// The highest end that may be a bump on a higher hill, and that it hasn't looked around yet.
+fn Scout.next_to_explore(self) -> Fit? {
+  top = try @ends.max_by(end => end.height())
+  unexplored = @ends.filter(end => {
+    end.height() > top.height() - worth_exploring
+      and @explored.all(height => (end.height() - height).abs() > 0.01)
+  })
+
+  unexplored.max_by(end => end.height())
+}
+
+fn Scout.climb_from_all(edit self, starts: [Detection]) {
+  for start in starts { @climb_from(start) }
+  while @next_to_explore() is some(end) {
+    @explored.push(end.height())
+    for start in starts_around(end.detection) { @climb_from(start) }
+    if has_small_hills(@models[0]) {
+      for start in starts_close_around(end.detection) { @climb_from(start) }
+    }
+  }
+}
+
 // Returns where each climb ended, with the highest first.
 pub fn high_places(model: Model, guess: Detection) -> List<Fit> {
   grids = coarser_grids(model.habitat)
   var scout = Scout { models: [Model { ..model, is_rough: not grids.is_empty() }] }
   for grid in grids { scout.models.push(model.roughly_on(grid)) }
-  for start in starts(model, guess) { scout.climb_from(start) }
-  var explored = -F64.infinity()
-  while scout.ends.max_by(end => end.height()) is some(top) and top.height() > explored + 0.01 {
-    explored = top.height()
-    for start in starts_around(top.detection) { scout.climb_from(start) }
-  }
-
+  scout.climb_from_all(starts(model, guess))
+  scout.climb_from_all(lower_starts(model, guess))
   scout.ends.sorted_by(end => -end.height())
 }
