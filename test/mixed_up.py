@@ -3,6 +3,7 @@
 
 The yardstick is the same survey with its true names, in processor time on one core.
 """
+import datetime
 import os
 import random
 import sys
@@ -17,14 +18,14 @@ with open(surveys.FILES["sightings"]) as file:
     header, *rows = [line.split(",", 1) for line in file.read().splitlines()]
 
 
-def seconds(rename, runs=1):
+def seconds(rename, runs=1, season=(), exits=(0,)):
     """`rename` gives an animal's name from its row's index and its true name."""
     renamed = [f"{rename(index, name)},{rest}" for index, (name, rest) in enumerate(rows)]
     surveys.save("sightings", [",".join(header)] + renamed)
     start = os.times()
     for _ in range(runs):
-        result = surveys.run(os.environ["PROGRAM"])
-        assert result.returncode == 0, result.stderr
+        result = surveys.run(os.environ["PROGRAM"], *season)
+        assert result.returncode in exits, result.stderr
     end = os.times()
     used = end.children_user + end.children_system - start.children_user - start.children_system
     return used / runs
@@ -41,3 +42,14 @@ usual = seconds(lambda _, name: name, runs=10)
 ratios = {label: round(seconds(rename) / usual) for label, rename in MIX_UPS.items()}
 print(ratios)
 assert max(ratios.values()) < 50
+
+# With a few names for all the cats, the range is huge or endless, so it may well decline. No such
+# survey is clear-cut, and the wider search takes longer.
+rng, ratios = random.Random(1), {}
+for names in [1, 1, 1, 1, 1, 1, 2, 2, 3, 10]:
+    first, last = sorted(surveys.START + datetime.timedelta(rng.randrange(120)) for _ in range(2))
+    taken = seconds(lambda _, name: f"cat {int(name[2:]) % names}",
+                    season=["--from", f"{first}", "--to", f"{last}"], exits=(0, 4))
+    ratios[f"{names} from {first} to {last}"] = round(taken / usual)
+print(ratios)
+assert max(ratios.values()) < 120
