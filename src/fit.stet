@@ -15,6 +15,10 @@ const precision = 1e-6
 
 pub data Fit { detection: Detection, evaluation: Evaluation }
 
+pub fn Fit.at(model: Model, detection: Detection) -> Fit? {
+  Fit { detection, evaluation: try model.evaluate(detection) }
+}
+
 pub fn Fit.height(self) -> F64 { @evaluation.log_likelihood.value }
 
 // Minus the second derivatives of the log-likelihood. Its inverse is the fit's covariance.
@@ -127,23 +131,22 @@ pub fn is_flat(model: Model, detection: Detection) -> Bool {
   detection.range > 1000.0 * model.habitat.diagonal()
 }
 
+// At a range of this many of its cells, a rough model leads the steps where the real one would.
+const long_range = 20.0
+
 // Returns where the climb ends, which needn't be a peak.
 fn ascend(model: Model, start: Detection) -> Fit? {
-  var fit = Fit { detection: start, evaluation: try model.evaluate(start) }
+  var fit = try Fit.at(model, start)
   for _ in 0..max_steps {
-    if model.is_rough and may_mislead(model, fit) { return none }
+    is_wary = model.is_rough and fit.detection.range < long_range * model.habitat.cell_size
+    if is_wary and may_mislead(model, fit) { return none }
     if fit.is_on_peak() or is_flat(model, fit.detection) { break }
 
     // A rough likelihood isn't worth a long struggle.
-    fit = climb(model, fit, if model.is_rough { 3 } else { max_halvings }) else break
+    fit = climb(model, fit, if is_wary { 3 } else { max_halvings }) else break
   }
 
   fit
-}
-
-fn search(model: Model, start: Detection) -> Fit? {
-  fit = try ascend(model, start)
-  if fit.is_on_peak() { fit } else { none }
 }
 
 // Whether the coarse grid can be trusted over the step from its peak to the real one. The step has
@@ -156,11 +159,16 @@ fn is_trusted(rough: Curve, real: Curve, step: Step) -> Bool {
 }
 
 // Searches on a grid that's `scale` times coarser, and corrects the result on the real one. That
-// takes one real evaluation in place of five or more. Returns none if the grids disagree.
+// takes one real evaluation in place of five or more. Returns none if the grids disagree. The
+// result is a peak, unless the climb goes on to where detection is flat.
 fn search_coarsely(model: Model, start: Detection, scale: Int) -> Fit? {
   grid = try coarse.grid(model.habitat, scale)
   rough_model = model.roughly_on(grid)
-  rough = try search(rough_model, start)
+  rough = try ascend(rough_model, start)
+
+  // Where detection is flat, so are the bells, and any grid gives the same height.
+  if is_flat(model, rough.detection) { return rough }
+  if not rough.is_on_peak() { return none }
   real = try model.evaluate(rough.detection)
 
   // A search stops a little short of its peak. Stopping as far short of the real one gives very
@@ -182,19 +190,25 @@ fn search_coarsely(model: Model, start: Detection, scale: Int) -> Fit? {
 // With fewer cells than this, a whole search takes only a few milliseconds.
 const least_cells_to_coarsen = 250_000
 
+pub fn is_large(model: Model) -> Bool { model.habitat.shares.count() >= least_cells_to_coarsen }
+
 // The widest cell, in the model's own, that can still follow the animals' bells. An animal's bell
-// is narrower the more often it was seen.
-pub fn widest_cell(model: Model, range: F64) -> F64 {
+// is narrower the more often it was seen. With some leeway, its errors can be that many times
+// larger.
+pub fn widest_cell(model: Model, range: F64, leeway: F64 = 1.0) -> F64 {
   sightings = model.animals.sum(animal => animal.sightings)
   usual_count = model.animals.sum(animal => animal.sightings * animal.sightings) / sightings
-  1.2 * (range / model.habitat.cell_size / max(usual_count, 12.0).sqrt())
+  1.2 * (range / model.habitat.cell_size / max(usual_count / leeway, 12.0).sqrt())
 }
+
+// A coarser grid than this would save little, beside one evaluation on the real grid, and may lose
+// the bell of an animal that was seen far more often than the rest.
+const widest_scale = 8
 
 // The scale of a coarse grid for this range, or none if it would save little.
 fn coarse_scale(model: Model, range: F64) -> Int? {
-  if model.habitat.shares.count() < least_cells_to_coarsen { return none }
-  scale =
-    widest_cell(model, range).to_int_clamped(1, max(model.habitat.columns, model.habitat.rows))
+  if not is_large(model) { return none }
+  scale = widest_cell(model, range).to_int_clamped(1, widest_scale)
   coarse_cells =
     coarse.cells_along(model.habitat.columns, scale) * coarse.cells_along(model.habitat.rows, scale)
   if 3 * coarse_cells < model.habitat.shares.count() { scale } else { none }
@@ -243,7 +257,7 @@ fn highest_peak(model: Model, first: Fit?, guess: Detection) -> Fit? {
   var ends = List<Fit>()
   if first is some(fit) { ends.push(fit) }
   near = scout.same_hill(model)
-  for place in scout.high_places(model, guess) {
+  for place in scout.high_places(model, guess, first?.height()) {
     if ends.any(end => place.height() < end.height() - scouting_error) { break }
 
     // A climb that ran out of steps may have ended just short of this place's peak.

@@ -6,6 +6,12 @@ import ./survey { Survey }
 
 const truth = Detection { rate: 0.03, range: 2500.0 }
 
+// The peak that one climb reaches, if any.
+fn search(model: Model, start: Detection) -> Fit? {
+  fit = try ascend(model, start)
+  if fit.is_on_peak() { fit } else { none }
+}
+
 test "a large survey gives back the detection that made it" {
   var rng = random.new(1)
   habitat = samples.open_country(32, 32)
@@ -238,6 +244,12 @@ fn expect_real_fit_or_none(seed: u32) {
   whole = Model.of(survey, habitat)
   start = first_guess(whole, habitat.cell_size)
   fit = search_coarsely(whole, start, rng.between(1, 6)) else return
+  if is_flat(whole, fit.detection) {
+    real = Fit.at(whole, fit.detection) else panic("every camera sees all of it")
+    expect not fit.is_on_peak() and fit.height().is_near(real.height(), 1e-6)
+    return
+  }
+
   expect_real_sums(fit, whole)
 
   // On a grid that's too coarse, the two searches can stop short by different amounts.
@@ -245,7 +257,9 @@ fn expect_real_fit_or_none(seed: u32) {
   expect_near(fit, real, 2.0 * precision)
 }
 
-test "however coarse the grid, the shortcut gives the real fit or none" (seed: u32) {
+test "however coarse the grid, the shortcut gives the real fit, the real flat's height or none" (
+  seed: u32,
+) {
   expect_real_fit_or_none(seed)
 }
 
@@ -256,6 +270,7 @@ test "it isn't misled by a second peak, or by peaks that only meet by chance" {
 test "a coarse grid is only used if the bells are wide and it saves many cells" {
   (columns, rows, count, range, scale) = each(
     (500, 500, 2, 15_000.0, some(5)),
+    (500, 500, 2, 150_000.0, some(8)),
     (500, 500, 100, 15_000.0, none),
     (500, 500, 2, 4000.0, none),
     (500, 499, 2, 15_000.0, none),

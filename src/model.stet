@@ -170,15 +170,17 @@ pub fn Model.evaluate(self, detection: Detection) -> Evaluation? {
     return if rough.log_likelihood.value.is_finite() { rough } else { none }
   }
 
-  var evaluation = @evaluate_down_to(detection, -negligible)
-
   // What lies beyond a bell's cutoff adds up to about that cutoff in this many cells. It only
-  // matters if the cameras see very little of the habitat.
+  // matters if the cameras see very little of the habitat, or if many of them see far.
   tail_cells = min(pi / detection.fade(@habitat) + 8.0, F64(@habitat.shares.count()))
-  enough =
-    area_precision * max(evaluation.effective_cells.value, 0.0) / (tail_cells * F64(@traps.size))
-  if enough.ln() < -negligible {
-    evaluation = @evaluate_down_to(detection, max(enough.ln(), log_vanishing))
+  per_cell = area_precision / (tail_cells * F64(@traps.size))
+
+  // The first cutoff is enough if the effective area is so large that a second pass would be slow.
+  cutoff = min((per_cell * 100_000.0).ln(), -negligible)
+  var evaluation = @evaluate_down_to(detection, cutoff)
+  enough = (per_cell * max(evaluation.effective_cells.value, 0.0)).ln()
+  if enough < cutoff {
+    evaluation = @evaluate_down_to(detection, max(enough, log_vanishing))
   }
 
   if evaluation.effective_cells.value < least_effective_cells { none } else { evaluation }

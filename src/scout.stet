@@ -12,7 +12,9 @@ import ./model { Model }
 fn has_small_hills(model: Model) -> Bool { model.animals.any(animal => animal.sightings >= 50.0) }
 
 // Two detections that are this close, in their logs, are taken to be on the same hill.
-pub fn same_hill(model: Model) -> F64 { if has_small_hills(model) { 0.02 } else { 0.05 } }
+pub fn same_hill(model: Model) -> F64 {
+  if has_small_hills(model) { 0.02 } else { 0.05 }
+}
 
 pub fn distance(one: Detection, other: Detection) -> F64 {
   (one.rate / other.rate).ln().hypot(2.0 * (one.range / other.range).ln())
@@ -88,34 +90,51 @@ fn coarser_grids(habitat: Habitat) -> List<Habitat> {
   grids
 }
 
+// From this far below the highest place, a grid's errors may grow in step with the drop.
+const far_below = 30.0
+
 type Scout {
   // on ever coarser grids, so that a long range costs no more than a short one
   models: List<Model>,
+  highest: F64,  // the best height so far, from these climbs or any other
   passed: List<Detection> = [],
   ends: List<Fit> = [],
   explored: List<F64> = [],  // the heights of the ends that it has looked around
 }
 
-fn Scout.model_for(self, detection: Detection) -> read Model {
+// Low ground only has to show which way is up, so on a large grid it gets a coarser model.
+fn Scout.model_for(self, range: F64, height: F64) -> read Model {
   finest = @models[0]
-  widest = fit.widest_cell(finest, detection.range) * finest.habitat.cell_size
+  is_low = fit.is_large(finest) and height < @highest - far_below
+  leeway = if is_low { (@highest - height) / far_below } else { 1.0 }
+  widest = fit.widest_cell(finest, range, leeway) * finest.habitat.cell_size
   @models.last_where(model => model.habitat.cell_size <= widest) else finest
+}
+
+// Takes the start for low ground until a glance shows otherwise.
+fn Scout.look_at(self, start: Detection) -> Fit? {
+  coarsest = @model_for(start.range, -F64.infinity())
+  glance = Fit.at(coarsest, start)
+  model = @model_for(start.range, glance?.height() else @highest)
+  if model.habitat.cell_size == coarsest.habitat.cell_size { glance } else { Fit.at(model, start) }
 }
 
 // Climbs nearly to the top, unless it meets the path of an earlier climb.
 fn Scout.climb_from(edit self, start: Detection) {
-  evaluation = @model_for(start).evaluate(start) else return
-  var here = Fit { detection: start, evaluation }
+  var here = @look_at(start) else return
   (earlier, near) = (@passed.size, same_hill(@models[0]))
   for _ in 0..fit.max_steps {
     if @passed[..earlier].any(place => distance(place, here.detection) < near) { return }
     @passed.push(here.detection)
     if fit.is_peak(here.evaluation.log_likelihood, within: 0.01) { break }
     if fit.is_flat(@models[0], here.detection) { break }
-    here = fit.climb(@model_for(here.detection), here, halvings: 10) else break
+    here = fit.climb(@model_for(here.detection.range, here.height()), here, halvings: 10) else break
   }
 
-  if here.height().is_finite() { @ends.push(here) }
+  if here.height().is_finite() {
+    @highest = max(@highest, here.height())
+    @ends.push(here)
+  }
 }
 
 // The highest end that may be a bump on a higher hill, and that it hasn't looked around yet.
@@ -140,10 +159,14 @@ fn Scout.climb_from_all(edit self, starts: [Detection]) {
   }
 }
 
-// Returns where each climb ended, with the highest first.
-pub fn high_places(model: Model, guess: Detection) -> List<Fit> {
+// Returns where each climb ended, with the highest first. `known` is a height that's been reached.
+pub fn high_places(model: Model, guess: Detection, known: F64?) -> List<Fit> {
   grids = coarser_grids(model.habitat)
-  var scout = Scout { models: [Model { ..model, is_rough: not grids.is_empty() }] }
+  var scout = Scout {
+    models: [Model { ..model, is_rough: not grids.is_empty() }],
+    highest: known else -F64.infinity(),
+  }
+
   for grid in grids { scout.models.push(model.roughly_on(grid)) }
   scout.climb_from_all(starts(model, guess))
   scout.climb_from_all(lower_starts(model, guess))
