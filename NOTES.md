@@ -30,7 +30,7 @@ With `--from` or `--to`, "seen" in rules 3, 6 and 9 means seen in the season. Ru
 - In a sightings file, two rows for the same animal, camera and day are two sightings. A burst of photos has to be entered as one row, or the interval will be too narrow.
 - In rule 3, two cameras at the very same position count as one. Facing cameras a few meters apart count as two.
 - In rule 5, the fit is the best among ranges from half a cell to endless, and rates up to 1,000 sightings a day. A peak beyond those is used, or declined, if the search comes upon it, but it may be missed. A rate as absurd as 1e23 a day gets no caution.
-- As a limit to rule 5, the search can stop on a lower peak nearby if the habitat is in small specks or cats were seen hundreds of times each. That happened in at least 8 of about 6,200 odd made-up surveys, where the density was off by 12% at most, well inside its interval.
+- As a limit to rule 5, the search can stop on a lower peak, with no caution. README.md says when and by how much, under "Where the search can miss".
 - The intervals describe the highest peak alone, and a second peak gets no caution. So with few cameras or few moves, they can leave out a density that's almost as likely.
 - A thin survey's intervals fall short of rule 5, but it gets a caution and isn't declined.
 - Rule 6 doesn't cover the density's interval, which is for such landscapes in general. In the example its low end comes to 26 animals, though 28 were seen.
@@ -53,4 +53,4 @@ With `--from` or `--to`, "seen" in rules 3, 6 and 9 means seen in the season. Ru
 - Saved names are those of the report, with nothing added, so a spreadsheet may take one that starts with `=` for a formula.
 - Neither `--map` nor `--save-sightings` may name an input or the other's file, by any path or link.
 - An option can be given only once, so sightings or photos that are in several files have to be joined first.
-- The raster's numbers are written in full, but the fit only settles their first five or six digits. A cell that's below about 1e-150 may be written as 0.
+- The raster's numbers, and the ends of an absurdly wide interval, are written in full, but the fit only settles their first five or six digits, or fewer for such an interval. A cell that's below about 1e-150 may be written as 0.
