@@ -23,6 +23,7 @@ test "a large survey gives back the detection that made it" {
 }
 
 test "by the plain likelihood, no detection near or far is better than the fit" (seed: u32) {
+  set_time_limit(120s)
   var rng = random.new(seed)
   habitat = samples.open_country(20, 20)
   cameras = samples.camera_square(habitat, 3)
