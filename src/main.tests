@@ -1,14 +1,15 @@
 // These tests run the real main on a simulated machine.
 import server/scenarios { CommandResult, read_file, run_command, write_file }
 
-const command = "--cameras cameras.csv --days days.csv --habitat habitat.asc --sightings seen.csv"
+const command =
+  "--cameras cameras.csv --days days.csv --habitat habitat.asc --sightings sightings.csv"
 
 const positions = """
   camera,x,y
-  ridge,8000,8000
-  pass,11000,8000
-  cave,8000,11000
-  spring,11000,11000
+  ridge,508000,4008000
+  pass,511000,4008000
+  cave,508000,4011000
+  spring,511000,4011000
   """
 
 const days = """
@@ -32,16 +33,20 @@ const stayers = """
 
 const sightings = stayers + "\nTashi,pass,2026-03-02\nDawa,cave,2026-01-17\n"
 
-fn grid(side: Size) -> Text {
-  "ncols {side}\nnrows {side}\nxllcorner 0\nyllcorner 0\ncellsize 1000\n" + "1 ".repeat(side * side)
+// Its southwest corner is at 500,000 and 4,000,000. Without `cells`, it's all habitat.
+fn grid(columns: Size, rows: Size, cell_size: Int, cells: Str? = none) -> Text {
+  body: Text = cells else "1 ".repeat(columns * rows)
+  "ncols {columns}\nnrows {rows}\nxllcorner 500000\nyllcorner 4000000\ncellsize {cell_size}\n"
+    + (if body.contains("-9999") { "NODATA_value -9999\n" } else { "" })
+    + body
 }
 
 fn with_survey(scene: fn()) {
   scenarios.run(main, autostart: false, () => {
     write_file("cameras.csv", positions)
     write_file("days.csv", days)
-    write_file("habitat.asc", grid(20))
-    write_file("seen.csv", sightings)
+    write_file("habitat.asc", grid(20, 20, 1000))
+    write_file("sightings.csv", sightings)
     scene()
   })
 }
@@ -106,10 +111,10 @@ test "the report has the totals, the estimate and the map" with scenarios {
 
 test "sightings on days off stop the run, and each is named" with scenarios {
   with_survey(() => {
-    write_file("seen.csv", sightings + "Nima,ridge,2026-01-21\nNima,cave,2026-04-01\n")
+    write_file("sightings.csv", sightings + "Nima,ridge,2026-01-21\nNima,cave,2026-04-01\n")
     stderr = """
-      leopards: seen.csv:10: Nima was sighted on 2026-01-21, when camera ridge was off
-      leopards: seen.csv:11: Nima was sighted on 2026-04-01, when camera cave was off
+      leopards: sightings.csv:10: Nima was sighted on 2026-01-21, when camera ridge was off
+      leopards: sightings.csv:11: Nima was sighted on 2026-04-01, when camera cave was off
 
       """
     expect run_command(command) == CommandResult { exit_code: 1, stderr }
@@ -118,7 +123,7 @@ test "sightings on days off stop the run, and each is named" with scenarios {
 
 test "with no animal at two cameras, there are totals but no density" with scenarios {
   with_survey(() => {
-    write_file("seen.csv", each(stayers, "animal,camera,date\n"))
+    write_file("sightings.csv", each(stayers, "animal,camera,date\n"))
     result = run_command(command)
     expect result.exit_code == 4
     expect result.stderr
@@ -133,7 +138,7 @@ test "a mistake is reported with its own file" with scenarios {
       ("cameras.csv", "the header has no column named camera"),
       ("days.csv", "the header has no column named camera"),
       ("habitat.asc", "the header has no ncols"),
-      ("seen.csv", "the header has no column named animal"),
+      ("sightings.csv", "the header has no column named animal"),
     )
 
     write_file(file, "")
@@ -164,7 +169,7 @@ test "an option that's given twice is refused, so that no file is silently left 
 
 test "a name can't send escape codes to the terminal" with scenarios {
   with_survey(() => {
-    write_file("seen.csv", sightings + "\u{1b}[2J,ridge,{each("2026-01-02", "2026-01-25")}")
+    write_file("sightings.csv", sightings + "\u{1b}[2J,ridge,{each("2026-01-02", "2026-01-25")}")
     result = run_command(command)
     expect (result.stdout + result.stderr).contains("[2J")
     expect not (result.stdout + result.stderr).contains("\u{1b}")
@@ -182,7 +187,7 @@ test "the saved map adds up to the animals in the report" with scenarios {
 
 test "no map is saved without an estimate" with scenarios {
   with_survey(() => {
-    write_file("seen.csv", stayers)
+    write_file("sightings.csv", stayers)
     expect run_command("{command} --map homes.asc").exit_code == 4
     expect read_file("homes.asc") is none
   })
@@ -190,7 +195,7 @@ test "no map is saved without an estimate" with scenarios {
 
 test "the map never replaces an input" with scenarios {
   with_survey(() => {
-    file = each("cameras.csv", "days.csv", "habitat.asc", "seen.csv")
+    file = each("cameras.csv", "days.csv", "habitat.asc", "sightings.csv")
     before = read_file(file)
     expect run_command("{command} --map ./{file}") == CommandResult {
       exit_code: 2,
@@ -211,7 +216,7 @@ test "a map that can't be saved exits with 3" with scenarios {
 
 test "a caution ends the report" with scenarios {
   with_survey(() => {
-    write_file("habitat.asc", grid(12))
+    write_file("habitat.asc", grid(12, 12, 1000))
     result = run_command(command)
     expect result.exit_code == 0
       and result.stdout.ends_with(
@@ -229,14 +234,9 @@ test "a map that goes to standard output comes after the whole report" with scen
   })
 }
 
-fn grid_of_5_km(columns: Size, rows: Size, cells: Str) -> Text {
-  "ncols {columns}\nnrows {rows}\nxllcorner 500000\nyllcorner 4000000\ncellsize 5000\n"
-    + "NODATA_value -9999\n{cells}"
-}
-
 // The caves are exactly 50 m apart, New took over from Old, and the survey lasts exactly 366 days.
 fn write_valley() {
-  write_file("habitat.asc", grid_of_5_km(4, 4, "1 1 1 1\n".repeat(4)))
+  write_file("habitat.asc", grid(4, 4, 5000))
   write_file(
     "cameras.csv",
     """
@@ -257,7 +257,7 @@ fn write_valley() {
       New,2026-02-11,2027-01-01
       """,
   )
-  write_file("seen.csv", "animal,camera,date\nTashi,Cave1,2026-01-05\nPema,Old,2026-01-21\n")
+  write_file("sightings.csv", "animal,camera,date\nTashi,Cave1,2026-01-05\nPema,Old,2026-01-21\n")
 }
 
 const dittoed_sightings = """
@@ -290,7 +290,7 @@ test "ditto marks that would swallow a row stop the run, in each table" with sce
   with_survey(() => {
     write_valley()
     (file, text, line) = each(
-      ("seen.csv", dittoed_sightings, 3),
+      ("sightings.csv", dittoed_sightings, 3),
       ("days.csv", dittoed_days, 4),
       ("cameras.csv", dittoed_positions, 1),
     )
@@ -307,7 +307,7 @@ test "a survey that's just within every limit gets no complaint" with scenarios 
   with_survey(() => {
     write_valley()
     write_file(
-      "seen.csv",
+      "sightings.csv",
       """
         animal,camera,date,notes
         Tashi,Cave1,2026-01-05,"male, adult,
@@ -389,10 +389,10 @@ const plateau_sightings = """
 fn write_plateau(more_positions: Str = "", more_sightings: Str = "") {
   placed = plateau_positions + more_positions
   periods = placed.lines()[1..].map(row => "{row.cut(',').0},2026-01-01,2026-03-31\n")
-  write_file("habitat.asc", grid_of_5_km(25, 14, "1 ".repeat(25 * 14)))
+  write_file("habitat.asc", grid(25, 14, 5000))
   write_file("cameras.csv", placed)
   write_file("days.csv", "camera,first,last\n{periods.join("")}")
-  write_file("seen.csv", plateau_sightings + more_sightings)
+  write_file("sightings.csv", plateau_sightings + more_sightings)
 }
 
 const wrong_name_report: Str = embed "golden/wrong_name.txt"
@@ -463,7 +463,7 @@ fn write_careless_valley() {
       """,
   )
   write_file(
-    "seen.csv",
+    "sightings.csv",
     """
       animal,camera,date
       Tashi,Cave1,2026-02-15
@@ -523,7 +523,7 @@ test "a grid that's masked to the cameras gets a caution, whether by no data or 
       .....######..............
       """
     cells = ".".repeat(100) + middle + ".".repeat(100)
-    write_file("habitat.asc", grid_of_5_km(25, 14, cells.replace(".", outside).replace("#", "1 ")))
+    write_file("habitat.asc", grid(25, 14, 5000, cells.replace(".", outside).replace("#", "1 ")))
     expect run_command(command) == CommandResult { stdout: masked_report }
   })
 }
@@ -534,7 +534,7 @@ test "a survey with six cats in two places gets a caution" with scenarios {
   with_survey(() => {
     write_plateau()
     rows = plateau_sightings.lines().filter(row => not row.starts_with("Bayar"))
-    write_file("seen.csv", rows.join("\n"))
+    write_file("sightings.csv", rows.join("\n"))
     expect run_command(command) == CommandResult { stdout: thin_report }
   })
 }
@@ -596,7 +596,7 @@ const cave_photos = """
 
 // The cave's two cameras are exactly 100 m apart.
 fn write_cave() {
-  write_file("habitat.asc", grid_of_5_km(4, 3, "1 1 1 1\n".repeat(3)))
+  write_file("habitat.asc", grid(4, 3, 5000))
   write_file("cameras.csv", cave_positions)
   write_file("days.csv", cave_days)
   write_file("photos.csv", cave_photos)
@@ -736,11 +736,13 @@ test "a station that's too wide stops a run from photos, and means nothing to si
 
     rows =
       "animal,camera,date\nunknown 2,A,2026-01-02\nunknown 2,A,2026-01-02\nDawa,NA,2026-01-05\n"
-    write_file("seen.csv", rows.replace("unknown 2", "unknown"))
+    write_file("sightings.csv", rows.replace("unknown 2", "unknown"))
     refused = run_command(command)
-    expect refused.exit_code == 1 and refused.stdout == "" and refused.stderr.contains("seen.csv:2")
+    expect refused.exit_code == 1
+      and refused.stdout == ""
+      and refused.stderr.contains("sightings.csv:2")
 
-    write_file("seen.csv", rows)
+    write_file("sightings.csv", rows)
     stdout = """
       Animal     Sightings  Cameras
       Dawa               1        1
@@ -766,7 +768,10 @@ test "it takes either photos or sightings, and the photos' options only with pho
     write_cave()
     (arguments, message) = each(
       ("{command} --photos photos.csv", "exactly one of --sightings and --photos"),
-      (command.replace(" --sightings seen.csv", ""), "exactly one of --sightings and --photos"),
+      (
+        command.replace(" --sightings sightings.csv", ""),
+        "exactly one of --sightings and --photos",
+      ),
       ("{command} --gap 30", "--gap needs --photos"),
       ("{command} --save-sightings thinned.csv", "--save-sightings needs --photos"),
       ("{photo_command} --photos photos.csv", "--photos was given twice"),
@@ -912,7 +917,7 @@ test "one file that can't be saved costs neither the other nor the report" with 
 
 test "the 50 km rule goes by where the stations stand, and not their other cameras" with scenarios {
   with_survey(() => {
-    write_file("habitat.asc", grid_of_5_km(25, 14, "1 ".repeat(25 * 14)))
+    write_file("habitat.asc", grid(25, 14, 5000))
     write_file(
       "cameras.csv",
       """
@@ -947,8 +952,7 @@ const season_report: Str = embed "golden/season.txt"
 test "a season gives a report from just its own sightings and working days" with scenarios {
   with_survey(() => {
     for (name, bytes) in season_case { write_file(name, bytes) }
-    arguments = command.replace("seen.csv", "sightings.csv")
-    expect run_command("{arguments} --from 2026-02-01 --to 2026-03-31")
+    expect run_command("{command} --from 2026-02-01 --to 2026-03-31")
       == CommandResult { stdout: season_report }
   })
 }
@@ -966,7 +970,7 @@ test "a season that covers every working day changes nothing but its own line" w
 
 test "the moves, dates and facing cameras of other seasons don't count" with scenarios {
   with_survey(() => {
-    write_file("habitat.asc", grid_of_5_km(4, 3, "1 1 1 1\n".repeat(3)))
+    write_file("habitat.asc", grid(4, 3, 5000))
     write_file(
       "cameras.csv",
       """
@@ -988,7 +992,7 @@ test "the moves, dates and facing cameras of other seasons don't count" with sce
         """,
     )
     write_file(
-      "seen.csv",
+      "sightings.csv",
       """
         animal,camera,date
         Dawa,Cave,2026-01-05
@@ -1032,7 +1036,7 @@ test "a cat's long move is named only if both of its ends are in the season" wit
 }
 
 fn write_two_sightings() {
-  write_file("habitat.asc", grid_of_5_km(4, 3, "1 1 1 1\n".repeat(3)))
+  write_file("habitat.asc", grid(4, 3, 5000))
   write_file(
     "cameras.csv",
     """
@@ -1050,7 +1054,7 @@ fn write_two_sightings() {
       """,
   )
   write_file(
-    "seen.csv",
+    "sightings.csv",
     """
       animal,camera,date
       Dawa,Cave,2026-01-21
@@ -1104,10 +1108,10 @@ test "a season with no sightings is declined" with scenarios {
 
 test "a sighting on a day off stops the run, even outside the season" with scenarios {
   with_survey(() => {
-    write_file("seen.csv", sightings + "Nima,ridge,2026-01-21\nNima,gully,2025-01-01\n")
+    write_file("sightings.csv", sightings + "Nima,ridge,2026-01-21\nNima,gully,2025-01-01\n")
     stderr = """
-      leopards: seen.csv:10: Nima was sighted on 2026-01-21, when camera ridge was off
-      leopards: seen.csv:11: there's no camera gully
+      leopards: sightings.csv:10: Nima was sighted on 2026-01-21, when camera ridge was off
+      leopards: sightings.csv:11: there's no camera gully
 
       """
     expect run_command("{command} --from 2026-02-01") == CommandResult { exit_code: 1, stderr }
@@ -1148,7 +1152,7 @@ test "photos give a season's report, whose totals still account for every photo"
 test "a sighting's repeats go in or out of the season with it, and only those in it are saved"
     with scenarios {
   with_survey(() => {
-    write_file("habitat.asc", grid_of_5_km(4, 3, "1 1 1 1\n".repeat(3)))
+    write_file("habitat.asc", grid(4, 3, 5000))
     write_file(
       "cameras.csv",
       """
@@ -1249,15 +1253,14 @@ const small_letters_declined_report: Str = embed "golden/small_letters_declined.
 test "names that differ only in case stay two cats, with a caution" with scenarios {
   with_survey(() => {
     for (name, bytes) in small_letters_case { write_file(name, bytes) }
-    expect run_command(command.replace("seen.csv", "sightings.csv"))
-      == CommandResult { stdout: small_letters_report }
+    expect run_command(command) == CommandResult { stdout: small_letters_report }
   })
 }
 
 test "the season's names get that caution when it declines, from sightings or from photos"
     with scenarios {
   with_survey(() => {
-    write_file("habitat.asc", grid_of_5_km(14, 2, "1 ".repeat(28)))
+    write_file("habitat.asc", grid(14, 2, 5000))
     write_file("cameras.csv", "camera,x,y\nCave,504000,4004000\nPass,564000,4004000\n")
     write_file(
       "days.csv",
@@ -1275,7 +1278,7 @@ test "the season's names get that caution when it declines, from sightings or fr
       Zaya,Pass,2026-02-20
 
       """
-    write_file("seen.csv", "animal,camera,date\n{rows}")
+    write_file("sightings.csv", "animal,camera,date\n{rows}")
     result = run_command("{command} --from 2026-01-10")
     expect result.exit_code == 4 and result.stderr.contains("no estimate")
     expect result.stdout == small_letters_declined_report
@@ -1298,14 +1301,14 @@ test "a photo that's marked NA or the like is unidentified, but F2? is a cat" wi
 
 test "a sighting that's marked NA stops the run, even outside the season" with scenarios {
   with_survey(() => {
-    write_file("habitat.asc", grid_of_5_km(4, 3, "1 ".repeat(12)))
+    write_file("habitat.asc", grid(4, 3, 5000))
     write_file("cameras.csv", "camera,x,y\nCave,504000,4004000\nRidge,512000,4009000\n")
     write_file(
       "days.csv",
       "camera,first,last\nCave,2026-01-01,2026-03-01\nRidge,2026-01-01,2026-03-01\n",
     )
     write_file(
-      "seen.csv",
+      "sightings.csv",
       """
         animal,camera,date
         Dawa,Cave,2026-02-10
@@ -1316,7 +1319,7 @@ test "a sighting that's marked NA stops the run, even outside the season" with s
     )
     expect run_command(command + each("", " --from 2026-02-01")) == CommandResult {
       exit_code: 1,
-      stderr: "leopards: seen.csv:4: animal: can't be NA, so leave out cats that weren't recognized\n",
+      stderr: "leopards: sightings.csv:4: animal: can't be NA, so leave out cats that weren't recognized\n",
     }
   })
 }
@@ -1344,21 +1347,14 @@ fn write_counts(cats: [Str]) {
     }
   }
 
-  write_file("seen.csv", rows)
-}
-
-fn write_square_grid(side: Size, cell_size: Int, cells: Str) {
-  write_file(
-    "habitat.asc",
-    "ncols {side}\nnrows {side}\nxllcorner 500000\nyllcorner 4000000\ncellsize {cell_size}\n{cells}",
-  )
+  write_file("sightings.csv", rows)
 }
 
 const edge_report: Str = embed "golden/edge.txt"
 
 test "six close cameras 3 km from the habitat get an estimate on a fine grid" with scenarios {
   with_survey(() => {
-    write_square_grid(120, 250, "1 ".repeat(48 * 120) + "0 ".repeat(72 * 120))
+    write_file("habitat.asc", grid(120, 120, 250, "1 ".repeat(48 * 120) + "0 ".repeat(72 * 120)))
     write_close_cameras(6, per_row: 3, corner: 15_000, gap: 400, last_day: "2026-03-31")
     write_counts([
       "A0 733434",
@@ -1381,7 +1377,8 @@ fn write_blocks(cell_size: Int, picture: Str) {
     row.replace("#", "1 ".repeat(per_block)).replace(".", "0 ".repeat(per_block)).repeat(per_block)
   })
 
-  write_square_grid(rows.size * per_block, cell_size, rows.join(""))
+  side = rows.size * per_block
+  write_file("habitat.asc", grid(side, side, cell_size, rows.join("")))
 }
 
 const blocks_report: Str = embed "golden/blocks.txt"
