@@ -23,6 +23,6 @@ test "a coarse grid gives the same sum of any low polynomial" (seed: u32) {
     .is_near(moment(fine, fine.southwest, east, north), 1e-6 * fine.shares.sum())
 }
 
-test "shares that are too small for it leave no coarse grid" {
+test "shares that are too small to be spread leave no coarse grid" {
   expect grid(samples.country(2, [1e-200, 0.0]), 2) is none
 }

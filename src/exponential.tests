@@ -1,4 +1,4 @@
-test "it's the library's exponential" (step: u32) {
+test "the fast exponential agrees with the library's" (step: u32) {
   power = (F64(step) / 4_294_967_296.0 - 0.5) * each(1e-200, 1e-6, 1.5, 80.0, 1399.0)
   expect exp(power).is_near(power.exp(), 5e-16 * power.exp())
   expect Power.of(power).complement().is_near(-power.expm1(), 1e-15 * power.expm1().abs())

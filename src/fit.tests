@@ -112,7 +112,7 @@ test "among patches of habitat, no fit is lower than the peak by the truth" {
   expect_as_high_as_truth(each(Patches.all), u32(each(0..8)))
 }
 
-test "nor is it in the surveys, out of 1,200 of each kind, where that peak is hard to find" {
+test "no fit is lower than the peak by the truth in the hardest of 1,200 surveys of each kind" {
   set_time_limit(300s)
   for seed in [442, 528, 691] { expect_as_high_as_truth(:specks, u32(seed)) }
   for seed in [93, 99, 212, 423, 428, 437, 453, 559, 755, 860, 880, 969, 1028, 1062, 1119, 1140] {
@@ -128,7 +128,7 @@ test "a peak isn't the fit if an endless range does better" {
   expect_no_peak(survey, habitat)
 }
 
-test "the higher peak is also found on a grid that's scouted coarsely" {
+test "the higher of two peaks is found on a grid that's scouted coarsely" {
   set_time_limit(120s)
   (survey, habitat) = samples.small_survey(:square, each(371, 687, 2517))
   fine = Habitat { ..samples.open_country(160, 160), cell_size: 125.0 }
@@ -264,7 +264,7 @@ test "however coarse the grid, the shortcut gives the real fit, the real flat's 
   expect_real_fit_or_none(seed)
 }
 
-test "it isn't misled by a second peak, or by peaks that only meet by chance" {
+test "the shortcut isn't misled by a second peak, or by peaks that only meet by chance" {
   expect_real_fit_or_none(each(234_727_668, 3_517_483_675, 4_036_346_719))
 }
 

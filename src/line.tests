@@ -36,7 +36,7 @@ test "a number of any size is written as the library writes it" (seed: u32) {
   }
 }
 
-test "so is a number with few digits or few bits, and each of its neighbors" (seed: u32) {
+test "numbers of few digits or bits, and their neighbors, match the library's text" (seed: u32) {
   var rng = random.new(seed)
   (digits, bits) = (rng.between(1, 17), rng.between(1, 53))
   expect_plain_text(
@@ -45,7 +45,7 @@ test "so is a number with few digits or few bits, and each of its neighbors" (se
   expect_plain_text(around(F64(1 + rng.below(1 << bits)).ldexp(-bits - rng.below(52))))
 }
 
-test "so are the numbers around each power of two and of ten" {
+test "the numbers around each power of two and of ten match the library's text" {
   for power in -54..=2 {
     expect_plain_text(around(1.0.ldexp(power)))
     expect_plain_text(around(F64.from_decimal(1, power)))

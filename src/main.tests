@@ -416,7 +416,8 @@ test "a cat that was seen over 50 km apart is named" with scenarios {
   })
 }
 
-test "such cats are named without an estimate too, but not one at exactly 50 km" with scenarios {
+test "cats seen over 50 km apart are named without an estimate too, but not one at exactly 50 km"
+    with scenarios {
   with_survey(() => {
     write_plateau(more_sightings: """
       Dawa,Far,2026-03-22
@@ -482,7 +483,7 @@ test "a mistyped year gets a caution" with scenarios {
   })
 }
 
-test "facing cameras get one caution, after that for the year" with scenarios {
+test "facing cameras get one caution, which follows the one for a mistyped year" with scenarios {
   with_survey(() => {
     write_careless_valley()
     result = run_command(command)
@@ -703,23 +704,27 @@ test "a photo with a bare date stops the run" with scenarios {
   })
 }
 
-test "a station that's too wide stops a run from photos, and means nothing to sightings"
-    with scenarios {
-  with_survey(() => {
-    write_cave()
-    write_file(
-      "cameras.csv",
-      """
-        camera,station,x,y
-        A,Saddle,505000,4005000
-        B,Saddle,504940,4005000
-        C,Saddle,505041,4005000
-        Ridge,,512000,4009000
+// B and C are 101 m apart.
+fn write_wide_station(lone_camera: Str) {
+  write_cave()
+  write_file(
+    "cameras.csv",
+    """
+      camera,station,x,y
+      A,Saddle,505000,4005000
+      B,Saddle,504940,4005000
+      C,Saddle,505041,4005000
+      {lone_camera},,512000,4009000
 
-        """,
-    )
-    periods = ["A", "B", "C", "Ridge"].map(name => "{name},2026-01-01,2026-01-20\n")
-    write_file("days.csv", "camera,first,last\n{periods.join("")}")
+      """,
+  )
+  periods = ["A", "B", "C", lone_camera].map(name => "{name},2026-01-01,2026-01-20\n")
+  write_file("days.csv", "camera,first,last\n{periods.join("")}")
+}
+
+test "a station that's too wide stops a run from photos" with scenarios {
+  with_survey(() => {
+    write_wide_station("Ridge")
     write_file(
       "photos.csv",
       "animal,camera,time\nDawa,A,2026-01-02 10:00:00\nDawa,Ridge,2026-01-05 12:00:00\n",
@@ -728,12 +733,38 @@ test "a station that's too wide stops a run from photos, and means nothing to si
       exit_code: 1,
       stderr: "leopards: cameras.csv: cameras B and C of station Saddle are over 100 m apart\n",
     }
+  })
+}
 
-    // Only an animal can be a mark, and only if that's its whole name.
-    for file in ["cameras.csv", "days.csv"] {
-      write_file(file, (read_file(file) else panic("it was written")).replace("Ridge", "NA"))
-    }
+test "a station that's too wide means nothing to a run from sightings" with scenarios {
+  with_survey(() => {
+    write_wide_station("Ridge")
+    write_file(
+      "sightings.csv",
+      "animal,camera,date\nPema,A,2026-01-02\nPema,A,2026-01-02\nDawa,Ridge,2026-01-05\n",
+    )
+    stdout = """
+      Animal  Sightings  Cameras
+      Dawa            1        1
+      Pema            2        1
 
+      Sightings                     3
+      Animals seen                  2
+      Seen in two places or more    0
+      Cameras                       4
+      Working camera-days          80
+      Habitat, km²                300
+
+      Caution: A and C worked together under 50 m apart, so enter such cameras as one.
+
+      """
+    expect run_command(command) == CommandResult { exit_code: 4, stdout, stderr: no_movement }
+  })
+}
+
+test "only an animal can be a mark, and only if that's its whole name" with scenarios {
+  with_survey(() => {
+    write_wide_station("NA")
     rows =
       "animal,camera,date\nunknown 2,A,2026-01-02\nunknown 2,A,2026-01-02\nDawa,NA,2026-01-05\n"
     write_file("sightings.csv", rows.replace("unknown 2", "unknown"))
@@ -762,7 +793,7 @@ test "a station that's too wide stops a run from photos, and means nothing to si
   })
 }
 
-test "it takes either photos or sightings, and the photos' options only with photos"
+test "the command takes either photos or sightings, and the photos' options only with photos"
     with scenarios {
   with_survey(() => {
     write_cave()
@@ -794,7 +825,7 @@ test "a gap has to be a whole number from 0 to 1440" with scenarios {
   })
 }
 
-test "the sightings are saved even if it declines" with scenarios {
+test "the sightings are saved even if there's no estimate" with scenarios {
   with_survey(() => {
     write_cave()
     expect run_command("{photo_command} --save-sightings thinned.csv --map homes.asc")
@@ -849,7 +880,8 @@ test "refused input leaves older saved sightings as they were" with scenarios {
   })
 }
 
-test "sightings that can't be saved exit with 3, and it still says why it declines" with scenarios {
+test "sightings that can't be saved exit with 3, after the reason for giving no estimate"
+    with scenarios {
   with_survey(() => {
     write_cave()
     expect run_command("{photo_command} --save-sightings gone/thinned.csv") == CommandResult {
@@ -1223,7 +1255,8 @@ test "a sighting's repeats go in or out of the season with it, and only those in
   })
 }
 
-test "a season that covers every working day changes nothing else from photos" with scenarios {
+test "a season that covers every working day changes nothing but its own line, from photos"
+    with scenarios {
   with_survey(() => {
     write_photo_example()
     stdout = photo_report.replace("\nSightings ", "\nOut-of-season sightings        0\nSightings ")
@@ -1257,7 +1290,7 @@ test "names that differ only in case stay two cats, with a caution" with scenari
   })
 }
 
-test "the season's names get that caution when it declines, from sightings or from photos"
+test "a season's names that differ only in case get a caution with no estimate, from photos too"
     with scenarios {
   with_survey(() => {
     write_file("habitat.asc", grid(14, 2, 5000))
@@ -1426,7 +1459,7 @@ test "25 close cameras among blocks get the best fit, and not one ten times as d
   })
 }
 
-test "so do closer cameras among other blocks, on a coarser grid" with scenarios {
+test "cameras 750 m apart among blocks get the best fit on a grid of 1 km" with scenarios {
   with_survey(() => {
     write_blocks(1000, """
       ...........#...

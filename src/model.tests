@@ -28,7 +28,7 @@ test "the survey's likelihood and effective area are the plain ones" (seed: u32)
   expect fast.log_likelihood.value.is_near(log, 1e-9 + 1e-13 * log.abs())
 }
 
-test "so are they with more cameras than are multiplied at once" {
+test "the likelihood and area are the plain ones with more cameras than are multiplied at once" {
   (count, range) = (each(24, 25, 48, 61), each(700.0, 9000.0))
   var rng = random.new(count), cameras = Cameras()
   habitat = samples.open_country(35, 18)

@@ -4,7 +4,7 @@ test "each number of hundredths is kept in a byte, and comes back exactly" {
   expect shares.values is :hundredths(_) and shares.list() == fractions
 }
 
-test "any other share is kept exactly too" {
+test "a share that isn't in whole hundredths is kept exactly" {
   share = each(0.001, 0.555, 0.1 + 0.2, 1e-300, 1.0 - 1e-16)
   expect Shares.of([0.25, share, 1.0]).list() == [0.25, share, 1.0]
 }

@@ -54,7 +54,7 @@ test "a sighting with no animal is a mistake, and isn't dropped" {
   expect survey_of(",pass,2026-01-11") fails Mistake { line: 2, .. }
 }
 
-test "a sighting with a mark for its animal is a mistake too" {
+test "a sighting with a mark for its animal is a mistake" {
   mark = each("unknown", "UNKNOWN", "Unidentified", "NA", "na", "N/A", "n/a", "?")
   expect survey_of("Tashi,pass,2026-01-11\n{mark}\u{a0},pass,2026-01-11") fails Mistake {
     line: 3,
