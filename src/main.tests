@@ -4,23 +4,6 @@ import server/scenarios { CommandResult, read_file, run_command, write_file }
 const command =
   "--cameras cameras.csv --days days.csv --habitat habitat.asc --sightings sightings.csv"
 
-const positions = """
-  camera,x,y
-  ridge,508000,4008000
-  pass,511000,4008000
-  cave,508000,4011000
-  spring,511000,4011000
-  """
-
-const days = """
-  camera,first,last
-  ridge,2026-01-01,2026-01-20
-  ridge,2026-02-01,2026-03-31
-  pass,2026-01-01,2026-03-31
-  cave,2026-01-01,2026-03-31
-  spring,2026-01-01,2026-03-31
-  """
-
 const stayers = """
   animal,camera,date
   Tashi,ridge,2026-01-05
@@ -31,7 +14,26 @@ const stayers = """
   Nima,cave,2026-01-30
   """
 
-const sightings = stayers + "\nTashi,pass,2026-03-02\nDawa,cave,2026-01-17\n"
+// Four cameras, and three cats of which two moved.
+const square = Files {
+  cameras: """
+    camera,x,y
+    ridge,508000,4008000
+    pass,511000,4008000
+    cave,508000,4011000
+    spring,511000,4011000
+    """,
+  days: """
+    camera,first,last
+    ridge,2026-01-01,2026-01-20
+    ridge,2026-02-01,2026-03-31
+    pass,2026-01-01,2026-03-31
+    cave,2026-01-01,2026-03-31
+    spring,2026-01-01,2026-03-31
+    """,
+  habitat: grid(20, 20, 1000),
+  sightings: stayers + "\nTashi,pass,2026-03-02\nDawa,cave,2026-01-17\n",
+}
 
 // Its southwest corner is at 500,000 and 4,000,000. Without `cells`, it's all habitat.
 fn grid(columns: Size, rows: Size, cell_size: Int, cells: Str? = none) -> Text {
@@ -41,19 +43,45 @@ fn grid(columns: Size, rows: Size, cell_size: Int, cells: Str? = none) -> Text {
     + body
 }
 
-fn with_survey(scene: fn()) {
+// The command's input files. An empty one isn't written.
+data Files { cameras: Text, days: Text, habitat: Text, sightings: Text = "", photos: Text = "" }
+
+// The files in an embedded folder.
+fn stored(folder: [(Str, [u8])]) -> Files {
+  var texts = Map<Text, Text>()
+  for (name, bytes) in folder {
+    texts[name] = bytes.utf8() else panic("a case's files are text")
+  }
+
+  Files {
+    cameras: texts["cameras.csv"],
+    days: texts["days.csv"],
+    habitat: texts["habitat.asc"],
+    sightings: texts.get("sightings.csv") else "",
+    photos: texts.get("photos.csv") else "",
+  }
+}
+
+fn with_files(files: Files, scene: fn()) {
   scenarios.run(main, autostart: false, () => {
-    write_file("cameras.csv", positions)
-    write_file("days.csv", days)
-    write_file("habitat.asc", grid(20, 20, 1000))
-    write_file("sightings.csv", sightings)
+    write_file("cameras.csv", files.cameras)
+    write_file("days.csv", files.days)
+    write_file("habitat.asc", files.habitat)
+    if not files.sightings.is_empty() { write_file("sightings.csv", files.sightings) }
+    if not files.photos.is_empty() { write_file("photos.csv", files.photos) }
     scene()
   })
 }
 
+// A days file in which each of the cameras works from New Year's Day to the last day.
+fn working_until(last_day: Str, cameras: Str) -> Text {
+  periods = cameras.lines()[1..].map(row => "{row.cut(',').0},2026-01-01,{last_day}\n")
+  "camera,first,last\n{periods.join("")}"
+}
+
 // The density, rate and range, with their intervals, agree with a separate fit of all three at once
 // by numerical derivatives.
-const expected_report = """
+const square_report = """
   Animal  Sightings  Cameras
   Dawa            3        2
   Nima            1        1
@@ -104,14 +132,18 @@ const expected_report = """
   """
 
 test "the report has the totals, the estimate and the map" with scenarios {
-  with_survey(() => {
-    expect run_command(command) == CommandResult { stdout: expected_report }
+  with_files(square, () => {
+    expect run_command(command) == CommandResult { stdout: square_report }
   })
 }
 
 test "sightings on days off stop the run, and each is named" with scenarios {
-  with_survey(() => {
-    write_file("sightings.csv", sightings + "Nima,ridge,2026-01-21\nNima,cave,2026-04-01\n")
+  files = Files {
+    ..square,
+    sightings: square.sightings + "Nima,ridge,2026-01-21\nNima,cave,2026-04-01\n",
+  }
+
+  with_files(files, () => {
     stderr = """
       leopards: sightings.csv:10: Nima was sighted on 2026-01-21, when camera ridge was off
       leopards: sightings.csv:11: Nima was sighted on 2026-04-01, when camera cave was off
@@ -122,8 +154,8 @@ test "sightings on days off stop the run, and each is named" with scenarios {
 }
 
 test "with no animal at two cameras, there are totals but no density" with scenarios {
-  with_survey(() => {
-    write_file("sightings.csv", each(stayers, "animal,camera,date\n"))
+  files = Files { ..square, sightings: each(stayers, "animal,camera,date\n") }
+  with_files(files, () => {
     result = run_command(command)
     expect result.exit_code == 4
     expect result.stderr
@@ -133,7 +165,7 @@ test "with no animal at two cameras, there are totals but no density" with scena
 }
 
 test "a mistake is reported with its own file" with scenarios {
-  with_survey(() => {
+  with_files(square, () => {
     (file, message) = each(
       ("cameras.csv", "the header has no column named camera"),
       ("days.csv", "the header has no column named camera"),
@@ -148,7 +180,7 @@ test "a mistake is reported with its own file" with scenarios {
 }
 
 test "a missing file or option exits with 2" with scenarios {
-  with_survey(() => {
+  with_files(square, () => {
     expect run_command(command.replace("days.csv", "gone.csv"))
       == CommandResult { exit_code: 2, stderr: "leopards: gone.csv: no such file or folder\n" }
     expect run_command("--cameras cameras.csv").exit_code == 2
@@ -158,8 +190,8 @@ test "a missing file or option exits with 2" with scenarios {
 
 test "an option that's given twice is refused, so that no file is silently left out"
     with scenarios {
-  with_survey(() => {
-    write_file("more.csv", sightings)
+  with_files(square, () => {
+    write_file("more.csv", square.sightings)
     option = each("--cameras", "--days", "--habitat", "--sightings", "--map")
     result = run_command("{option} more.csv {command} --map homes.asc")
     expect result.exit_code == 2 and result.stdout == ""
@@ -168,8 +200,12 @@ test "an option that's given twice is refused, so that no file is silently left 
 }
 
 test "a name can't send escape codes to the terminal" with scenarios {
-  with_survey(() => {
-    write_file("sightings.csv", sightings + "\u{1b}[2J,ridge,{each("2026-01-02", "2026-01-25")}")
+  files = Files {
+    ..square,
+    sightings: square.sightings + "\u{1b}[2J,ridge,{each("2026-01-02", "2026-01-25")}",
+  }
+
+  with_files(files, () => {
     result = run_command(command)
     expect (result.stdout + result.stderr).contains("[2J")
     expect not (result.stdout + result.stderr).contains("\u{1b}")
@@ -177,8 +213,8 @@ test "a name can't send escape codes to the terminal" with scenarios {
 }
 
 test "the saved map adds up to the animals in the report" with scenarios {
-  with_survey(() => {
-    expect run_command("{command} --map homes.asc") == CommandResult { stdout: expected_report }
+  with_files(square, () => {
+    expect run_command("{command} --map homes.asc") == CommandResult { stdout: square_report }
     saved = read_file("homes.asc") else panic("the map was saved")
     cells = saved.lines()[6..].flat_map(line => line.words().filter_map(word => word.to_float()))
     expect cells.size == 400 and cells.sum().is_near(17.1664, 1e-4)
@@ -186,15 +222,15 @@ test "the saved map adds up to the animals in the report" with scenarios {
 }
 
 test "no map is saved without an estimate" with scenarios {
-  with_survey(() => {
-    write_file("sightings.csv", stayers)
+  files = Files { ..square, sightings: stayers }
+  with_files(files, () => {
     expect run_command("{command} --map homes.asc").exit_code == 4
     expect read_file("homes.asc") is none
   })
 }
 
 test "the map never replaces an input" with scenarios {
-  with_survey(() => {
+  with_files(square, () => {
     file = each("cameras.csv", "days.csv", "habitat.asc", "sightings.csv")
     before = read_file(file)
     expect run_command("{command} --map ./{file}") == CommandResult {
@@ -207,16 +243,16 @@ test "the map never replaces an input" with scenarios {
 }
 
 test "a map that can't be saved exits with 3" with scenarios {
-  with_survey(() => {
+  with_files(square, () => {
     result = run_command("{command} --map gone/homes.asc")
     expect result.exit_code == 3 and result.stderr.starts_with("leopards: the map wasn't saved")
-    expect result.stdout == expected_report
+    expect result.stdout == square_report
   })
 }
 
 test "a caution ends the report" with scenarios {
-  with_survey(() => {
-    write_file("habitat.asc", grid(12, 12, 1000))
+  files = Files { ..square, habitat: grid(12, 12, 1000) }
+  with_files(files, () => {
     result = run_command(command)
     expect result.exit_code == 0
       and result.stdout.ends_with(
@@ -226,38 +262,32 @@ test "a caution ends the report" with scenarios {
 }
 
 test "a map that goes to standard output comes after the whole report" with scenarios {
-  with_survey(() => {
+  with_files(square, () => {
     expect run_command("{command} --map homes.asc").exit_code == 0
     saved = read_file("homes.asc") else panic("the map was saved")
     expect run_command("{command} --map /dev/stdout")
-      == CommandResult { stdout: expected_report + saved }
+      == CommandResult { stdout: square_report + saved }
   })
 }
 
 // The caves are exactly 50 m apart, New took over from Old, and the survey lasts exactly 366 days.
-fn write_valley() {
-  write_file("habitat.asc", grid(4, 4, 5000))
-  write_file(
-    "cameras.csv",
-    """
-      camera,x,y
-      Cave1,506000,4008000
-      Cave2,506030,4008040
-      Old,512000,4009000
-      New,512000,4009000
-      """,
-  )
-  write_file(
-    "days.csv",
-    """
-      camera,first,last
-      Cave1,2026-01-01,2026-03-31
-      Cave2,2026-01-01,2026-03-31
-      Old,2026-01-01,2026-02-10
-      New,2026-02-11,2027-01-01
-      """,
-  )
-  write_file("sightings.csv", "animal,camera,date\nTashi,Cave1,2026-01-05\nPema,Old,2026-01-21\n")
+const valley = Files {
+  cameras: """
+    camera,x,y
+    Cave1,506000,4008000
+    Cave2,506030,4008040
+    Old,512000,4009000
+    New,512000,4009000
+    """,
+  days: """
+    camera,first,last
+    Cave1,2026-01-01,2026-03-31
+    Cave2,2026-01-01,2026-03-31
+    Old,2026-01-01,2026-02-10
+    New,2026-02-11,2027-01-01
+    """,
+  habitat: grid(4, 4, 5000),
+  sightings: "animal,camera,date\nTashi,Cave1,2026-01-05\nPema,Old,2026-01-21\n",
 }
 
 const dittoed_sightings = """
@@ -287,8 +317,7 @@ const dittoed_positions = """
   """
 
 test "ditto marks that would swallow a row stop the run, in each table" with scenarios {
-  with_survey(() => {
-    write_valley()
+  with_files(valley, () => {
     (file, text, line) = each(
       ("sightings.csv", dittoed_sightings, 3),
       ("days.csv", dittoed_days, 4),
@@ -304,17 +333,17 @@ test "ditto marks that would swallow a row stop the run, in each table" with sce
 }
 
 test "a survey that's just within every limit gets no complaint" with scenarios {
-  with_survey(() => {
-    write_valley()
-    write_file(
-      "sightings.csv",
-      """
-        animal,camera,date,notes
-        Tashi,Cave1,2026-01-05,"male, adult,
-        left flank"
-        Pema,Old,2026-01-21,"female, two cubs, dusk, snow"
-        """,
-    )
+  files = Files {
+    ..valley,
+    sightings: """
+      animal,camera,date,notes
+      Tashi,Cave1,2026-01-05,"male, adult,
+      left flank"
+      Pema,Old,2026-01-21,"female, two cubs, dusk, snow"
+      """,
+  }
+
+  with_files(files, () => {
     result = run_command(command)
     expect result.exit_code == 4 and result.stderr.contains("no estimate")
     expect result.stdout == """
@@ -386,31 +415,33 @@ const plateau_sightings = """
   """
 
 // Every camera works from January to March.
-fn write_plateau(more_positions: Str = "", more_sightings: Str = "") {
-  placed = plateau_positions + more_positions
-  periods = placed.lines()[1..].map(row => "{row.cut(',').0},2026-01-01,2026-03-31\n")
-  write_file("habitat.asc", grid(25, 14, 5000))
-  write_file("cameras.csv", placed)
-  write_file("days.csv", "camera,first,last\n{periods.join("")}")
-  write_file("sightings.csv", plateau_sightings + more_sightings)
+fn plateau(more_positions: Str = "", more_sightings: Str = "") -> Files {
+  cameras = plateau_positions + more_positions
+  Files {
+    cameras,
+    days: working_until("2026-03-31", cameras),
+    habitat: grid(25, 14, 5000),
+    sightings: plateau_sightings + more_sightings,
+  }
 }
 
 const wrong_name_report: Str = embed "golden/wrong_name.txt"
 const wrong_names_declined_report: Str = embed "golden/wrong_names_declined.txt"
 
 test "a cat that was seen over 50 km apart is named" with scenarios {
-  with_survey(() => {
-    write_plateau(
-      "Far2,594000,4028000\nFar3,587000,4035000\nFar4,587000,4028000\n",
-      """
-        Zara,Far,2026-01-13
-        Zara,Far2,2026-01-31
-        Zara,Far3,2026-02-11
-        Tsetsen,Far4,2026-02-20
-        Tsetsen,Far2,2026-03-03
-        Dawa,Far,2026-03-22
-        """,
-    )
+  files = plateau(
+    "Far2,594000,4028000\nFar3,587000,4035000\nFar4,587000,4028000\n",
+    """
+      Zara,Far,2026-01-13
+      Zara,Far2,2026-01-31
+      Zara,Far3,2026-02-11
+      Tsetsen,Far4,2026-02-20
+      Tsetsen,Far2,2026-03-03
+      Dawa,Far,2026-03-22
+      """,
+  )
+
+  with_files(files, () => {
     expect run_command(command + each("", " --map homes.asc"))
       == CommandResult { stdout: wrong_name_report }
   })
@@ -418,13 +449,14 @@ test "a cat that was seen over 50 km apart is named" with scenarios {
 
 test "cats seen over 50 km apart are named without an estimate too, but not one at exactly 50 km"
     with scenarios {
-  with_survey(() => {
-    write_plateau(more_sightings: """
-      Dawa,Far,2026-03-22
-      Zaya,B3,2026-01-11
-      Zaya,Far,2026-03-12
-      Anu,Far,2026-01-04
-      """)
+  files = plateau(more_sightings: """
+    Dawa,Far,2026-03-22
+    Zaya,B3,2026-01-11
+    Zaya,Far,2026-03-12
+    Anu,Far,2026-01-04
+    """)
+
+  with_files(files, () => {
     result = run_command(command)
     expect result.exit_code == 4 and result.stderr.contains("no estimate")
     expect result.stdout == wrong_names_declined_report
@@ -432,8 +464,8 @@ test "cats seen over 50 km apart are named without an estimate too, but not one 
 }
 
 test "a name in a caution is as safe to show as in the table" with scenarios {
-  with_survey(() => {
-    write_plateau(more_sightings: "\u{1b}[2J,B1,2026-01-11\n\u{1b}[2J,Far,2026-03-12\n")
+  files = plateau(more_sightings: "\u{1b}[2J,B1,2026-01-11\n\u{1b}[2J,Far,2026-03-12\n")
+  with_files(files, () => {
     stdout = run_command(command).stdout
     expect stdout.contains("\n\u{fffd}[2J  ") and stdout.contains("Caution: \u{fffd}[2J was seen")
     expect not stdout.contains("\u{1b}")
@@ -441,42 +473,32 @@ test "a name in a caution is as safe to show as in the table" with scenarios {
 }
 
 // The ridge's last year is mistyped, and two pairs of cameras face each other.
-fn write_careless_valley() {
-  write_valley()
-  write_file(
-    "cameras.csv",
-    """
-      camera,x,y
-      Ridge,512000,4009000
-      Cave2,506005,4008000
-      Cave1,506000,4008000
-      Ridge2,512000,4009010
-      """,
-  )
-  write_file(
-    "days.csv",
-    """
-      camera,first,last
-      Ridge,2026-01-01,2062-03-31
-      Cave2,2026-01-01,2026-02-10
-      Cave1,2026-02-10,2026-03-31
-      Ridge2,2026-01-04,2026-03-31
-      """,
-  )
-  write_file(
-    "sightings.csv",
-    """
-      animal,camera,date
-      Tashi,Cave1,2026-02-15
-      Tashi,Cave1,2026-03-02
-      Pema,Ridge,2026-01-21
-      """,
-  )
+const careless_valley = Files {
+  cameras: """
+    camera,x,y
+    Ridge,512000,4009000
+    Cave2,506005,4008000
+    Cave1,506000,4008000
+    Ridge2,512000,4009010
+    """,
+  days: """
+    camera,first,last
+    Ridge,2026-01-01,2062-03-31
+    Cave2,2026-01-01,2026-02-10
+    Cave1,2026-02-10,2026-03-31
+    Ridge2,2026-01-04,2026-03-31
+    """,
+  habitat: valley.habitat,
+  sightings: """
+    animal,camera,date
+    Tashi,Cave1,2026-02-15
+    Tashi,Cave1,2026-03-02
+    Pema,Ridge,2026-01-21
+    """,
 }
 
 test "a mistyped year gets a caution" with scenarios {
-  with_survey(() => {
-    write_careless_valley()
+  with_files(careless_valley, () => {
     expect run_command(command).stdout.contains(
       "\nCaution: the survey runs from 2026-01-01 (Cave2) to 2062-03-31 (Ridge), which is over a year, so check these dates.\n"
     )
@@ -484,8 +506,7 @@ test "a mistyped year gets a caution" with scenarios {
 }
 
 test "facing cameras get one caution, which follows the one for a mistyped year" with scenarios {
-  with_survey(() => {
-    write_careless_valley()
+  with_files(careless_valley, () => {
     result = run_command(command)
     expect result.exit_code == 4 and result.stderr.contains("no estimate")
     expect result.stdout == """
@@ -512,19 +533,22 @@ const masked_report: Str = embed "golden/masked.txt"
 
 test "a grid that's masked to the cameras gets a caution, whether by no data or by 0"
     with scenarios {
-  with_survey(() => {
-    write_plateau()
-    outside = each("-9999 ", "0 ")
-    middle = """
-      .....######..............
-      .....#######.............
-      .....#######.....###.....
-      .....#######.....###.....
-      .....#######.............
-      .....######..............
-      """
-    cells = ".".repeat(100) + middle + ".".repeat(100)
-    write_file("habitat.asc", grid(25, 14, 5000, cells.replace(".", outside).replace("#", "1 ")))
+  outside = each("-9999 ", "0 ")
+  middle = """
+    .....######..............
+    .....#######.............
+    .....#######.....###.....
+    .....#######.....###.....
+    .....#######.............
+    .....######..............
+    """
+  cells = ".".repeat(100) + middle + ".".repeat(100)
+  files = Files {
+    ..plateau(),
+    habitat: grid(25, 14, 5000, cells.replace(".", outside).replace("#", "1 ")),
+  }
+
+  with_files(files, () => {
     expect run_command(command) == CommandResult { stdout: masked_report }
   })
 }
@@ -532,17 +556,15 @@ test "a grid that's masked to the cameras gets a caution, whether by no data or 
 const thin_report: Str = embed "golden/thin.txt"
 
 test "a survey with six cats in two places gets a caution" with scenarios {
-  with_survey(() => {
-    write_plateau()
-    rows = plateau_sightings.lines().filter(row => not row.starts_with("Bayar"))
-    write_file("sightings.csv", rows.join("\n"))
+  rows = plateau_sightings.lines().filter(row => not row.starts_with("Bayar"))
+  files = Files { ..plateau(), sightings: rows.join("\n") }
+  with_files(files, () => {
     expect run_command(command) == CommandResult { stdout: thin_report }
   })
 }
 
 test "a caution changes nothing else in the report, the map or the exit code" with scenarios {
-  with_survey(() => {
-    write_plateau()
+  with_files(plateau(), () => {
     plain = run_command("{command} --map plain.asc")
     expect plain.exit_code == 0 and not plain.stdout.contains("Caution")
 
@@ -562,45 +584,39 @@ test "a caution changes nothing else in the report, the map or the exit code" wi
 const photo_command =
   "--cameras cameras.csv --days days.csv --habitat habitat.asc --photos photos.csv"
 
-const cave_positions = """
-  camera,station,x,y
-  Cave2,Cave,505060,4005080
-  Cave1,Cave,505000,4005000
-  Ridge,,512000,4009000
-
-  """
-
-const cave_days = """
-  camera,first,last
-  Cave1,2026-01-01,2026-01-20
-  Cave2,2026-01-10,2026-01-30
-  Ridge,2026-01-01,2026-01-10
-
-  """
-
-const cave_photos = """
-  animal,camera,time
-  Dawa,Cave1,2026-01-11 00:35:00
-  Dawa,Cave1,2026-01-10 23:40:00
-  Dawa,Cave2,2026-01-10T23:40:00
-  Tashi,Cave1,2026-01-10 23:55:10
-  Dawa,Cave2,2026-01-11 00:10
-  ,Cave1,2026-01-11 00:50:00
-  Dawa,Cave2,2026-01-11 01:05:01
-  UNKNOWN,Ridge,2026-01-03 06:00:00
-  Dawa,Cave2,2026-01-30 23:59:59
-  Pema,Ridge,2026-01-01 00:00:00
-  Pema,Ridge,2026-01-01 00:00:00
-  Pema,Ridge,2026-01-02T00:00
-
-  """
-
 // The cave's two cameras are exactly 100 m apart.
-fn write_cave() {
-  write_file("habitat.asc", grid(4, 3, 5000))
-  write_file("cameras.csv", cave_positions)
-  write_file("days.csv", cave_days)
-  write_file("photos.csv", cave_photos)
+const cave = Files {
+  cameras: """
+    camera,station,x,y
+    Cave2,Cave,505060,4005080
+    Cave1,Cave,505000,4005000
+    Ridge,,512000,4009000
+
+    """,
+  days: """
+    camera,first,last
+    Cave1,2026-01-01,2026-01-20
+    Cave2,2026-01-10,2026-01-30
+    Ridge,2026-01-01,2026-01-10
+
+    """,
+  habitat: grid(4, 3, 5000),
+  photos: """
+    animal,camera,time
+    Dawa,Cave1,2026-01-11 00:35:00
+    Dawa,Cave1,2026-01-10 23:40:00
+    Dawa,Cave2,2026-01-10T23:40:00
+    Tashi,Cave1,2026-01-10 23:55:10
+    Dawa,Cave2,2026-01-11 00:10
+    ,Cave1,2026-01-11 00:50:00
+    Dawa,Cave2,2026-01-11 01:05:01
+    UNKNOWN,Ridge,2026-01-03 06:00:00
+    Dawa,Cave2,2026-01-30 23:59:59
+    Pema,Ridge,2026-01-01 00:00:00
+    Pema,Ridge,2026-01-01 00:00:00
+    Pema,Ridge,2026-01-02T00:00
+
+    """,
 }
 
 const cave_totals = """
@@ -626,22 +642,21 @@ const no_movement =
   "leopards: no estimate of density: no animal was seen at two cameras in different places\n"
 
 test "photos are thinned to sightings, and a station's cameras are one place" with scenarios {
-  with_survey(() => {
-    write_cave()
+  with_files(cave, () => {
     expect run_command(photo_command + each("", " --gap 30"))
       == CommandResult { exit_code: 4, stdout: cave_totals, stderr: no_movement }
   })
 }
 
 test "the gap can be a whole day, and the cautions name stations" with scenarios {
-  with_survey(() => {
-    write_cave()
-    write_file("cameras.csv", cave_positions + "Spur,Ridge,512010,4009000\nGully,,505000,4004960\n")
-    write_file(
-      "days.csv",
-      cave_days
-        + "Cave2,2027-01-01,2027-01-02\nSpur,2026-01-06,2026-01-15\nGully,2026-01-26,2026-01-30\n",
-    )
+  files = Files {
+    ..cave,
+    cameras: cave.cameras + "Spur,Ridge,512010,4009000\nGully,,505000,4004960\n",
+    days: cave.days
+      + "Cave2,2027-01-01,2027-01-02\nSpur,2026-01-06,2026-01-15\nGully,2026-01-26,2026-01-30\n",
+  }
+
+  with_files(files, () => {
     stdout = """
       Animal  Photos  Sightings  Stations
       Dawa         6          2         1
@@ -670,19 +685,19 @@ test "the gap can be a whole day, and the cautions name stations" with scenarios
 }
 
 test "a photo from a camera that was off stops the run, though its station worked" with scenarios {
-  with_survey(() => {
-    write_cave()
-    write_file(
-      "photos.csv",
-      """
-        animal,camera,time
-        Dawa,Cave1,2026-01-20 23:58:00
-        Dawa,Cave2,2026-01-21 00:01:00
-        Dawa,Cave1,2026-01-21 00:01:00
-        Dawa,Ridge,2026-01-05 12:00:00
+  files = Files {
+    ..cave,
+    photos: """
+      animal,camera,time
+      Dawa,Cave1,2026-01-20 23:58:00
+      Dawa,Cave2,2026-01-21 00:01:00
+      Dawa,Cave1,2026-01-21 00:01:00
+      Dawa,Ridge,2026-01-05 12:00:00
 
-        """,
-    )
+      """,
+  }
+
+  with_files(files, () => {
     expect run_command(photo_command) == CommandResult {
       exit_code: 1,
       stderr: "leopards: photos.csv:4: Dawa was sighted on 2026-01-21, when camera Cave1 was off\n",
@@ -691,12 +706,12 @@ test "a photo from a camera that was off stops the run, though its station worke
 }
 
 test "a photo with a bare date stops the run" with scenarios {
-  with_survey(() => {
-    write_cave()
-    write_file(
-      "photos.csv",
-      "animal,camera,time\nDawa,Cave1,2026-01-02 10:00:00\nDawa,Ridge,2026-01-05\n",
-    )
+  files = Files {
+    ..cave,
+    photos: "animal,camera,time\nDawa,Cave1,2026-01-02 10:00:00\nDawa,Ridge,2026-01-05\n",
+  }
+
+  with_files(files, () => {
     expect run_command(photo_command) == CommandResult {
       exit_code: 1,
       stderr: "leopards: photos.csv:3: time: must be a date and time, such as 2026-01-31 18:04:59\n",
@@ -705,30 +720,25 @@ test "a photo with a bare date stops the run" with scenarios {
 }
 
 // B and C are 101 m apart.
-fn write_wide_station(lone_camera: Str) {
-  write_cave()
-  write_file(
-    "cameras.csv",
-    """
-      camera,station,x,y
-      A,Saddle,505000,4005000
-      B,Saddle,504940,4005000
-      C,Saddle,505041,4005000
-      {lone_camera},,512000,4009000
+fn wide_station(lone_camera: Str) -> Files {
+  cameras = """
+    camera,station,x,y
+    A,Saddle,505000,4005000
+    B,Saddle,504940,4005000
+    C,Saddle,505041,4005000
+    {lone_camera},,512000,4009000
 
-      """,
-  )
-  periods = ["A", "B", "C", lone_camera].map(name => "{name},2026-01-01,2026-01-20\n")
-  write_file("days.csv", "camera,first,last\n{periods.join("")}")
+    """
+  Files { cameras, days: working_until("2026-01-20", cameras), habitat: grid(4, 3, 5000) }
 }
 
 test "a station that's too wide stops a run from photos" with scenarios {
-  with_survey(() => {
-    write_wide_station("Ridge")
-    write_file(
-      "photos.csv",
-      "animal,camera,time\nDawa,A,2026-01-02 10:00:00\nDawa,Ridge,2026-01-05 12:00:00\n",
-    )
+  files = Files {
+    ..wide_station("Ridge"),
+    photos: "animal,camera,time\nDawa,A,2026-01-02 10:00:00\nDawa,Ridge,2026-01-05 12:00:00\n",
+  }
+
+  with_files(files, () => {
     expect run_command(photo_command) == CommandResult {
       exit_code: 1,
       stderr: "leopards: cameras.csv: cameras B and C of station Saddle are over 100 m apart\n",
@@ -737,12 +747,12 @@ test "a station that's too wide stops a run from photos" with scenarios {
 }
 
 test "a station that's too wide means nothing to a run from sightings" with scenarios {
-  with_survey(() => {
-    write_wide_station("Ridge")
-    write_file(
-      "sightings.csv",
-      "animal,camera,date\nPema,A,2026-01-02\nPema,A,2026-01-02\nDawa,Ridge,2026-01-05\n",
-    )
+  files = Files {
+    ..wide_station("Ridge"),
+    sightings: "animal,camera,date\nPema,A,2026-01-02\nPema,A,2026-01-02\nDawa,Ridge,2026-01-05\n",
+  }
+
+  with_files(files, () => {
     stdout = """
       Animal  Sightings  Cameras
       Dawa            1        1
@@ -763,11 +773,9 @@ test "a station that's too wide means nothing to a run from sightings" with scen
 }
 
 test "only an animal can be a mark, and only if that's its whole name" with scenarios {
-  with_survey(() => {
-    write_wide_station("NA")
-    rows =
-      "animal,camera,date\nunknown 2,A,2026-01-02\nunknown 2,A,2026-01-02\nDawa,NA,2026-01-05\n"
-    write_file("sightings.csv", rows.replace("unknown 2", "unknown"))
+  rows = "animal,camera,date\nunknown 2,A,2026-01-02\nunknown 2,A,2026-01-02\nDawa,NA,2026-01-05\n"
+  files = Files { ..wide_station("NA"), sightings: rows.replace("unknown 2", "unknown") }
+  with_files(files, () => {
     refused = run_command(command)
     expect refused.exit_code == 1
       and refused.stdout == ""
@@ -795,8 +803,7 @@ test "only an animal can be a mark, and only if that's its whole name" with scen
 
 test "the command takes either photos or sightings, and the photos' options only with photos"
     with scenarios {
-  with_survey(() => {
-    write_cave()
+  with_files(cave, () => {
     (arguments, message) = each(
       ("{command} --photos photos.csv", "exactly one of --sightings and --photos"),
       (
@@ -815,8 +822,7 @@ test "the command takes either photos or sightings, and the photos' options only
 }
 
 test "a gap has to be a whole number from 0 to 1440" with scenarios {
-  with_survey(() => {
-    write_cave()
+  with_files(cave, () => {
     expect run_command("{photo_command} --gap 0").stdout
       .contains("\nRepeat photos                 2\n")
     result =
@@ -826,8 +832,7 @@ test "a gap has to be a whole number from 0 to 1440" with scenarios {
 }
 
 test "the sightings are saved even if there's no estimate" with scenarios {
-  with_survey(() => {
-    write_cave()
+  with_files(cave, () => {
     expect run_command("{photo_command} --save-sightings thinned.csv --map homes.asc")
       == CommandResult { exit_code: 4, stdout: cave_totals, stderr: no_movement }
     expect read_file("homes.asc") is none
@@ -845,31 +850,33 @@ test "the sightings are saved even if there's no estimate" with scenarios {
 }
 
 test "saved names are quoted where needed, and unidentified photos have no row" with scenarios {
-  with_survey(() => {
-    write_cave()
-    write_file("cameras.csv", cave_positions.replace("Ridge,,", `Ridge,"Ridge, top",`))
-    (animal, rows) = each(
-      (
-        `"Dawa ""jr"""`,
-        `"Dawa ""jr""","Ridge, top",2026-01-03 06:00:00,2026-01-03 06:00:00,1` + "\n",
-      ),
-      ("unknown", ""),
-    )
+  (animal, rows) = each(
+    (
+      `"Dawa ""jr"""`,
+      `"Dawa ""jr""","Ridge, top",2026-01-03 06:00:00,2026-01-03 06:00:00,1` + "\n",
+    ),
+    ("unknown", ""),
+  )
 
-    write_file("photos.csv", "animal,camera,time\n{animal},Ridge,2026-01-03 06:00")
+  files = Files {
+    ..cave,
+    cameras: cave.cameras.replace("Ridge,,", `Ridge,"Ridge, top",`),
+    photos: "animal,camera,time\n{animal},Ridge,2026-01-03 06:00",
+  }
+
+  with_files(files, () => {
     expect run_command("{photo_command} --save-sightings thinned.csv").exit_code == 4
     expect read_file("thinned.csv") == "animal,station,first,last,photos\n{rows}"
   })
 }
 
 test "refused input leaves older saved sightings as they were" with scenarios {
-  with_survey(() => {
-    write_cave()
+  with_files(cave, () => {
     write_file("thinned.csv", "older")
     (file, text) = each(
-      ("photos.csv", cave_photos + "unknown,Ridge,2026-01-11 00:00"),
-      ("photos.csv", cave_photos + "Dawa,Ridge,2026-01-10 24:00"),
-      ("cameras.csv", cave_positions + "Cave3,Cave,504999,4005000"),
+      ("photos.csv", cave.photos + "unknown,Ridge,2026-01-11 00:00"),
+      ("photos.csv", cave.photos + "Dawa,Ridge,2026-01-10 24:00"),
+      ("cameras.csv", cave.cameras + "Cave3,Cave,504999,4005000"),
       ("days.csv", ""),
       ("habitat.asc", ""),
     )
@@ -882,8 +889,7 @@ test "refused input leaves older saved sightings as they were" with scenarios {
 
 test "sightings that can't be saved exit with 3, after the reason for giving no estimate"
     with scenarios {
-  with_survey(() => {
-    write_cave()
+  with_files(cave, () => {
     expect run_command("{photo_command} --save-sightings gone/thinned.csv") == CommandResult {
       exit_code: 3,
       stdout: cave_totals,
@@ -894,8 +900,7 @@ test "sightings that can't be saved exit with 3, after the reason for giving no 
 }
 
 test "the saved sightings never replace an input" with scenarios {
-  with_survey(() => {
-    write_cave()
+  with_files(cave, () => {
     file = each("cameras.csv", "days.csv", "habitat.asc", "photos.csv")
     before = read_file(file)
     expect run_command("{photo_command} --save-sightings ./{file}") == CommandResult {
@@ -908,8 +913,7 @@ test "the saved sightings never replace an input" with scenarios {
 }
 
 test "the map and the sightings can't be one file, even a new one" with scenarios {
-  with_survey(() => {
-    write_cave()
+  with_files(cave, () => {
     if each(false, true) { write_file("out", "older") }
     before = read_file("out")
     expect run_command("{photo_command} --save-sightings out --map {each("out", "./out")}")
@@ -925,21 +929,15 @@ test "the map and the sightings can't be one file, even a new one" with scenario
 const photo_example = embed "../example_photos/"
 const photo_report: Str = embed "golden/photos.txt"
 
-fn write_photo_example() {
-  for (name, bytes) in photo_example { write_file(name, bytes) }
-}
-
 test "photos give a whole report, with or without the saved files" with scenarios {
-  with_survey(() => {
-    write_photo_example()
+  with_files(stored(photo_example), () => {
     expect run_command(photo_command + each("", " --map homes.asc --save-sightings thinned.csv"))
       == CommandResult { stdout: photo_report }
   })
 }
 
 test "one file that can't be saved costs neither the other nor the report" with scenarios {
-  with_survey(() => {
-    write_photo_example()
+  with_files(stored(photo_example), () => {
     (lost, kept) = each(("--map", "--save-sightings"), ("--save-sightings", "--map"))
     result = run_command("{photo_command} {lost} gone/lost {kept} kept")
     expect result.exit_code == 3 and result.stderr.contains("saved: gone/lost")
@@ -948,31 +946,28 @@ test "one file that can't be saved costs neither the other nor the report" with 
 }
 
 test "the 50 km rule goes by where the stations stand, and not their other cameras" with scenarios {
-  with_survey(() => {
-    write_file("habitat.asc", grid(25, 14, 5000))
-    write_file(
-      "cameras.csv",
-      """
-        camera,station,x,y
-        Home,,530000,4035000
-        E2,East,580050,4035000
-        E1,East,580000,4035000
-        F2,Far,579950,4035000
-        F1,Far,580050,4035000
-        """,
-    )
-    periods = ["Home", "E2", "F2"].map(name => "{name},2026-01-01,2026-03-31\n")
-    write_file("days.csv", "camera,first,last\n{periods.join("")}")
-    write_file(
-      "photos.csv",
-      """
-        animal,camera,time
-        Dawa,Home,2026-01-05 12:00
-        Dawa,E2,2026-02-05 12:00
-        Pema,Home,2026-01-05 12:00
-        Pema,F2,2026-02-05 12:00
-        """,
-    )
+  periods = ["Home", "E2", "F2"].map(name => "{name},2026-01-01,2026-03-31\n")
+  files = Files {
+    cameras: """
+      camera,station,x,y
+      Home,,530000,4035000
+      E2,East,580050,4035000
+      E1,East,580000,4035000
+      F2,Far,579950,4035000
+      F1,Far,580050,4035000
+      """,
+    days: "camera,first,last\n{periods.join("")}",
+    habitat: grid(25, 14, 5000),
+    photos: """
+      animal,camera,time
+      Dawa,Home,2026-01-05 12:00
+      Dawa,E2,2026-02-05 12:00
+      Pema,Home,2026-01-05 12:00
+      Pema,F2,2026-02-05 12:00
+      """,
+  }
+
+  with_files(files, () => {
     expect run_command(photo_command).stdout.lines().filter(line => line.contains("was seen at"))
       == ["Caution: Pema was seen at Far and Home, 50.0 km apart, so check that it's one cat."]
   })
@@ -982,18 +977,16 @@ const season_case = embed "cases/season/"
 const season_report: Str = embed "golden/season.txt"
 
 test "a season gives a report from just its own sightings and working days" with scenarios {
-  with_survey(() => {
-    for (name, bytes) in season_case { write_file(name, bytes) }
+  with_files(stored(season_case), () => {
     expect run_command("{command} --from 2026-02-01 --to 2026-03-31")
       == CommandResult { stdout: season_report }
   })
 }
 
 test "a season that covers every working day changes nothing but its own line" with scenarios {
-  with_survey(() => {
+  with_files(square, () => {
     ends = each("--from 2026-01-01 --to 2026-03-31", "--from 0000-01-01", "--to 9999-12-31")
-    stdout =
-      expected_report.replace("\nSightings ", "\nOut-of-season sightings       0\nSightings ")
+    stdout = square_report.replace("\nSightings ", "\nOut-of-season sightings       0\nSightings ")
     expect run_command("{command} {ends} --map season.asc") == CommandResult { stdout }
     expect run_command("{command} --map whole.asc").exit_code == 0
     expect read_file("season.asc") == read_file("whole.asc")
@@ -1001,40 +994,34 @@ test "a season that covers every working day changes nothing but its own line" w
 }
 
 test "the moves, dates and facing cameras of other seasons don't count" with scenarios {
-  with_survey(() => {
-    write_file("habitat.asc", grid(4, 3, 5000))
-    write_file(
-      "cameras.csv",
-      """
-        camera,x,y
-        Cave,504000,4004000
-        Cave2,504010,4004000
-        Ridge,512000,4009000
-        """,
-    )
-    write_file(
-      "days.csv",
-      """
-        camera,first,last
-        Cave,2026-01-01,2026-03-01
-        Cave,2027-01-01,2027-03-01
-        Cave2,2027-01-01,2027-03-01
-        Ridge,2026-01-10,2026-03-12
-        Ridge,2027-01-01,2027-03-01
-        """,
-    )
-    write_file(
-      "sightings.csv",
-      """
-        animal,camera,date
-        Dawa,Cave,2026-01-05
-        Dawa,Cave,2026-02-28
-        Pema,Ridge,2026-01-21
-        Dawa,Ridge,2026-03-01
-        Tashi,Cave2,2027-01-06
-        Pema,Cave,2027-02-05
-        """,
-    )
+  files = Files {
+    cameras: """
+      camera,x,y
+      Cave,504000,4004000
+      Cave2,504010,4004000
+      Ridge,512000,4009000
+      """,
+    days: """
+      camera,first,last
+      Cave,2026-01-01,2026-03-01
+      Cave,2027-01-01,2027-03-01
+      Cave2,2027-01-01,2027-03-01
+      Ridge,2026-01-10,2026-03-12
+      Ridge,2027-01-01,2027-03-01
+      """,
+    habitat: grid(4, 3, 5000),
+    sightings: """
+      animal,camera,date
+      Dawa,Cave,2026-01-05
+      Dawa,Cave,2026-02-28
+      Pema,Ridge,2026-01-21
+      Dawa,Ridge,2026-03-01
+      Tashi,Cave2,2027-01-06
+      Pema,Cave,2027-02-05
+      """,
+  }
+
+  with_files(files, () => {
     stdout = """
       Animal  Sightings  Cameras
       Dawa            2        1
@@ -1055,8 +1042,8 @@ test "the moves, dates and facing cameras of other seasons don't count" with sce
 }
 
 test "a cat's long move is named only if both of its ends are in the season" with scenarios {
-  with_survey(() => {
-    write_plateau(more_sightings: "Zaya,B1,2026-01-11\nZaya,Far,2026-03-12\n")
+  files = plateau(more_sightings: "Zaya,B1,2026-01-11\nZaya,Far,2026-03-12\n")
+  with_files(files, () => {
     (ends, is_named) = each(
       ("--from 2026-01-11 --to 2026-03-12", true),
       ("--from 2026-01-12", false),
@@ -1067,37 +1054,27 @@ test "a cat's long move is named only if both of its ends are in the season" wit
   })
 }
 
-fn write_two_sightings() {
-  write_file("habitat.asc", grid(4, 3, 5000))
-  write_file(
-    "cameras.csv",
-    """
-      camera,x,y
-      Cave,504000,4004000
-      Ridge,512000,4009000
-      """,
-  )
-  write_file(
-    "days.csv",
-    """
-      camera,first,last
-      Cave,2026-01-01,2026-03-01
-      Ridge,2026-01-10,2026-03-12
-      """,
-  )
-  write_file(
-    "sightings.csv",
-    """
-      animal,camera,date
-      Dawa,Cave,2026-01-21
-      Pema,Ridge,2026-01-21
-      """,
-  )
+const two_sightings = Files {
+  cameras: """
+    camera,x,y
+    Cave,504000,4004000
+    Ridge,512000,4009000
+    """,
+  days: """
+    camera,first,last
+    Cave,2026-01-01,2026-03-01
+    Ridge,2026-01-10,2026-03-12
+    """,
+  habitat: grid(4, 3, 5000),
+  sightings: """
+    animal,camera,date
+    Dawa,Cave,2026-01-21
+    Pema,Ridge,2026-01-21
+    """,
 }
 
 test "a season can be one day" with scenarios {
-  with_survey(() => {
-    write_two_sightings()
+  with_files(two_sightings, () => {
     stdout = """
       Animal  Sightings  Cameras
       Dawa            1        1
@@ -1118,8 +1095,7 @@ test "a season can be one day" with scenarios {
 }
 
 test "a season with no sightings is declined" with scenarios {
-  with_survey(() => {
-    write_two_sightings()
+  with_files(two_sightings, () => {
     stdout = """
       Animal  Sightings  Cameras
 
@@ -1139,8 +1115,12 @@ test "a season with no sightings is declined" with scenarios {
 }
 
 test "a sighting on a day off stops the run, even outside the season" with scenarios {
-  with_survey(() => {
-    write_file("sightings.csv", sightings + "Nima,ridge,2026-01-21\nNima,gully,2025-01-01\n")
+  files = Files {
+    ..square,
+    sightings: square.sightings + "Nima,ridge,2026-01-21\nNima,gully,2025-01-01\n",
+  }
+
+  with_files(files, () => {
     stderr = """
       leopards: sightings.csv:10: Nima was sighted on 2026-01-21, when camera ridge was off
       leopards: sightings.csv:11: there's no camera gully
@@ -1151,8 +1131,7 @@ test "a sighting on a day off stops the run, even outside the season" with scena
 }
 
 test "a season can't end before it starts" with scenarios {
-  with_survey(() => {
-    write_two_sightings()
+  with_files(two_sightings, () => {
     result = run_command("{command} --from 2026-01-22 --to 2026-01-21")
     expect result.exit_code == 2 and result.stdout == ""
     expect result.stderr.contains("--from is after --to")
@@ -1160,8 +1139,7 @@ test "a season can't end before it starts" with scenarios {
 }
 
 test "a season's bad date is refused, with its option's name" with scenarios {
-  with_survey(() => {
-    write_two_sightings()
+  with_files(two_sightings, () => {
     option = each("--from", "--to")
     date = each("2026-02-30", "2026-1-31", "20260131", "31/01/2026", "2026-01-31T00:00:00", "")
     result = run_command("{command} {option}={date}")
@@ -1174,8 +1152,7 @@ const season_photo_case = embed "cases/season_photos/"
 const season_photo_report: Str = embed "golden/season_photos.txt"
 
 test "photos give a season's report, whose totals still account for every photo" with scenarios {
-  with_survey(() => {
-    for (name, bytes) in season_photo_case { write_file(name, bytes) }
+  with_files(stored(season_photo_case), () => {
     expect run_command("{photo_command} --from 2026-03-01")
       == CommandResult { stdout: season_photo_report }
   })
@@ -1183,43 +1160,37 @@ test "photos give a season's report, whose totals still account for every photo"
 
 test "a sighting's repeats go in or out of the season with it, and only those in it are saved"
     with scenarios {
-  with_survey(() => {
-    write_file("habitat.asc", grid(4, 3, 5000))
-    write_file(
-      "cameras.csv",
-      """
-        camera,station,x,y
-        Cave1,Cave,504000,4004000
-        Cave2,Cave,504010,4004000
-        Ridge,,512000,4009000
-        """,
-    )
-    write_file(
-      "days.csv",
-      """
-        camera,first,last
-        Cave1,2026-01-01,2026-01-15
-        Cave2,2026-01-06,2026-01-31
-        Ridge,2026-01-01,2026-01-31
-        """,
-    )
-    write_file(
-      "photos.csv",
-      """
-        animal,camera,time
-        Dawa,Cave1,2026-01-09 23:50:00
-        Dawa,Cave2,2026-01-10 00:10:00
-        Dawa,Ridge,2026-01-10 06:00:00
-        Pema,Cave2,2026-01-20 23:45:00
-        Pema,Cave2,2026-01-21 00:05:00
-        Pema,Cave2,2026-01-21 00:30:00
-        Pema,Ridge,2026-01-21 05:00:00
-        Tashi,Ridge,2026-01-10 00:00:00
-        Norbu,Ridge,2026-01-21 00:00:00
-        unknown,Ridge,2026-01-03 12:00:00
-        ,Cave1,2026-01-13 12:00:00
-        """,
-    )
+  files = Files {
+    cameras: """
+      camera,station,x,y
+      Cave1,Cave,504000,4004000
+      Cave2,Cave,504010,4004000
+      Ridge,,512000,4009000
+      """,
+    days: """
+      camera,first,last
+      Cave1,2026-01-01,2026-01-15
+      Cave2,2026-01-06,2026-01-31
+      Ridge,2026-01-01,2026-01-31
+      """,
+    habitat: grid(4, 3, 5000),
+    photos: """
+      animal,camera,time
+      Dawa,Cave1,2026-01-09 23:50:00
+      Dawa,Cave2,2026-01-10 00:10:00
+      Dawa,Ridge,2026-01-10 06:00:00
+      Pema,Cave2,2026-01-20 23:45:00
+      Pema,Cave2,2026-01-21 00:05:00
+      Pema,Cave2,2026-01-21 00:30:00
+      Pema,Ridge,2026-01-21 05:00:00
+      Tashi,Ridge,2026-01-10 00:00:00
+      Norbu,Ridge,2026-01-21 00:00:00
+      unknown,Ridge,2026-01-03 12:00:00
+      ,Cave1,2026-01-13 12:00:00
+      """,
+  }
+
+  with_files(files, () => {
     stdout = """
       Animal  Photos  Sightings  Stations
       Dawa         1          1         1
@@ -1257,8 +1228,7 @@ test "a sighting's repeats go in or out of the season with it, and only those in
 
 test "a season that covers every working day changes nothing but its own line, from photos"
     with scenarios {
-  with_survey(() => {
-    write_photo_example()
+  with_files(stored(photo_example), () => {
     stdout = photo_report.replace("\nSightings ", "\nOut-of-season sightings        0\nSightings ")
     expect run_command(
       "{photo_command} --from 2026-01-01 --to 2026-12-31 --save-sightings season.csv"
@@ -1269,9 +1239,8 @@ test "a season that covers every working day changes nothing but its own line, f
 }
 
 test "a photo on a day off stops the run, even outside the season" with scenarios {
-  with_survey(() => {
-    write_cave()
-    write_file("photos.csv", cave_photos + "Dawa,Cave1,2026-01-21 00:01")
+  files = Files { ..cave, photos: cave.photos + "Dawa,Cave1,2026-01-21 00:01" }
+  with_files(files, () => {
     expect run_command("{photo_command} --to 2026-01-20") == CommandResult {
       exit_code: 1,
       stderr: "leopards: photos.csv:14: Dawa was sighted on 2026-01-21, when camera Cave1 was off\n",
@@ -1284,34 +1253,33 @@ const small_letters_report: Str = embed "golden/small_letters.txt"
 const small_letters_declined_report: Str = embed "golden/small_letters_declined.txt"
 
 test "names that differ only in case stay two cats, with a caution" with scenarios {
-  with_survey(() => {
-    for (name, bytes) in small_letters_case { write_file(name, bytes) }
+  with_files(stored(small_letters_case), () => {
     expect run_command(command) == CommandResult { stdout: small_letters_report }
   })
 }
 
 test "a season's names that differ only in case get a caution with no estimate, from photos too"
     with scenarios {
-  with_survey(() => {
-    write_file("habitat.asc", grid(14, 2, 5000))
-    write_file("cameras.csv", "camera,x,y\nCave,504000,4004000\nPass,564000,4004000\n")
-    write_file(
-      "days.csv",
-      "camera,first,last\nCave,2026-01-01,2027-02-05\nPass,2026-01-01,2027-02-05\n",
-    )
-    rows = """
-      tashi,Cave,2026-01-21
-      Tashi,Cave,2026-01-22
-      TASHI,Cave,2026-01-23
-      Pema,Cave,2026-01-24
-      pema,Cave,2026-01-04
-      Барс,Cave,2026-01-31
-      барс,Cave,2026-02-01
-      Zaya,Cave,2026-02-10
-      Zaya,Pass,2026-02-20
+  rows = """
+    tashi,Cave,2026-01-21
+    Tashi,Cave,2026-01-22
+    TASHI,Cave,2026-01-23
+    Pema,Cave,2026-01-24
+    pema,Cave,2026-01-04
+    Барс,Cave,2026-01-31
+    барс,Cave,2026-02-01
+    Zaya,Cave,2026-02-10
+    Zaya,Pass,2026-02-20
 
-      """
-    write_file("sightings.csv", "animal,camera,date\n{rows}")
+    """
+  files = Files {
+    cameras: "camera,x,y\nCave,504000,4004000\nPass,564000,4004000\n",
+    days: "camera,first,last\nCave,2026-01-01,2027-02-05\nPass,2026-01-01,2027-02-05\n",
+    habitat: grid(14, 2, 5000),
+    sightings: "animal,camera,date\n{rows}",
+  }
+
+  with_files(files, () => {
     result = run_command("{command} --from 2026-01-10")
     expect result.exit_code == 4 and result.stderr.contains("no estimate")
     expect result.stdout == small_letters_declined_report
@@ -1326,30 +1294,26 @@ const marks_case = embed "cases/marks/"
 const marks_report: Str = embed "golden/marks.txt"
 
 test "a photo that's marked NA or the like is unidentified, but F2? is a cat" with scenarios {
-  with_survey(() => {
-    for (name, bytes) in marks_case { write_file(name, bytes) }
+  with_files(stored(marks_case), () => {
     expect run_command(photo_command) == CommandResult { stdout: marks_report }
   })
 }
 
 test "a sighting that's marked NA stops the run, even outside the season" with scenarios {
-  with_survey(() => {
-    write_file("habitat.asc", grid(4, 3, 5000))
-    write_file("cameras.csv", "camera,x,y\nCave,504000,4004000\nRidge,512000,4009000\n")
-    write_file(
-      "days.csv",
-      "camera,first,last\nCave,2026-01-01,2026-03-01\nRidge,2026-01-01,2026-03-01\n",
-    )
-    write_file(
-      "sightings.csv",
-      """
-        animal,camera,date
-        Dawa,Cave,2026-02-10
-        Pema,Ridge,2026-02-11
-        NA,Ridge,2026-01-04
-        Dawa,Ridge,2026-02-15
-        """,
-    )
+  files = Files {
+    cameras: "camera,x,y\nCave,504000,4004000\nRidge,512000,4009000\n",
+    days: "camera,first,last\nCave,2026-01-01,2026-03-01\nRidge,2026-01-01,2026-03-01\n",
+    habitat: grid(4, 3, 5000),
+    sightings: """
+      animal,camera,date
+      Dawa,Cave,2026-02-10
+      Pema,Ridge,2026-02-11
+      NA,Ridge,2026-01-04
+      Dawa,Ridge,2026-02-15
+      """,
+  }
+
+  with_files(files, () => {
     expect run_command(command + each("", " --from 2026-02-01")) == CommandResult {
       exit_code: 1,
       stderr: "leopards: sightings.csv:4: animal: can't be NA, so leave out cats that weren't recognized\n",
@@ -1357,21 +1321,19 @@ test "a sighting that's marked NA stops the run, even outside the season" with s
   })
 }
 
-// The cameras stand in rows from the south, and are numbered from C0. They start on New Year's Day.
-fn write_close_cameras(count: Int, per_row: Int, corner: Int, gap: Int, last_day: Str) {
-  var placed = "camera,x,y\n", periods = "camera,first,last\n"
+// The cameras stand in rows from the south, and are numbered from C0.
+fn close_cameras(count: Int, per_row: Int, corner: Int, gap: Int) -> Text {
+  var rows = "camera,x,y\n"
   for n in 0..count {
     (x, y) = (500_000 + corner + n % per_row * gap, 4_000_000 + corner + n / per_row * gap)
-    placed.add("C{n},{x},{y}\n")
-    periods.add("C{n},2026-01-01,{last_day}\n")
+    rows.add("C{n},{x},{y}\n")
   }
 
-  write_file("cameras.csv", placed)
-  write_file("days.csv", periods)
+  rows
 }
 
 // Each cat has its name, and then a digit for its sightings at each camera.
-fn write_counts(cats: [Str]) {
+fn sightings_of(cats: [Str]) -> Text {
   var rows = "animal,camera,date\n"
   for cat in cats {
     (name, some(digits)) = cat.cut(' ') else panic("it has counts")
@@ -1380,16 +1342,18 @@ fn write_counts(cats: [Str]) {
     }
   }
 
-  write_file("sightings.csv", rows)
+  rows
 }
 
 const edge_report: Str = embed "golden/edge.txt"
 
 test "six close cameras 3 km from the habitat get an estimate on a fine grid" with scenarios {
-  with_survey(() => {
-    write_file("habitat.asc", grid(120, 120, 250, "1 ".repeat(48 * 120) + "0 ".repeat(72 * 120)))
-    write_close_cameras(6, per_row: 3, corner: 15_000, gap: 400, last_day: "2026-03-31")
-    write_counts([
+  cameras = close_cameras(6, per_row: 3, corner: 15_000, gap: 400)
+  files = Files {
+    cameras,
+    days: working_until("2026-03-31", cameras),
+    habitat: grid(120, 120, 250, "1 ".repeat(48 * 120) + "0 ".repeat(72 * 120)),
+    sightings: sightings_of([
       "A0 733434",
       "A1 000010",
       "A2 123333",
@@ -1398,20 +1362,23 @@ test "six close cameras 3 km from the habitat get an estimate on a fine grid" wi
       "A5 020000",
       "A6 020120",
       "A7 102000",
-    ])
+    ]),
+  }
+
+  with_files(files, () => {
     expect run_command(command) == CommandResult { stdout: edge_report }
   })
 }
 
 // Each # in the picture is a block of habitat, 4 km wide.
-fn write_blocks(cell_size: Int, picture: Str) {
+fn blocks(cell_size: Int, picture: Str) -> Text {
   per_block = 4000 / cell_size
   rows = picture.lines().map(row => {
     row.replace("#", "1 ".repeat(per_block)).replace(".", "0 ".repeat(per_block)).repeat(per_block)
   })
 
   side = rows.size * per_block
-  write_file("habitat.asc", grid(side, side, cell_size, rows.join("")))
+  grid(side, side, cell_size, rows.join(""))
 }
 
 const blocks_report: Str = embed "golden/blocks.txt"
@@ -1419,8 +1386,11 @@ const blocks_of_1_km_report: Str = embed "golden/blocks_of_1_km.txt"
 
 test "25 close cameras among blocks get the best fit, and not one ten times as dense"
     with scenarios {
-  with_survey(() => {
-    write_blocks(500, """
+  cameras = close_cameras(25, per_row: 5, corner: 29_000, gap: 1000)
+  files = Files {
+    cameras,
+    days: working_until("2026-01-28", cameras),
+    habitat: blocks(500, """
       #...........##.
       #......##.#..#.
       #..........#...
@@ -1436,9 +1406,8 @@ test "25 close cameras among blocks get the best fit, and not one ten times as d
       ..#...#...#....
       #...##.....#...
       #.............#
-      """)
-    write_close_cameras(25, per_row: 5, corner: 29_000, gap: 1000, last_day: "2026-01-28")
-    write_counts([
+      """),
+    sightings: sightings_of([
       "A11 1000000000010000000000000",
       "A15 0001000100000000000020000",
       "A18 0000000000000000000010100",
@@ -1454,14 +1423,20 @@ test "25 close cameras among blocks get the best fit, and not one ten times as d
       "A66 0000000010010000000000000",
       "A70 0010000000000100000000020",
       "A73 0001000000000000000000000",
-    ])
+    ]),
+  }
+
+  with_files(files, () => {
     expect run_command(command) == CommandResult { stdout: blocks_report }
   })
 }
 
 test "cameras 750 m apart among blocks get the best fit on a grid of 1 km" with scenarios {
-  with_survey(() => {
-    write_blocks(1000, """
+  cameras = close_cameras(25, per_row: 5, corner: 29_000, gap: 750)
+  files = Files {
+    cameras,
+    days: working_until("2026-01-28", cameras),
+    habitat: blocks(1000, """
       ...........#...
       ........##...#.
       #..##.........#
@@ -1477,9 +1452,8 @@ test "cameras 750 m apart among blocks get the best fit on a grid of 1 km" with 
       .#...#.........
       ..#.....#.....#
       ..#.....#......
-      """)
-    write_close_cameras(25, per_row: 5, corner: 29_000, gap: 750, last_day: "2026-01-28")
-    write_counts([
+      """),
+    sightings: sightings_of([
       "A17 1100101000100100011000100",
       "A18 0000010000000000000010010",
       "A19 0000010001000000000000100",
@@ -1498,7 +1472,10 @@ test "cameras 750 m apart among blocks get the best fit on a grid of 1 km" with 
       "A66 0100100000010100100000000",
       "A69 0000102001120000100001001",
       "A72 0100000000000000000000000",
-    ])
+    ]),
+  }
+
+  with_files(files, () => {
     expect run_command(command) == CommandResult { stdout: blocks_of_1_km_report }
   })
 }
