@@ -1,53 +1,21 @@
-// These tests run the real main on a simulated machine.
+// Runs the real main on a simulated machine, for the tests in end_to_end/.
 import server/scenarios { CommandResult, read_file, run_command, write_file }
+import ./end_to_end/surveys {
+  cave, cave_totals, grid, no_movement, photo_example, photo_report, plateau, plateau_sightings,
+  square, square_report, stayers, two_sightings, valley, working_until,
+}
 
-const command =
+pub const command =
   "--cameras cameras.csv --days days.csv --habitat habitat.asc --sightings sightings.csv"
 
-const stayers = """
-  animal,camera,date
-  Tashi,ridge,2026-01-05
-  Tashi,ridge,2026-01-05
-  Tashi,ridge,2026-02-09
-  Dawa,spring,2026-03-01
-  Dawa,spring,2026-03-11
-  Nima,cave,2026-01-30
-  """
-
-// Four cameras, and three cats of which two moved.
-const square = Files {
-  cameras: """
-    camera,x,y
-    ridge,508000,4008000
-    pass,511000,4008000
-    cave,508000,4011000
-    spring,511000,4011000
-    """,
-  days: """
-    camera,first,last
-    ridge,2026-01-01,2026-01-20
-    ridge,2026-02-01,2026-03-31
-    pass,2026-01-01,2026-03-31
-    cave,2026-01-01,2026-03-31
-    spring,2026-01-01,2026-03-31
-    """,
-  habitat: grid(20, 20, 1000),
-  sightings: stayers + "\nTashi,pass,2026-03-02\nDawa,cave,2026-01-17\n",
-}
-
-// Its southwest corner is at 500,000 and 4,000,000. Without `cells`, it's all habitat.
-fn grid(columns: Size, rows: Size, cell_size: Int, cells: Str? = none) -> Text {
-  body: Text = cells else "1 ".repeat(columns * rows)
-  "ncols {columns}\nnrows {rows}\nxllcorner 500000\nyllcorner 4000000\ncellsize {cell_size}\n"
-    + (if body.contains("-9999") { "NODATA_value -9999\n" } else { "" })
-    + body
-}
+pub const photo_command =
+  "--cameras cameras.csv --days days.csv --habitat habitat.asc --photos photos.csv"
 
 // The command's input files. An empty one isn't written.
-data Files { cameras: Text, days: Text, habitat: Text, sightings: Text = "", photos: Text = "" }
+pub data Files { cameras: Text, days: Text, habitat: Text, sightings: Text = "", photos: Text = "" }
 
 // The files in an embedded folder.
-fn stored(folder: [(Str, [u8])]) -> Files {
+pub fn stored(folder: [(Str, [u8])]) -> Files {
   var texts = Map<Text, Text>()
   for (name, bytes) in folder {
     texts[name] = bytes.utf8() else panic("a case's files are text")
@@ -62,7 +30,7 @@ fn stored(folder: [(Str, [u8])]) -> Files {
   }
 }
 
-fn with_files(files: Files, scene: fn()) {
+pub fn with_files(files: Files, scene: fn()) {
   scenarios.run(main, autostart: false, () => {
     write_file("cameras.csv", files.cameras)
     write_file("days.csv", files.days)
@@ -72,64 +40,6 @@ fn with_files(files: Files, scene: fn()) {
     scene()
   })
 }
-
-// A days file in which each of the cameras works from New Year's Day to the last day.
-fn working_until(last_day: Str, cameras: Str) -> Text {
-  periods = cameras.lines()[1..].map(row => "{row.cut(',').0},2026-01-01,{last_day}\n")
-  "camera,first,last\n{periods.join("")}"
-}
-
-// The density, rate and range, with their intervals, agree with a separate fit of all three at once
-// by numerical derivatives.
-const square_report = """
-  Animal  Sightings  Cameras
-  Dawa            3        2
-  Nima            1        1
-  Tashi           4        2
-
-  Sightings                     8
-  Animals seen                  3
-  Seen in two places or more    2
-  Cameras                       4
-  Working camera-days         349
-  Habitat, km²                400
-
-                           Estimate  95% interval
-  Density, per 100 km²         4.29  0.829 to 22.2
-  Animals in the habitat       17.2  5.00 to 73.2
-  Detection rate, per day    0.0301  0.00916 to 0.0988
-  Detection range, km          1.62  0.670 to 3.89
-  Effective area, km²          69.9
-
-  Expected homes per 100 km² of habitat
-  ┌────────────────────────────────────────┐
-  │░░░░░░░░░░░░░░░░░░░░░░░░░░░░░░░░░░░░░░░░│
-  │░░░░░░░░░░░░░░░░░░░░░░░░░░░░░░░░░░░░░░░░│
-  │░░░░░░░░░░░░░░░░░░░░░░░░░░░░░░░░░░░░░░░░│
-  │░░░░░░░░░░░░░░░░░░░░░░░░░░░░░░░░░░░░░░░░│
-  │░░░░░░░░░░░░░░░░░░░░░░░░░░░░░░░░░░░░░░░░│
-  │░░░░░░░░░░░░░░░░░░░░░░░░░░░░░░░░░░░░░░░░│
-  │░░░░░░░░░░░░▒▒▒▒▒▒▒▒▒▒░░░░░░░░░░░░░░░░░░│
-  │░░░░░░░░░░▒▒░░░░▒▒▓▓▓▓▒▒░░░░░░░░░░░░░░░░│
-  │░░░░░░░░░░▒▒░░░░░+▒▒▒▒░+░░··░░░░░░░░░░░░│
-  │░░░░░░░░░░░░░░··░░░░░░░░····░░░░░░░░░░░░│
-  │░░░░░░░░░░░░░░··░░░░········░░░░░░░░░░░░│
-  │░░░░░░░░░░░░░░░░▒+░░···+····░░░░░░░░░░░░│
-  │░░░░░░░░░░░░░░▒▒▓▓▒▒········░░░░░░░░░░░░│
-  │░░░░░░░░░░░░░░▒▒▓▓▒▒······░░░░░░░░░░░░░░│
-  │░░░░░░░░░░░░░░░░░░░░····░░░░░░░░░░░░░░░░│
-  │░░░░░░░░░░░░░░░░░░░░░░░░░░░░░░░░░░░░░░░░│
-  │░░░░░░░░░░░░░░░░░░░░░░░░░░░░░░░░░░░░░░░░│
-  │░░░░░░░░░░░░░░░░░░░░░░░░░░░░░░░░░░░░░░░░│
-  │░░░░░░░░░░░░░░░░░░░░░░░░░░░░░░░░░░░░░░░░│
-  │░░░░░░░░░░░░░░░░░░░░░░░░░░░░░░░░░░░░░░░░│
-  └────────────────────────────────────────┘
-  · under 2.15   ░ under 6.44   ▒ under 12.9   ▓ under 25.7   █ more
-  + is a camera, and blank isn't habitat. North is up. Two characters are 1.00 km.
-
-  Caution: fewer than 7 cats were seen in two places, so the intervals may be too narrow.
-
-  """
 
 test "the report has the totals, the estimate and the map" with scenarios {
   with_files(square, () => {
@@ -270,26 +180,6 @@ test "a map that goes to standard output comes after the whole report" with scen
   })
 }
 
-// The caves are exactly 50 m apart, New took over from Old, and the survey lasts exactly 366 days.
-const valley = Files {
-  cameras: """
-    camera,x,y
-    Cave1,506000,4008000
-    Cave2,506030,4008040
-    Old,512000,4009000
-    New,512000,4009000
-    """,
-  days: """
-    camera,first,last
-    Cave1,2026-01-01,2026-03-31
-    Cave2,2026-01-01,2026-03-31
-    Old,2026-01-01,2026-02-10
-    New,2026-02-11,2027-01-01
-    """,
-  habitat: grid(4, 4, 5000),
-  sightings: "animal,camera,date\nTashi,Cave1,2026-01-05\nPema,Old,2026-01-21\n",
-}
-
 const dittoed_sightings = """
   animal,camera,date,notes
   Tashi,Cave1,2026-01-05,left flank
@@ -360,69 +250,6 @@ test "a survey that's just within every limit gets no complaint" with scenarios 
 
       """
   })
-}
-
-const plateau_positions = """
-  camera,x,y
-  A1,530000,4028000
-  A2,537000,4028000
-  A3,544000,4028000
-  A4,551000,4028000
-  B1,530000,4035000
-  B2,537000,4035000
-  B3,544000,4035000
-  B4,551000,4035000
-  C1,530000,4042000
-  C2,537000,4042000
-  C3,544000,4042000
-  C4,551000,4042000
-  Far,594000,4035000
-
-  """
-
-// Seven cats were seen in two places or more.
-const plateau_sightings = """
-  animal,camera,date
-  Dawa,B1,2026-01-06
-  Dagina,C4,2026-01-12
-  Dawa,C3,2026-01-14
-  Pema,B2,2026-01-18
-  Anu,A3,2026-01-21
-  Dawa,A2,2026-01-26
-  Nyima,A2,2026-01-26
-  Pema,A1,2026-02-11
-  Bayar,C2,2026-02-14
-  Bayar,C1,2026-02-17
-  Dawa,C1,2026-02-17
-  Dawa,B2,2026-03-06
-  Karma,B1,2026-03-07
-  Karma,B1,2026-03-10
-  Dagina,C3,2026-03-12
-  Pema,B2,2026-03-15
-  Tashi,A2,2026-03-17
-  Tashi,B1,2026-03-20
-  Pema,A2,2026-03-20
-  Khashaa,C2,2026-03-22
-  Tashi,A1,2026-03-25
-  Pema,B1,2026-03-25
-  Khashaa,B3,2026-03-26
-  Shonkhor,C4,2026-03-28
-  Dagina,C1,2026-03-29
-  Dagina,C3,2026-03-30
-  Nyima,B2,2026-03-30
-  Pema,A1,2026-03-30
-
-  """
-
-// Every camera works from January to March.
-fn plateau(more_positions: Str = "", more_sightings: Str = "") -> Files {
-  cameras = plateau_positions + more_positions
-  Files {
-    cameras,
-    days: working_until("2026-03-31", cameras),
-    habitat: grid(25, 14, 5000),
-    sightings: plateau_sightings + more_sightings,
-  }
 }
 
 const wrong_name_report: Str = embed "golden/wrong_name.txt"
@@ -580,66 +407,6 @@ test "a caution changes nothing else in the report, the map or the exit code" wi
     expect read_file("cautioned.asc") == read_file("plain.asc")
   })
 }
-
-const photo_command =
-  "--cameras cameras.csv --days days.csv --habitat habitat.asc --photos photos.csv"
-
-// The cave's two cameras are exactly 100 m apart.
-const cave = Files {
-  cameras: """
-    camera,station,x,y
-    Cave2,Cave,505060,4005080
-    Cave1,Cave,505000,4005000
-    Ridge,,512000,4009000
-
-    """,
-  days: """
-    camera,first,last
-    Cave1,2026-01-01,2026-01-20
-    Cave2,2026-01-10,2026-01-30
-    Ridge,2026-01-01,2026-01-10
-
-    """,
-  habitat: grid(4, 3, 5000),
-  photos: """
-    animal,camera,time
-    Dawa,Cave1,2026-01-11 00:35:00
-    Dawa,Cave1,2026-01-10 23:40:00
-    Dawa,Cave2,2026-01-10T23:40:00
-    Tashi,Cave1,2026-01-10 23:55:10
-    Dawa,Cave2,2026-01-11 00:10
-    ,Cave1,2026-01-11 00:50:00
-    Dawa,Cave2,2026-01-11 01:05:01
-    UNKNOWN,Ridge,2026-01-03 06:00:00
-    Dawa,Cave2,2026-01-30 23:59:59
-    Pema,Ridge,2026-01-01 00:00:00
-    Pema,Ridge,2026-01-01 00:00:00
-    Pema,Ridge,2026-01-02T00:00
-
-    """,
-}
-
-const cave_totals = """
-  Animal  Photos  Sightings  Stations
-  Dawa         6          3         1
-  Pema         3          2         1
-  Tashi        1          1         1
-
-  Photos                       12
-  Unidentified photos           2
-  Repeat photos                 4
-  Sightings                     6
-  Animals seen                  3
-  Seen in two places or more    0
-  Cameras                       3
-  Stations                      2
-  Working station-days         40
-  Habitat, km²                300
-
-  """
-
-const no_movement =
-  "leopards: no estimate of density: no animal was seen at two cameras in different places\n"
 
 test "photos are thinned to sightings, and a station's cameras are one place" with scenarios {
   with_files(cave, () => {
@@ -926,9 +693,6 @@ test "the map and the sightings can't be one file, even a new one" with scenario
   })
 }
 
-const photo_example = embed "../example_photos/"
-const photo_report: Str = embed "golden/photos.txt"
-
 test "photos give a whole report, with or without the saved files" with scenarios {
   with_files(stored(photo_example), () => {
     expect run_command(photo_command + each("", " --map homes.asc --save-sightings thinned.csv"))
@@ -1052,25 +816,6 @@ test "a cat's long move is named only if both of its ends are in the season" wit
 
     expect run_command("{command} {ends}").stdout.contains("Caution: Zaya was seen") == is_named
   })
-}
-
-const two_sightings = Files {
-  cameras: """
-    camera,x,y
-    Cave,504000,4004000
-    Ridge,512000,4009000
-    """,
-  days: """
-    camera,first,last
-    Cave,2026-01-01,2026-03-01
-    Ridge,2026-01-10,2026-03-12
-    """,
-  habitat: grid(4, 3, 5000),
-  sightings: """
-    animal,camera,date
-    Dawa,Cave,2026-01-21
-    Pema,Ridge,2026-01-21
-    """,
 }
 
 test "a season can be one day" with scenarios {
