@@ -1,7 +1,7 @@
 // The cautions that end a report.
 import server/scenarios { CommandResult, read_file, run_command, write_file }
 import ../main { Files, command, photo_command, stored, with_files }
-import ./surveys { grid, plateau, plateau_sightings, square, valley }
+import ./surveys { broken_cave, grid, no_movement, plateau, plateau_sightings, square, valley }
 
 test "a caution ends the report" with scenarios {
   files = Files { ..square, habitat: grid(12, 12, 1000) }
@@ -38,6 +38,15 @@ test "a name in a caution is as safe to show as in the table" with scenarios {
     stdout = run_command(command).stdout
     expect stdout.contains("\n\u{fffd}[2J  ") and stdout.contains("Caution: \u{fffd}[2J was seen")
     expect not stdout.contains("\u{1b}")
+  })
+}
+
+const coarse_case = embed "../cases/coarse/"
+const coarse_report: Str = embed "../golden/coarse.txt"
+
+test "a range of less than one cell gets a caution" with scenarios {
+  with_files(stored(coarse_case), () => {
+    expect run_command(command) == CommandResult { stdout: coarse_report }
   })
 }
 
@@ -146,6 +155,57 @@ test "a season's names that differ only in case get a caution with no estimate, 
     write_file("photos.csv", "animal,camera,time\n{rows.replace("\n", " 12:00\n")}")
     expect run_command("{photo_command} --from 2026-01-10").stdout.cut_text("Caution").1
       == result.stdout.cut_text("Caution").1
+  })
+}
+
+test "case is Unicode's, and the Turkish pairs count too, but accents keep names apart"
+    with scenarios {
+  files = Files {
+    ..broken_cave,
+    sightings: """
+      animal,camera,date
+      kIr,Ridge,2026-01-01
+      Kır,Ridge,2026-01-02
+      Kir,Ridge,2026-01-03
+      Weiß,Ridge,2026-01-04
+      WEISS,Ridge,2026-01-05
+      ipek,Ridge,2026-01-06
+      İpek,Ridge,2026-01-07
+      Zoe,Ridge,2026-01-08
+      zoë,Ridge,2026-01-09
+      """,
+  }
+
+  with_files(files, () => {
+    stdout = """
+      Animal  Sightings  Cameras
+      Kir             1        1
+      Kır             1        1
+      WEISS           1        1
+      Weiß            1        1
+      Zoe             1        1
+      ipek            1        1
+      kIr             1        1
+      zoë             1        1
+      İpek            1        1
+
+      Sightings                     9
+      Animals seen                  9
+      Seen in two places or more    0
+      Cameras                       2
+      Working camera-days         109
+      Habitat, km²                300
+
+      Caution: WEISS and Weiß differ only in case, so check that they're two cats.
+
+      Caution: Kir and kIr differ only in case, so check that they're two cats.
+
+      Caution: Kır and kIr differ only in case, so check that they're two cats.
+
+      Caution: ipek and İpek differ only in case, so check that they're two cats.
+
+      """
+    expect run_command(command) == CommandResult { exit_code: 4, stdout, stderr: no_movement }
   })
 }
 

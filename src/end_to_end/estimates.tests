@@ -1,11 +1,19 @@
 // The report of an estimate, and the surveys that get none.
 import server/scenarios { CommandResult, run_command }
-import ../main { Files, command, with_files }
-import ./surveys { grid, square, square_report, stayers, working_until }
+import ../main { Files, command, stored, with_files }
+import ./surveys {
+  grid, spreadsheet_case, spreadsheet_report, square, square_report, stayers, working_until,
+}
 
 test "the report has the totals, the estimate and the map" with scenarios {
   with_files(square, () => {
     expect run_command(command) == CommandResult { stdout: square_report }
+  })
+}
+
+test "a spreadsheet's export gives the report that tidy files do" with scenarios {
+  with_files(stored(spreadsheet_case), () => {
+    expect run_command(command) == CommandResult { stdout: spreadsheet_report }
   })
 }
 
@@ -30,6 +38,59 @@ test "with no animal at two cameras, there are totals but no density" with scena
     expect result.stderr
       == "leopards: no estimate of density: no animal was seen at two cameras in different places\n"
     expect result.stdout.contains("Sightings") and not result.stdout.contains("Density")
+  })
+}
+
+test "a move of 300 m on a grid of 5 km gives totals but no density" with scenarios {
+  cameras = """
+    camera,x,y
+    C1,522400,4022700
+    C2,527400,4022700
+    C3,532400,4022700
+    C4,522400,4027700
+    C5,527400,4027700
+    C6,532400,4027700
+    C7,522400,4032700
+    C8,527400,4032700
+    C9,532400,4032700
+    C5b,527700,4027700
+    """
+  files = Files {
+    cameras,
+    days: working_until("2026-03-31", cameras),
+    habitat: grid(11, 11, 5000),
+    sightings: """
+      animal,camera,date
+      Dawa,C5,2026-01-04
+      Dawa,C5,2026-01-21
+      Dawa,C5b,2026-02-11
+      Dawa,C5b,2026-03-02
+      Pema,C1,2026-01-10
+      Pema,C1,2026-02-03
+      Tashi,C8,2026-01-18
+      Tashi,C8,2026-03-12
+      Anu,C3,2026-02-20
+      """,
+  }
+
+  with_files(files, () => {
+    result = run_command(command)
+    expect result.exit_code == 4 and result.stderr.contains("under half a cell")
+    expect result.stdout == """
+      Animal  Sightings  Cameras
+      Anu             1        1
+      Dawa            4        2
+      Pema            2        1
+      Tashi           2        1
+
+      Sightings                      9
+      Animals seen                   4
+      Seen in two places or more     1
+      Cameras                       10
+      Working camera-days          900
+      Habitat, km²                3025
+
+      """
   })
 }
 

@@ -1,7 +1,7 @@
 // Mistakes in the files, which stop the run.
 import server/scenarios { CommandResult, run_command, write_file }
 import ../main { Files, command, photo_command, with_files }
-import ./surveys { cave, grid, no_movement, square, valley, working_until }
+import ./surveys { broken_cave, cave, grid, no_movement, square, valley, working_until }
 
 test "a mistake is reported with its own file" with scenarios {
   with_files(square, () => {
@@ -44,6 +44,29 @@ test "a sighting on a day off stops the run, even outside the season" with scena
     stderr = """
       leopards: sightings.csv:10: Nima was sighted on 2026-01-21, when camera ridge was off
       leopards: sightings.csv:11: there's no camera gully
+
+      """
+    expect run_command("{command} --from 2026-02-01") == CommandResult { exit_code: 1, stderr }
+  })
+}
+
+test "rejected sightings are listed in the file's order, in season or out" with scenarios {
+  files = Files {
+    ..broken_cave,
+    sightings: """
+      animal,camera,date
+      Dawa,Cave,2026-01-20
+      Dawa,Ridge,2026-02-05
+      Pema,Gully,2026-02-10
+      Pema,Cave,2026-01-21
+      Dawa,Cave,2026-02-01
+      """,
+  }
+
+  with_files(files, () => {
+    stderr = """
+      leopards: sightings.csv:4: there's no camera Gully
+      leopards: sightings.csv:5: Pema was sighted on 2026-01-21, when camera Cave was off
 
       """
     expect run_command("{command} --from 2026-02-01") == CommandResult { exit_code: 1, stderr }

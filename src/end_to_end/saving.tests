@@ -2,7 +2,8 @@
 import server/scenarios { CommandResult, read_file, run_command, write_file }
 import ../main { Files, command, photo_command, stored, with_files }
 import ./surveys {
-  cave, cave_totals, no_movement, photo_example, photo_report, square, square_report, stayers,
+  cave, cave_totals, grid, no_movement, photo_example, photo_report, spreadsheet_report, square,
+  square_report, stayers, tidied_spreadsheet_case,
 }
 
 test "the saved map adds up to the animals in the report" with scenarios {
@@ -31,11 +32,13 @@ test "a map that goes to standard output comes after the whole report" with scen
   })
 }
 
-test "a map that can't be saved exits with 3" with scenarios {
-  with_files(square, () => {
+test "a map that can't be saved exits with 3, after the whole report" with scenarios {
+  (files, report) =
+    each((square, square_report), (stored(tidied_spreadsheet_case), spreadsheet_report))
+  with_files(files, () => {
     result = run_command("{command} --map gone/homes.asc")
     expect result.exit_code == 3 and result.stderr.starts_with("leopards: the map wasn't saved")
-    expect result.stdout == square_report
+    expect result.stdout == report and read_file("gone/homes.asc") is none
   })
 }
 
@@ -107,6 +110,57 @@ test "sightings that can't be saved exit with 3, after the reason for giving no 
   })
 }
 
+// Two pairs of photos are from the same second, and another is one second later.
+const same_second = Files {
+  cameras: """
+    camera,station,x,y
+    Cave1,Cave,504000,4004000
+    Cave2,Cave,504010,4004000
+    Ridge,,512000,4009000
+    """,
+  days: """
+    camera,first,last
+    Cave1,2026-01-01,2026-01-20
+    Cave2,2026-01-10,2026-01-30
+    Ridge,2026-01-01,2026-01-30
+    """,
+  habitat: grid(4, 3, 5000),
+  photos: """
+    animal,camera,time
+    Dawa,Cave1,2026-01-11 01:00:00
+    Dawa,Cave2,2026-01-11 01:00:00
+    Dawa,Cave1,2026-01-11 01:00:01
+    Pema,Ridge,2026-01-03 00:00:00
+    Pema,Ridge,2026-01-03 00:00:00
+    ?,Ridge,2026-01-03 00:00:00
+    """,
+}
+
+test "the totals for a gap of 0 are printed though the sightings can't be saved" with scenarios {
+  with_files(same_second, () => {
+    result = run_command("{photo_command} --gap 0 --save-sightings gone/thinned.csv")
+    expect result.exit_code == 3 and result.stderr.starts_with(no_movement)
+    expect read_file("gone/thinned.csv") is none
+    expect result.stdout == """
+      Animal  Photos  Sightings  Stations
+      Dawa         3          2         1
+      Pema         2          1         1
+
+      Photos                        6
+      Unidentified photos           1
+      Repeat photos                 2
+      Sightings                     3
+      Animals seen                  2
+      Seen in two places or more    0
+      Cameras                       3
+      Stations                      2
+      Working station-days         60
+      Habitat, km²                300
+
+      """
+  })
+}
+
 test "one file that can't be saved costs neither the other nor the report" with scenarios {
   with_files(stored(photo_example), () => {
     (lost, kept) = each(("--map", "--save-sightings"), ("--save-sightings", "--map"))
@@ -143,7 +197,7 @@ test "the saved sightings never replace an input" with scenarios {
 }
 
 test "the map and the sightings can't be one file, even a new one" with scenarios {
-  with_files(cave, () => {
+  with_files(each(cave, same_second), () => {
     if each(false, true) { write_file("out", "older") }
     before = read_file("out")
     expect run_command("{photo_command} --save-sightings out --map {each("out", "./out")}")

@@ -259,3 +259,20 @@ pub const two_sightings = Files {
 
 pub const photo_example = embed "../../example_photos/"
 pub const photo_report: Str = embed "../golden/photos.txt"
+
+// The cave's camera was off for the last eleven days of January.
+pub const broken_cave = Files {
+  cameras: two_sightings.cameras,
+  days: """
+    camera,first,last
+    Cave,2026-01-01,2026-01-20
+    Cave,2026-02-01,2026-03-01
+    Ridge,2026-01-01,2026-03-01
+    """,
+  habitat: two_sightings.habitat,
+}
+
+// One survey, as a spreadsheet exports it and as it would be typed.
+pub const spreadsheet_case = embed "../cases/spreadsheet/"
+pub const tidied_spreadsheet_case = embed "../cases/spreadsheet_tidied/"
+pub const spreadsheet_report: Str = embed "../golden/spreadsheet.txt"
