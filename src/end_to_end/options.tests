@@ -43,6 +43,22 @@ test "the command takes either photos or sightings, and the photos' options only
   })
 }
 
+test "of several options that don't go together, the first rule that's broken is named"
+    with scenarios {
+  with_files(square, () => {
+    backward = "--from 2026-01-22 --to 2026-01-21"
+    (arguments, message) = each(
+      ("--gap 5 --save-sightings out {backward}", "give exactly one of --sightings and --photos"),
+      ("--sightings s --gap 5 --save-sightings out {backward}", "--gap needs --photos"),
+      ("--sightings s --save-sightings out {backward}", "--save-sightings needs --photos"),
+      ("--photos p --save-sightings out {backward}", "--from is after --to"),
+    )
+
+    result = run_command("--cameras c --days d --habitat h {arguments}")
+    expect result == CommandResult { exit_code: 2, stderr: "leopards: {message} (see --help)\n" }
+  })
+}
+
 test "a gap has to be a whole number from 0 to 1440" with scenarios {
   with_files(cave, () => {
     expect run_command("{photo_command} --gap 0").stdout

@@ -42,6 +42,16 @@ test "a map that can't be saved exits with 3, after the whole report" with scena
   })
 }
 
+test "a full disk keeps the older map, and the report is printed whole and once" with scenarios {
+  with_files(square, () => {
+    write_file("homes.asc", "older")
+    scenarios.main_host().edit_disk(disk => { disk.free_bytes = 0 })
+    result = run_command("{command} --map homes.asc")
+    expect result.exit_code == 3 and result.stderr.starts_with("leopards: the map wasn't saved")
+    expect result.stdout == square_report and read_file("homes.asc") == "older"
+  })
+}
+
 test "the sightings are saved even if there's no estimate" with scenarios {
   with_files(cave, () => {
     expect run_command("{photo_command} --save-sightings thinned.csv --map homes.asc")
