@@ -3,67 +3,21 @@ import cli
 import file_changes
 import file_details
 import io
-import system
-import time { Date }
 import ./cameras { Cameras }
 import ./cautions
-import ./estimate { Declined, Estimate }
+import ./estimate { Estimate }
+import ./failures { Failure, explain }
 import ./habitat { Habitat }
 import ./habitat_file
 import ./input { Mistake }
 import ./homes { Homes }
 import ./map { Squares }
+import ./command_line { Options }
 import ./pairs
 import ./photos
 import ./raster
 import ./report
-import ./season { Season, are_in_order }
 import ./survey { Survey }
-
-const usual_gap_minutes = 30
-
-type GapMinutes = Int where 0 <= it <= 1440
-
-// Estimates how many snow leopards live in a landscape, from a camera trap survey.
-data Options {
-  cameras: cli.File,          // CSV with camera, x and y in meters, and optionally station
-  days: cli.File,             // CSV with camera, first and last, for each run of working days
-  habitat: cli.File,          // Esri ASCII grid of each cell's share of habitat, from 0 to 1
-  sightings: cli.File?,       // CSV with animal, camera and date, for each sighting
-  photos: cli.File?,          // in place of that, CSV with animal, camera and time, for each photo
-  gap: GapMinutes?,           // the longest wait for a repeat photo, by default 30
-  from: Date?,                // the season's first day, such as 2026-01-31
-  to: Date?,                  // the season's last day
-  map: cli.File?,             // also save each cell's expected homes, as an Esri ASCII grid
-  save_sightings: cli.File?,  // also save the sightings that the photos were thinned to, as CSV
-}
-  where (sightings is none) != (photos is none), "give exactly one of --sightings and --photos",
-    gap is none or photos is not none, "--gap needs --photos",
-    save_sightings is none or photos is not none, "--save-sightings needs --photos",
-    are_in_order(from, to), "--from is after --to"
-
-Options is cli.Cli {
-  cameras as "--cameras FILE",
-  days as "--days FILE",
-  habitat as "--habitat FILE",
-  sightings as "--sightings FILE",
-  photos as "--photos FILE",
-  gap as "--gap MINUTES",
-  from as "--from DATE",
-  to as "--to DATE",
-  save_sightings as "--save-sightings FILE"
-}
-
-// The file of sightings or of photos.
-fn Options.records(self) -> cli.File { @sightings else @photos else panic("one is required") }
-
-fn Options.season(self) -> Season { Season { from: @from, to: @to } }
-
-type Failure =
-  | invalid(file: Text, mistakes: List<Mistake>)
-  | unusable(Text)
-  | unwritable(Text)
-  | declined(Declined)
 
 fn read_input(file: cli.File) -> Text {
   io.read_text(file.path()) catch e { fail Failure.unusable(e.unquoted()) }
@@ -78,9 +32,7 @@ fn load<T: Owned>(file: cli.File, parse: fn(Str) -> T fails Mistake) -> T {
 
 fn load_sightings(options: Options, source: cli.File, landscape: Habitat) -> Survey {
   claim if succeeds { survey.has_only_cats(result) }
-  claim if succeeds {
-    result.season.from == options.from and result.season.to == options.to
-  }
+  claim if succeeds { result.season == options.season }
 
   // Each row of the sightings file is counted once, for its own animal and camera or else as out of
   // season.
@@ -109,7 +61,7 @@ fn load_sightings(options: Options, source: cli.File, landscape: Habitat) -> Sur
   sightings = survey.parse_sightings(text) catch mistake { fail invalid(source, mistake) }
   spec working = traps
   spec parsed = sightings
-  checked = Survey.of(traps, sightings, options.season()) catch rejected {
+  checked = Survey.of(traps, sightings, options.season) catch rejected {
     fail Failure.invalid(source.text(), rejected.mistakes)
   }
 
@@ -128,11 +80,9 @@ fn parse_stations(text: Str, landscape: Habitat) -> Cameras {
   traps
 }
 
-fn load_photos(options: Options, source: cli.File, landscape: Habitat) -> Survey {
+fn load_photos(options: Options, source: cli.File, gap: Duration, landscape: Habitat) -> Survey {
   claim if succeeds { survey.has_only_cats(result) }
-  claim if succeeds {
-    result.season.from == options.from and result.season.to == options.to
-  }
+  claim if succeeds { result.season == options.season }
 
   // Each row of the photos file is counted once.
   claim if succeeds {
@@ -163,8 +113,7 @@ fn load_photos(options: Options, source: cli.File, landscape: Habitat) -> Survey
   cameras.add_working_days(edit traps, days) catch mistake { fail invalid(options.days, mistake) }
   text = read_input(source)
   taken = photos.parse(text) catch mistake { fail invalid(source, mistake) }
-  gap = 1m * (options.gap else usual_gap_minutes)
-  checked = Survey.of_photos(traps, taken, gap, options.season()) catch rejected {
+  checked = Survey.of_photos(traps, taken, gap, options.season) catch rejected {
     fail Failure.invalid(source.text(), rejected.mistakes)
   }
 
@@ -175,20 +124,22 @@ fn load_photos(options: Options, source: cli.File, landscape: Habitat) -> Survey
 
 fn load_survey(options: Options, landscape: Habitat) -> Survey {
   claim if succeeds { survey.has_only_cats(result) }
-  claim if succeeds and options.sightings is some(given) {
+  claim if succeeds and options.records is :sightings(given) {
     any load_sightings(_, source, _) returned loaded {
       identical(source, given) and identical(result, loaded)
     }
   }
 
-  claim if succeeds and options.photos is some(given) {
-    any load_photos(_, source, _) returned loaded {
+  claim if succeeds and options.records is :photos(given, _, _) {
+    any load_photos(_, source, _, _) returned loaded {
       identical(source, given) and identical(result, loaded)
     }
   }
 
-  if options.photos is some(source) { return load_photos(options, source, landscape) }
-  load_sightings(options, options.records(), landscape)
+  match options.records {
+    :sightings(source) => load_sightings(options, source, landscape)
+    :photos(source, gap, _) => load_photos(options, source, gap, landscape)
+  }
 }
 
 fn print(text: Str) {
@@ -198,7 +149,7 @@ fn print(text: Str) {
 }
 
 fn protect_inputs(options: Options, option: Str, output: cli.File) {
-  for source in [options.cameras, options.days, options.habitat, options.records()] {
+  for source in [options.cameras, options.days, options.habitat, options.records.file()] {
     is_input = io.is_same_file(source.path(), output.path()) catch e {
       fail Failure.unusable(e.unquoted())
     }
@@ -222,7 +173,7 @@ fn are_one_file(one: Path, other: Path) -> Bool {
 
 fn check_outputs(options: Options) {
   if options.map is some(output) { protect_inputs(options, "--map", output) }
-  saved = options.save_sightings else return
+  saved = options.save_sightings() else return
 
   // A path that can't be looked up can't be checked, or saved to.
   _ = io.stat(saved.path()) catch e { fail sightings_not_saved(e) }
@@ -236,7 +187,7 @@ fn check_outputs(options: Options) {
 
 // Returns the failure if they were asked for and couldn't be saved.
 fn save_sightings(options: Options, checked: Survey) -> Failure? {
-  (output, thinning) = (try options.save_sightings, try checked.thinning)
+  (output, thinning) = (try options.save_sightings(), try checked.thinning)
   io.save_or_print(output.path(), add => add(photos.to_csv(thinning.visits))) catch e {
     return sightings_not_saved(e)
   }
@@ -366,29 +317,8 @@ fn run(options: Options) {
   if unsaved is some(failure) { fail failure }
 }
 
-// Prints the message on standard error, with any control characters escaped, and returns the code.
-fn complain(exit_code: u8, message: Str) -> u8 {
-  io.report(exit_code, "leopards: {system.unquoted_line(message)}")
-}
-
-fn explain(failure: Failure) -> u8 {
-  match failure {
-    :invalid(file, mistakes) => {
-      for mistake in mistakes {
-        place = if mistake.line is some(line) { "{file}:{line}" } else { "{file}" }
-        _ = complain(1, "{place}: {mistake.message}")
-      }
-
-      1
-    }
-    :unusable(message) => complain(2, message)
-    :unwritable(message) => complain(3, message)
-    :declined(why) => complain(4, "no estimate of density: {why.reason}")
-  }
-}
-
 fn main() -> u8 {
-  options = cli.read<Options>("leopards", reject_repeats: true) catch e { return cli.report(e) }
+  options = Options.read() catch e { return cli.report(e) }
   run(options) catch failure { return explain(failure) }
   0
 }
