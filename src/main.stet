@@ -1,7 +1,5 @@
 // The command: it reads the four input files, prints the report and saves the map and sightings.
 import cli
-import file_changes
-import file_details
 import io
 import ./cameras { Cameras }
 import ./cautions
@@ -10,13 +8,13 @@ import ./failures { Failure, explain }
 import ./habitat { Habitat }
 import ./habitat_file
 import ./input { Mistake }
-import ./homes { Homes }
 import ./map { Squares }
 import ./command_line { Options }
+import ./output_paths
 import ./pairs
 import ./photos
-import ./raster
 import ./report
+import ./saving { save_map, save_sightings }
 import ./survey { Survey }
 
 fn read_input(file: cli.File) -> Text {
@@ -148,99 +146,6 @@ fn print(text: Str) {
   }
 }
 
-fn protect_inputs(options: Options, option: Str, output: cli.File) {
-  for source in [options.cameras, options.days, options.habitat, options.records.file()] {
-    is_input = io.is_same_file(source.path(), output.path()) catch e {
-      fail Failure.unusable(e.unquoted())
-    }
-
-    if is_input {
-      fail Failure.unusable("{option} would overwrite the input {source.text()}")
-    }
-  }
-}
-
-// Neither file has to exist yet, and a link to a missing one stands for that file.
-fn are_one_file(one: Path, other: Path) -> Bool {
-  if io.stat(one) is not none or io.stat(other) is not none { return io.is_same_file(one, other) }
-  {
-    (first, second) = (file_details.resolve_link(one), file_details.resolve_link(other))
-    io.is_within(first, second) and io.is_within(second, first)
-  } catch io.Error { reason: :not_folder, .. } {
-    false
-  }
-}
-
-fn check_outputs(options: Options) {
-  if options.map is some(output) { protect_inputs(options, "--map", output) }
-  saved = options.save_sightings() else return
-
-  // A path that can't be looked up can't be checked, or saved to.
-  _ = io.stat(saved.path()) catch e { fail sightings_not_saved(e) }
-  protect_inputs(options, "--save-sightings", saved)
-  output = options.map else return
-  is_clash = are_one_file(output.path(), saved.path()) catch e { fail sightings_not_saved(e) }
-  if is_clash {
-    fail Failure.unusable("--map and --save-sightings would overwrite each other")
-  }
-}
-
-// Returns the failure if they were asked for and couldn't be saved.
-fn save_sightings(options: Options, checked: Survey) -> Failure? {
-  (output, thinning) = (try options.save_sightings(), try checked.thinning)
-  io.save_or_print(output.path(), add => add(photos.to_csv(thinning.visits))) catch e {
-    return sightings_not_saved(e)
-  }
-
-  none
-}
-
-fn sightings_not_saved(error: io.Error) -> Failure {
-  :unwritable("the sightings weren't saved: {error.unquoted()}")
-}
-
-// Whether saving to the path puts a new file in its place, as opposed to writing to a pipe, a
-// device or whatever a link leads to.
-fn is_replaced(path: Path) -> Bool {
-  stat = (io.stat_no_follow(path) catch _ { return false }) else return true
-  stat.kind == :file
-}
-
-// The report has to end before the map is saved. The same pass over the cells can serve both where
-// the raster goes to a new file, since that only gets its name afterward.
-fn save_map(
-  output: cli.File,
-  landscape: Habitat,
-  homes: Homes,
-  end_report: fn(Squares) fails Failure,
-) {
-  var has_ended = false
-  if is_replaced(output.path()) {
-    {
-      file_changes.save_by_writer(output.path(), (edit file) => {
-        squares = raster.save(landscape, homes, edit file)
-        has_ended = true
-        end_report(squares)
-      })
-
-      return
-    } catch io.Error(e) {
-      if not has_ended { end_report(Squares.of(landscape, homes)) }
-      has_ended = true
-      if e.reason != :invalid { fail map_not_saved(e) }
-    }
-  }
-
-  if not has_ended { end_report(Squares.of(landscape, homes)) }
-  io.save_or_print(output.path(), add => raster.write(landscape, homes, add)) catch e {
-    fail map_not_saved(e)
-  }
-}
-
-fn map_not_saved(error: io.Error) -> Failure {
-  :unwritable("the map wasn't saved: {error.unquoted()}")
-}
-
 fn print_cautions(checked: Survey, landscape: Habitat, range: F64?) {
   for caution in cautions.about(checked, landscape, range) {
     print("\nCaution: {caution.message()}.\n")
@@ -302,7 +207,7 @@ fn run(options: Options) {
 
   claim if succeeds { print_cautions returned _ }
 
-  check_outputs(options)
+  output_paths.check(options)
   landscape =
     habitat_file.read_large(options.habitat.path()) else load(options.habitat, habitat.parse)
   checked = load_survey(options, landscape)
