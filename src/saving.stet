@@ -32,32 +32,46 @@ fn is_replaced(path: Path) -> Bool {
   stat.kind == :file
 }
 
-// The report has to end before the map is saved. The same pass over the cells can serve both where
-// the raster goes to a new file, since that only gets its name afterward.
+// What came of trying to draw the terminal's map and save the raster in one pass over the cells.
+type OnePass = saved | skipped | failed_before_report(io.Error) | failed_after_report(io.Error)
+
+// One pass can serve both where the raster goes to a new file. That only gets its name afterward,
+// so the report still ends first, and no map is saved if the report is lost.
+fn save_in_one_pass(
+  path: Path,
+  landscape: Habitat,
+  homes: Homes,
+  end_report: fn(Squares) fails Failure,
+) -> OnePass {
+  if not is_replaced(path) { return :skipped }
+  var is_reported = false
+  file_changes.save_by_writer(path, (edit file) => {
+    end_report(raster.save(landscape, homes, edit file))
+    is_reported = true
+  }) catch io.Error(e) {
+    return if is_reported { :failed_after_report(e) } else { :failed_before_report(e) }
+  }
+
+  :saved
+}
+
+// Ends the report, whatever becomes of the map, and then saves the map.
 pub fn save_map(
   output: cli.File,
   landscape: Habitat,
   homes: Homes,
   end_report: fn(Squares) fails Failure,
 ) {
-  var has_ended = false
-  if is_replaced(output.path()) {
-    {
-      file_changes.save_by_writer(output.path(), (edit file) => {
-        squares = raster.save(landscape, homes, edit file)
-        has_ended = true
-        end_report(squares)
-      })
+  pass = save_in_one_pass(output.path(), landscape, homes, end_report)
+  if pass is :saved { return }
+  if pass is not :failed_after_report(_) { end_report(Squares.of(landscape, homes)) }
 
-      return
-    } catch io.Error(e) {
-      if not has_ended { end_report(Squares.of(landscape, homes)) }
-      has_ended = true
-      if e.reason != :invalid { fail map_not_saved(e) }
-    }
+  // A name in /dev can look missing or like a plain file, and yet can't be replaced. The one pass
+  // refuses such a path as invalid, and it has to be written to directly.
+  if pass is :failed_before_report(e) | :failed_after_report(e) and e.reason != :invalid {
+    fail map_not_saved(e)
   }
 
-  if not has_ended { end_report(Squares.of(landscape, homes)) }
   io.save_or_print(output.path(), add => raster.write(landscape, homes, add)) catch e {
     fail map_not_saved(e)
   }
