@@ -124,7 +124,7 @@ pub spec fn is_working(cameras: Cameras, name: Text, date: Date) -> Bool {
 }
 
 // Whether the new cameras work on the old ones' days and those in the rows, and on no others.
-pub spec fn adds_days(
+spec fn adds_days(
   cameras: Cameras,
   before: Cameras,
   header: [List<u8>],
@@ -139,9 +139,24 @@ pub spec fn adds_days(
   }
 }
 
+// Whether the cameras work on just the days that the rows of this days file name.
+pub spec fn has_days_of(cameras: Cameras, days: Str) -> Bool {
+  opaque
+
+  every name: Text {
+    every date: Date {
+      is_working(cameras, name, date)
+        == any row in input.rows_of(days) { says_working(input.header_of(days), row, name, date) }
+    }
+  }
+}
+
 pub fn add_working_days(edit cameras: Cameras, text: Str) {
   spec rows = input.rows_of(text)
   claim if succeeds { adds_days(cameras, old cameras, input.header_of(text), rows) }
+  claim if succeeds and (every _, camera in old cameras { camera.periods.is_empty() }) {
+    has_days_of(cameras, text)
+  }
 
   var table = input.open(text, ["camera", "first", "last"])
   spec var done = 0

@@ -17,13 +17,33 @@ fn read_input(file: cli.File) -> Text {
 
 fn invalid(file: cli.File, mistake: Mistake) -> Failure { :invalid(file.text(), [mistake]) }
 
-fn load<T: Owned>(file: cli.File, parse: fn(Str) -> T fails Mistake) -> T {
+pub fn load_habitat(file: cli.File) -> Habitat {
+  if habitat_file.read_large(file.path()) is some(large) { return large }
   text = read_input(file)
-  parse(text) catch mistake { fail invalid(file, mistake) }
+  habitat.parse(text) catch mistake { fail invalid(file, mistake) }
 }
 
-pub fn load_habitat(file: cli.File) -> Habitat {
-  habitat_file.read_large(file.path()) else load(file, habitat.parse)
+// Stations only count with photos.
+fn load_cameras(options: Options, landscape: Habitat) -> Cameras {
+  claim if succeeds {
+    any read_input(file) returned days {
+      file.path() == options.days.path() and cameras.has_days_of(result, days)
+    }
+  }
+
+  with_stations = options.records is :photos(_, _, _)
+  text = read_input(options.cameras)
+  var placed = cameras.parse_positions(text, landscape, with_stations) catch mistake {
+    fail invalid(options.cameras, mistake)
+  }
+
+  if with_stations {
+    pairs.check_stations(placed) catch mistake { fail invalid(options.cameras, mistake) }
+  }
+
+  days = read_input(options.days)
+  cameras.add_working_days(edit placed, days) catch mistake { fail invalid(options.days, mistake) }
+  placed
 }
 
 fn load_sightings(options: Options, source: cli.File, landscape: Habitat) -> Survey {
@@ -49,31 +69,18 @@ fn load_sightings(options: Options, source: cli.File, landscape: Habitat) -> Sur
     }
   }
 
-  var traps = load(options.cameras, text => cameras.parse_positions(text, landscape))
-  days = read_input(options.days)
-  spec idle = traps
-  cameras.add_working_days(edit traps, days) catch mistake { fail invalid(options.days, mistake) }
+  working = load_cameras(options, landscape)
   text = read_input(source)
   sightings = survey.parse_sightings(text) catch mistake { fail invalid(source, mistake) }
-  spec working = traps
+  spec before = working
   spec parsed = sightings
-  checked = Survey.of(traps, sightings, options.season) catch rejected {
+  checked = Survey.of(working, sightings, options.season) catch rejected {
     fail Failure.invalid(source.text(), rejected.mistakes)
   }
 
   proof survey.rows_are_counted(checked, parsed, text)
-  proof survey.rows_are_possible(parsed, text, working, idle, days)
+  proof survey.rows_are_possible(parsed, text, before)
   checked
-}
-
-fn parse_stations(text: Str, landscape: Habitat) -> Cameras {
-  claim if succeeds {
-    every _, camera in result { camera.periods.is_empty() }
-  }
-
-  traps = cameras.parse_positions(text, landscape, with_stations: true)
-  pairs.check_stations(traps)
-  traps
 }
 
 fn load_photos(options: Options, source: cli.File, gap: Duration, landscape: Habitat) -> Survey {
@@ -103,18 +110,14 @@ fn load_photos(options: Options, source: cli.File, gap: Duration, landscape: Hab
     }
   }
 
-  var traps = load(options.cameras, text => parse_stations(text, landscape))
-  days = read_input(options.days)
-  spec idle = traps
-  cameras.add_working_days(edit traps, days) catch mistake { fail invalid(options.days, mistake) }
+  working = load_cameras(options, landscape)
   text = read_input(source)
   taken = photos.parse(text) catch mistake { fail invalid(source, mistake) }
-  checked = Survey.of_photos(traps, taken, gap, options.season) catch rejected {
+  checked = Survey.of_photos(working, taken, gap, options.season) catch rejected {
     fail Failure.invalid(source.text(), rejected.mistakes)
   }
 
-  proof survey.photos_are_possible(taken, text, traps, idle, days)
-  prove survey.is_on_working_days(text, "time", days)
+  proof survey.photos_are_possible(taken, text, working)
   checked
 }
 

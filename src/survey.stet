@@ -1,6 +1,6 @@
 // The sightings, checked against the cameras' working days and counted.
 import time { Date }
-import ./cameras { Cameras, adds_days, is_working, says_working }
+import ./cameras { Cameras, has_days_of, is_working, says_working }
 import ./input { Mistake }
 import ./photos { Photo, Visit, thin }
 import ./season { Season }
@@ -412,49 +412,34 @@ proof fn visits_are_counted(visits: [Visit]) {
   if visits.size > 0 { visits_are_counted(visits[..visits.size - 1]) }
 }
 
-// `idle` has the cameras from before the days were read.
-pub proof fn rows_are_possible(
-  sightings: [Sighting],
-  text: Str,
-  working: Cameras,
-  idle: Cameras,
-  days: Str,
-) {
+pub proof fn rows_are_possible(sightings: [Sighting], text: Str, working: Cameras) {
   spec header = input.header_of(text)
   spec rows = input.rows_of(text)
 
   require are_read_from(sightings, header, rows)
-  require every _, camera in idle { camera.periods.is_empty() }
-  require adds_days(working, idle, input.header_of(days), input.rows_of(days))
   require every sighting in sightings { is_possible(sighting, working) }
 
-  claim is_on_working_days(text, "date", days)
+  claim every days: Text {
+    if has_days_of(working, days) { is_on_working_days(text, "date", days) }
+  }
 
   prove every at, row in rows {
     is_read_from(sightings[at], header, row)
       and is_working(working, sightings[at].camera, sightings[at].date)
-      and not is_working(idle, sightings[at].camera, sightings[at].date)
   }
 }
 
-pub proof fn photos_are_possible(
-  taken: [Photo],
-  text: Str,
-  working: Cameras,
-  idle: Cameras,
-  days: Str,
-) {
+pub proof fn photos_are_possible(taken: [Photo], text: Str, working: Cameras) {
   require photos.are_read_from(taken, text)
-  require every _, camera in idle { camera.periods.is_empty() }
-  require adds_days(working, idle, input.header_of(days), input.rows_of(days))
   require every photo in taken { is_taken_on_duty(photo, working) }
 
-  claim is_on_working_days(text, "time", days)
+  claim every days: Text {
+    if has_days_of(working, days) { is_on_working_days(text, "time", days) }
+  }
 
   prove every at, row in input.rows_of(text) {
     photos.is_read_from(taken[at], input.header_of(text), row)
       and is_working(working, taken[at].camera, time.date(taken[at].time))
-      and not is_working(idle, taken[at].camera, time.date(taken[at].time))
   }
 }
 
