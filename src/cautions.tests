@@ -2,7 +2,8 @@ import random { Rng }
 import time { Date }
 import ./cameras { Camera, Period }
 import ./samples
-import ./survey { History, Sighting }
+import ./sightings { Sighting }
+import ./survey { History }
 
 fn cautions_for(habitat: Habitat, column: Int, row: Int, range: F64, days: Int = 30) -> List<Text> {
   about_grid(

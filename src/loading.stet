@@ -9,6 +9,7 @@ import ./habitat_file
 import ./input { Mistake }
 import ./pairs
 import ./photos
+import ./sightings
 import ./survey { Survey }
 
 fn read_input(file: cli.File) -> Text {
@@ -71,10 +72,10 @@ fn load_sightings(options: Options, source: cli.File, landscape: Habitat) -> Sur
 
   working = load_cameras(options, landscape)
   text = read_input(source)
-  sightings = survey.parse_sightings(text) catch mistake { fail invalid(source, mistake) }
+  rows = sightings.parse(text) catch mistake { fail invalid(source, mistake) }
   spec before = working
-  spec parsed = sightings
-  checked = Survey.of(working, sightings, options.season) catch rejected {
+  spec parsed = rows
+  checked = Survey.of(working, rows, options.season) catch rejected {
     fail Failure.invalid(source.text(), rejected.mistakes)
   }
 

@@ -8,10 +8,13 @@ import ./homes { Homes }
 import ./input { Point }
 import ./model { Model }
 import ./shares { Shares }
-import ./survey { History, Sighting, Survey }
+import ./sightings { Sighting }
+import ./survey { History, Survey }
 import ./tiles { Block, Tile, side }
 
 pub const first_day = Date { year: 2026, month: 1, day: 1 }
+
+pub fn january(day: Int) -> Date { Date.of(2026, 1, day) else panic("January has that day") }
 
 // A grid of 1 km cells that's all habitat, at coordinates as large as real ones.
 pub fn open_country(columns: Size, rows: Size) -> Habitat {

@@ -1,8 +1,6 @@
 import ./cameras { Camera, Period }
 import ./input { Point }
-import ./samples
-
-fn january(day: Int) -> Date { Date.of(2026, 1, day) else panic("January has that day") }
+import ./samples { january }
 
 fn camera_at(x: F64, runs: [(Int, Int)]) -> Camera {
   Camera {
@@ -22,7 +20,7 @@ fn some_cameras() -> Cameras {
 }
 
 fn survey_of(rows: Str) -> Survey {
-  Survey.of(some_cameras(), parse_sightings("animal,camera,date\n{rows}"))
+  Survey.of(some_cameras(), sightings.parse("animal,camera,date\n{rows}"))
 }
 
 test "a sighting is accepted on a working day, and on no other" {
@@ -98,7 +96,7 @@ test "names that differ only in what can't be seen are one, in every file" (
   var traps = cameras.parse_positions("camera,x,y\n{placed.cell()},{x},{y}", habitat)
   cameras.add_working_days(edit traps, "camera,first,last\n{working.cell()},2026-01-07,2026-01-07")
   rows = seen.map(((animal, camera)) => "{animal.cell()},{camera.cell()},2026-01-07\n").join("")
-  survey = Survey.of(traps, parse_sightings("animal,camera,date\n{rows}"))
+  survey = Survey.of(traps, sightings.parse("animal,camera,date\n{rows}"))
   expect survey.animals.size == min(seen.size, 1)
   expect (survey.animals.get("Big Zo\u{eb}")?.get("Big Zo\u{eb}") else 0) == seen.size
 }
@@ -113,44 +111,6 @@ test "a name with nothing to see is blank" (paddings: List<Padding>) {
 test "names that can be told apart stay apart" {
   names: List<Text> = ["Big Zoë", "big zoë", "Big Zoe", "BigZoë", "Big-Zoë", "Ирбис", "གསའ", "雪豹"]
   expect survey_of(names.map(name => "{name},pass,2026-01-11\n").join("")).animals.keys() == names
-}
-
-test "a row is one sighting, however a spreadsheet has written it" {
-  text = "\u{feff}Date,note, CAMERA ,Animal\r\n\r\n2026-01-07 00:00:00,\"two\nlines\",\tpass ,\"Dawa, jr\"\r\n"
-    + " 2026-01-08,,ridge,Nima"
-  expect parse_sightings(text) == [
-    Sighting { line: 3, animal: "Dawa, jr", camera: "pass", date: january(7) },
-    Sighting { line: 5, animal: "Nima", camera: "ridge", date: january(8) },
-  ]
-}
-
-test "two columns of notes are ignored, like one" {
-  expect parse_sightings("animal,note,camera,date,note\nNima,left side,pass,2026-01-07,snow")
-    == [Sighting { line: 2, animal: "Nima", camera: "pass", date: january(7) }]
-}
-
-table Column   | heading: Str | cell: Str {
-  animal       | "animal"     | "Nima"
-  camera       | "camera"     | "pass"
-  date         | "date"       | "2026-01-07"
-  note         | "note"       | "snow"
-  capital_note | " Note"      | "2026-01-08"
-  unnamed      | ""           | "ridge"
-}
-
-test "a table is read if it has each needed column once, whatever others it has" (
-  others: List<(Column, u8)>,
-) {
-  var columns: List<Column> = [:animal, :camera, :date]
-  for (column, at) in others { columns.insert(Int(at) % (columns.size + 1), column) }
-  text =
-    columns.map(each => each.heading).join(",") + "\n" + columns.map(each => each.cell).join(",")
-  if others.any(((column, _)) => column is :animal | :camera | :date) {
-    expect parse_sightings(text) fails Mistake { line: 1, .. }
-  } else {
-    expect parse_sightings(text)
-      == [Sighting { line: 2, animal: "Nima", camera: "pass", date: january(7) }]
-  }
 }
 
 test "a date can be followed by midnight, and by no other time" {
