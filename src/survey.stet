@@ -1,4 +1,6 @@
 // The sightings, checked against the cameras' working days and counted.
+part proofs/survey
+
 import time
 import ./cameras { Cameras, has_days_of, is_working, says_working }
 import ./input { Mistake }
@@ -315,94 +317,6 @@ pub spec fn is_on_working_days(sightings: Str, date_column: Str, days: Str) -> B
       and any period in input.rows_of(days) {
         says_working(input.header_of(days), period, camera, date)
       }
-  }
-}
-
-pub proof fn rows_are_counted(survey: Survey, sightings: [Sighting], text: Str) {
-  spec header = input.header_of(text)
-  spec rows = input.rows_of(text)
-
-  require are_read_from(sightings, header, rows)
-  require is_tally_of(survey.animals, sightings.filter(each => survey.season.has(each.date)))
-  require survey.out_of_season == sightings.count(each => not survey.season.has(each.date))
-  require survey.animals.values().sum(history => history.values().sum()) + survey.out_of_season
-    == sightings.size
-
-  claim counts_each_row(survey, text)
-
-  prove every animal: Text {
-    every camera: Text {
-      times_seen(survey.animals, animal, camera)
-        == rows_with(header, rows, survey.season, animal, camera)
-    }
-  } by {
-    counts_agree(sightings, header, rows, survey.season, animal, camera)
-  }
-}
-
-proof fn counts_agree(
-  sightings: [Sighting],
-  header: [List<u8>],
-  rows: [List<List<u8>>],
-  season: Season,
-  animal: Text,
-  camera: Text,
-) {
-  require are_read_from(sightings, header, rows)
-  claim sightings
-      .filter(each => season.has(each.date))
-      .count(each => each.animal == animal and each.camera == camera)
-    == rows_with(header, rows, season, animal, camera)
-  decreases rows.size
-
-  if rows.size > 0 {
-    counts_agree(sightings[..rows.size - 1], header, rows[..rows.size - 1], season, animal, camera)
-  }
-}
-
-proof fn visits_are_counted(visits: [Visit]) {
-  claim every animal: Text {
-    every station: Text {
-      visits
-          .map(visit => sighting_of(visit))
-          .count(each => each.animal == animal and each.camera == station)
-        == visits.count(visit => visit.animal == animal and visit.station == station)
-    }
-  }
-
-  decreases visits.size
-
-  if visits.size > 0 { visits_are_counted(visits[..visits.size - 1]) }
-}
-
-pub proof fn rows_are_possible(sightings: [Sighting], text: Str, working: Cameras) {
-  spec header = input.header_of(text)
-  spec rows = input.rows_of(text)
-
-  require are_read_from(sightings, header, rows)
-  require every sighting in sightings { is_possible(sighting, working) }
-
-  claim every days: Text {
-    if has_days_of(working, days) { is_on_working_days(text, "date", days) }
-  }
-
-  prove every at, row in rows {
-    is_read_from(sightings[at], header, row)
-      and is_working(working, sightings[at].camera, sightings[at].date)
-  }
-}
-
-pub proof fn photos_are_possible(taken: [Photo], text: Str, working: Cameras) {
-  require photos.are_read_from(taken, text)
-  require every photo in taken { is_taken_on_duty(photo, working) }
-
-  claim every days: Text {
-    if has_days_of(working, days) { is_on_working_days(text, "time", days) }
-  }
-
-  prove every at, row in input.rows_of(text) {
-    photos.is_read_from(taken[at], input.header_of(text), row)
-      and is_working(working, taken[at].camera, time.date(taken[at].time))
   }
 }
 
