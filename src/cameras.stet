@@ -11,8 +11,13 @@ pub data Camera { position: Point, periods: List<Period> = [], station: Text? = 
 
 pub type Cameras = Map<Text, Camera>
 
+// What every claim means by "was working that day".
+pub spec fn has_date(periods: [Period], date: Date) -> Bool {
+  any period in periods { period.first <= date <= period.last }
+}
+
 pub fn Camera.was_working(self, date: Date) -> Bool {
-  claim result == any period in @periods { period.first <= date and date <= period.last }
+  claim result == has_date(@periods, date)
   claim result == has_day(@periods, date.day_number())
 
   @periods.any(period => period.first <= date <= period.last)
@@ -26,6 +31,7 @@ pub fn Camera.shares_a_day(self, other: Camera) -> Bool {
   )
 }
 
+// `has_date` for a day's number, by which days are counted.
 spec fn has_day(periods: [Period], day: Int) -> Bool {
   any period in periods { period.first.day_number() <= day <= period.last.day_number() }
 }
@@ -119,8 +125,7 @@ pub spec fn says_working(header: [List<u8>], row: [List<u8>], camera: Text, date
 }
 
 pub spec fn is_working(cameras: Cameras, name: Text, date: Date) -> Bool {
-  cameras.get(name) is some(camera)
-    and any period in camera.periods { period.first <= date <= period.last }
+  cameras.get(name) is some(camera) and has_date(camera.periods, date)
 }
 
 // Whether the new cameras work on the old ones' days and those in the rows, and on no others.

@@ -1,6 +1,6 @@
 // The stretch of days that an estimate is for.
 import time { Date }
-import ./cameras { Camera, Cameras, Period, is_working }
+import ./cameras { Camera, Cameras, Period, has_date, is_working }
 
 // It includes both of its ends. One that's none is open, so `Season {}` has every day.
 pub data Season { from: Date? = none, to: Date? = none } where are_in_order(from, to)
@@ -37,10 +37,6 @@ fn Season.part_of(self, period: Period) -> Period? {
   first = max(period.first, @from else period.first)
   last = min(period.last, @to else period.last)
   if first <= last { Period { first, last } } else { none }
-}
-
-spec fn has_date(periods: [Period], date: Date) -> Bool {
-  any period in periods { period.first <= date <= period.last }
 }
 
 spec fn Season.is_cut(self, cut: Camera, whole: Camera) -> Bool {

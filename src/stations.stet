@@ -1,6 +1,6 @@
 // Stations: cameras that stand together, and count as one.
 import time { Date }
-import ./cameras { Camera, Cameras, is_working }
+import ./cameras { Camera, Cameras, has_date, is_working }
 
 pub fn station_of(cameras: Cameras, camera: Text) -> Text {
   claim if cameras.get(camera) is some(own) { result == (own.station else camera) }
@@ -30,8 +30,7 @@ pub fn members(cameras: Cameras) -> Map<Text, List<Text>> {
 
 spec fn works_with(station: Camera, names: [Text], cameras: Cameras) -> Bool {
   every date: Date {
-    (any period in station.periods { period.first <= date <= period.last })
-      == any name in names { is_working(cameras, name, date) }
+    has_date(station.periods, date) == any name in names { is_working(cameras, name, date) }
   }
 }
 

@@ -44,8 +44,7 @@ pub spec fn has_only_cats(survey: Survey) -> Bool {
 pub data Rejected { mistakes: List<Mistake> }
 
 spec fn is_possible(sighting: Sighting, cameras: Cameras) -> Bool {
-  cameras.get(sighting.camera) is some(camera)
-    and any period in camera.periods { period.first <= sighting.date <= period.last }
+  is_working(cameras, sighting.camera, sighting.date)
 }
 
 fn objection(sighting: Sighting, cameras: Cameras) -> Mistake? {
