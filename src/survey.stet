@@ -345,7 +345,6 @@ fn has_moved(history: History, cameras: Cameras) -> Bool {
 }
 
 pub fn Survey.moved_count(self) -> Size {
-  claim (result > 0) == any _, history in @animals { seen_in_two_places(history, @cameras) }
   claim result == @animals.values().count(history => seen_in_two_places(history, @cameras))
 
   @animals.count((_, history) => has_moved(history, @cameras))
