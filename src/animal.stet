@@ -18,7 +18,8 @@ import ./input { Point }
 import ./survey { History }
 import ./tiles { Block, Row, Tile, side, zeros }
 
-data Visits { position: Point, count: F64 }
+// How often one camera saw the animal.
+data CameraCount { position: Point, count: F64 }
 
 pub type Animal {
   pub readonly sightings: F64,
@@ -29,20 +30,23 @@ pub type Animal {
 }
 
 pub fn Animal.of(history: History, cameras: Cameras) -> Animal {
-  visits =
-    history.map((name, count) => Visits { position: cameras[name].position, count: F64(count) })
-  sightings = visits.sum(visit => visit.count)
+  counts = history.map((name, count) => CameraCount {
+    position: cameras[name].position,
+    count: F64(count),
+  })
+
+  sightings = counts.sum(each => each.count)
   center = Point {
-    x: visits.sum(visit => visit.count * visit.position.x) / sightings,
-    y: visits.sum(visit => visit.count * visit.position.y) / sightings,
+    x: counts.sum(each => each.count * each.position.x) / sightings,
+    y: counts.sum(each => each.count * each.position.y) / sightings,
   }
 
   offset = Point {
-    x: visits.sum(visit => visit.count * (visit.position.x - center.x)) / sightings,
-    y: visits.sum(visit => visit.count * (visit.position.y - center.y)) / sightings,
+    x: counts.sum(each => each.count * (each.position.x - center.x)) / sightings,
+    y: counts.sum(each => each.count * (each.position.y - center.y)) / sightings,
   }
 
-  scatter = visits.sum(visit => visit.count * visit.position.distance(center).powi(2))
+  scatter = counts.sum(each => each.count * each.position.distance(center).powi(2))
   var log_constant = 0.0
   for name, count in history {
     log_constant += F64(count) * F64(cameras[name].working_days()).ln() - F64(count + 1).ln_gamma()

@@ -67,7 +67,7 @@ fn run(options: Options) {
   // The sightings that are saved are that survey's too.
   claim before photos.to_csv(saved) {
     any load_survey(_, _) returned loaded {
-      loaded.thinning is some(thinning) and saved == thinning.visits
+      loaded.thinning is some(thinning) and saved == thinning.sightings
     }
   }
 

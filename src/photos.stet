@@ -72,14 +72,16 @@ data Shot { animal: Text, station: Text, time: Moment }
 
 Shot is Ordered
 
-// One sighting: a photo and its repeats.
-pub data Visit { animal: Text, station: Text, first: Moment, last: Moment, photos: Int }
+// A sighting that was thinned from photos: the first one and its repeats.
+pub data PhotoSighting { animal: Text, station: Text, first: Moment, last: Moment, photos: Int }
 
-spec fn Visit.start(self) -> Shot { Shot { animal: @animal, station: @station, time: @first } }
+spec fn PhotoSighting.start(self) -> Shot {
+  Shot { animal: @animal, station: @station, time: @first }
+}
 
-spec fn photos_in(visits: [Visit], animal: Text, station: Text) -> Int {
-  visits.sum(visit => if visit.animal == animal and visit.station == station {
-    visit.photos
+spec fn photos_in(sightings: [PhotoSighting], animal: Text, station: Text) -> Int {
+  sightings.sum(sighting => if sighting.animal == animal and sighting.station == station {
+    sighting.photos
   } else {
     0
   })
@@ -98,28 +100,30 @@ spec fn is_start(shot: Shot, shots: [Shot], gap: Duration) -> Bool {
   shots.has(shot) and not any other in shots { follows(shot, other, gap) }
 }
 
-// The visits start at just those shots, each once and in order.
-spec fn have_right_starts(visits: [Visit], shots: [Shot], gap: Duration) -> Bool {
-  (every visit in visits { is_start(visit.start(), shots, gap) })
+// The sightings start at just those shots, each once and in order.
+spec fn have_right_starts(sightings: [PhotoSighting], shots: [Shot], gap: Duration) -> Bool {
+  (every sighting in sightings { is_start(sighting.start(), shots, gap) })
     and (every shot in shots {
       if is_start(shot, shots, gap) {
-        any visit in visits { visit.start() == shot }
+        any sighting in sightings { sighting.start() == shot }
       }
     })
-    and every later in 0..visits.size {
-      every earlier in 0..later { visits[earlier].start() < visits[later].start() }
+    and every later in 0..sightings.size {
+      every earlier in 0..later { sightings[earlier].start() < sightings[later].start() }
     }
 }
 
-fn is_repeat(shot: Shot, visit: Visit, gap: Duration) -> Bool {
-  shot.animal == visit.animal and shot.station == visit.station and shot.time - visit.last <= gap
+fn is_repeat(shot: Shot, sighting: PhotoSighting, gap: Duration) -> Bool {
+  shot.animal == sighting.animal
+    and shot.station == sighting.station
+    and shot.time - sighting.last <= gap
 }
 
-fn visits_of(shots: [Shot], gap: Duration) -> List<Visit> {
+fn sightings_of(shots: [Shot], gap: Duration) -> List<PhotoSighting> {
   proved require shots.sorted((one, other) => one < other), gap >= 0s
   claim have_right_starts(result, shots, gap)
-  claim every visit in result { visit.photos >= 1 }
-  claim result.sum(visit => visit.photos) == shots.size
+  claim every sighting in result { sighting.photos >= 1 }
+  claim result.sum(sighting => sighting.photos) == shots.size
   claim every animal: Text {
     every station: Text {
       photos_in(result, animal, station)
@@ -127,44 +131,50 @@ fn visits_of(shots: [Shot], gap: Duration) -> List<Visit> {
     }
   }
 
-  var visits = List<Visit>()
+  var sightings = List<PhotoSighting>()
   for at, shot in shots {
     invariant if at == 0 {
-      visits.is_empty()
+      sightings.is_empty()
     } else {
-      visits.last() is some(visit)
-        and shots[at - 1] == Shot { ..visit.start(), time: visit.last }
-        and visit.first <= visit.last
+      sightings.last() is some(sighting)
+        and shots[at - 1] == Shot { ..sighting.start(), time: sighting.last }
+        and sighting.first <= sighting.last
     }
 
-    invariant every visit in visits { is_start(visit.start(), shots, gap) }
+    invariant every sighting in sightings { is_start(sighting.start(), shots, gap) }
     invariant every done in shots[..at] {
       if is_start(done, shots, gap) {
-        any visit in visits { visit.start() == done }
+        any sighting in sightings { sighting.start() == done }
       }
     }
 
-    invariant every later in 0..visits.size {
-      every earlier in 0..later { visits[earlier].start() < visits[later].start() }
+    invariant every later in 0..sightings.size {
+      every earlier in 0..later { sightings[earlier].start() < sightings[later].start() }
     }
 
     invariant every animal: Text {
       every station: Text {
-        photos_in(visits, animal, station)
+        photos_in(sightings, animal, station)
           == shots[..at].count(done => done.animal == animal and done.station == station)
       }
     }
 
-    if edit visits.last() is some(visit) and is_repeat(shot, visit, gap) {
-      visit.last = shot.time
-      visit.photos += 1
+    if edit sightings.last() is some(sighting) and is_repeat(shot, sighting, gap) {
+      sighting.last = shot.time
+      sighting.photos += 1
     } else {
       (first, last) = (shot.time, shot.time)
-      visits.push(Visit { animal: shot.animal, station: shot.station, first, last, photos: 1 })
+      sightings.push(PhotoSighting {
+        animal: shot.animal,
+        station: shot.station,
+        first,
+        last,
+        photos: 1,
+      })
     }
   }
 
-  visits
+  sightings
 }
 
 fn shot_in(photo: Photo, cameras: Cameras) -> Shot? {
@@ -174,19 +184,19 @@ fn shot_in(photo: Photo, cameras: Cameras) -> Shot? {
 }
 
 // The sightings, in order of animal, station and time.
-pub fn thin(photos: [Photo], cameras: Cameras, gap: Duration) -> List<Visit> {
+pub fn thin(photos: [Photo], cameras: Cameras, gap: Duration) -> List<PhotoSighting> {
   require gap >= 0s
   claim have_right_starts(result, photos.filter_map(photo => shot_in(photo, cameras)), gap)
-  claim every visit in result {
-    visit.photos >= 1 and any photo in photos {
-      photo.animal == visit.animal
-        and station_of(cameras, photo.camera) == visit.station
-        and photo.time == visit.first
+  claim every sighting in result {
+    sighting.photos >= 1 and any photo in photos {
+      photo.animal == sighting.animal
+        and station_of(cameras, photo.camera) == sighting.station
+        and photo.time == sighting.first
     }
   }
 
   // Each photo of a known cat is in one sighting, which is of that cat and that station.
-  claim result.sum(visit => visit.photos) == photos.count(photo => photo.animal is not none)
+  claim result.sum(sighting => sighting.photos) == photos.count(photo => photo.animal is not none)
   claim every animal: Text {
     every station: Text {
       photos_in(result, animal, station) == photos.count(
@@ -198,19 +208,24 @@ pub fn thin(photos: [Photo], cameras: Cameras, gap: Duration) -> List<Visit> {
   var shots = photos.filter_map(photo => shot_in(photo, cameras))
   spec unsorted = shots
   shots.sort()
-  visits = visits_of(shots, gap)
-  proof starts_ignore_order(visits, shots, unsorted, gap)
+  sightings = sightings_of(shots, gap)
+  proof starts_ignore_order(sightings, shots, unsorted, gap)
   proof shots_are_counted(photos, cameras)
-  visits
+  sightings
 }
 
 spec fn have_same_shots(one: [Shot], other: [Shot]) -> Bool {
   (every shot in one { other.has(shot) }) and every shot in other { one.has(shot) }
 }
 
-proof fn starts_ignore_order(visits: [Visit], one: [Shot], other: [Shot], gap: Duration) {
-  require have_right_starts(visits, one, gap), have_same_shots(one, other)
-  claim have_right_starts(visits, other, gap)
+proof fn starts_ignore_order(
+  sightings: [PhotoSighting],
+  one: [Shot],
+  other: [Shot],
+  gap: Duration,
+) {
+  require have_right_starts(sightings, one, gap), have_same_shots(one, other)
+  claim have_right_starts(sightings, other, gap)
 }
 
 proof fn shots_are_counted(photos: [Photo], cameras: Cameras) {
@@ -246,8 +261,8 @@ pub proof fn order_and_copies_change_nothing(
   gap: Duration,
 ) {
   require gap >= 0s, are_all_in(one, other), are_all_in(other, one)
-  claim thin(one, cameras, gap).map(visit => visit.start())
-    == thin(other, cameras, gap).map(visit => visit.start())
+  claim thin(one, cameras, gap).map(sighting => sighting.start())
+    == thin(other, cameras, gap).map(sighting => sighting.start())
 
   (first, second) = (thin(one, cameras, gap), thin(other, cameras, gap))
   shots = other.filter_map(photo => shot_in(photo, cameras))
@@ -255,13 +270,18 @@ pub proof fn order_and_copies_change_nothing(
   starts_are_unique(first, second, shots, gap)
 }
 
-proof fn starts_are_unique(one: [Visit], other: [Visit], shots: [Shot], gap: Duration) {
+proof fn starts_are_unique(
+  one: [PhotoSighting],
+  other: [PhotoSighting],
+  shots: [Shot],
+  gap: Duration,
+) {
   require have_right_starts(one, shots, gap), have_right_starts(other, shots, gap)
-  claim one.map(visit => visit.start()) == other.map(visit => visit.start())
+  claim one.map(sighting => sighting.start()) == other.map(sighting => sighting.start())
 
   same_members_sorted(
-    one.map(visit => visit.start()),
-    other.map(visit => visit.start()),
+    one.map(sighting => sighting.start()),
+    other.map(sighting => sighting.start()),
     (a, b) => a < b,
   )
 }
@@ -271,15 +291,15 @@ fn time_text(moment: Moment) -> Text {
   "{time.date(moment)} {clock.hour.zero_pad(2)}:{clock.minute.zero_pad(2)}:{clock.second.zero_pad(2)}"
 }
 
-pub fn to_csv(visits: [Visit]) -> Text {
+pub fn to_csv(sightings: [PhotoSighting]) -> Text {
   var text = "animal,station,first,last,photos\n"
-  for visit in visits {
+  for sighting in sightings {
     row: List<Text> = [
-      visit.animal,
-      visit.station,
-      time_text(visit.first),
-      time_text(visit.last),
-      "{visit.photos}",
+      sighting.animal,
+      sighting.station,
+      time_text(sighting.first),
+      time_text(sighting.last),
+      "{sighting.photos}",
     ]
     csv.add_exact_row(edit text, row, ',', line_ending: :lf)
   }

@@ -111,7 +111,7 @@ fn Row.time(self) -> Moment {
   samples.first_day.start_of_day() + 15m * (@step - 4) + 1s * Int(@is_late)
 }
 
-fn thinned(rows: [Row], gap: Duration) -> List<Visit> {
+fn thinned(rows: [Row], gap: Duration) -> List<PhotoSighting> {
   photos = rows.map(row => Photo {
     line: 0,
     animal: row.cat.animal,
@@ -123,8 +123,8 @@ fn thinned(rows: [Row], gap: Duration) -> List<Visit> {
 }
 
 // A sighting starts at each time with no photo in the gap before it, and lasts until the next does.
-fn plainly_thinned(rows: [Row], gap: Duration) -> List<Visit> {
-  var visits = List<Visit>()
+fn plainly_thinned(rows: [Row], gap: Duration) -> List<PhotoSighting> {
+  var sightings = List<PhotoSighting>()
   for animal in ["Dawa", "Tashi"] {
     for station in ["cave", "ridge"] {
       own = rows.filter(row => row.cat.animal == animal and row.site.station == station)
@@ -133,12 +133,12 @@ fn plainly_thinned(rows: [Row], gap: Duration) -> List<Visit> {
       for first in Set.of(starts).keys().sorted() {
         within = times.filter(at => first <= at and not starts.any(next => first < next <= at))
         last = within.max() else panic("it has its first photo")
-        visits.push(Visit { animal, station, first, last, photos: within.size })
+        sightings.push(PhotoSighting { animal, station, first, last, photos: within.size })
       }
     }
   }
 
-  visits
+  sightings
 }
 
 test "the sightings are those of the plain rule, in order" (rows: List<Row>) {
@@ -151,6 +151,6 @@ test "reordering photos or entering them twice changes no sighting" (rows: List<
   var mixed = rows + rows.filter(_ => rng.chance(0.5))
   rng.shuffle(edit mixed)
   gap = each(0m, 30m)
-  expect thinned(mixed, gap).map(visit => Visit { ..visit, photos: 0 })
-    == thinned(rows, gap).map(visit => Visit { ..visit, photos: 0 })
+  expect thinned(mixed, gap).map(sighting => PhotoSighting { ..sighting, photos: 0 })
+    == thinned(rows, gap).map(sighting => PhotoSighting { ..sighting, photos: 0 })
 }

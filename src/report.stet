@@ -30,7 +30,7 @@ fn animal_table(survey: Survey) -> Text {
 
 fn animal_table_with_photos(survey: Survey, thinning: Thinning) -> Text {
   var photos = Map<Text, Int>()
-  for visit in thinning.visits { photos.get_or_insert(visit.animal, 0) += visit.photos }
+  for sighting in thinning.sightings { photos.get_or_insert(sighting.animal, 0) += sighting.photos }
   var rows: List<List<Text>> = [["Animal", "Photos", "Sightings", "Stations"]]
   for name in survey.animals.keys().sorted() {
     history = survey.animals[name]

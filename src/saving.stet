@@ -14,7 +14,7 @@ import ./survey { Survey }
 // Returns the failure if they were asked for and couldn't be saved.
 pub fn save_sightings(options: Options, checked: Survey) -> Failure? {
   (output, thinning) = (try options.save_sightings(), try checked.thinning)
-  io.save_or_print(output.path(), add => add(photos.to_csv(thinning.visits))) catch e {
+  io.save_or_print(output.path(), add => add(photos.to_csv(thinning.sightings))) catch e {
     return sightings_not_saved(e)
   }
 

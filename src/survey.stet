@@ -4,7 +4,7 @@ part proofs/survey
 import time
 import ./cameras { Cameras, has_days_of, is_working, says_working }
 import ./input { Mistake }
-import ./photos { Photo, Visit, thin }
+import ./photos { Photo, PhotoSighting, thin }
 import ./season { Season }
 import ./sightings { Sighting, are_read_from, is_read_from }
 import ./stations
@@ -13,13 +13,13 @@ import ./stations
 pub type History = Map<Text, Int>
 
 // How photos from this many cameras became a survey's sightings. The counts are of all the photos,
-// but the visits are only the season's.
+// but the sightings are only the season's.
 pub data Thinning {
   cameras: Size,
   photos: Size,
   unidentified: Size,
   repeats: Int,
-  visits: List<Visit>,
+  sightings: List<PhotoSighting>,
 }
 
 // In a survey from photos, each of the `cameras` is a station. They have only the season's working
@@ -169,8 +169,13 @@ fn sighting_in(photo: Photo) -> Sighting {
 }
 
 // The row that a team would enter by hand. It's on no line of a file.
-fn sighting_of(visit: Visit) -> Sighting {
-  Sighting { line: 0, animal: visit.animal, camera: visit.station, date: time.date(visit.first) }
+fn row_for(sighting: PhotoSighting) -> Sighting {
+  Sighting {
+    line: 0,
+    animal: sighting.animal,
+    camera: sighting.station,
+    date: time.date(sighting.first),
+  }
 }
 
 // Each photo is unidentified, a repeat or the start of a sighting, which may be out of season. The
@@ -181,12 +186,13 @@ pub spec fn counts_each_photo(survey: Survey, photos: Int, unidentified: Int) ->
   survey.thinning is some(thinning)
     and thinning.photos == photos
     and thinning.unidentified == unidentified
-    and unidentified + thinning.repeats + survey.out_of_season + thinning.visits.size == photos
-    and survey.animals.values().sum(history => history.values().sum()) == thinning.visits.size
+    and unidentified + thinning.repeats + survey.out_of_season + thinning.sightings.size == photos
+    and survey.animals.values().sum(history => history.values().sum()) == thinning.sightings.size
     and every animal: Text {
       every station: Text {
-        times_seen(survey.animals, animal, station)
-          == thinning.visits.count(visit => visit.animal == animal and visit.station == station)
+        times_seen(survey.animals, animal, station) == thinning.sightings.count(
+          sighting => sighting.animal == animal and sighting.station == station
+        )
       }
     }
 }
@@ -220,9 +226,9 @@ pub fn Survey.of_photos(
   claim if succeeds {
     all = thin(photos, cameras, gap)
     result.thinning is some(thinning)
-      and thinning.repeats == all.sum(visit => visit.photos - 1)
-      and thinning.visits == all.filter(visit => season.has(time.date(visit.first)))
-      and result.out_of_season == all.count(visit => not season.has(time.date(visit.first)))
+      and thinning.repeats == all.sum(sighting => sighting.photos - 1)
+      and thinning.sightings == all.filter(sighting => season.has(time.date(sighting.first)))
+      and result.out_of_season == all.count(sighting => not season.has(time.date(sighting.first)))
   }
 
   claim if succeeds {
@@ -242,28 +248,28 @@ pub fn Survey.of_photos(
 
   // Thinning comes first, or a repeat just after the season began would start a sighting.
   all = thin(photos, cameras, gap)
-  visits = all.filter(visit => season.has(time.date(visit.first)))
-  proof visits_are_counted(visits)
-  prove all.sum(visit => visit.photos - 1) == all.sum(visit => visit.photos) - all.size
-  prove all.size - visits.size == all.count(visit => not season.has(time.date(visit.first)))
+  kept = all.filter(sighting => season.has(time.date(sighting.first)))
+  proof thinned_are_counted(kept)
+  prove all.sum(sighting => sighting.photos - 1) == all.sum(sighting => sighting.photos) - all.size
+  prove all.size - kept.size == all.count(sighting => not season.has(time.date(sighting.first)))
   merged = stations.merged(cameras)
-  prove every visit in all { merged.has(visit.station) }
-  prove every visit in visits { merged.has(visit.station) }
+  prove every sighting in all { merged.has(sighting.station) }
+  prove every sighting in kept { merged.has(sighting.station) }
   prove if season.covers(cameras) {
-    every visit in all { season.has(time.date(visit.first)) }
+    every sighting in all { season.has(time.date(sighting.first)) }
   }
 
   Survey {
     cameras: season.cut(merged),
-    animals: tally(visits.map(visit => sighting_of(visit))),
+    animals: tally(kept.map(sighting => row_for(sighting))),
     season,
-    out_of_season: all.size - visits.size,
+    out_of_season: all.size - kept.size,
     thinning: Thinning {
       cameras: cameras.size,
       photos: photos.size,
       unidentified: photos.count(photo => photo.animal is none),
-      repeats: all.sum(visit => visit.photos - 1),
-      visits,
+      repeats: all.sum(sighting => sighting.photos - 1),
+      sightings: kept,
     },
   }
 }

@@ -195,8 +195,9 @@ test "each photo is counted once, and the survey has just the thinned sightings"
   expect thinning.cameras == 4 and survey.cameras.keys() == ["ridge", "pass"]
   for cat in Cat.all {
     for site in Site.all {
-      expect (survey.animals.get(cat.name)?.get(site.name) else 0)
-        == thinning.visits.count(visit => visit.animal == cat.name and visit.station == site.name)
+      expect (survey.animals.get(cat.name)?.get(site.name) else 0) == thinning.sightings.count(
+        sighting => sighting.animal == cat.name and sighting.station == site.name
+      )
     }
   }
 }

@@ -43,19 +43,19 @@ proof fn counts_agree(
   }
 }
 
-proof fn visits_are_counted(visits: [Visit]) {
+proof fn thinned_are_counted(thinned: [PhotoSighting]) {
   claim every animal: Text {
     every station: Text {
-      visits
-          .map(visit => sighting_of(visit))
+      thinned
+          .map(sighting => row_for(sighting))
           .count(each => each.animal == animal and each.camera == station)
-        == visits.count(visit => visit.animal == animal and visit.station == station)
+        == thinned.count(sighting => sighting.animal == animal and sighting.station == station)
     }
   }
 
-  decreases visits.size
+  decreases thinned.size
 
-  if visits.size > 0 { visits_are_counted(visits[..visits.size - 1]) }
+  if thinned.size > 0 { thinned_are_counted(thinned[..thinned.size - 1]) }
 }
 
 pub proof fn rows_are_possible(sightings: [Sighting], text: Str, working: Cameras) {
