@@ -2,7 +2,7 @@
 import unicode
 import ./estimate { Estimate, Interval }
 import ./habitat { Habitat }
-import ./survey { Survey, Thinning }
+import ./survey { Survey }
 
 // Three significant digits, or all of those before the point.
 pub fn rounded(number: F64) -> Text {
@@ -18,23 +18,22 @@ fn area_text(habitat: Habitat) -> Text {
   rounded(habitat.shares.sum_in_order() * habitat.cell_km2())
 }
 
+// From photos, it has a column for those too.
 fn animal_table(survey: Survey) -> Text {
-  var rows: List<List<Text>> = [["Animal", "Sightings", "Cameras"]]
-  for name in survey.animals.keys().sorted() {
-    history = survey.animals[name]
-    rows.push([name, "{history.values().sum()}", "{history.size}"])
+  var header: List<Text> = ["Animal", "Sightings", "Cameras"], photos = Map<Text, Int>()
+  if survey.thinning is some(thinning) {
+    header = ["Animal", "Photos", "Sightings", "Stations"]
+    for sighting in thinning.sightings {
+      photos.get_or_insert(sighting.animal, 0) += sighting.photos
+    }
   }
 
-  unicode.format_table(rows, [:left, :right, :right])
-}
-
-fn animal_table_with_photos(survey: Survey, thinning: Thinning) -> Text {
-  var photos = Map<Text, Int>()
-  for sighting in thinning.sightings { photos.get_or_insert(sighting.animal, 0) += sighting.photos }
-  var rows: List<List<Text>> = [["Animal", "Photos", "Sightings", "Stations"]]
+  var rows: List<List<Text>> = [header]
   for name in survey.animals.keys().sorted() {
     history = survey.animals[name]
-    rows.push([name, "{photos[name]}", "{history.values().sum()}", "{history.size}"])
+    var row: List<Text> = [name, "{history.values().sum()}", "{history.size}"]
+    if survey.thinning is not none { row.insert(1, "{photos[name]}") }
+    rows.push(row)
   }
 
   unicode.format_table(rows, [:left, :right, :right, :right])
@@ -52,9 +51,8 @@ pub fn totals(survey: Survey, habitat: Habitat) -> Text {
     seen.insert(0, ["Out-of-season sightings", "{survey.out_of_season}"])
   }
 
-  var animals = "", summary = List<List<Text>>()
+  var summary = List<List<Text>>()
   if survey.thinning is some(thinning) {
-    animals = animal_table_with_photos(survey, thinning)
     summary.push(["Photos", "{thinning.photos}"])
     summary.push(["Unidentified photos", "{thinning.unidentified}"])
     summary.push(["Repeat photos", "{thinning.repeats}"])
@@ -63,14 +61,13 @@ pub fn totals(survey: Survey, habitat: Habitat) -> Text {
     summary.push(["Stations", "{survey.cameras.size}"])
     summary.push(["Working station-days", "{days}"])
   } else {
-    animals = animal_table(survey)
     summary.append(seen)
     summary.push(["Cameras", "{survey.cameras.size}"])
     summary.push(["Working camera-days", "{days}"])
   }
 
   summary.push(["Habitat, km²", area_text(habitat)])
-  animals + "\n" + unicode.format_table(summary, [:left, :right])
+  animal_table(survey) + "\n" + unicode.format_table(summary, [:left, :right])
 }
 
 fn interval_row(label: Str, interval: Interval, unit: F64 = 1.0) -> List<Text> {
