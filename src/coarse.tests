@@ -17,9 +17,9 @@ fn moment(grid: Habitat, origin: Point, east: Int, north: Int) -> F64 {
 test "a coarse grid gives the same sum of any low polynomial" (seed: u32) {
   var rng = random.new(seed)
   fine = samples.patchy_country(edit rng)
-  rough = grid(fine, rng.between(1, 6)) else panic("it has habitat")
+  wide = grid(fine, rng.between(1, 6)) else panic("it has habitat")
   (east, north) = (rng.below(2 * reach), rng.below(2 * reach))
-  expect moment(rough, fine.southwest, east, north)
+  expect moment(wide, fine.southwest, east, north)
     .is_near(moment(fine, fine.southwest, east, north), 1e-6 * fine.shares.sum())
 }
 

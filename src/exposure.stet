@@ -20,7 +20,7 @@ pub fn Detection.moved(self, step: Step) -> Detection {
 // The fade of a camera's bell on this grid.
 pub fn Detection.fade(self, habitat: Habitat) -> F64 { 0.5 * (habitat.cell_size / @range).powi(2) }
 
-// A camera that worked for at least a day.
+// A camera or a station as the fit sees it: one that worked for at least a day.
 pub data Trap { position: Point, log_days: F64 }
 
 // They're in order from the north.
@@ -50,22 +50,22 @@ pub fn bells_of(
   })
 }
 
-// A rough exposure leaves out each trap whose log is below this.
-const rough_cutoff = -4.0
+// A quick sum is the exposure at one spot, less each bell whose log is below this there.
+const quick_cutoff = -4.0
 
-// Beyond this many cells, every trap is left out of a rough exposure.
-pub fn rough_reach(traps: [Bell]) -> F64 {
-  highest = traps.max_by(trap => trap.log_height) else return 0.0
-  max((highest.log_height - rough_cutoff) / highest.fade, 0.0).sqrt()
+// Beyond this many cells, every bell is left out of a quick sum.
+pub fn quick_reach(bells: [Bell]) -> F64 {
+  highest = bells.max_by(each => each.log_height) else return 0.0
+  max((highest.log_height - quick_cutoff) / highest.fade, 0.0).sqrt()
 }
 
-// The traps have to be in order from the north.
-pub fn roughly_at(spot: Spot, traps: [Bell], reach: F64) -> F64 {
+// The bells have to be in order from the north.
+pub fn quick_sum_at(spot: Spot, bells: [Bell], reach: F64) -> F64 {
   var expected = 0.0
-  for trap in traps[traps.partition_point(trap => trap.center.row < spot.row - reach)..] {
-    if trap.center.row > spot.row + reach { break }
-    log = trap.log_at(spot)
-    if log > rough_cutoff { expected += log.exp() }
+  for each in bells[bells.partition_point(other => other.center.row < spot.row - reach)..] {
+    if each.center.row > spot.row + reach { break }
+    log = each.log_at(spot)
+    if log > quick_cutoff { expected += log.exp() }
   }
 
   expected
@@ -81,12 +81,12 @@ pub data Exposure {
 const group_size = 24
 
 // Works out the exposure of a band's tiles, from west to east.
-pub type Exposer { traps: [Bell], downs: Sweep<Factors>, acrosses: [Factors; group_size] }
+pub type Exposer { bells: [Bell], downs: Sweep<Factors>, acrosses: [Factors; group_size] }
 
-pub fn Exposer.new(traps: [Bell], first_row: Int, columns: Int) -> Exposer {
+pub fn Exposer.new(bells: [Bell], first_row: Int, columns: Int) -> Exposer {
   Exposer {
-    traps,
-    downs: Sweep.new(traps, Tile { first_column: 0, first_row }, columns),
+    bells,
+    downs: Sweep.new(bells, Tile { first_column: 0, first_row }, columns),
     acrosses: [Factors { value: zeros[0], slope: zeros[0], half_bend: zeros[0] }; group_size],
   }
 }
@@ -95,18 +95,18 @@ pub fn Exposer.may_reach(self, tile: Tile) -> Bool { @downs.may_reach(tile) }
 
 // This isn't a simd function, since its two kernels are a quarter slower if they're inlined.
 pub fn Exposer.expose(edit self, tile: Tile, edit exposure: Exposure) {
-  traps = @traps
-  @downs.move_to(tile, index => traps[index].down(tile), (_, _) => {})
+  bells = @bells
+  @downs.move_to(tile, index => bells[index].down(tile), (_, _) => {})
   exposure = Exposure {}
   for first in 0..@downs.spans.size by group_size {
     end = min(first + group_size, @downs.spans.size)
-    set_acrosses(traps, @downs.spans[first..end], tile, edit @acrosses)
+    set_acrosses(bells, @downs.spans[first..end], tile, edit @acrosses)
     add_product(@downs.states[first..end], @acrosses[..end - first], edit exposure)
   }
 }
 
-simd fn set_acrosses(traps: [Bell], spans: [Span], tile: Tile, edit acrosses: [Factors]) {
-  for at, span in spans { acrosses[at] = traps[span.bell].across(tile) }
+simd fn set_acrosses(bells: [Bell], spans: [Span], tile: Tile, edit acrosses: [Factors]) {
+  for at, span in spans { acrosses[at] = bells[span.bell].across(tile) }
 }
 
 // One cell's plain sum over the first `count` cameras, with its slope and half of its bend.

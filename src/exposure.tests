@@ -36,16 +36,16 @@ test "each cell's exposure is the plain sum over cameras, to 11 digits" (seed: u
   })
 }
 
-test "a rough exposure lacks only what's below its cutoff" (seed: u32) {
+test "a quick sum lacks only what's below its cutoff" (seed: u32) {
   var rng = random.new(seed)
   habitat = samples.patchy_country(edit rng)
   cameras = samples.scattered_cameras(edit rng, habitat)
   detection = samples.any_detection(edit rng)
-  traps = bells_of(traps_of(cameras), habitat, detection, 0.0)
+  bells = bells_of(traps_of(cameras), habitat, detection, 0.0)
   home = plain.home_at(habitat, rng.below(habitat.columns), rng.below(habitat.rows))
-  expect roughly_at(habitat.spot_of(home), traps, rough_reach(traps)).is_near(
+  expect quick_sum_at(habitat.spot_of(home), bells, quick_reach(bells)).is_near(
     plain.expected_sightings(cameras, home, detection),
-    F64(traps.size) * rough_cutoff.exp(),
+    F64(bells.size) * quick_cutoff.exp(),
   )
 }
 

@@ -112,9 +112,9 @@ fn first_guess(model: Model, cell_size: F64) -> Detection {
 // The guess, with its rate shared among all the cameras that would see an animal. At a long range
 // those are hundreds, and a coarse grid can't follow the likelihood at a rate that much too high.
 pub fn shared_out(model: Model, guess: Detection) -> Detection {
-  traps = exposure.bells_of(model.traps, model.habitat, guess, 0.0)
-  reach = exposure.rough_reach(traps)
-  expected = model.nearest_homes.sum(home => exposure.roughly_at(home.spot, traps, reach))
+  trap_bells = exposure.bells_of(model.traps, model.habitat, guess, 0.0)
+  reach = exposure.quick_reach(trap_bells)
+  expected = model.nearest_homes.sum(home => exposure.quick_sum_at(home.spot, trap_bells, reach))
   excess = expected / model.animals.sum(animal => animal.sightings)
   Detection { ..guess, rate: guess.rate / max(excess, 1.0) }
 }

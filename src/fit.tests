@@ -213,7 +213,7 @@ fn expect_real_sums(fit: Fit, whole: Model) {
   }
 }
 
-// A grid of 250 m cells with a hole and rough shares.
+// A grid of 250 m cells with a hole and uneven shares.
 fn fine_country(edit rng: random.Rng) -> Habitat {
   shares = List.filled_by(72 * 72, index => {
     if index % 72 < 25 and index / 72 < 30 { 0.0 } else { F64(rng.below(101)) / 100.0 }

@@ -11,16 +11,16 @@ import ./animal
 // The cells are worked out when they're needed, since a large grid's would fill a lot of memory.
 pub type Homes {
   per_cell: F64,  // the overall density
-  traps: List<Bell>,
+  trap_bells: List<Bell>,
 
   // Each animal's bell is scaled so that its weights add up to 1.
-  animals: List<Bell>,
-  faint_animals: List<Bell>,
+  animal_bells: List<Bell>,
+  faint_bells: List<Bell>,
 }
 
 pub fn Homes.of(model: Model, detection: Detection, evaluation: Evaluation) -> Homes {
   per_cell = F64(model.animals.size) / evaluation.effective_cells.value
-  var animals = List<Bell>(), faint_animals = List<Bell>()
+  var animal_bells = List<Bell>(), faint_bells = List<Bell>()
   for index, each in model.animals {
     scaled = Bell {
       ..each.bell(model.habitat, detection),
@@ -29,14 +29,14 @@ pub fn Homes.of(model: Model, detection: Detection, evaluation: Evaluation) -> H
     }
 
     if scaled.log_height > -animal.faint_log {
-      faint_animals.push(scaled)
+      faint_bells.push(scaled)
     } else {
-      animals.push(scaled)
+      animal_bells.push(scaled)
     }
   }
 
-  traps = exposure.bells_of(model.traps, model.habitat, detection, -negligible)
-  Homes { per_cell, traps, animals, faint_animals }
+  trap_bells = exposure.bells_of(model.traps, model.habitat, detection, -negligible)
+  Homes { per_cell, trap_bells, animal_bells, faint_bells }
 }
 
 // The same homes for these rows only, which makes a sweep of a few tiles quicker to start.
@@ -44,9 +44,9 @@ pub fn Homes.for_rows(self, first_row: Int, end_row: Int) -> Homes {
   (top, bottom) = (F64(first_row), F64(end_row - 1))
   Homes {
     per_cell: @per_cell,
-    traps: @traps.filter(each => each.room_in_rows(top, bottom) >= 0.0),
-    animals: @animals.filter(each => each.room_in_rows(top, bottom) >= 0.0),
-    faint_animals: @faint_animals,
+    trap_bells: @trap_bells.filter(each => each.room_in_rows(top, bottom) >= 0.0),
+    animal_bells: @animal_bells.filter(each => each.room_in_rows(top, bottom) >= 0.0),
+    faint_bells: @faint_bells,
   }
 }
 
@@ -131,16 +131,16 @@ pub inline fn Homes.each_tile(
   end: Int,
   visit: fn(Tile, Block, Block),
 ) {
-  var traps = Adder(@traps, start, end), animals = Adder(@animals, start, end)
-  var faint = Sweep<Bell>.new(@faint_animals, start, end)
+  var exposures = Adder(@trap_bells, start, end), weights = Adder(@animal_bells, start, end)
+  var faint = Sweep<Bell>.new(@faint_bells, start, end)
   var shares = tiles.zeros, expected = tiles.zeros, homes = tiles.zeros
   for first_column in start.first_column..end by side {
     tile = Tile { ..start, first_column }
     if not tile.load(habitat, edit shares) { continue }
-    traps.sum(tile, edit expected)
-    animals.sum(tile, edit homes)
+    exposures.sum(tile, edit expected)
+    weights.sum(tile, edit homes)
     weigh(@per_cell, shares, expected, edit homes)
-    faint.move_to(tile, at => @faint_animals[at], (_, _) => {})
+    faint.move_to(tile, at => @faint_bells[at], (_, _) => {})
     for each in faint.states { add_faint(each, tile, shares, expected, edit homes) }
     visit(tile, shares, homes)
   }

@@ -74,11 +74,11 @@ const most_rough_excess = 50.0
 // Each animal's bell. No weight is above the bell, and their sum is at least the weight of the
 // nearest home, so the bell is cut off where it's negligible beside that.
 fn Model.animal_bells(self, detection: Detection) -> List<Bell> {
-  traps = exposure.bells_of(@traps, @habitat, detection, 0.0)
-  reach = exposure.rough_reach(traps)
+  trap_bells = exposure.bells_of(@traps, @habitat, detection, 0.0)
+  reach = exposure.quick_reach(trap_bells)
   parallel.filled_by(@animals.size, index => {
     (whole, home) = (@animals[index].bell(@habitat, detection), @nearest_homes[index])
-    var expected = exposure.roughly_at(home.spot, traps, reach)
+    var expected = exposure.quick_sum_at(home.spot, trap_bells, reach)
     if @is_rough {
       expected = min(expected, most_rough_excess * @animals[index].sightings)
     }
@@ -96,9 +96,10 @@ data Weighing { down: Factors, weight: Weight }
 
 // This isn't a simd function, so that its kernels aren't inlined. If they were, the compiler would
 // do part of a faint animal's work for every tile.
-fn sum_band(habitat: Habitat, first_row: Int, traps: [Bell], animals: [Bell]) -> Sums {
-  var exposer = Exposer(traps, first_row, habitat.columns)
-  var sweep = Sweep<Weighing>.new(animals, Tile { first_column: 0, first_row }, habitat.columns)
+fn sum_band(habitat: Habitat, first_row: Int, trap_bells: [Bell], animal_bells: [Bell]) -> Sums {
+  var exposer = Exposer(trap_bells, first_row, habitat.columns)
+  var sweep =
+    Sweep<Weighing>.new(animal_bells, Tile { first_column: 0, first_row }, habitat.columns)
   var shares = tiles.zeros, exposed = Exposure {}, missed = animal.blank_missed()
   var seen = Curves {}, weights = List<(Int, Weight)>()
   for first_column in 0..habitat.columns by side {
@@ -109,12 +110,12 @@ fn sum_band(habitat: Habitat, first_row: Int, traps: [Bell], animals: [Bell]) ->
     animal.divide_shares(shares, exposed, edit missed, edit seen)
     sweep.move_to(
       tile,
-      index => Weighing { down: animals[index].down(tile), weight: Weight {} },
+      index => Weighing { down: animal_bells[index].down(tile), weight: Weight {} },
       (index, done) => weights.push((index, done.weight)),
     )
 
     for at in 0..sweep.spans.size {
-      each = animals[sweep.spans[at].bell]
+      each = animal_bells[sweep.spans[at].bell]
       edit weighing = sweep.states[at]
       weighing.weight = weighing.weight.plus(
         if animal.is_faint(each) {
@@ -132,14 +133,14 @@ fn sum_band(habitat: Habitat, first_row: Int, traps: [Bell], animals: [Bell]) ->
 
 // The sums are taken in order, so the result is the same on any number of cores.
 pub fn Model.evaluate_down_to(self, detection: Detection, log_cutoff: F64) -> Evaluation {
-  traps = exposure.bells_of(@traps, @habitat, detection, log_cutoff)
-  animals = @animal_bells(detection)
+  trap_bells = exposure.bells_of(@traps, @habitat, detection, log_cutoff)
+  animal_bells = @animal_bells(detection)
   bands = parallel.filled_by(
     @habitat.rows.ceil_div(side),
-    band => sum_band(@habitat, band * side, traps, animals),
+    band => sum_band(@habitat, band * side, trap_bells, animal_bells),
   )
 
-  var effective_cells = Curve { value: 0.0 }, weights = List.filled(animals.size, Weight {})
+  var effective_cells = Curve { value: 0.0 }, weights = List.filled(animal_bells.size, Weight {})
   for band in bands {
     effective_cells = effective_cells.plus(band.effective_cells)
     for (index, weight) in band.weights { weights[index] = weights[index].plus(weight) }

@@ -25,8 +25,8 @@ test "a camera's station is the one in its cell, or else its own name" {
 }
 
 test "without the column, each camera is a station" {
-  traps = placed("camera,x,y\nB,612000,4731000\nA,612001,4731000")
-  expect merged(traps) == traps
+  all = placed("camera,x,y\nB,612000,4731000\nA,612001,4731000")
+  expect merged(all) == all
 }
 
 test "two station columns are refused, but only where stations are read" {
@@ -46,7 +46,7 @@ fn day(offset: Int) -> Date {
 // of a power of two, where floats round the same decimals differently.
 fn any_cameras(seed: u32) -> Cameras {
   var rng = random.new(seed)
-  var traps = names.map(name => {
+  var all = names.map(name => {
     position = Point {
       x: F64(5_242_671 + 200 * rng.below(8)) / 10.0,
       y: F64(41_942_833 + 200 * rng.below(8)) / 10.0,
@@ -61,19 +61,19 @@ fn any_cameras(seed: u32) -> Cameras {
     (copy name, Camera { position, periods, station })
   })
 
-  rng.shuffle(edit traps)
-  Map.of_pairs(traps)
+  rng.shuffle(edit all)
+  Map.of_pairs(all)
 }
 
-fn cameras_in(traps: Cameras, station: Text) -> List<Camera> {
-  names.filter(name => (traps[name].station else name) == station).map(name => traps[name])
+fn cameras_in(all: Cameras, station: Text) -> List<Camera> {
+  names.filter(name => (all[name].station else name) == station).map(name => all[name])
 }
 
 test "a station stands at its first camera, and works when any of them does" (seed: u32) {
-  traps = any_cameras(seed)
-  stations = merged(traps)
+  all = any_cameras(seed)
+  stations = merged(all)
   for name in names {
-    own = cameras_in(traps, name)
+    own = cameras_in(all, name)
     expect stations.has(name) == not own.is_empty()
     station = stations.get(name) else continue
     expect station.position == own[0].position
@@ -88,13 +88,13 @@ fn are_too_far(one: Point, other: Point) -> Bool {
 }
 
 test "just a station with two cameras over 100 m apart is refused, by its name" (seed: u32) {
-  traps = any_cameras(seed)
+  all = any_cameras(seed)
   wide = names.filter(name => {
-    own = cameras_in(traps, name)
+    own = cameras_in(all, name)
     own.any(one => own.any(other => are_too_far(one.position, other.position)))
   })
 
-  pairs.check_stations(traps) catch mistake {
+  pairs.check_stations(all) catch mistake {
     expect wide.any(name => mistake.message.contains(" station {name} "))
     return
   }

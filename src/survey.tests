@@ -93,10 +93,10 @@ test "names that differ only in what can't be seen are one, in every file" (
 ) {
   habitat = samples.open_country(1, 1)
   (x, y) = (habitat.southwest.x, habitat.southwest.y)
-  var traps = cameras.parse_positions("camera,x,y\n{placed.cell()},{x},{y}", habitat)
-  cameras.add_working_days(edit traps, "camera,first,last\n{working.cell()},2026-01-07,2026-01-07")
+  var all = cameras.parse_positions("camera,x,y\n{placed.cell()},{x},{y}", habitat)
+  cameras.add_working_days(edit all, "camera,first,last\n{working.cell()},2026-01-07,2026-01-07")
   rows = seen.map(((animal, camera)) => "{animal.cell()},{camera.cell()},2026-01-07\n").join("")
-  survey = Survey.of(traps, sightings.parse("animal,camera,date\n{rows}"))
+  survey = Survey.of(all, sightings.parse("animal,camera,date\n{rows}"))
   expect survey.animals.size == min(seen.size, 1)
   expect (survey.animals.get("Big Zo\u{eb}")?.get("Big Zo\u{eb}") else 0) == seen.size
 }
@@ -156,9 +156,9 @@ test "the totals are those of the rows, even if rows repeat" (seen: List<(Cat, S
 
 // The twin and the spare are at the ridge's station.
 fn photo_survey(rows: Str) -> Survey {
-  var traps = some_cameras()
-  for name in ["twin", "spare"] { traps[name].station = "ridge" }
-  Survey.of_photos(traps, photos.parse("animal,camera,time\n{rows}"), 30m)
+  var all = some_cameras()
+  for name in ["twin", "spare"] { all[name].station = "ridge" }
+  Survey.of_photos(all, photos.parse("animal,camera,time\n{rows}"), 30m)
 }
 
 test "every photo whose own camera was off is named, even if it's unidentified or a repeat" {

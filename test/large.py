@@ -1,5 +1,8 @@
 #!/usr/bin/env python3
-"""A million cells and 1,024 cameras, which is several times any real survey."""
+"""A million cells and 1,024 cameras give a report and a map that agree with the truth.
+
+The national survey (national.py) has nine times as many cells.
+"""
 import os
 import random
 import sys
