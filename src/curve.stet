@@ -82,9 +82,3 @@ pub fn Curve.moved(self, step: Step, change: Curve) -> Curve {
     by_range_twice: @by_range_twice + change.by_range_twice,
   }
 }
-
-pub fn sum(curves: [Curve]) -> Curve {
-  var total = Curve { value: 0.0 }
-  for curve in curves { total = total.plus(curve) }
-  total
-}

@@ -1,6 +1,5 @@
 // Turns the best fit into a density and a number of animals, each with a 95% interval.
 import ./curve { Curve }
-import ./exposure { Detection }
 import ./fit
 import ./habitat { Habitat }
 import ./homes { Homes }
@@ -102,5 +101,3 @@ pub fn Estimate.of(survey: Survey, habitat: Habitat) -> Estimate fails Declined 
   if not intervals.all(interval => interval.high.is_finite()) { fail :no_peak }
   estimate
 }
-
-pub fn Estimate.detection(self) -> Detection { Detection { rate: @rate.best, range: @range.best } }

@@ -1,7 +1,10 @@
 import random
+import ./exposure { Detection }
 import ./plain
 import ./samples
 import ./survey { History }
+
+fn Estimate.detection(self) -> Detection { Detection { rate: @rate.best, range: @range.best } }
 
 fn estimate_of(histories: [History]) -> Estimate {
   habitat = samples.open_country(20, 20)

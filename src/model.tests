@@ -62,11 +62,14 @@ test "habitat that's out of every camera's reach has no likelihood, and not an i
 // another.
 fn difference(model: Model, detection: Detection, by_rate: F64, by_range: F64) -> Curve {
   step = 1e-6
-  curve.sum([(-2.0, 1.0), (-1.0, -8.0), (1.0, 8.0), (2.0, -1.0)].map(((steps, weight)) => {
+  var total = Curve { value: 0.0 }
+  for (steps, weight) in [(-2.0, 1.0), (-1.0, -8.0), (1.0, 8.0), (2.0, -1.0)] {
     there = model.evaluate(nudged(detection, steps * step * by_rate, steps * step * by_range))
       else panic("it's still within reach")
-    there.log_likelihood.times(weight / (12.0 * step))
-  }))
+    total = total.plus(there.log_likelihood.times(weight / (12.0 * step)))
+  }
+
+  total
 }
 
 test "the derivatives match the differences between nearby values" (seed: u32) {
