@@ -70,7 +70,7 @@ pub fn Estimate.of(survey: Survey, habitat: Habitat) -> Estimate fails Declined 
   model = Model.of(survey, habitat)
 
   // allow(slow-guard): it looks at each animal once, and this runs once.
-  best = fit.best(model, habitat.cell_size) else fail :no_peak
+  best = fit.best(model) else fail :no_peak
 
   // Such a peak comes from where the cells' centers happen to fall, and can be many times too
   // dense. It's what happens if animals only "moved" between the two cameras of one station.

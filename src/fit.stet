@@ -102,11 +102,12 @@ fn spread(model: Model) -> F64 {
 
 // The range is guessed from how each animal's sightings spread, and the rate as if each animal
 // lived at one camera. The guess is at least a cell, since the likelihood is bumpy below that.
-fn first_guess(model: Model, cell_size: F64) -> Detection {
+fn first_guess(model: Model) -> Detection {
   animals = F64(model.animals.size)
   sightings = model.animals.sum(animal => animal.sightings)
   mean_days = model.traps.sum(trap => trap.log_days.exp()) / F64(model.traps.size)
-  Detection { rate: sightings / animals / mean_days, range: max(spread(model), cell_size) }
+  range = max(spread(model), model.habitat.cell_size)
+  Detection { rate: sightings / animals / mean_days, range }
 }
 
 // The guess, with its rate shared among all the cameras that would see an animal. At a long range
@@ -274,10 +275,10 @@ fn highest_peak(model: Model, first: Fit?, guess: Detection) -> Fit? {
 
 // Returns none if the likelihood is highest where it has no peak, as when sightings don't fade with
 // distance.
-pub fn best(model: Model, cell_size: F64) -> Fit? {
+pub fn best(model: Model) -> Fit? {
   require model.animals.any(animal => animal.sightings > 1.0)
 
-  guess = first_guess(model, cell_size)
+  guess = first_guess(model)
   start = if coarse_scale(model, guess.range) is none { guess } else { shared_out(model, guess) }
   first = ascend_quickly(model, start)
   if first is some(fit) and is_clear_cut(model, fit) { return first }

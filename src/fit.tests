@@ -17,7 +17,7 @@ test "a large survey gives back the detection that made it" {
   habitat = samples.open_country(32, 32)
   cameras = samples.camera_square(habitat, 5)
   survey = samples.simulated_survey(edit rng, habitat, cameras, 1000, truth)
-  fit = best(Model.of(survey, habitat), habitat.cell_size) else panic("it has a peak")
+  fit = best(Model.of(survey, habitat)) else panic("it has a peak")
   expect fit.detection.rate.is_near(truth.rate, 0.1 * truth.rate)
   expect fit.detection.range.is_near(truth.range, 0.04 * truth.range)
 }
@@ -29,8 +29,7 @@ test "by the plain likelihood, no detection near or far is better than the fit" 
   cameras = samples.camera_square(habitat, 3)
   survey = samples.simulated_survey(edit rng, habitat, cameras, 25, truth)
   if survey.moved_count() == 0 { return }
-  fit = best(Model.of(survey, habitat), habitat.cell_size)
-    else return expect_no_peak(survey, habitat)
+  fit = best(Model.of(survey, habitat)) else return expect_no_peak(survey, habitat)
   top = plain.survey_log_likelihood(survey, habitat, fit.detection)
   for size in [1e-3, 1.0] {
     for (by_rate, by_range) in [
@@ -55,8 +54,7 @@ fn expect_no_peak(survey: Survey, habitat: Habitat) {
 
 fn expect_best_of_all(survey: Survey, habitat: Habitat) {
   if survey.moved_count() == 0 { return }
-  fit = best(Model.of(survey, habitat), habitat.cell_size)
-    else return expect_no_peak(survey, habitat)
+  fit = best(Model.of(survey, habitat)) else return expect_no_peak(survey, habitat)
   (_, height) = plain.best_range(survey, habitat)
   expect plain.survey_log_likelihood(survey, habitat, fit.detection) > height - 1e-9
 }
@@ -85,8 +83,8 @@ test "the fit doesn't stop on a lower peak, or give up while there's a good one"
 
   (survey, habitat) = samples.small_survey(layout, seed)
   whole = Model.of(survey, habitat)
-  first = search(whole, first_guess(whole, habitat.cell_size))?.height() else -F64.infinity()
-  expect best(whole, habitat.cell_size) is some(fit) and fit.height() > first + 0.01
+  first = search(whole, first_guess(whole))?.height() else -F64.infinity()
+  expect best(whole) is some(fit) and fit.height() > first + 0.01
   expect_best_of_all(survey, habitat)
 }
 
@@ -103,7 +101,7 @@ fn expect_as_high_as_truth(kind: Patches, seed: u32) {
   if survey.moved_count() == 0 { return }
   whole = Model.of(survey, habitat)
   near_truth = search(whole, made_by) else return
-  height = best(whole, habitat.cell_size)?.height() else plain.best_at_range(survey, habitat, 1e12)
+  height = best(whole)?.height() else plain.best_at_range(survey, habitat, 1e12)
   expect height > near_truth.height() - 1e-4
 }
 
@@ -123,8 +121,8 @@ test "no fit is lower than the peak by the truth in the hardest of 1,200 surveys
 test "a peak isn't the fit if an endless range does better" {
   (survey, habitat) = samples.small_survey(:square, each(241, 2565))
   whole = Model.of(survey, habitat)
-  expect search(whole, first_guess(whole, habitat.cell_size)) is not none
-  expect best(whole, habitat.cell_size) is none
+  expect search(whole, first_guess(whole)) is not none
+  expect best(whole) is none
   expect_no_peak(survey, habitat)
 }
 
@@ -132,12 +130,8 @@ test "the higher of two peaks is found on a grid that's scouted coarsely" {
   set_time_limit(120s)
   (survey, habitat) = samples.small_survey(:square, each(371, 687, 2517))
   fine = Habitat { ..samples.open_country(160, 160), cell_size: 125.0 }
-  fit = best(Model.of(survey, fine), fine.cell_size) else panic("it has a peak")
-  expect_near(
-    fit,
-    best(Model.of(survey, habitat), habitat.cell_size) else panic("so has this"),
-    0.02,
-  )
+  fit = best(Model.of(survey, fine)) else panic("it has a peak")
+  expect_near(fit, best(Model.of(survey, habitat)) else panic("so has this"), 0.02)
 }
 
 test "only many moves among many cameras are taken to have one peak" {
@@ -156,7 +150,7 @@ test "only many moves among many cameras are taken to have one peak" {
   survey =
     samples.simulated_survey(edit rng, habitat, cameras, animals, Detection { rate: 0.02, range })
   whole = Model.of(survey, habitat)
-  fit = search(whole, first_guess(whole, habitat.cell_size)) else panic("it has a peak")
+  fit = search(whole, first_guess(whole)) else panic("it has a peak")
   expect is_clear_cut(whole, fit) == expected
 }
 
@@ -165,7 +159,7 @@ test "sightings that don't fade with distance have no fit" {
   cameras = samples.camera_square(habitat, 3)
   everywhere = Map.of(cameras.keys(), name => (name, 2))
   survey = samples.survey_of(cameras, [everywhere, everywhere])
-  expect best(Model.of(survey, habitat), habitat.cell_size) is none
+  expect best(Model.of(survey, habitat)) is none
 }
 
 test "variances come from the inverse of the information" {
@@ -227,7 +221,7 @@ test "the coarse grid's shortcut ends where a search on the real grid does" {
   habitat = fine_country(edit rng)
   survey = samples.simulated_survey(edit rng, habitat, samples.camera_square(habitat, 3), 20, truth)
   whole = Model.of(survey, habitat)
-  start = first_guess(whole, habitat.cell_size)
+  start = first_guess(whole)
   real = search(whole, start) else panic("it has a peak")
   fit = search_coarsely(whole, start, 2) else panic("the grids agree")
   expect_near(fit, real, 1e-7)
@@ -243,7 +237,7 @@ fn expect_real_fit_or_none(seed: u32) {
   survey = samples.survey_of(cameras, histories)
   if survey.moved_count() == 0 { return }
   whole = Model.of(survey, habitat)
-  start = first_guess(whole, habitat.cell_size)
+  start = first_guess(whole)
   fit = search_coarsely(whole, start, rng.between(1, 6)) else return
   if is_flat(whole, fit.detection) {
     real = Fit.at(whole, fit.detection) else panic("every camera sees all of it")
