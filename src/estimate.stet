@@ -1,9 +1,9 @@
 // Turns the best fit into a density and a number of animals, each with a 95% interval.
 import ./curve { Curve }
-import ./fit
 import ./habitat { Habitat }
 import ./homes { Homes }
 import ./model { Model }
+import ./search
 import ./survey { Survey, seen_in_two_places }
 
 // A normal variable is within this many standard deviations of its mean 95% of the time.
@@ -70,7 +70,7 @@ pub fn Estimate.of(survey: Survey, habitat: Habitat) -> Estimate fails Declined 
   model = Model.of(survey, habitat)
 
   // allow(slow-guard): it looks at each animal once, and this runs once.
-  best = fit.best(model) else fail :no_peak
+  best = search.best(model) else fail :no_peak
 
   // Such a peak comes from where the cells' centers happen to fall, and can be many times too
   // dense. It's what happens if animals only "moved" between the two cameras of one station.

@@ -4,7 +4,6 @@ import ./coarse
 import ./curve { Curve, Step }
 import ./exposure { Detection }
 import ./model { Evaluation, Model }
-import ./scout
 
 // A peak takes about ten steps. If there's none, the steps would go on forever.
 pub const max_steps = 100
@@ -59,7 +58,7 @@ pub fn is_peak(log_likelihood: Curve, within: F64 = precision) -> Bool {
   information.least_eigenvalue() > 1e-8 and information.solve(log_likelihood).length() < within
 }
 
-fn Fit.is_on_peak(self) -> Bool { is_peak(@evaluation.log_likelihood) }
+pub fn Fit.is_on_peak(self) -> Bool { is_peak(@evaluation.log_likelihood) }
 
 // Newton's step. Where that could lead downhill, the diagonal is raised until it can't.
 fn uphill(log_likelihood: Curve) -> Step {
@@ -92,32 +91,6 @@ pub fn climb(model: Model, from: Fit, halvings: Int) -> Fit? {
   }
 
   none
-}
-
-// How far each animal's sightings spread. With cameras everywhere, that would be the range.
-fn spread(model: Model) -> F64 {
-  repeats = model.animals.sum(animal => animal.sightings - 1.0)
-  (model.animals.sum(animal => animal.scatter) / (2.0 * repeats)).sqrt()
-}
-
-// The range is guessed from how each animal's sightings spread, and the rate as if each animal
-// lived at one camera. The guess is at least a cell, since the likelihood is bumpy below that.
-fn first_guess(model: Model) -> Detection {
-  animals = F64(model.animals.size)
-  sightings = model.animals.sum(animal => animal.sightings)
-  mean_days = model.traps.sum(trap => trap.log_days.exp()) / F64(model.traps.size)
-  range = max(spread(model), model.habitat.cell_size)
-  Detection { rate: sightings / animals / mean_days, range }
-}
-
-// The guess, with its rate shared among all the cameras that would see an animal. At a long range
-// those are hundreds, and a coarse grid can't follow the likelihood at a rate that much too high.
-pub fn shared_out(model: Model, guess: Detection) -> Detection {
-  trap_bells = exposure.bells_of(model.traps, model.habitat, guess, 0.0)
-  reach = exposure.quick_reach(trap_bells)
-  expected = model.nearest_homes.sum(home => exposure.quick_sum_at(home.spot, trap_bells, reach))
-  excess = expected / model.animals.sum(animal => animal.sightings)
-  Detection { ..guess, rate: guess.rate / max(excess, 1.0) }
 }
 
 // Where the range is too short for its grid, or off a plain hill, the errors of a rough model can
@@ -207,7 +180,7 @@ pub fn widest_cell(model: Model, range: F64, leeway: F64 = 1.0) -> F64 {
 const widest_scale = 8
 
 // The scale of a coarse grid for this range, or none if it would save little.
-fn coarse_scale(model: Model, range: F64) -> Int? {
+pub fn coarse_scale(model: Model, range: F64) -> Int? {
   if not is_large(model) { return none }
   scale = widest_cell(model, range).to_int_clamped(1, widest_scale)
   coarse_cells =
@@ -216,71 +189,11 @@ fn coarse_scale(model: Model, range: F64) -> Int? {
 }
 
 // Like `ascend`, but by way of a coarse grid where that's quicker.
-fn ascend_quickly(model: Model, start: Detection) -> Fit? {
+pub fn ascend_quickly(model: Model, start: Detection) -> Fit? {
   if coarse_scale(model, start.range) is some(scale)
       and search_coarsely(model, start, scale) is some(fit) {
     return fit
   }
 
   ascend(model, start)
-}
-
-// Whether the sightings pin this peak down so well that no other is worth looking for. These limits
-// were found by trial, on made-up surveys.
-fn is_clear_cut(model: Model, fit: Fit) -> Bool {
-  (range, cell_size) = (fit.detection.range, model.habitat.cell_size)
-  moved = model.animals.count(animal => animal.scatter.sqrt() > cell_size)
-
-  // Cells that are wider than the animals' bells leave bumps, which take more animals to even out.
-  is_smooth = if widest_cell(model, range) >= 1.0 {
-    moved >= 12
-  } else {
-    moved >= 100 and range >= cell_size
-  }
-
-  // With cameras everywhere, each repeat sighting would add 4 to the information on the range. It
-  // adds less the more that the cameras' layout cuts the moves short.
-  information = 1.0 / fit.variance_of(Curve { value: 0.0, by_range: 1.0 })
-  sees_whole_moves = model.traps.size >= 20
-    and information >= 2.0 * model.animals.sum(animal => animal.sightings - 1.0)
-
-  // Gaps in the habitat sharpen a peak too, even one that puts the homes in the wrong patch. So the
-  // moves themselves have to show most of the range.
-  fit.is_on_peak() and is_smooth and sees_whole_moves and spread(model) >= 0.7 * range
-}
-
-// A scouted place is climbed on the real grid unless it's this far below the best so far.
-const scouting_error = 1.0
-
-// The highest end of a climb, from `first` or from any place that the scout finds, if that's a
-// peak.
-fn highest_peak(model: Model, first: Fit?, guess: Detection) -> Fit? {
-  var ends = List<Fit>()
-  if first is some(fit) { ends.push(fit) }
-  near = scout.same_hill(model)
-  for place in scout.high_places(model, guess, first?.height()) {
-    if ends.any(end => place.height() < end.height() - scouting_error) { break }
-
-    // A climb that ran out of steps may have ended just short of this place's peak.
-    if ends.any(end => end.is_on_peak() and scout.distance(place.detection, end.detection) < near) {
-      continue
-    }
-
-    if ascend_quickly(model, place.detection) is some(end) { ends.push(end) }
-  }
-
-  top = try ends.max_by(end => end.height())
-  try ends.first_where(end => end.is_on_peak() and end.height() >= top.height() - 1e-9)
-}
-
-// Returns none if the likelihood is highest where it has no peak, as when sightings don't fade with
-// distance.
-pub fn best(model: Model) -> Fit? {
-  require model.animals.any(animal => animal.sightings > 1.0)
-
-  guess = first_guess(model)
-  start = if coarse_scale(model, guess.range) is none { guess } else { shared_out(model, guess) }
-  first = ascend_quickly(model, start)
-  if first is some(fit) and is_clear_cut(model, fit) { return first }
-  highest_peak(model, first, guess)
 }

@@ -5,6 +5,7 @@ import ./coarse
 import ./curve { Step }
 import ./exposure { Detection }
 import ./fit { Fit }
+import ./guess { shared_out }
 import ./habitat { Habitat }
 import ./model { Model }
 
@@ -45,7 +46,7 @@ fn starts(model: Model, guess: Detection) -> List<Detection> {
 fn lower_starts(model: Model, guess: Detection) -> List<Detection> {
   var all = List<Detection>(), range = guess.range
   while range < model.habitat.diagonal() / 2.0 {
-    var rate = fit.shared_out(model, Detection { ..guess, range }).rate
+    var rate = shared_out(model, Detection { ..guess, range }).rate
     while rate < guess.rate / 2.0 {
       all.push(Detection { rate, range })
       rate *= 3.0
