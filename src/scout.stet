@@ -8,6 +8,7 @@ import ./fit { Fit }
 import ./guess { shared_out }
 import ./habitat { Habitat }
 import ./model { Model }
+import ./shortcut
 
 // An animal that was seen very often makes the hills small, and close together.
 fn has_small_hills(model: Model) -> Bool { model.animals.any(animal => animal.sightings >= 50.0) }
@@ -106,9 +107,9 @@ type Scout {
 // Low ground only has to show which way is up, so on a large grid it gets a coarser model.
 fn Scout.model_for(self, range: F64, height: F64) -> read Model {
   finest = @models[0]
-  is_low = fit.is_large(finest) and height < @highest - far_below
+  is_low = shortcut.is_large(finest) and height < @highest - far_below
   leeway = if is_low { (@highest - height) / far_below } else { 1.0 }
-  widest = fit.widest_cell(finest, range, leeway) * finest.habitat.cell_size
+  widest = shortcut.widest_cell(finest, range, leeway) * finest.habitat.cell_size
   @models.last_where(model => model.habitat.cell_size <= widest) else finest
 }
 
@@ -129,7 +130,8 @@ fn Scout.climb_from(edit self, start: Detection) {
     @passed.push(here.detection)
     if fit.is_peak(here.evaluation.log_likelihood, within: 0.01) { break }
     if fit.is_flat(@models[0], here.detection) { break }
-    here = fit.climb(@model_for(here.detection.range, here.height()), here, halvings: 10) else break
+    here =
+      fit.step_up(@model_for(here.detection.range, here.height()), here, halvings: 10) else break
   }
 
   if here.height().is_finite() {

@@ -1,10 +1,11 @@
 // Chooses among the likelihood's peaks, to find the detection that makes the sightings most likely.
 import ./curve { Curve }
 import ./exposure { Detection }
-import ./fit { Fit, ascend_quickly, coarse_scale, widest_cell }
+import ./fit { Fit }
 import ./guess { first_guess, shared_out, spread }
 import ./model { Model }
 import ./scout
+import ./shortcut { ascend_quickly, coarse_scale, widest_cell }
 
 // Whether the sightings pin this peak down so well that no other is worth looking for. These limits
 // were found by trial, on made-up surveys.
