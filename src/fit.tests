@@ -1,11 +1,5 @@
 pub const truth = Detection { rate: 0.03, range: 2500.0 }
 
-// The peak that one climb reaches, if any.
-pub fn peak_above(model: Model, start: Detection) -> Fit? {
-  fit = try ascend(model, start)
-  if fit.is_on_peak() { fit } else { none }
-}
-
 test "variances come from the inverse of the information" {
   // The inverse of [[2, 1], [1, 3]] is [[3, -1], [-1, 2]] / 5.
   peak = Curve { value: 0.0, by_rate_twice: -2.0, by_both: -1.0, by_range_twice: -3.0 }
@@ -17,19 +11,6 @@ test "variances come from the inverse of the information" {
   expect fit.variance_of(Curve { value: 0.0, by_rate: 1.0 }).is_near(0.6, 1e-15)
   expect fit.variance_of(Curve { value: 0.0, by_range: 1.0 }).is_near(0.4, 1e-15)
   expect fit.variance_of(Curve { value: 0.0, by_rate: 1.0, by_range: 2.0 }).is_near(1.4, 1e-15)
-}
-
-test "a step at a saddle still leads uphill" {
-  saddle = Curve {
-    value: 0.0,
-    by_rate: 1.0,
-    by_range: 2.0,
-    by_rate_twice: -5.0,
-    by_range_twice: 4.0,
-  }
-
-  expect uphill(saddle).rate > 0.0 and uphill(saddle).range > 0.0
-  expect not is_peak(Curve { ..saddle, by_rate: 0.0, by_range: 0.0 })
 }
 
 pub fn expect_near(fit: Fit, other: Fit, part: F64) {

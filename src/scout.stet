@@ -8,6 +8,7 @@ import ./fit { Fit }
 import ./guess { shared_out }
 import ./habitat { Habitat }
 import ./model { Model }
+import ./newton
 import ./shortcut
 
 // An animal that was seen very often makes the hills small, and close together.
@@ -125,13 +126,13 @@ fn Scout.look_at(self, start: Detection) -> Fit? {
 fn Scout.climb_from(edit self, start: Detection) {
   var here = @look_at(start) else return
   (earlier, near) = (@passed.size, same_hill(@models[0]))
-  for _ in 0..fit.max_steps {
+  for _ in 0..newton.max_steps {
     if @passed[..earlier].any(place => distance(place, here.detection) < near) { return }
     @passed.push(here.detection)
     if fit.is_peak(here.evaluation.log_likelihood, within: 0.01) { break }
-    if fit.is_flat(@models[0], here.detection) { break }
+    if newton.is_flat(@models[0], here.detection) { break }
     here =
-      fit.step_up(@model_for(here.detection.range, here.height()), here, halvings: 10) else break
+      newton.step_up(@model_for(here.detection.range, here.height()), here, halvings: 10) else break
   }
 
   if here.height().is_finite() {

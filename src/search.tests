@@ -1,6 +1,7 @@
 import random
-import ./fit { expect_near, peak_above, truth }
+import ./fit { expect_near, truth }
 import ./habitat { Habitat }
+import ./newton { peak_above }
 import ./plain
 import ./samples { Layout, Patches }
 import ./survey { Survey }

@@ -2,10 +2,9 @@
 import ./coarse
 import ./curve { Curve, Step }
 import ./exposure { Detection }
-import ./fit {
-  Fit, Information, ascend, is_flat, is_peak, max_halvings, max_steps, precision, step_up, uphill,
-}
+import ./fit { Fit, Information, is_peak, precision }
 import ./model { Model }
+import ./newton { ascend, is_flat, max_halvings, max_steps, step_up, uphill }
 
 // At a range of this many of its cells, a rough model leads the steps where the real one would.
 const long_range = 20.0

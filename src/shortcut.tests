@@ -1,7 +1,8 @@
 import random
-import ./fit { expect_near, peak_above, truth }
+import ./fit { expect_near, truth }
 import ./guess { first_guess }
 import ./habitat { Habitat }
+import ./newton { peak_above }
 import ./samples
 
 // The intervals, and the map's total, rely on the fit's sums being those at its own detection.
