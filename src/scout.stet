@@ -1,6 +1,20 @@
 // Looks all over the likelihood for high ground, since a climb only finds the peak above its start.
 // A survey with few cameras or few moves often has two peaks, or rises again toward an endless
 // range.
+//
+// It makes two rounds of quick climbs. Each round begins with a list of starts that looks for
+// hills:
+// 1. `starts_across_ranges` tries every range, mostly at the guess's rate or far above it.
+// 2. `starts_at_lower_rates` tries the rates below the guess's, which close cameras need.
+//
+// Each round then looks for higher bumps around every end that's nearly the highest, including the
+// new ends that this turns up:
+// - `starts_around` takes wide steps from such an end.
+// - `starts_close_around` adds short ones, if the hills are small.
+//
+// A climb stops where it meets an earlier one's path, so the order of the starts can change which
+// ends are found. Nothing here is derived: the starts and the limits only came from trial, on
+// made-up surveys. search.tests keeps the hardest of those.
 import ./coarse
 import ./curve { Step }
 import ./exposure { Detection }
@@ -26,7 +40,7 @@ pub fn distance(one: Detection, other: Detection) -> F64 {
 // The ranges go from a quarter of the guess, where only an absurd rate could explain the animals'
 // moves, to well beyond the grid. Much higher rates can have peaks of their own, with homes in a
 // ring around the cameras, but only where such a ring fits.
-fn starts(model: Model, guess: Detection) -> List<Detection> {
+fn starts_across_ranges(model: Model, guess: Detection) -> List<Detection> {
   (rate, diagonal) = (guess.rate, model.habitat.diagonal())
   var all = List<Detection>(), range = guess.range / 4.0
   while range < 4.0 * diagonal {
@@ -45,7 +59,7 @@ fn starts(model: Model, guess: Detection) -> List<Detection> {
 
 // Close cameras share an animal's sightings, so the guess's rate puts its home far from them. Each
 // lower rate puts it in nearer habitat, and if there are gaps in that, each patch has its own peak.
-fn lower_starts(model: Model, guess: Detection) -> List<Detection> {
+fn starts_at_lower_rates(model: Model, guess: Detection) -> List<Detection> {
   var all = List<Detection>(), range = guess.range
   while range < model.habitat.diagonal() / 2.0 {
     var rate = shared_out(model, Detection { ..guess, range }).rate
@@ -60,13 +74,17 @@ fn lower_starts(model: Model, guess: Detection) -> List<Detection> {
   all
 }
 
-// Where single cells matter, a hill has bumps. These are starts around one of them.
+// Where single cells matter, a hill has bumps. These are starts around one of them, as steps in the
+// logs of the rate and the range.
 fn starts_around(top: Detection) -> List<Detection> {
   [(-1.0, 0.0), (1.0, 0.0), (0.0, -0.2), (0.0, 0.2), (3.0, -0.3), (10.0, -0.3), (-3.0, 0.3)].map(
     ((rate, range)) => top.moved(Step { rate, range })
   )
 }
 
+// Two rings of eight starts, at a `distance` of 0.12 and of 0.35. The four directions are 45° apart
+// by that measure, which counts the range twice, and each is taken both ways. The rings lie inside
+// the steps of `starts_around`, which pass over small hills. Their sizes only came from trial.
 fn starts_close_around(top: Detection) -> List<Detection> {
   [(1.0, 0.0), (0.7, 0.35), (0.0, 0.5), (-0.7, 0.35)].flat_map(((rate, range)) => {
     [0.12, -0.12, 0.35, -0.35].map(size => top.moved(Step { rate, range }.times(size)))
@@ -166,13 +184,17 @@ fn Scout.climb_from_all(edit self, starts: [Detection]) {
 // Returns where each climb ended, with the highest first. `known` is a height that's been reached.
 pub fn high_places(model: Model, guess: Detection, known: F64?) -> List<Fit> {
   grids = coarser_grids(model.habitat)
+
+  // A grid that's large enough to be worth halving is also slow enough to be worth summing roughly,
+  // and the caller climbs the best places again with full care. A small one is quick as it is.
+  is_slow = not grids.is_empty()
   var scout = Scout {
-    models: [Model { ..model, is_rough: not grids.is_empty() }],
+    models: [Model { ..model, is_rough: is_slow }],
     highest: known else -F64.infinity(),
   }
 
   for grid in grids { scout.models.push(model.roughly_on(grid)) }
-  scout.climb_from_all(starts(model, guess))
-  scout.climb_from_all(lower_starts(model, guess))
+  scout.climb_from_all(starts_across_ranges(model, guess))
+  scout.climb_from_all(starts_at_lower_rates(model, guess))
   scout.ends.sorted_by(end => -end.height())
 }

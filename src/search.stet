@@ -1,4 +1,9 @@
 // Chooses among the likelihood's peaks, to find the detection that makes the sightings most likely.
+//
+// It climbs once from the first guess (guess.stet), by Newton's method (newton.stet), and on a
+// large grid by way of a coarse one (shortcut.stet). If that peak is clear-cut, it's the answer.
+// Otherwise the scout looks for other high places (scout.stet), and each that might be the best is
+// climbed.
 import ./curve { Curve }
 import ./exposure { Detection }
 import ./fit { Fit }

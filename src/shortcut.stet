@@ -32,7 +32,8 @@ fn ascend_warily(rough: Model, start: Detection) -> Fit? {
 }
 
 // Whether the coarse grid can be trusted over the step from its peak to the real one. The step has
-// to be small, and smaller still the more that the two likelihoods differ in how they bend.
+// to be small, and smaller still the more that the two likelihoods differ in how they bend. The
+// limits only came from trial.
 fn is_trusted(rough: Curve, real: Curve, step: Step) -> Bool {
   gap = Information.of(real.minus(rough))
   mismatch =
@@ -74,13 +75,23 @@ const least_cells_to_coarsen = 250_000
 
 pub fn is_large(model: Model) -> Bool { model.habitat.shares.count() >= least_cells_to_coarsen }
 
-// The widest cell, in the model's own, that can still follow the animals' bells. An animal's bell
-// is narrower the more often it was seen. With some leeway, its errors can be that many times
-// larger.
+// How wide a cell may be, in standard deviations of the narrowest bell that it has to follow. This
+// only came from trial.
+const deviations_per_cell = 1.2
+
+// However seldom the animals were seen, a grid also has to follow the cameras' bells. This count
+// keeps a cell to about a third of the range, and only came from trial too.
+const least_count = 12.0
+
+// The widest cell, in the model's own, that can still follow the animals' bells. An animal that was
+// seen n times has a bell whose standard deviation is range / sqrt(n), and the usual n is the mean
+// over sightings, since each counts toward the likelihood. With some leeway, the grid's errors can
+// be that many times larger.
 pub fn widest_cell(model: Model, range: F64, leeway: F64 = 1.0) -> F64 {
   sightings = model.animals.sum(animal => animal.sightings)
   usual_count = model.animals.sum(animal => animal.sightings * animal.sightings) / sightings
-  1.2 * (range / model.habitat.cell_size / max(usual_count / leeway, 12.0).sqrt())
+  deviation = range / model.habitat.cell_size / max(usual_count / leeway, least_count).sqrt()
+  deviations_per_cell * deviation
 }
 
 // A coarser grid than this would save little, beside one evaluation on the real grid, and may lose
