@@ -1,3 +1,4 @@
+import ./samples { day }
 import ./shares { Shares }
 
 const grid = Habitat {
@@ -63,8 +64,6 @@ test "each mistake in the working days is named" {
 }
 
 type Offset = Int where 0 <= it < 20
-
-fn day(offset: Int) -> Date { Date.from_day_number(20_440 + offset) }  // This spans a new year.
 
 test "working days are those of a plain set, however periods overlap" (
   runs: List<(Offset, Offset)>,

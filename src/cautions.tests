@@ -1,7 +1,6 @@
 import random { Rng }
-import time { Date }
 import ./cameras { Camera, Period }
-import ./samples
+import ./samples { day, lattice_point, names }
 import ./sightings { Sighting }
 import ./survey { History }
 
@@ -52,15 +51,12 @@ test "the edge cells near a camera give the answer that all of them would" (seed
 }
 
 // A camera on a small lattice, where ties are common and distances can be worked out exactly. Its
-// runs of working days count from the samples' first day.
+// runs of working days are offsets for `day`.
 data Site { name: Text, east: Int, north: Int, runs: List<(Int, Int)> }
 
 fn Site.square_to(self, other: Site) -> Int {
   (@east - other.east).pow(2) + (@north - other.north).pow(2)
 }
-
-// These are in the order of the report's table.
-const names: List<Text> = ["C1", "C10", "C2", "Zara", "anu", "Éla"]
 
 fn any_sites(edit rng: Rng, side: Int) -> List<Site> {
   names[..rng.between(1, names.size)].map(name => Site {
@@ -81,19 +77,10 @@ fn pairs_of(sites: [Site]) -> List<(Site, Site)> {
   pairs
 }
 
-fn day(offset: Int) -> Date {
-  Date.from_day_number(samples.first_day.day_number() + offset)
-}
-
-// The cameras are in any order. Their coordinates lie on both sides of a power of two, where
-// floats round the same decimals differently.
+// The cameras are in any order.
 fn cameras_at(edit rng: Rng, sites: [Site], step: Int) -> Cameras {
   var cameras = sites.map(site => {
-    position = Point {
-      x: F64(5_242_671 + 10 * step * site.east) / 10.0,
-      y: F64(41_942_833 + 10 * step * site.north) / 10.0,
-    }
-
+    position = lattice_point(step * site.east, step * site.north)
     periods = site.runs.map(((first, last)) => Period { first: day(first), last: day(last) })
     (copy site.name, Camera { position, periods })
   })
@@ -163,7 +150,8 @@ fn are_one_word(one: Text, other: Text) -> Bool {
 
 fn case_cautions(animals: [Text]) -> List<Text> {
   cameras: Cameras = Map.of_pairs([("ridge", samples.camera_at(Point { x: 0.0, y: 0.0 }, 1))])
-  sightings = animals.map(animal => Sighting { line: 0, animal, camera: "ridge", date: day(0) })
+  sightings =
+    animals.map(animal => Sighting { line: 0, animal, camera: "ridge", date: samples.first_day })
   messages_with("only in case", Survey.of(cameras, sightings))
 }
 

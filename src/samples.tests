@@ -14,7 +14,10 @@ import ./tiles { Block, Tile, side }
 
 pub const first_day = Date { year: 2026, month: 1, day: 1 }
 
-pub fn january(day: Int) -> Date { Date.of(2026, 1, day) else panic("January has that day") }
+// Counts from two weeks before the first day, so that even short runs span a new year.
+pub fn day(offset: Int) -> Date { Date.from_day_number(first_day.day_number() - 14 + offset) }
+
+pub fn january(nth: Int) -> Date { Date.of(2026, 1, nth) else panic("January has that day") }
 
 // A grid of 1 km cells that's all habitat, at coordinates as large as real ones.
 pub fn open_country(columns: Size, rows: Size) -> Habitat {
@@ -53,6 +56,15 @@ pub fn camera_at(position: Point, days: Int) -> Camera {
   if days == 0 { return Camera { position } }
   last = Date.from_day_number(first_day.day_number() + days - 1)
   Camera { position, periods: [Period { first: first_day, last }] }
+}
+
+// Names in the order of the report's table.
+pub const names: List<Text> = ["C1", "C10", "C2", "Zara", "anu", "Éla"]
+
+// A point that's whole meters from a corner. The coordinates soon cross a power of two, where
+// floats round the same decimals differently.
+pub fn lattice_point(east: Int, north: Int) -> Point {
+  Point { x: F64(5_242_671 + 10 * east) / 10.0, y: F64(41_942_833 + 10 * north) / 10.0 }
 }
 
 pub fn any_point(edit rng: Rng, habitat: Habitat) -> Point {

@@ -1,9 +1,8 @@
 import ./cameras { Camera }
 import ./input { Point }
+import ./samples { day }
 
 type Offset = Int where 0 <= it < 20
-
-fn day(offset: Int) -> Date { Date.from_day_number(20_440 + offset) }  // This spans a new year.
 
 fn one_camera(periods: [Period]) -> Cameras {
   Map.of_pairs([("ridge", Camera { position: Point { x: 3.0, y: 4.0 }, periods, station: "top" })])

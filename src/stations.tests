@@ -1,9 +1,8 @@
 import random
-import time { Date }
 import ./cameras { Period }
 import ./input { Mistake, Point }
 import ./pairs
-import ./samples
+import ./samples { day, lattice_point, names }
 
 // The grid's corner is at 612,000 and 4,731,000.
 fn placed(text: Str, with_stations: Bool = true) -> Cameras {
@@ -35,23 +34,11 @@ test "two station columns are refused, but only where stations are read" {
   expect placed(text, with_stations: false)["A"].station is none
 }
 
-// These are in order of name.
-const names: List<Text> = ["C1", "C10", "C2", "Zara", "anu", "Éla"]
-
-fn day(offset: Int) -> Date {
-  Date.from_day_number(samples.first_day.day_number() + offset)
-}
-
-// The cameras are in any order, and up to 140 m apart each way. Their coordinates lie on both sides
-// of a power of two, where floats round the same decimals differently.
+// The cameras are in any order, and up to 140 m apart each way.
 fn any_cameras(seed: u32) -> Cameras {
   var rng = random.new(seed)
   var all = names.map(name => {
-    position = Point {
-      x: F64(5_242_671 + 200 * rng.below(8)) / 10.0,
-      y: F64(41_942_833 + 200 * rng.below(8)) / 10.0,
-    }
-
+    position = lattice_point(20 * rng.below(8), 20 * rng.below(8))
     periods = List.filled_by(rng.below(3), _ => {
       first = rng.below(10)
       Period { first: day(first), last: day(first + rng.below(4)) }
