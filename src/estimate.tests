@@ -140,12 +140,9 @@ test "the map is the plain one" {
 
 test "any estimate has room for the animals seen, and a map that adds up to it" (seed: u32) {
   var rng = random.new(seed)
-  habitat = samples.patchy_country(edit rng)
-  cameras = samples.scattered_cameras(edit rng, habitat)
-  histories = List.filled_by(rng.between(1, 4), _ => samples.any_history(edit rng, cameras))
-  survey = samples.survey_of(cameras, histories)
+  (survey, habitat) = samples.arbitrary_survey(edit rng, most_animals: 4)
   estimate = Estimate.of(survey, habitat) catch _ { return }
-  expect estimate.animals.low >= F64(histories.size)
+  expect estimate.animals.low >= F64(survey.animals.size)
   for interval in [estimate.density, estimate.animals, estimate.rate, estimate.range] {
     expect 0.0 <= interval.low <= interval.best <= interval.high < F64.infinity()
   }

@@ -4,11 +4,10 @@ import ./samples
 
 test "at any detection, each cell's homes are the plain ones" (seed: u32) {
   var rng = random.new(seed)
-  habitat = samples.patchy_country(edit rng)
-  cameras = samples.scattered_cameras(edit rng, habitat)
-  histories = List.filled_by(rng.between(1, 3), _ => samples.any_history(edit rng, cameras))
+  (survey, habitat) = samples.arbitrary_survey(edit rng, most_animals: 3)
+  (cameras, histories) = (survey.cameras, survey.animals.values())
   detection = samples.any_detection(edit rng)
-  whole = Model.of(samples.survey_of(cameras, histories), habitat)
+  whole = Model.of(survey, habitat)
   evaluation = whole.evaluate(detection) else return
   per_cell = F64(histories.size) / plain.effective_cells(cameras, habitat, detection)
   logs = histories.map(history => plain.log_likelihood(history, cameras, habitat, detection))

@@ -7,14 +7,8 @@ data Case { survey: Survey, habitat: Habitat, detection: Detection }
 
 fn any_case(seed: u32) -> Case {
   var rng = random.new(seed)
-  habitat = samples.patchy_country(edit rng)
-  cameras = samples.scattered_cameras(edit rng, habitat)
-  histories = List.filled_by(rng.between(1, 3), _ => samples.any_history(edit rng, cameras))
-  Case {
-    survey: samples.survey_of(cameras, histories),
-    habitat,
-    detection: samples.any_detection(edit rng),
-  }
+  (survey, habitat) = samples.arbitrary_survey(edit rng, most_animals: 3)
+  Case { survey, habitat, detection: samples.any_detection(edit rng) }
 }
 
 test "the survey's likelihood and effective area are the plain ones" (seed: u32) {

@@ -176,6 +176,15 @@ pub fn simulated_survey(
   }))
 }
 
+// Up to this many animals among scattered cameras, with sightings that follow no model. Seeds are
+// pinned in tests, so the order of its draws has to stay.
+pub fn arbitrary_survey(edit rng: Rng, most_animals: Int) -> (Survey, Habitat) {
+  habitat = patchy_country(edit rng)
+  cameras = scattered_cameras(edit rng, habitat)
+  histories = List.filled_by(rng.between(1, most_animals), _ => any_history(edit rng, cameras))
+  (survey_of(cameras, histories), habitat)
+}
+
 // `square` and `scattered` say how the cameras stand, and their sightings follow the model. An
 // `arbitrary` survey's sightings don't.
 pub type Layout = square | scattered | arbitrary
@@ -183,6 +192,7 @@ pub type Layout = square | scattered | arbitrary
 // A survey with few cameras and few animals, whose likelihood may well have several peaks.
 pub fn small_survey(layout: Layout, seed: u32) -> (Survey, Habitat) {
   var rng = random.new(seed)
+  if layout == :arbitrary { return arbitrary_survey(edit rng, 4) }
   if layout == :square {
     habitat = open_country(20, 20)
     cameras = camera_square(habitat, rng.between(2, 4))
@@ -196,17 +206,12 @@ pub fn small_survey(layout: Layout, seed: u32) -> (Survey, Habitat) {
 
   habitat = patchy_country(edit rng)
   cameras = scattered_cameras(edit rng, habitat)
-  if layout == :scattered {
-    truth = Detection {
-      rate: between(edit rng, 0.003, 0.09),
-      range: between(edit rng, 700.0, 7000.0),
-    }
-
-    return (simulated_survey(edit rng, habitat, cameras, rng.between(3, 40), truth), habitat)
+  truth = Detection {
+    rate: between(edit rng, 0.003, 0.09),
+    range: between(edit rng, 700.0, 7000.0),
   }
 
-  histories = List.filled_by(rng.between(1, 4), _ => any_history(edit rng, cameras))
-  (survey_of(cameras, histories), habitat)
+  (simulated_survey(edit rng, habitat, cameras, rng.between(3, 40), truth), habitat)
 }
 
 // Cameras that are `gap` meters apart, in rows from the middle of the grid.

@@ -43,10 +43,7 @@ test "the coarse grid's shortcut ends where a search on the real grid does" {
 
 fn expect_real_fit_or_none(seed: u32) {
   var rng = random.new(seed)
-  habitat = samples.patchy_country(edit rng)
-  cameras = samples.scattered_cameras(edit rng, habitat)
-  histories = List.filled_by(rng.between(1, 4), _ => samples.any_history(edit rng, cameras))
-  survey = samples.survey_of(cameras, histories)
+  (survey, habitat) = samples.arbitrary_survey(edit rng, most_animals: 4)
   if survey.moved_count() == 0 { return }
   whole = Model.of(survey, habitat)
   start = first_guess(whole)
