@@ -14,21 +14,13 @@ import surveys
 os.environ["STET_CORES"] = "1"
 cameras = [(22500 + 5000 * i, 22500 + 5000 * j) for i in range(32) for j in range(32)]
 surveys.write_survey(random.Random(1), [[1] * 520] * 520, 385, cameras, 1.0, 0.02, 4000)
-with open(surveys.FILES["sightings"]) as file:
-    header, *rows = [line.split(",", 1) for line in file.read().splitlines()]
+rows = surveys.load("sightings.csv")
 
 
-def seconds(rename, runs=1, season=(), exits=(0,)):
-    """`rename` gives an animal's name from its row's index and its true name."""
-    renamed = [f"{rename(index, name)},{rest}" for index, (name, rest) in enumerate(rows)]
-    surveys.save("sightings", [",".join(header)] + renamed)
-    start = os.times()
-    for _ in range(runs):
-        result = surveys.run(os.environ["PROGRAM"], *season)
-        assert result.returncode in exits, result.stderr
-    end = os.times()
-    used = end.children_user + end.children_system - start.children_user - start.children_system
-    return used / runs
+def seconds(rename, season=(), exits=(0,)):
+    result, used = surveys.run_renamed(os.environ["PROGRAM"], rows, rename, *season)
+    assert result.returncode in exits, result.stderr
+    return used
 
 
 MIX_UPS = {
@@ -38,7 +30,7 @@ MIX_UPS = {
     "a fifth are mistyped": lambda index, name: name if index % 5 else f"SL{index % 250 + 1:02}",
 }
 
-usual = seconds(lambda _, name: name, runs=10)
+usual = sum(seconds(lambda _, name: name) for _ in range(10)) / 10
 ratios = {label: round(seconds(rename) / usual) for label, rename in MIX_UPS.items()}
 print(ratios)
 assert max(ratios.values()) < 50

@@ -1,7 +1,6 @@
 #!/usr/bin/env python3
 """A national survey's 200,000 photos give what thinning them by hand does, in any order."""
 import collections
-import csv
 import datetime
 import filecmp
 import os
@@ -18,11 +17,6 @@ PHOTOS = 200_000
 rng = random.Random(1)
 
 
-def load(name):
-    with open(name) as file:
-        return list(csv.reader(file))[1:]
-
-
 def save(name, header, rows):
     with open(name, "w") as file:
         file.writelines(",".join(map(str, row)) + "\n" for row in [[header], *rows])
@@ -31,10 +25,10 @@ def save(name, header, rows):
 # Each camera of the national survey becomes a station, whose two cameras take turns to be off.
 national.write()
 save("paired.csv", "camera,station,x,y",
-     [row for name, x, y in load("cameras.csv")
+     [row for name, x, y in surveys.load("cameras.csv")
       for row in [(name + "b", name, int(x) + 6, int(y) + 4), (name + "a", name, x, y)]])
 runs = collections.defaultdict(list)
-for name, first, last in load("days.csv"):
+for name, first, last in surveys.load("days.csv"):
     first, last = datetime.date.fromisoformat(first), datetime.date.fromisoformat(last)
     week = datetime.timedelta(7)
     runs[name] += [(name + "a", first, last - week), (name + "b", first + week, last)]
@@ -43,7 +37,7 @@ save("paired_days.csv", "camera,first,last", [run for own in runs.values() for r
 # Each sighting becomes a burst, which may run past midnight or have a pause that splits it.
 bursts = [[animal, station, datetime.datetime.fromisoformat(date)
            + datetime.timedelta(seconds=rng.randrange(86400))]
-          for animal, station, date in load("sightings.csv")]
+          for animal, station, date in surveys.load("sightings.csv")]
 photos = []
 while len(photos) < PHOTOS:
     burst = rng.choice(bursts)
@@ -93,14 +87,14 @@ report = check(photos, expected, by_hand)
 identified = sum(map(len, times.values()))
 assert surveys.numbers(report, "Unidentified photos") == [PHOTOS - identified]
 assert surveys.numbers(report, "Repeat photos") == [identified - len(by_hand)]
-assert load("thinned.csv") == [list(map(str, row)) for row in by_hand]
+assert surveys.load("thinned.csv") == [list(map(str, row)) for row in by_hand]
 
 # A season from the photos, or from the sightings, is what cutting the files by hand gives. It
 # starts so early that many stations have only one camera working, or none yet.
 first, last = "2026-01-06", "2026-03-20"
 season = ["--from", first, "--to", last]
 from_sightings = surveys.run(os.environ["PROGRAM"], "--map", "homes.asc", *season)
-surveys.cut_by_hand(load("days.csv"), load("sightings.csv"), first, last)
+surveys.cut_by_hand(surveys.load("days.csv"), surveys.load("sightings.csv"), first, last)
 expected = surveys.run(os.environ["PROGRAM"], "--map", "by_hand.asc")
 assert from_sightings.returncode == expected.returncode == 0
 assert from_sightings.stdout.split("\n\n")[2:] == expected.stdout.split("\n\n")[2:]
@@ -110,4 +104,4 @@ kept = [row for row in by_hand if first <= str(row[2].date()) <= last]
 report = check(photos, expected, kept, *season)
 assert surveys.numbers(report, "Out-of-season sightings") == [len(by_hand) - len(kept)]
 assert surveys.numbers(report, "Repeat photos") == [identified - len(by_hand)]
-assert load("thinned.csv") == [list(map(str, row)) for row in kept]
+assert surveys.load("thinned.csv") == [list(map(str, row)) for row in kept]

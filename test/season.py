@@ -15,10 +15,6 @@ EARLIEST, LATEST = "0000-01-01", "9999-12-31"
 rng = random.Random(1)
 
 
-def load(name):
-    return [line.split(",") for line in pathlib.Path(name).read_text().splitlines()[1:]]
-
-
 def outcome(*more):
     raster = pathlib.Path("homes.asc")
     raster.unlink(missing_ok=True)
@@ -35,8 +31,8 @@ for _ in range(10):
     # The first two cameras face each other, and one run of days has a mistyped year.
     cameras = [(12e3 + 4e3 * i, 12e3 + 4e3 * j) for i in range(5) for j in range(5)]
     surveys.write_survey(rng, [[1] * 40] * 40, 1000, [(12e3, 12010), *cameras], 2, 0.03, 2500)
-    periods = load("days.csv") + [["C5", day(380, 390), day(390, 400)]]
-    sightings = load("sightings.csv")
+    periods = surveys.load("days.csv") + [["C5", day(380, 390), day(390, 400)]]
+    sightings = surveys.load("sightings.csv")
     rng.shuffle(sightings)
     for _ in range(12):
         start = rng.randint(-5, 125)
@@ -48,7 +44,7 @@ for _ in range(10):
         surveys.cut_by_hand(periods, sightings, EARLIEST, LATEST)
         report, *rest = outcome(*ends)
         surveys.cut_by_hand(periods, sightings, first, last)
-        left_out = len(sightings) - len(load("sightings.csv"))
+        left_out = len(sightings) - len(surveys.load("sightings.csv"))
         line = re.search(rf"^Out-of-season sightings +{left_out}\n(?=Sightings )", report, re.M)
         assert line, (ends, report)
         assert (report.replace(line[0], ""), *rest) == outcome(), ends

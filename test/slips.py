@@ -11,18 +11,11 @@ import national
 import surveys
 
 national.write()
-with open(surveys.FILES["sightings"]) as file:
-    header, *rows = [line.split(",", 1) for line in file.read().splitlines()]
+rows = surveys.load("sightings.csv")
 
 
 def run(rename, *more):
-    """`rename` gives an animal's name from its row's index and its true name."""
-    renamed = [f"{rename(index, name)},{rest}" for index, (name, rest) in enumerate(rows)]
-    surveys.save("sightings", [",".join(header)] + renamed)
-    start = os.times()
-    result = surveys.run(os.environ["PROGRAM"], *more)
-    end = os.times()
-    used = end.children_user + end.children_system - start.children_user - start.children_system
+    result, used = surveys.run_renamed(os.environ["PROGRAM"], rows, rename, *more)
     print(f"{used:.1f} s")
     assert used < 4 * 10
     return result

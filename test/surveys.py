@@ -1,6 +1,8 @@
 """Makes up surveys whose true density is known, for the scripts beside it."""
+import csv
 import datetime
 import math
+import os
 import subprocess
 
 WEST, SOUTH = 612000, 4731000
@@ -14,6 +16,12 @@ def poisson(rng, mean):
     while time < mean:
         count, time = count + 1, time + rng.expovariate(1)
     return count
+
+
+def load(path):
+    """A CSV file's rows, without its header."""
+    with open(path) as file:
+        return list(csv.reader(file))[1:]
 
 
 def save(name, lines):
@@ -61,6 +69,21 @@ def write_survey(rng, shares, cell, cameras, density, rate, reach):
 def run(program, *more):
     options = [word for name, file in FILES.items() for word in (f"--{name}", file)]
     return subprocess.run([program, *options, *more], capture_output=True, encoding="utf-8")
+
+
+def run_renamed(program, sightings, rename, *more):
+    """Runs on the sightings under other names. Returns the result and its processor time.
+
+    `rename` gives an animal's name from its row's index and its true name.
+    """
+    rows = [f"{rename(index, name)},{camera},{date}"
+            for index, (name, camera, date) in enumerate(sightings)]
+    save("sightings", ["animal,camera,date"] + rows)
+    start = os.times()
+    result = run(program, *more)
+    end = os.times()
+    used = end.children_user + end.children_system - start.children_user - start.children_system
+    return result, used
 
 
 def numbers(report, label):
