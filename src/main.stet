@@ -2,12 +2,12 @@
 import cli
 import io
 import ./cautions
+import ./command_line { Options }
 import ./estimate { Estimate }
 import ./failures { Failure, explain }
 import ./habitat { Habitat }
 import ./loading { load_habitat, load_survey }
 import ./map { Squares }
-import ./command_line { Options }
 import ./output_paths
 import ./photos
 import ./report
