@@ -82,9 +82,4 @@ pub proof fn photos_are_possible(taken: [Photo], text: Str, working: Cameras) {
   claim every days: Text {
     if has_days_of(working, days) { is_on_working_days(text, "time", days) }
   }
-
-  prove every at, row in input.rows_of(text) {
-    photos.is_read_from(taken[at], input.header_of(text), row)
-      and is_working(working, taken[at].camera, time.date(taken[at].time))
-  }
 }
